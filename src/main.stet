@@ -10,12 +10,14 @@ import server/db { Db }
 import server/http
 import ./access { Role }
 import ./accounts
+import ./conversion
 import ./database
 import ./plants
 
 fn add_routes(edit router: http.Router<Text>) {
   accounts.add_routes(edit router)
   plants.add_routes(edit router)
+  conversion.add_routes(edit router)
   router.health("/healthz", () => true)
 }
 
