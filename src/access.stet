@@ -1,13 +1,15 @@
 // Who is calling, and which rows they may reach. A statement takes each table from one of these
 // functions, and has to show the right kind of caller to get rows that it can write.
 
+import error
 import json { Json }
 import keys
 import sql { Row }
 import server/auth
-import server/http { Staff }
+import server/http { SignedIn, Staff }
 import server/row_ids
 import server/tables
+import server/verbs
 
 // ## Callers
 
@@ -39,6 +41,19 @@ pub fn sign_in(request: http.SignInRequest, admin_token: keys.Key) -> auth.SignI
   })
 }
 
+// Someone in purchasing.
+pub check Buyer {}
+
+pub Buyer is verbs.Caller<Text> {
+  checks = ["purchasing"]
+  fn admit(take by: SignedIn<Text>, _: (), edit _tx: verbs.NoDatabase) -> Buyer {
+    if not sees_money(by) { fail error.forbidden("only purchasing may do that") }
+    Buyer {}
+  }
+}
+
+pub fn sees_money(caller: SignedIn<Text>) -> Bool { caller.role == Int(Role.purchasing) }
+
 // ## Tables
 
 pub type Writable<T> = sql.Writable<T, sql.Everyone>
@@ -67,3 +82,25 @@ pub Plants is row_ids.Table {
 
 pub fn plants() -> sql.Rows<Plants> { Plants.rows().read_only() }
 pub fn plants_for(_: Staff<Text>) -> Writable<Plants> { Plants.rows() }
+
+pub type Mills {}
+Mills is tables.Shared { name = "mill" }
+
+pub Mills is row_ids.Table {
+  Key = Int
+  fn column() -> row_ids.Column { Mills.whole().ids_in("id") }
+}
+
+pub fn mills() -> sql.Rows<Mills> { Mills.rows().read_only() }
+pub fn mills_for(_: Buyer) -> Writable<Mills> { Mills.rows() }
+
+pub type Orders {}
+Orders is tables.Shared { name = "paper_order" }
+
+pub Orders is row_ids.Table {
+  Key = Int
+  fn column() -> row_ids.Column { Orders.whole().ids_in("id") }
+}
+
+pub fn orders() -> sql.Rows<Orders> { Orders.rows().read_only() }
+pub fn orders_for(_: Buyer) -> Writable<Orders> { Orders.rows() }

@@ -33,5 +33,19 @@ pub Migrations is db.Schema {
         insert into account (name, role) values ('admin', 'admin')
         """,
     ),
+    db.step(
+      "create_mill_and_order",
+      """
+        create table mill (id bigserial primary key, name text not null unique);
+        create table paper_order (
+          id bigserial primary key,
+          mill_id bigint not null references mill,
+          reference text not null,
+          gsm numeric(5, 2) not null,
+          tolerance_percent numeric(4, 2) not null,
+          price_per_tonne numeric(11, 2) not null,
+          unique (mill_id, reference))
+        """,
+    ),
   ]
 }

@@ -12,12 +12,14 @@ import ./access { Role }
 import ./accounts
 import ./conversion
 import ./database
+import ./orders
 import ./plants
 
 fn add_routes(edit router: http.Router<Text>) {
   accounts.add_routes(edit router)
   plants.add_routes(edit router)
   conversion.add_routes(edit router)
+  orders.add_routes(edit router)
   router.health("/healthz", () => true)
 }
 

@@ -36,3 +36,10 @@ pub fn add_plant(name: Str) -> Int {
   press = `{"page_width_mm":400,"cutoff_mm":500,"pages_across":4,"stub_mm":100000}`
   admin().post("/plants", "\{\"name\":{json.quote(name)},\"press\":{press}}").int_at("id")
 }
+
+// Adds a mill, and returns the id of an order from it for paper of 45 gsm.
+pub fn add_order(buyer: TestClient, mill: Str, price_per_tonne: Int = 600) -> Int {
+  mill_id = buyer.post("/mills", json.object().put("name", mill).finish()).int_at("id")
+  body = json.object().put("mill_id", mill_id).put("reference", "order from {mill}").put("gsm", 45)
+  buyer.post("/orders", body.put("price_per_tonne", price_per_tonne).finish()).int_at("id")
+}
