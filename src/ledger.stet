@@ -1,0 +1,141 @@
+// The account of a reel's grams. They leave the paper that remains only as entries, each of which
+// says where they went.
+import json { Json }
+import sql { Row }
+import ./paper { Width }
+
+pub type Kind =
+  | wrapper
+  | core
+  | transit_damage
+  | storage_damage
+  | pressroom_damage
+  | stub
+  | unexplained
+
+pub Kind is Json
+pub Kind is Row
+
+pub data Entry is Row { kind: Kind, grams: Int }
+
+pub type ReelWeight = Int where 0 <= it <= 10_000_000
+pub type ReelLength = Int where 1 <= it <= 5_000_000_000
+pub type Diameter = Int where 1 <= it <= 3_000
+
+// A reel as it was delivered.
+pub data Receipt is Json, Row {
+  width_mm: Width,
+  gross_g: ReelWeight,
+  wrapper_g: ReelWeight,
+  core_g: ReelWeight,
+  length_mm: ReelLength,
+  full_diameter_mm: Diameter,
+  core_diameter_mm: Diameter,
+} where wrapper_g + core_g < gross_g and core_diameter_mm < full_diameter_mm
+
+pub fn Receipt.paper_g(self) -> ReelWeight { @gross_g - @wrapper_g - @core_g }
+
+// The wrapper and the core will never be printed on, so they're waste from the start.
+pub fn Receipt.opening_entries(self) -> List<Entry> {
+  claim @gross_g == result.sum(entry => entry.grams) + Reel.new(self).remaining_g()
+  claim not result.any(entry => entry.kind is :transit_damage)
+
+  [Entry { kind: :wrapper, grams: @wrapper_g }, Entry { kind: :core, grams: @core_g }]
+}
+
+// Seen from its end, a reel's paper is a ring, and its weight and length go by that ring's area.
+fn Receipt.part_left(self, whole: Int, diameter: Diameter) -> Int {
+  require 0 <= whole <= 5_000_000_000, @core_diameter_mm <= diameter <= @full_diameter_mm
+  claim 0 <= result <= whole
+
+  hole = @core_diameter_mm * @core_diameter_mm
+  whole * (diameter * diameter - hole) / (@full_diameter_mm * @full_diameter_mm - hole)
+}
+
+proof fn smaller_holds_less(receipt: Receipt, small: Diameter, large: Diameter) {
+  claim if receipt.core_diameter_mm <= small <= large <= receipt.full_diameter_mm {
+    receipt.part_left(receipt.paper_g(), small) <= receipt.part_left(receipt.paper_g(), large)
+  }
+}
+
+pub type Reel {
+  pub readonly receipt: Receipt,
+  pub readonly diameter_mm: Diameter,
+  pub readonly is_unopened: Bool,
+} where receipt.core_diameter_mm <= diameter_mm <= receipt.full_diameter_mm
+
+pub Reel is Row
+
+pub fn Reel.new(receipt: Receipt) -> Reel {
+  Reel { receipt, diameter_mm: receipt.full_diameter_mm, is_unopened: true }
+}
+
+pub fn Reel.remaining_g(self) -> Int { @receipt.part_left(@receipt.paper_g(), @diameter_mm) }
+pub fn Reel.remaining_mm(self) -> Int { @receipt.part_left(@receipt.length_mm, @diameter_mm) }
+
+// Where a reel's wrapping was torn.
+pub table Cause | kind: Kind {
+  transit       | :transit_damage
+  storage       | :storage_damage
+  pressroom     | :pressroom_damage
+}
+
+pub Cause is Json
+
+// Each diameter is the reel's after the event.
+pub type Event =
+  | stripped(cause: Cause, diameter: Diameter)
+  | measured(diameter: Diameter)
+  | scrapped
+
+pub type Refusal = impossible_diameter | stripping_adds_paper | already_opened
+
+pub fn Reel.record(edit self, event: Event) -> List<Entry> {
+  // No gram appears or disappears.
+  claim if succeeds {
+    (old self).remaining_g() == @remaining_g() + result.sum(entry => entry.grams)
+  }
+
+  claim @receipt == old @receipt and 0 <= @remaining_g() <= @receipt.paper_g()
+  claim if fails { self == old self }
+
+  // Only the unexplained difference can put grams back.
+  claim if succeeds {
+    result.all(entry => entry.grams >= 0 or entry.kind is :unexplained)
+  }
+
+  // Transit is blamed only if the event says so, and only for the first paper to leave the reel.
+  claim if succeeds and result.any(entry => entry.kind is :transit_damage) {
+    event is :stripped(:transit, _) and old @is_unopened and not @is_unopened
+  }
+
+  claim if @is_unopened { old @is_unopened and @diameter_mm == old @diameter_mm }
+
+  match event {
+    :stripped(cause, diameter) => {
+      if cause is :transit and not @is_unopened { fail Refusal.already_opened }
+      if diameter > @diameter_mm { fail Refusal.stripping_adds_paper }
+      [Entry { kind: cause.kind, grams: @open_to(diameter) }]
+    }
+    :measured(diameter) => {
+      grams = if diameter == @diameter_mm { 0 } else { @open_to(diameter) }
+      [Entry { kind: :unexplained, grams }]
+    }
+    :scrapped => [Entry { kind: :stub, grams: @open_to(@receipt.core_diameter_mm) }]
+  }
+}
+
+// Returns the grams that left the reel, which are negative if it's larger than was thought.
+fn Reel.open_to(edit self, diameter: Diameter) -> Int {
+  claim if succeeds and diameter <= old @diameter_mm { result >= 0 }
+
+  if not (@receipt.core_diameter_mm <= diameter <= @receipt.full_diameter_mm) {
+    fail Refusal.impossible_diameter
+  }
+
+  proof smaller_holds_less(@receipt, diameter, @diameter_mm)
+  before = @remaining_g()
+  @diameter_mm = diameter
+  @is_unopened = false
+  before - @remaining_g()
+}
