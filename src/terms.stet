@@ -1,4 +1,7 @@
-// What was agreed with a mill.
+// What was agreed with a mill, and what it owes when a delivery is heavier than that.
+import sql { Row }
+import ./ledger { Entry, Receipt }
+import ./paper { Grammage, Weight }
 
 pub type Money = Decimal(2)
 pub type Price = Money where 0 <= it <= 100_000_000
@@ -7,3 +10,101 @@ pub type Percent = Decimal(2)
 
 // How far over its ordered grammage paper may be before it justifies a claim.
 pub type Tolerance = Percent where 0 <= it <= 25
+
+const grams_per_tonne = 1_000_000
+
+// A hundred percent, in a Percent's units.
+const whole = 10_000
+
+// Rounds down, so that a claim is never for more than the paper cost.
+pub fn value_of(grams: Int, price: Price) -> Money? {
+  claim if result is some(value) {
+    value.units * 1_000_000 <= grams * price.units < (value.units + 1) * 1_000_000
+  }
+
+  Money.units(try grams.mul_div(price.units, grams_per_tonne, :floor))
+}
+
+// A delivery's paper, beside what its length should weigh and the most that it may weigh.
+pub data Weighing is Row { paper_g: Weight, ordered_g: Size, allowed_g: Size }
+  where ordered_g <= allowed_g
+
+pub fn Weighing.is_heavy(self) -> Bool { @paper_g > @allowed_g }
+
+// What a reel's length weighs at a grammage and some percent more, in trillionths of a gram.
+spec fn exact_weight(reel: Receipt, gsm: Grammage, over: Tolerance) -> Int {
+  reel.length_mm * reel.width_mm * gsm.units * (10_000 + over.units)
+}
+
+// Rounds up, which favors the mill.
+fn weight_at(reel: Receipt, gsm: Grammage, over: Tolerance) -> Int {
+  claim (result - 1) * 1_000_000_000_000 < exact_weight(reel, gsm, over)
+  claim exact_weight(reel, gsm, over) <= result * 1_000_000_000_000
+
+  area = reel.length_mm * reel.width_mm
+  area.mul_div(gsm.units * (whole + over.units), paper.scale * whole, :ceiling)
+    else panic("a reel's length weighs less than an Int holds")
+}
+
+// This goes by the receipts alone, so nothing that happens in the plant can make a delivery heavy.
+pub fn weigh(reels: [Receipt], gsm: Grammage, tolerance: Tolerance) -> Weighing {
+  claim result.paper_g == reels.sum(reel => reel.gross_g - reel.wrapper_g - reel.core_g)
+
+  // A delivery is heavy if it's over its tolerance by a gram a reel, and never if it's within it.
+  spec limit = reels.sum(reel => exact_weight(reel, gsm, tolerance))
+  claim if result.paper_g * 1_000_000_000_000 <= limit { not result.is_heavy() }
+  claim if (result.paper_g - reels.size) * 1_000_000_000_000 > limit { result.is_heavy() }
+
+  var paper_g = 0, ordered_g = 0, allowed_g = 0
+  for at, reel in reels {
+    invariant paper_g == reels[..at].sum(r => r.gross_g - r.wrapper_g - r.core_g)
+    invariant (allowed_g - at) * 1_000_000_000_000
+      <= reels[..at].sum(r => exact_weight(r, gsm, tolerance))
+    invariant reels[..at].sum(r => exact_weight(r, gsm, tolerance)) <= allowed_g * 1_000_000_000_000
+
+    paper_g += reel.paper_g()
+    ordered_g += weight_at(reel, gsm, over: 0)
+    allowed_g += weight_at(reel, gsm, over: tolerance)
+  }
+
+  Weighing { paper_g, ordered_g, allowed_g }
+}
+
+pub data Claim { overweight_g: Weight, damaged_g: Weight, amount: Money }
+
+// Returns the claim that a delivery justifies, given the entries in its reels' accounts.
+pub fn assess(weighing: Weighing, entries: [Entry], price: Price) -> Claim? {
+  claim (result is not none) == (weighing.paper_g > weighing.allowed_g)
+  claim if result is some(made) { made.overweight_g == weighing.paper_g - weighing.ordered_g }
+
+  // The mill never pays for waste other than transit damage, or more than it was paid.
+  claim if result is some(made) {
+    made.damaged_g <= entries.filter(entry => entry.kind is :transit_damage).sum(e => e.grams)
+      and made.amount.units * 1_000_000 <= (made.overweight_g + made.damaged_g) * price.units
+      and made.amount.units * 1_000_000 <= weighing.paper_g * price.units
+  }
+
+  if not weighing.is_heavy() { return none }
+
+  stripped_g = entries.filter(entry => entry.kind is :transit_damage).sum(entry => entry.grams)
+  if not (0 <= stripped_g <= weighing.paper_g) { panic("a reel is stripped for transit only once") }
+
+  // The overweight already covers the excess in the stripped paper, so that counts as it should
+  // have weighed.
+  damaged_g = stripped_g.mul_div(weighing.ordered_g, weighing.paper_g, :floor) else never
+  overweight_g = weighing.paper_g - weighing.ordered_g
+  amount = value_of(overweight_g + damaged_g, price) else panic("weight and price have limits")
+  Claim { overweight_g, damaged_g, amount }
+}
+
+// Two histories with the same transit damage give the same claim, whatever else was wasted.
+pub proof fn pressroom_waste_changes_no_claim(
+  weighing: Weighing,
+  price: Price,
+  a: [Entry],
+  b: [Entry],
+) {
+  require a.filter(entry => entry.kind is :transit_damage)
+    == b.filter(entry => entry.kind is :transit_damage)
+  claim assess(weighing, a, price) == assess(weighing, b, price)
+}

@@ -1,0 +1,37 @@
+// At 45 gsm, this reel's 20 km would weigh 1,440,000 g.
+fn reel_of(paper_g: Int) -> Receipt {
+  Receipt {
+    width_mm: 1_600,
+    gross_g: paper_g + 20_000,
+    wrapper_g: 12_000,
+    core_g: 8_000,
+    length_mm: 20_000_000,
+    full_diameter_mm: 1_100,
+    core_diameter_mm: 100,
+  }
+}
+
+expect not weigh([reel_of(1_468_800)], 45, 2).is_heavy()
+expect weigh([reel_of(1_468_801)], 45, 2).is_heavy()
+expect not weigh([], 45, 0).is_heavy()
+
+// Light reels make up for heavy ones in the same delivery.
+expect not weigh([reel_of(1_500_000), reel_of(1_400_000)], 45, 2).is_heavy()
+
+test "a heavy delivery's claim is its whole excess and its transit damage" {
+  weighing = weigh([reel_of(1_500_000)], 45, 2)
+  expect assess(weighing, [], 600) == Claim { overweight_g: 60_000, damaged_g: 0, amount: 36 }
+
+  entries = [
+    Entry { kind: :transit_damage, grams: 25_000 },
+    Entry { kind: :pressroom_damage, grams: 90_000 },
+    Entry { kind: :unexplained, grams: -4_000 },
+  ]
+  expect assess(weighing, entries, 600)
+    == Claim { overweight_g: 60_000, damaged_g: 24_000, amount: 50.40 }
+}
+
+test "a reel that was ruined in transit is claimed once" {
+  ruined = [Entry { kind: :transit_damage, grams: 1_500_000 }]
+  expect assess(weigh([reel_of(1_500_000)], 45, 2), ruined, 600)?.amount == 900
+}
