@@ -6,10 +6,13 @@ import json { Json }
 import keys
 import sql { Row }
 import server/auth
+import server/db { Tx }
 import server/http { SignedIn, Staff }
+import server/row
 import server/row_ids
 import server/tables
 import server/verbs
+import ./press { Press }
 
 // ## Callers
 
@@ -53,6 +56,43 @@ pub Buyer is verbs.Caller<Text> {
 }
 
 pub fn sees_money(caller: SignedIn<Text>) -> Bool { caller.role == Int(Role.purchasing) }
+
+// A storekeeper or a member of a crew, at the plant that the path names.
+pub check Worker { id: Int, plant_id: Int }
+pub check Storekeeper { pub readonly worker: Worker }
+
+pub data InPlant { plant: Int }
+data Employment is Row { id: Int, role: Role, plant_id: Int? }
+
+fn admit_worker(edit tx: Tx, caller: SignedIn<Text>, plant_id: Int, roles: [Role]) -> Worker {
+  account = row.required(tx.one<Employment>("select * from {Accounts.readable(caller.owner())}"))
+  if not roles.has(account.role) { fail error.forbidden("your role may not do that") }
+  if account.plant_id != plant_id { fail error.forbidden("you don't work at that plant") }
+  Worker { id: account.id, plant_id }
+}
+
+pub Storekeeper is verbs.Caller<Text> {
+  checks = ["works at the plant", "storekeeper"]
+  fn admit(take by: SignedIn<Text>, given: InPlant, edit tx: Tx) -> Storekeeper {
+    Storekeeper { worker: admit_worker(edit tx, by, given.plant, [:storekeeper]) }
+  }
+}
+
+// Shows that a worker holds their plant's lock, which writing any of its rows needs. So a plant's
+// changes take turns, and what one has read since it got this stays true until it commits.
+pub type Turn {
+  pub readonly account_id: Int,
+  pub readonly plant_id: Int,
+  pub readonly press: Press,
+}
+
+// `admit` can't take the lock, since it also runs in a read-only snapshot before a body is read.
+pub fn Worker.wait_for_turn(self, edit tx: Tx) -> Turn {
+  press = row.required(
+    tx.one<Press>("select * from {Plants.rows()} where id = {@plant_id} for no key update")
+  )
+  Turn { account_id: @id, plant_id: @plant_id, press }
+}
 
 // ## Tables
 
@@ -104,3 +144,43 @@ pub Orders is row_ids.Table {
 
 pub fn orders() -> sql.Rows<Orders> { Orders.rows().read_only() }
 pub fn orders_for(_: Buyer) -> Writable<Orders> { Orders.rows() }
+
+// ## A plant's tables
+// Anyone who's signed in may read these, and only a plant's own workers may write its rows.
+
+pub type Deliveries {}
+Deliveries is tables.Shared { name = "delivery" }
+
+pub Deliveries is row_ids.Table {
+  Key = Int
+  fn column() -> row_ids.Column { Deliveries.whole().ids_in("id") }
+}
+
+pub fn deliveries() -> sql.Rows<Deliveries> { Deliveries.rows().read_only() }
+
+pub fn deliveries_for(turn: Turn) -> Writable<Deliveries> {
+  Deliveries.rows().restrict_to("plant_id = {turn.plant_id}")
+}
+
+pub type Reels {}
+Reels is tables.Shared { name = "reel" }
+
+pub Reels is row_ids.Table {
+  Key = Int
+  fn column() -> row_ids.Column { Reels.whole().ids_in("id") }
+}
+
+pub fn reels() -> sql.Rows<Reels> { Reels.rows().read_only() }
+
+pub fn reels_for(turn: Turn) -> Writable<Reels> {
+  Reels.rows().restrict_to("plant_id = {turn.plant_id}")
+}
+
+pub type Entries {}
+Entries is tables.Shared { name = "entry" }
+
+pub fn entries() -> sql.Rows<Entries> { Entries.rows().read_only() }
+
+pub fn entries_for(turn: Turn) -> Writable<Entries> {
+  Entries.rows().restrict_to("plant_id = {turn.plant_id}")
+}

@@ -1,5 +1,6 @@
 // The tables. `stet test` checks every statement in the program against them.
 import server/db
+import server/db_rules
 import server/idempotency_sql
 
 pub type Migrations {}
@@ -47,5 +48,57 @@ pub Migrations is db.Schema {
           unique (mill_id, reference))
         """,
     ),
+    db.step(
+      "create_delivery_reel_and_entry",
+      """
+        create table delivery (
+          id bigserial primary key,
+          plant_id bigint not null references plant,
+          order_id bigint not null references paper_order,
+          reference text not null,
+          received_on date not null,
+          paper_g bigint not null,
+          ordered_g bigint not null,
+          allowed_g bigint not null,
+          unique (plant_id, id));
+        create table reel (
+          id bigserial primary key,
+          plant_id bigint not null,
+          delivery_id bigint not null,
+          label text not null unique,
+          width_mm bigint not null,
+          gross_g bigint not null,
+          wrapper_g bigint not null,
+          core_g bigint not null,
+          length_mm bigint not null,
+          full_diameter_mm bigint not null,
+          core_diameter_mm bigint not null,
+          diameter_mm bigint not null,
+          is_unopened boolean not null,
+          remaining_g bigint not null check (remaining_g >= 0),
+          remaining_mm bigint not null check (remaining_mm >= 0),
+          foreign key (plant_id, delivery_id) references delivery (plant_id, id),
+          unique (plant_id, id));
+        create index reel_by_delivery on reel (delivery_id);
+        create index reel_in_stock on reel (plant_id, id) where remaining_mm > 0;
+        create table entry (
+          id bigserial primary key,
+          plant_id bigint not null,
+          reel_id bigint not null,
+          kind text not null,
+          grams bigint not null,
+          diameter_mm bigint not null,
+          recorded_by bigint not null references account,
+          recorded_at timestamptz not null default now(),
+          foreign key (plant_id, reel_id) references reel (plant_id, id) on delete cascade);
+        create index entry_by_reel on entry (reel_id, id)
+        """,
+    ),
+    db_rules.always(
+      "grams_add_up",
+      "reel",
+      "gross_g = remaining_g + (select coalesce(sum(grams), 0) from entry where reel_id = reel.id)",
+    ),
+    db_rules.on_update("entry_is_final", "entry", "false"),
   ]
 }

@@ -12,14 +12,18 @@ import ./access { Role }
 import ./accounts
 import ./conversion
 import ./database
+import ./deliveries
 import ./orders
 import ./plants
+import ./reels
 
 fn add_routes(edit router: http.Router<Text>) {
   accounts.add_routes(edit router)
   plants.add_routes(edit router)
   conversion.add_routes(edit router)
   orders.add_routes(edit router)
+  deliveries.add_routes(edit router)
+  reels.add_routes(edit router)
   router.health("/healthz", () => true)
 }
 
@@ -38,9 +42,9 @@ fn main() {
   // Check the settings first, since a migration can't be undone.
   http_config.validate(host)
 
-  // Transactions behave as if they ran one at a time, across all copies of the server. So what a
-  // handler has checked is still true when it commits.
-  var opened = db.open_from_settings(db.all_serializable())
+  // Most of a plant's changes touch the same rows, so they take turns by its lock (access.Turn),
+  // where serializable transactions would keep starting again.
+  var opened = db.open_from_settings(db.all_read_committed())
   opened.migrate<database.Migrations>()
 
   // Up to four cores serve requests. They share what's created above, and the database's

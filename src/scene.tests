@@ -3,7 +3,7 @@
 import json
 import keys { FakeKeys }
 import server/db { Schema }
-import server/scenarios { TestClient, as_user }
+import server/scenarios { Reply, TestClient, as_user }
 import server/test_db
 import ./access { Role }
 import ./database
@@ -43,3 +43,48 @@ pub fn add_order(buyer: TestClient, mill: Str, price_per_tonne: Int = 600) -> In
   body = json.object().put("mill_id", mill_id).put("reference", "order from {mill}").put("gsm", 45)
   buyer.post("/orders", body.put("price_per_tonne", price_per_tonne).finish()).int_at("id")
 }
+
+// A plant with its people, and an order for them to receive. Each of its paths begins with `path`.
+pub data Site {
+  id: Int,
+  path: Text,
+  keeper: TestClient,
+  crew: TestClient,
+  buyer: TestClient,
+  order_id: Int,
+}
+
+pub fn add_site(name: Str = "North") -> Site {
+  id = add_plant(name)
+  buyer = add_account("{name} buyer", :purchasing)
+  Site {
+    id,
+    path: "/plants/{id}",
+    keeper: add_account("{name} keeper", :storekeeper, id),
+    crew: add_account("{name} crew", :crew, id),
+    buyer,
+    order_id: add_order(buyer, "{name} mill"),
+  }
+}
+
+// At its full width and 45 gsm, this reel has 1,440,000 g of paper, and is 20 km long. Then at a
+// diameter of 500 mm it has a fifth of that left, and at 700 mm two fifths.
+pub fn reel(label: Str, width_mm: Int = 1_600, gsm: Int = 45, length_mm: Int = 20_000_000) -> Text {
+  json.object()
+    .put("label", label)
+    .put("width_mm", width_mm)
+    .put("gross_g", width_mm * length_mm * gsm / 1_000_000 + 20_000)
+    .put("wrapper_g", 12_000)
+    .put("core_g", 8_000)
+    .put("full_diameter_mm", 1_100)
+    .put("core_diameter_mm", 100)
+    .put("length_mm", length_mm)
+    .finish()
+}
+
+pub fn Site.deliver(self, reels: [Text], order_id: Int? = none, day: Str = "2027-03-01") -> Reply {
+  head = "\"order_id\":{order_id else @order_id},\"reference\":\"note\",\"received_on\":\"{day}\""
+  @keeper.post("{@path}/deliveries", "\{{head},\"reels\":[{reels.join(",")}]}")
+}
+
+pub fn Site.show_reel(self, id: Int) -> Reply { @crew.get("{@path}/reels/{id}") }

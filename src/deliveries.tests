@@ -1,0 +1,71 @@
+import keys
+import tasks
+import server/scenarios
+import ./scene { Site, add_site, reel, with_server }
+
+with scenarios
+with Keys, KeyChecks = scene.test_keys()
+
+test "a reel's account opens with its wrapper, its core and its paper" {
+  with_server(() => {
+    site = add_site()
+    expect site.deliver([reel("A"), reel("B", width_mm: 1_500)]).int_at("reels.1.id") == 2
+
+    shown = site.show_reel(1)
+    expect shown.json_at("gsm") == "45.00" and shown.int_at("remaining_pages") == 320_000
+    expect shown.int_at("account_g.wrapper") == 12_000 and shown.int_at("account_g.core") == 8_000
+    expect shown.int_at("account_g.remaining") == 1_440_000
+    expect not site.show_reel(2).contains("remaining_pages")
+    expect site.crew.get("{site.path}/reels/1/entries").int_at("items.size") == 2
+    expect site.crew.get("{site.path}/reels?label=B&in_stock=true").int_at("items.0.id") == 2
+    expect site.crew.get("{site.path}/deliveries").text_at("items.0.received_on") == "2027-03-01"
+  })
+}
+
+test "a sample gives the length of a reel whose label has none" {
+  with_server(() => {
+    sampled = reel("A").replace(`"length_mm":20000000`, `"sample_gsm":48`)
+    expect add_site().deliver([sampled]).int_at("reels.0.remaining_mm") == 18_750_000
+  })
+}
+
+test "a delivery with one impossible or repeated reel saves nothing" {
+  with_server(() => {
+    site = add_site()
+    _ = site.deliver([reel("A")])
+    mistakes = [
+      reel("B"),
+      reel("C").replace("20000000", "20000"),
+      reel("C").replace("1460000", "20000"),
+      reel("C").replace("1100", "100"),
+      reel("C").replace(`,"length_mm":20000000`, ""),
+      reel("C").replace(`"length_mm"`, `"sample_gsm":45,"length_mm"`),
+    ]
+    for mistake in mistakes { expect site.deliver([reel("B"), mistake]).status() == 400 }
+    expect site.deliver([]).status() == 400
+    expect site.deliver([reel("B")], order_id: 9).status() == 404
+    expect site.deliver([reel("B"), reel("A")]).status() == 409
+    expect site.crew.get("{site.path}/reels").int_at("items.size") == 1
+    expect site.crew.get("{site.path}/deliveries").int_at("items.size") == 1
+  })
+}
+
+test "only a plant's own storekeepers receive its reels" {
+  with_server(() => {
+    (north, south) = (add_site(), add_site("South"))
+    for other in [north.crew, north.buyer, south.keeper, scene.admin()] {
+      expect Site { ..north, keeper: other }.deliver([reel("A")]).status() == 403
+    }
+
+    _ = north.deliver([reel("A")])
+    expect south.show_reel(1).status() == 404
+  })
+}
+
+test "when two plants receive the same reel at once, only one has it" {
+  with_server(() => {
+    sites = [add_site(), add_site("South")]
+    statuses = tasks.map_index(2, at => sites[at].deliver([reel("A")]).status())
+    expect statuses.sorted() == [201, 409]
+  })
+}
