@@ -71,6 +71,13 @@ fn admit_worker(edit tx: Tx, caller: SignedIn<Text>, plant_id: Int, roles: [Role
   Worker { id: account.id, plant_id }
 }
 
+pub Worker is verbs.Caller<Text> {
+  checks = ["works at the plant"]
+  fn admit(take by: SignedIn<Text>, given: InPlant, edit tx: Tx) -> Worker {
+    admit_worker(edit tx, by, given.plant, [:crew, :storekeeper])
+  }
+}
+
 pub Storekeeper is verbs.Caller<Text> {
   checks = ["works at the plant", "storekeeper"]
   fn admit(take by: SignedIn<Text>, given: InPlant, edit tx: Tx) -> Storekeeper {

@@ -13,6 +13,7 @@ import ./accounts
 import ./conversion
 import ./database
 import ./deliveries
+import ./inspections
 import ./orders
 import ./plants
 import ./reels
@@ -24,6 +25,7 @@ fn add_routes(edit router: http.Router<Text>) {
   orders.add_routes(edit router)
   deliveries.add_routes(edit router)
   reels.add_routes(edit router)
+  inspections.add_routes(edit router)
   router.health("/healthz", () => true)
 }
 

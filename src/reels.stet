@@ -8,7 +8,7 @@ import server/http { SignedIn }
 import server/row_ids { Id }
 import server/verbs { Verbs }
 import ./access { Reels, Turn }
-import ./ledger { Entry, Kind, Receipt, Reel }
+import ./ledger { Entry, Event, Kind, Receipt, Reel, Refusal }
 import ./paper { Grammage }
 import ./plants
 import ./press { Press }
@@ -73,6 +73,36 @@ pub fn receive(
 
   _ = tx.insert_all(access.entries_for(turn), entries)
   added
+}
+
+// Records what happened to a reel, and returns the reel as it then is.
+pub fn record(edit tx: Tx, turn: Turn, id: Int, event: Event) -> StoredReel {
+  var stored = find(edit tx, turn.plant_id, id)
+  entries = stored.reel.record(event) catch refusal { fail explain(refusal) }
+  reel = stored.reel
+  tx.must_change("""
+    update {access.reels_for(turn)}
+    set diameter_mm = {reel.diameter_mm}, is_unopened = {reel.is_unopened},
+      remaining_g = {reel.remaining_g()}, remaining_mm = {reel.remaining_mm()}
+    where id = {id}
+    """)
+  _ = tx.insert_all(access.entries_for(turn), entry_rows(turn, stored, entries))
+  stored
+}
+
+fn explain(refusal: Refusal) -> error.Error {
+  match refusal {
+    :impossible_diameter => error.bad_request(
+      "the diameter has to be between the core's and the full reel's",
+      code: "impossible_diameter",
+    )
+    :stripping_adds_paper =>
+      error.conflict("the reel is already smaller than that", code: "stripping_adds_paper")
+    :already_opened => error.conflict(
+      "transit can only be blamed before anything else has happened to a reel",
+      code: "already_opened",
+    )
+  }
 }
 
 fn entry_rows(turn: Turn, stored: StoredReel, entries: [Entry]) -> List<NewEntry> {

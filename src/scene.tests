@@ -2,6 +2,7 @@
 // and clock.
 import json
 import keys { FakeKeys }
+import sql
 import server/db { Schema }
 import server/scenarios { Reply, TestClient, as_user }
 import server/test_db
@@ -88,3 +89,20 @@ pub fn Site.deliver(self, reels: [Text], order_id: Int? = none, day: Str = "2027
 }
 
 pub fn Site.show_reel(self, id: Int) -> Reply { @crew.get("{@path}/reels/{id}") }
+
+pub fn Site.strip(self, reel_id: Int, cause: Str, diameter_mm: Int) -> Reply {
+  body = json.object().put("cause", cause).put("diameter_mm", diameter_mm).finish()
+  @crew.post("{@path}/reels/{reel_id}/damage", body)
+}
+
+pub fn Site.measure(self, reel_id: Int, diameter_mm: Int) -> Reply {
+  @crew.post("{@path}/reels/{reel_id}/measurement", "\{\"diameter_mm\":{diameter_mm}}")
+}
+
+// Sends a write straight to the database, and returns true if the named rule refuses it.
+pub fn breaks_rule(rule: Str, write: Sql) -> Bool {
+  with db.Pool = db.new_pool(), db.Db = test_db.of_scene() {
+    _ = db.execute(db.unchecked(write)) catch e { return "{e.detail()}".contains(rule) }
+    false
+  }
+}

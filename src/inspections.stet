@@ -1,0 +1,35 @@
+// What's found on a reel while it's off the press: torn wrapping, its diameter, or that it's spent.
+import json { Json }
+import server/db { Tx }
+import server/http
+import server/verbs { Verbs }
+import ./access { Worker }
+import ./ledger { Cause, Diameter, Event }
+import ./reels { ReelView }
+
+pub fn add_routes(edit router: http.Router<Text>) {
+  router.change("POST /plants/:plant/reels/:id/damage", record_damage)
+  router.change("POST /plants/:plant/reels/:id/measurement", record_measurement)
+  router.change("POST /plants/:plant/reels/:id/scrap", scrap)
+}
+
+// The diameter is the reel's once the spoiled layers are off, and the same as before if none were.
+data Damage is Json { cause: Cause, diameter_mm: Diameter }
+data Measurement is Json { diameter_mm: Diameter }
+
+fn record_damage(worker: Worker, edit tx: Tx, id: Int, found: Damage) -> ReelView {
+  record(edit tx, worker, id, :stripped(found.cause, found.diameter_mm))
+}
+
+fn record_measurement(worker: Worker, edit tx: Tx, id: Int, found: Measurement) -> ReelView {
+  record(edit tx, worker, id, :measured(found.diameter_mm))
+}
+
+fn scrap(worker: Worker, edit tx: Tx, id: Int) -> ReelView {
+  record(edit tx, worker, id, :scrapped)
+}
+
+fn record(edit tx: Tx, worker: Worker, id: Int, event: Event) -> ReelView {
+  turn = worker.wait_for_turn(edit tx)
+  reels.record(edit tx, turn, id, event).view(turn.press)
+}

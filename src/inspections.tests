@@ -1,0 +1,58 @@
+import keys
+import tasks
+import server/scenarios { kill, start }
+import ./scene { Site, add_site, reel, with_server }
+
+with scenarios
+with Keys, KeyChecks = scene.test_keys()
+
+test "damage, a measurement and scrapping each move grams to their own kind" {
+  with_server(() => {
+    site = add_site()
+    _ = site.deliver([reel("A")])
+    expect site.strip(1, "transit", 1_090).int_at("remaining_g") == 1_413_720
+    expect site.strip(1, "pressroom", 700).int_at("remaining_g") == 576_000
+    expect site.measure(1, 500).int_at("remaining_mm") == 4_000_000
+    expect site.keeper.post("{site.path}/reels/1/scrap", "").int_at("remaining_g") == 0
+
+    kill()
+    start([])
+    shown = site.show_reel(1)
+    expect shown.int_at("account_g.transit_damage") == 26_280
+    expect shown.int_at("account_g.pressroom_damage") == 837_720
+    expect shown.int_at("account_g.unexplained") == 288_000
+    expect shown.int_at("account_g.stub") == 288_000
+  })
+}
+
+test "what can't have happened to a reel is refused" {
+  with_server(() => {
+    (site, other) = (add_site(), add_site("South"))
+    _ = site.deliver([reel("A")])
+    expect site.measure(1, 1_101).status() == 400 and site.measure(1, 99).status() == 400
+    expect site.strip(1, "storage", 1_000).status() == 200
+    expect site.strip(1, "storage", 1_001).contains("stripping_adds_paper")
+    expect site.strip(1, "transit", 900).contains("already_opened")
+    expect other.measure(1, 900).status() == 404
+    expect Site { ..site, crew: other.crew }.measure(1, 900).status() == 403
+    expect site.show_reel(1).int_at("diameter_mm") == 1_000
+  })
+}
+
+test "when several people report the same damage at once, it's counted once" {
+  with_server(() => {
+    site = add_site()
+    _ = site.deliver([reel("A")])
+    expect tasks.map_index(3, _ => site.strip(1, "storage", 700).status()) == [200, 200, 200]
+    expect site.show_reel(1).int_at("account_g.storage_damage") == 864_000
+  })
+}
+
+test "the database refuses to lose a gram, or to rewrite an entry" {
+  with_server(() => {
+    _ = add_site().deliver([reel("A")])
+    expect scene.breaks_rule("grams_add_up", "update reel set remaining_g = remaining_g - 1")
+    expect scene.breaks_rule("grams_add_up", "delete from entry where kind = 'core'")
+    expect scene.breaks_rule("entry_is_final", "update entry set kind = 'transit_damage'")
+  })
+}
