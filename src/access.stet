@@ -60,6 +60,7 @@ pub fn sees_money(caller: SignedIn<Text>) -> Bool { caller.role == Int(Role.purc
 // A storekeeper or a member of a crew, at the plant that the path names.
 pub check Worker { id: Int, plant_id: Int }
 pub check Storekeeper { pub readonly worker: Worker }
+pub check Crew { pub readonly worker: Worker }
 
 pub data InPlant { plant: Int }
 data Employment is Row { id: Int, role: Role, plant_id: Int? }
@@ -82,6 +83,13 @@ pub Storekeeper is verbs.Caller<Text> {
   checks = ["works at the plant", "storekeeper"]
   fn admit(take by: SignedIn<Text>, given: InPlant, edit tx: Tx) -> Storekeeper {
     Storekeeper { worker: admit_worker(edit tx, by, given.plant, [:storekeeper]) }
+  }
+}
+
+pub Crew is verbs.Caller<Text> {
+  checks = ["works at the plant", "crew"]
+  fn admit(take by: SignedIn<Text>, given: InPlant, edit tx: Tx) -> Crew {
+    Crew { worker: admit_worker(edit tx, by, given.plant, [:crew]) }
   }
 }
 
@@ -190,4 +198,27 @@ pub fn entries() -> sql.Rows<Entries> { Entries.rows().read_only() }
 
 pub fn entries_for(turn: Turn) -> Writable<Entries> {
   Entries.rows().restrict_to("plant_id = {turn.plant_id}")
+}
+
+pub type Editions {}
+Editions is tables.Shared { name = "edition" }
+
+pub Editions is row_ids.Table {
+  Key = Int
+  fn column() -> row_ids.Column { Editions.whole().ids_in("id") }
+}
+
+pub fn editions() -> sql.Rows<Editions> { Editions.rows().read_only() }
+
+pub fn editions_for(turn: Turn) -> Writable<Editions> {
+  Editions.rows().restrict_to("plant_id = {turn.plant_id}")
+}
+
+pub type Webs {}
+Webs is tables.Shared { name = "web" }
+
+pub fn webs() -> sql.Rows<Webs> { Webs.rows().read_only() }
+
+pub fn webs_for(turn: Turn) -> Writable<Webs> {
+  Webs.rows().restrict_to("plant_id = {turn.plant_id}")
 }

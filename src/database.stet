@@ -100,5 +100,35 @@ pub Migrations is db.Schema {
       "gross_g = remaining_g + (select coalesce(sum(grams), 0) from entry where reel_id = reel.id)",
     ),
     db_rules.on_update("entry_is_final", "entry", "false"),
+    db.step(
+      "create_edition_and_web",
+      """
+        create table edition (
+          id bigserial primary key,
+          plant_id bigint not null references plant,
+          night date not null,
+          name text not null,
+          pages bigint not null,
+          copies bigint not null,
+          spare_copies bigint not null,
+          status text not null,
+          unique (plant_id, id));
+        create unique index edition_named_once on edition (plant_id, night, name)
+          where status <> 'closed';
+        create index edition_by_night on edition (plant_id, night, id);
+        create index edition_by_status on edition (plant_id, status);
+        create table web (
+          id bigserial primary key,
+          plant_id bigint not null,
+          edition_id bigint not null,
+          width_mm bigint not null,
+          pages bigint not null,
+          good_copies bigint not null default 0,
+          needed_mm bigint not null,
+          foreign key (plant_id, edition_id) references edition (plant_id, id),
+          unique (plant_id, id));
+        create index web_by_edition on web (edition_id, id)
+        """,
+    ),
   ]
 }

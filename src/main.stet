@@ -13,6 +13,7 @@ import ./accounts
 import ./conversion
 import ./database
 import ./deliveries
+import ./editions
 import ./inspections
 import ./orders
 import ./plants
@@ -26,6 +27,7 @@ fn add_routes(edit router: http.Router<Text>) {
   deliveries.add_routes(edit router)
   reels.add_routes(edit router)
   inspections.add_routes(edit router)
+  editions.add_routes(edit router)
   router.health("/healthz", () => true)
 }
 

@@ -38,3 +38,42 @@ pub fn Press.pages_from(self, length: Length, width: Width) -> Int? {
 pub fn Press.length_for(self, pages: PageCount, width: Width) -> Length? {
   pages.ceil_div(try @pages_on_web(width)) * @cutoff_mm
 }
+
+// Each leaf has two sides, so the number is even.
+pub type EditionPages = Int where 2 <= it <= 200 and it % 2 == 0
+
+// Returns the width of each web that an edition runs on. They're full, but for a narrower last one.
+pub fn Press.web_widths(self, pages: EditionPages) -> List<Width> {
+  claim 2 * result.sum() == pages * @page_width_mm
+  claim every width in result { @pages_on_web(width) is not none }
+
+  var widths = List<Width>(), leaves = pages / 2
+  while leaves > 0 {
+    invariant 2 * widths.sum() + 2 * leaves * @page_width_mm == pages * @page_width_mm
+
+    across = min(leaves, @pages_across)
+    widths.push(across * @page_width_mm)
+    leaves -= across
+  }
+
+  widths
+}
+
+pub type Copies = Int where 0 <= it <= 10_000_000
+
+// Returns the length that a web still has to run: the copies that are wanted, and what's left of
+// the spare ones that were allowed for spoilage.
+pub fn Press.length_to_run(
+  self,
+  wanted: Copies,
+  spare: Copies,
+  good: Size,
+  spoiled: Size,
+) -> Length {
+  claim result >= (wanted - good) * @cutoff_mm
+  claim result
+    == if good >= wanted { 0 } else { (wanted - good + max(spare - spoiled, 0)) * @cutoff_mm }
+
+  if good >= wanted { return 0 }
+  (wanted - good + max(spare - spoiled, 0)) * @cutoff_mm
+}

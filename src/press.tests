@@ -13,3 +13,11 @@ test "the length for some pages is the shortest that gives them" (press: Press, 
     expect press.pages_from(length - 1, width) is some(fewer) and fewer < pages
   }
 }
+
+expect sample.web_widths(2) == [400]
+expect sample.web_widths(16) == [1_600, 1_600]
+expect sample.web_widths(22) == [1_600, 1_600, 1_200]
+
+expect sample.length_to_run(1_000, spare: 50, good: 0, spoiled: 0) == 525_000
+expect sample.length_to_run(1_000, spare: 50, good: 900, spoiled: 80) == 50_000
+expect sample.length_to_run(1_000, spare: 50, good: 1_000, spoiled: 0) == 0

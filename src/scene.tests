@@ -106,3 +106,11 @@ pub fn breaks_rule(rule: Str, write: Sql) -> Bool {
     false
   }
 }
+
+// The edition has no spare copies, so each of its webs needs half a meter for each copy.
+pub fn Site.schedule(self, name: Str, pages: Int, copies: Int, night: Str = "2027-03-01") -> Reply {
+  body = json.object().put("name", name).put("night", night).put("pages", pages)
+  @crew.post("{@path}/editions", body.put("copies", copies).put("spare_copies", 0).finish())
+}
+
+pub fn Site.show_edition(self, id: Int) -> Reply { @crew.get("{@path}/editions/{id}") }

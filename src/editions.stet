@@ -1,0 +1,133 @@
+// The editions that a plant prints. Each runs on one or more webs at once, and every web puts its
+// pages in every copy.
+import error
+import format
+import json { Json }
+import sql { Row }
+import time { Date }
+import server/db { Page, Tx }
+import server/http { Created, SignedIn }
+import server/row
+import server/row_ids { Id }
+import server/verbs { Verbs }
+import ./access { Crew, Editions }
+import ./plants
+import ./press { Copies, EditionPages }
+import ./wire { Day, Name, Paging }
+
+pub fn add_routes(edit router: http.Router<Text>) {
+  router.query("GET /plants/:plant/editions", list_editions)
+  router.query("GET /plants/:plant/editions/:id", show_edition)
+  router.change("POST /plants/:plant/editions", add_edition)
+  router.change("POST /plants/:plant/editions/:id/close", close_edition)
+}
+
+pub type Status = scheduled | closed
+pub Status is Json
+pub Status is Row
+
+pub data Edition is Json, Row {
+  id: Id<Editions>,
+  night: Date,
+  name: Text,
+  pages: Int,
+  copies: Copies,
+  spare_copies: Copies,
+  status: Status,
+}
+
+pub data Web is Json, Row {
+  id: Int,
+  edition_id: Int,
+  width_mm: Int,
+  pages: Int,
+  good_copies: Int,
+  needed_mm: Int,
+}
+
+pub data EditionView is Json { edition: format.Flat<Edition>, webs: List<Web> }
+
+pub fn find(edit tx: Tx, plant_id: Int, id: Int) -> Edition {
+  tx.find<Edition>(access.editions().where("plant_id = {plant_id}"), id)
+    else fail error.not_found("this plant has no such edition")
+}
+
+fn view(edit tx: Tx, plant_id: Int, id: Int) -> EditionView {
+  edition = find(edit tx, plant_id, id)
+  webs = tx.all<Web>("select * from {access.webs()} where edition_id = {id} order by id")
+  EditionView { edition: format.Flat(edition), webs }
+}
+
+fn show_edition(_: SignedIn<Text>, edit tx: Tx, plant: Int, id: Int) -> EditionView {
+  view(edit tx, plant, id)
+}
+
+data Filter is http.Query { night: Day?, status: Status? }
+
+fn list_editions(
+  _: SignedIn<Text>,
+  edit tx: Tx,
+  plant: Int,
+  filter: Filter,
+  paging: Paging,
+) -> Page<Edition> {
+  _ = plants.find(edit tx, plant)
+  var rows = access.editions().where("plant_id = {plant}")
+  if filter.night is some(night) { rows = rows.where("night = {night}") }
+  if filter.status is some(status) { rows = rows.where("status = {status}") }
+  tx.page<Edition>(rows, "id desc", paging.page())
+}
+
+const default_spare_percent = 3
+const max_editions_a_night = 200
+
+type PrintOrder = Copies where it >= 1
+
+data NewEdition is Json {
+  night: Day,
+  name: Name,
+  pages: EditionPages,
+  copies: PrintOrder,
+  spare_copies: Copies?,
+}
+
+data NewWeb is Row { plant_id: Int, edition_id: Int, width_mm: Int, pages: Int, needed_mm: Int }
+
+fn add_edition(crew: Crew, edit tx: Tx, new: NewEdition) -> Created<EditionView> {
+  turn = crew.worker.wait_for_turn(edit tx)
+  others = tx.all<Text>("""
+    select name from {access.editions()}
+    where plant_id = {turn.plant_id} and night = {new.night} and status <> 'closed'
+    """)
+  if others.has(new.name) {
+    fail error.conflict("that night has an edition with that name", code: "name_taken")
+  }
+
+  if others.size >= max_editions_a_night {
+    fail error.conflict("a night can have {max_editions_a_night} editions", code: "night_full")
+  }
+
+  spare = new.spare_copies else (new.copies * default_spare_percent).ceil_div(100)
+  id = row.required(tx.execute_one<Int>("""
+    insert into {access.editions_for(turn)} (plant_id, night, name, pages, copies, spare_copies, status)
+    values ({turn.plant_id}, {new.night}, {new.name}, {new.pages}, {new.copies}, {spare}, 'scheduled')
+    returning id
+    """))
+  webs = turn.press.web_widths(new.pages).map(width_mm => NewWeb {
+    plant_id: turn.plant_id,
+    edition_id: id,
+    width_mm,
+    pages: turn.press.pages_on_web(width_mm) else panic("the press runs its own webs"),
+    needed_mm: turn.press.length_to_run(new.copies, spare, good: 0, spoiled: 0),
+  })
+
+  _ = tx.insert_all(access.webs_for(turn), webs)
+  Created(view(edit tx, turn.plant_id, id))
+}
+
+// This is for an edition that's canceled, or stopped before all of its copies were printed.
+fn close_edition(crew: Crew, edit tx: Tx, id: Int) -> EditionView {
+  turn = crew.worker.wait_for_turn(edit tx)
+  tx.must_change("update {access.editions_for(turn)} set status = 'closed' where id = {id}")
+  view(edit tx, turn.plant_id, id)
+}

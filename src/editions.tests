@@ -1,0 +1,43 @@
+import keys
+import server/scenarios
+import ./scene { Site, add_site, with_server }
+
+with scenarios
+with Keys, KeyChecks = scene.test_keys()
+
+test "an edition's pages decide its webs, and its copies their length" {
+  with_server(() => {
+    site = add_site()
+    body = `{"night":"2027-03-01","name":"Coast","pages":20,"copies":10000}`
+    added = site.crew.post("{site.path}/editions", body)
+    expect added.int_at("spare_copies") == 300 and added.int_at("webs.size") == 3
+    expect added.int_at("webs.1.width_mm") == 1_600 and added.int_at("webs.1.pages") == 8
+    expect added.int_at("webs.2.width_mm") == 800 and added.int_at("webs.2.pages") == 4
+    expect added.int_at("webs.2.needed_mm") == 5_150_000
+    expect site.show_edition(1).body == added.body
+  })
+}
+
+test "an edition needs even pages, some copies, a real night and the plant's crew" {
+  with_server(() => {
+    site = add_site()
+    expect site.schedule("Coast", pages: 7, copies: 100).status() == 400
+    expect site.schedule("Coast", pages: 8, copies: 0).status() == 400
+    expect site.schedule("Coast", pages: 8, copies: 1, night: "0000-01-01").status() == 400
+    expect site.schedule("Coast", pages: 8, copies: 1, night: "9999-12-31").status() == 201
+    expect Site { ..site, crew: site.keeper }.schedule("Coast", 8, 100).status() == 403
+  })
+}
+
+test "a name is used once a night, until its edition is closed" {
+  with_server(() => {
+    (site, other) = (add_site(), add_site("South"))
+    _ = site.schedule("Coast", 8, 100)
+    expect site.schedule("Coast", 16, 100).status() == 409
+    expect other.crew.post("{other.path}/editions/1/close", "").status() == 404
+    expect site.crew.post("{site.path}/editions/1/close", "").text_at("status") == "closed"
+    expect site.schedule("Coast", 16, 100).status() == 201
+    listed = site.keeper.get("{site.path}/editions?night=2027-03-01&status=scheduled")
+    expect listed.int_at("items.size") == 1 and listed.int_at("items.0.pages") == 16
+  })
+}
