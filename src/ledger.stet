@@ -3,13 +3,20 @@
 import json { Json }
 import sql { Row }
 import ./paper { Width }
+import ./press { Copies, Cutoff }
 
 pub type Kind =
+  | good_copies
   | wrapper
   | core
   | transit_damage
   | storage_damage
   | pressroom_damage
+  | startup
+  | reel_change
+  | web_break
+  | print_fault
+  | paper_fault
   | stub
   | unexplained
 
@@ -82,13 +89,57 @@ pub table Cause | kind: Kind {
 
 pub Cause is Json
 
+pub data Spoiled is Json, Row {
+  startup: Copies = 0,
+  reel_change: Copies = 0,
+  web_break: Copies = 0,
+  print_fault: Copies = 0,
+  paper_fault: Copies = 0,
+}
+
+pub fn Spoiled.total(self) -> Size {
+  @startup + @reel_change + @web_break + @print_fault + @paper_fault
+}
+
+// The copies that were printed while a reel was mounted.
+pub data Run { cutoff_mm: Cutoff, good_copies: Copies, spoiled: Spoiled }
+
+// Copies are weighed by their own reel's paper, so a heavy reel doesn't look like a loss.
+fn Receipt.weigh_run(self, run: Run) -> List<Entry> {
+  claim if succeeds {
+    result.all(entry => entry.grams > 0 and entry.kind is not :transit_damage)
+  }
+
+  // A label's length may be a little short, but a tenth more than it says is a typing mistake.
+  if (run.good_copies + run.spoiled.total()) * run.cutoff_mm * 10 > @length_mm * 11 {
+    fail Refusal.too_many_copies
+  }
+
+  counts: List<(Kind, Copies)> = [
+    (:good_copies, run.good_copies),
+    (:startup, run.spoiled.startup),
+    (:reel_change, run.spoiled.reel_change),
+    (:web_break, run.spoiled.web_break),
+    (:print_fault, run.spoiled.print_fault),
+    (:paper_fault, run.spoiled.paper_fault),
+  ]
+  counts
+    .map(((kind, copies)) => Entry {
+      kind,
+      grams: copies * run.cutoff_mm * @paper_g() / @length_mm,
+    })
+    .filter(entry => entry.grams > 0)
+}
+
 // Each diameter is the reel's after the event.
 pub type Event =
   | stripped(cause: Cause, diameter: Diameter)
   | measured(diameter: Diameter)
   | scrapped
+  | mounted
+  | dismounted(run: Run, diameter: Diameter)
 
-pub type Refusal = impossible_diameter | stripping_adds_paper | already_opened
+pub type Refusal = impossible_diameter | stripping_adds_paper | already_opened | too_many_copies
 
 pub fn Reel.record(edit self, event: Event) -> List<Entry> {
   // No gram appears or disappears.
@@ -109,6 +160,7 @@ pub fn Reel.record(edit self, event: Event) -> List<Entry> {
     event is :stripped(:transit, _) and old @is_unopened and not @is_unopened
   }
 
+  claim if event is :mounted { not @is_unopened }
   claim if @is_unopened { old @is_unopened and @diameter_mm == old @diameter_mm }
 
   match event {
@@ -122,6 +174,15 @@ pub fn Reel.record(edit self, event: Event) -> List<Entry> {
       [Entry { kind: :unexplained, grams }]
     }
     :scrapped => [Entry { kind: :stub, grams: @open_to(@receipt.core_diameter_mm) }]
+    :mounted => {
+      @is_unopened = false
+      []
+    }
+    :dismounted(run, diameter) => {
+      counted = @receipt.weigh_run(run)
+      unexplained_g = @open_to(diameter) - counted.sum(entry => entry.grams)
+      counted + [Entry { kind: :unexplained, grams: unexplained_g }]
+    }
   }
 }
 

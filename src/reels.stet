@@ -102,6 +102,10 @@ fn explain(refusal: Refusal) -> error.Error {
       "transit can only be blamed before anything else has happened to a reel",
       code: "already_opened",
     )
+    :too_many_copies => error.bad_request(
+      "the whole reel wasn't long enough for that many copies",
+      code: "too_many_copies",
+    )
   }
 }
 
