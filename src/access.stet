@@ -222,3 +222,14 @@ pub fn webs() -> sql.Rows<Webs> { Webs.rows().read_only() }
 pub fn webs_for(turn: Turn) -> Writable<Webs> {
   Webs.rows().restrict_to("plant_id = {turn.plant_id}")
 }
+
+pub type Mountings {}
+Mountings is tables.Shared { name = "mounting" }
+
+pub fn mountings() -> sql.Rows<Mountings> { Mountings.rows().read_only() }
+
+pub fn mountings_for(turn: Turn) -> Writable<Mountings> {
+  Mountings.rows().restrict_to("plant_id = {turn.plant_id}")
+}
+
+pub fn current_mountings() -> sql.Rows<Mountings> { mountings().where("dismounted_at is null") }

@@ -130,5 +130,29 @@ pub Migrations is db.Schema {
         create index web_by_edition on web (edition_id, id)
         """,
     ),
+    db.step(
+      "create_mounting",
+      """
+        create table mounting (
+          id bigserial primary key,
+          plant_id bigint not null,
+          reel_id bigint not null,
+          web_id bigint not null,
+          mounted_at timestamptz not null default now(),
+          dismounted_at timestamptz,
+          good_copies bigint not null default 0,
+          startup bigint not null default 0,
+          reel_change bigint not null default 0,
+          web_break bigint not null default 0,
+          print_fault bigint not null default 0,
+          paper_fault bigint not null default 0,
+          foreign key (plant_id, reel_id) references reel (plant_id, id),
+          foreign key (plant_id, web_id) references web (plant_id, id));
+        create index mounting_by_reel on mounting (reel_id);
+        create index mounting_by_web on mounting (web_id);
+        create unique index reel_on_one_web on mounting (reel_id) where dismounted_at is null;
+        create unique index web_has_one_reel on mounting (web_id) where dismounted_at is null
+        """,
+    ),
   ]
 }

@@ -10,7 +10,7 @@ import server/http { Created, SignedIn }
 import server/row
 import server/row_ids { Id }
 import server/verbs { Verbs }
-import ./access { Crew, Editions }
+import ./access { Crew, Editions, Turn }
 import ./plants
 import ./press { Copies, EditionPages }
 import ./wire { Day, Name, Paging }
@@ -22,7 +22,7 @@ pub fn add_routes(edit router: http.Router<Text>) {
   router.change("POST /plants/:plant/editions/:id/close", close_edition)
 }
 
-pub type Status = scheduled | closed
+pub type Status = scheduled | printed | closed
 pub Status is Json
 pub Status is Row
 
@@ -52,10 +52,37 @@ pub fn find(edit tx: Tx, plant_id: Int, id: Int) -> Edition {
     else fail error.not_found("this plant has no such edition")
 }
 
+pub fn find_web(edit tx: Tx, plant_id: Int, id: Int) -> Web {
+  tx.find<Web>(access.webs().where("plant_id = {plant_id}"), id)
+    else fail error.not_found("this plant has no such web")
+}
+
+// Stores all that a web has run so far. Its edition is printed once no web has more to run.
+pub fn set_progress(edit tx: Tx, turn: Turn, web_id: Int, good: Size, spoiled: Size) {
+  edition = find(edit tx, turn.plant_id, find_web(edit tx, turn.plant_id, web_id).edition_id)
+  needed_mm = turn.press.length_to_run(edition.copies, edition.spare_copies, good, spoiled)
+  tx.must_change("""
+    update {access.webs_for(turn)} set good_copies = {good}, needed_mm = {needed_mm}
+    where id = {web_id}
+    """)
+  if edition.status is :closed { return }
+
+  if webs_of(edit tx, edition.id.value).all(web => web.needed_mm == 0) {
+    set_status(edit tx, turn, edition.id.value, :printed)
+  }
+}
+
+fn set_status(edit tx: Tx, turn: Turn, id: Int, status: Status) {
+  tx.must_change("update {access.editions_for(turn)} set status = {status} where id = {id}")
+}
+
+fn webs_of(edit tx: Tx, id: Int) -> List<Web> {
+  tx.all<Web>("select * from {access.webs()} where edition_id = {id} order by id")
+}
+
 fn view(edit tx: Tx, plant_id: Int, id: Int) -> EditionView {
   edition = find(edit tx, plant_id, id)
-  webs = tx.all<Web>("select * from {access.webs()} where edition_id = {id} order by id")
-  EditionView { edition: format.Flat(edition), webs }
+  EditionView { edition: format.Flat(edition), webs: webs_of(edit tx, id) }
 }
 
 fn show_edition(_: SignedIn<Text>, edit tx: Tx, plant: Int, id: Int) -> EditionView {
@@ -128,6 +155,13 @@ fn add_edition(crew: Crew, edit tx: Tx, new: NewEdition) -> Created<EditionView>
 // This is for an edition that's canceled, or stopped before all of its copies were printed.
 fn close_edition(crew: Crew, edit tx: Tx, id: Int) -> EditionView {
   turn = crew.worker.wait_for_turn(edit tx)
-  tx.must_change("update {access.editions_for(turn)} set status = 'closed' where id = {id}")
+  _ = find(edit tx, turn.plant_id, id)
+  web_ids = webs_of(edit tx, id).map(web => web.id)
+  mounted = tx.all<Int>("select id from {access.current_mountings()} where web_id = any({web_ids})")
+  if not mounted.is_empty() {
+    fail error.conflict("dismount its reels first", code: "mounted")
+  }
+
+  set_status(edit tx, turn, id, :closed)
   view(edit tx, turn.plant_id, id)
 }

@@ -31,5 +31,8 @@ fn scrap(worker: Worker, edit tx: Tx, id: Int) -> ReelView {
 
 fn record(edit tx: Tx, worker: Worker, id: Int, event: Event) -> ReelView {
   turn = worker.wait_for_turn(edit tx)
+
+  // Paper that has run since the reel was mounted would be taken for damage or a loss.
+  reels.require_off_press(edit tx, turn.plant_id, id)
   reels.record(edit tx, turn, id, event).view(turn.press)
 }

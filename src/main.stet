@@ -15,6 +15,7 @@ import ./database
 import ./deliveries
 import ./editions
 import ./inspections
+import ./mountings
 import ./orders
 import ./plants
 import ./reels
@@ -28,6 +29,7 @@ fn add_routes(edit router: http.Router<Text>) {
   reels.add_routes(edit router)
   inspections.add_routes(edit router)
   editions.add_routes(edit router)
+  mountings.add_routes(edit router)
   router.health("/healthz", () => true)
 }
 

@@ -75,6 +75,15 @@ pub fn receive(
   added
 }
 
+pub fn require_off_press(edit tx: Tx, plant_id: Int, id: Int) {
+  mounting = tx.one<Int>(
+    "select id from {access.current_mountings()} where plant_id = {plant_id} and reel_id = {id}"
+  )
+  if mounting is not none {
+    fail error.conflict("that reel is on the press", code: "mounted")
+  }
+}
+
 // Records what happened to a reel, and returns the reel as it then is.
 pub fn record(edit tx: Tx, turn: Turn, id: Int, event: Event) -> StoredReel {
   var stored = find(edit tx, turn.plant_id, id)

@@ -114,3 +114,13 @@ pub fn Site.schedule(self, name: Str, pages: Int, copies: Int, night: Str = "202
 }
 
 pub fn Site.show_edition(self, id: Int) -> Reply { @crew.get("{@path}/editions/{id}") }
+
+pub fn Site.mount(self, reel_id: Int, web_id: Int) -> Reply {
+  body = json.object().put("reel_id", reel_id).put("web_id", web_id).finish()
+  @crew.post("{@path}/mountings", body)
+}
+
+pub fn Site.dismount(self, id: Int, diameter_mm: Int, good: Int, spoiled: Str = `{}`) -> Reply {
+  body = "\{\"diameter_mm\":{diameter_mm},\"good_copies\":{good},\"spoiled\":{spoiled}}"
+  @crew.post("{@path}/mountings/{id}/dismount", body)
+}

@@ -1,0 +1,86 @@
+import keys
+import tasks
+import server/scenarios
+import ./scene { Site, add_site, reel, with_server }
+
+with scenarios
+with Keys, KeyChecks = scene.test_keys()
+
+// Reels 1 and 2 and web 1 are full width, and reel 3 and web 2 are half.
+fn site_with_edition() -> Site {
+  site = add_site()
+  _ = site.deliver([reel("A"), reel("B"), reel("C", width_mm: 800)])
+  _ = site.schedule("Coast", pages: 12, copies: 31_000)
+  site
+}
+
+test "a run goes into its reel's account, and the edition is printed when every web is" {
+  with_server(() => {
+    site = site_with_edition()
+    expect site.mount(1, web_id: 1).status() == 201 and site.mount(3, web_id: 2).status() == 201
+    expect site.crew.get("{site.path}/mountings?on_press=true").int_at("items.size") == 2
+    expect site.dismount(1, 500, good: 31_000, spoiled: `{"startup":900}`).status() == 200
+
+    shown = site.show_reel(1)
+    expect shown.int_at("account_g.good_copies") == 1_116_000
+    expect shown.int_at("account_g.startup") == 32_400
+    expect shown.int_at("account_g.unexplained") == 3_600
+    expect shown.int_at("account_g.remaining") == 288_000
+
+    _ = site.dismount(2, 700, good: 24_000)
+    edition = site.show_edition(1)
+    expect edition.text_at("status") != "printed"
+      and edition.int_at("webs.1.needed_mm") == 3_500_000
+    _ = site.dismount(site.mount(3, web_id: 2).int_at("id"), 530, good: 7_000)
+    expect site.show_edition(1).text_at("status") == "printed"
+  })
+}
+
+test "a reel needs paper, a free web of its width and an open edition" {
+  with_server(() => {
+    site = site_with_edition()
+    expect site.mount(3, web_id: 1).contains("wrong_width")
+    expect site.mount(1, web_id: 9).status() == 404
+    _ = site.mount(1, web_id: 1)
+    expect site.mount(2, web_id: 1).contains("web_in_use")
+    _ = site.dismount(1, 100, good: 0)
+    expect site.mount(1, web_id: 1).contains("empty")
+    _ = site.crew.post("{site.path}/editions/1/close", "")
+    expect site.mount(2, web_id: 1).contains("closed")
+  })
+}
+
+test "a mounted reel isn't inspected, and transit isn't blamed for it afterward" {
+  with_server(() => {
+    site = site_with_edition()
+    _ = site.mount(1, web_id: 1)
+    expect site.measure(1, 900).status() == 409 and site.strip(1, "pressroom", 900).status() == 409
+    expect site.crew.post("{site.path}/editions/1/close", "").status() == 409
+    expect site.dismount(1, 1_100, good: 310_000).contains("too_many_copies")
+    expect site.dismount(1, 1_100, good: 0).status() == 200
+    expect site.strip(1, "transit", 900).contains("already_opened")
+  })
+}
+
+test "when crews race, a reel goes on one web and comes off once" {
+  with_server(() => {
+    site = site_with_edition()
+    _ = site.schedule("Hills", pages: 8, copies: 1_000)
+    mounts = tasks.map_index(2, at => site.mount(1, web_id: [1, 3][at]).status())
+    expect mounts.sorted() == [201, 409]
+    expect tasks.map_index(2, _ => site.dismount(1, 700, good: 1_000).status()).sorted()
+      == [200, 409]
+    expect site.show_reel(1).int_at("account_g.good_copies") == 36_000
+  })
+}
+
+test "a report that's sent again after a lost reply counts once" {
+  with_server(() => {
+    site = site_with_edition()
+    _ = site.mount(1, web_id: 1)
+    retrying = Site { ..site, crew: site.crew.with_header("idempotency-key", "k") }
+    _ = simulate(only: [:lost_reply], () => retrying.dismount(1, 700, good: 1_000))
+    expect retrying.dismount(1, 700, good: 1_000).status() == 200
+    expect site.show_reel(1).int_at("account_g.good_copies") == 36_000
+  })
+}
