@@ -233,3 +233,21 @@ pub fn mountings_for(turn: Turn) -> Writable<Mountings> {
 }
 
 pub fn current_mountings() -> sql.Rows<Mountings> { mountings().where("dismounted_at is null") }
+
+pub type Assignments {}
+Assignments is tables.Shared { name = "assignment" }
+
+pub fn assignments() -> sql.Rows<Assignments> { Assignments.rows().read_only() }
+
+pub fn assignments_for(turn: Turn) -> Writable<Assignments> {
+  Assignments.rows().restrict_to("plant_id = {turn.plant_id}")
+}
+
+pub type Shortages {}
+Shortages is tables.Shared { name = "shortage" }
+
+pub fn shortages() -> sql.Rows<Shortages> { Shortages.rows().read_only() }
+
+pub fn shortages_for(turn: Turn) -> Writable<Shortages> {
+  Shortages.rows().restrict_to("plant_id = {turn.plant_id}")
+}

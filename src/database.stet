@@ -154,5 +154,48 @@ pub Migrations is db.Schema {
         create unique index web_has_one_reel on mounting (web_id) where dismounted_at is null
         """,
     ),
+    db.step(
+      "create_assignment_and_shortage",
+      """
+        create table assignment (
+          id bigserial primary key,
+          plant_id bigint not null,
+          web_id bigint not null,
+          reel_id bigint not null,
+          length_mm bigint not null check (length_mm > 0),
+          foreign key (plant_id, web_id) references web (plant_id, id),
+          foreign key (plant_id, reel_id) references reel (plant_id, id),
+          unique (web_id, reel_id));
+        create index assignment_by_plant on assignment (plant_id);
+        create index assignment_by_reel on assignment (reel_id);
+        create table shortage (
+          plant_id bigint not null,
+          web_id bigint primary key,
+          missing_mm bigint not null,
+          foreign key (plant_id, web_id) references web (plant_id, id))
+        """,
+    ),
+    db_rules.always(
+      "assigned_width_fits",
+      "assignment",
+      """
+        (select width_mm from reel where id = assignment.reel_id)
+          = (select width_mm from web where id = assignment.web_id)
+        """,
+    ),
+    db_rules.always(
+      "assigned_length_is_enough",
+      "web",
+      """
+        (select coalesce(sum(length_mm), 0) from assignment where web_id = web.id)
+          = case (select status from edition where id = web.edition_id)
+            when 'assigned' then needed_mm else 0 end
+        """,
+    ),
+    db_rules.always(
+      "assigned_paper_exists",
+      "reel",
+      "remaining_mm >= (select coalesce(sum(length_mm), 0) from assignment where reel_id = reel.id)",
+    ),
   ]
 }

@@ -13,6 +13,7 @@ import ./access { Deliveries, Storekeeper }
 import ./ledger { Diameter, Receipt, ReelLength, ReelWeight }
 import ./orders
 import ./paper { Grammage, Width }
+import ./planning
 import ./plants
 import ./reels { ReelView }
 import ./terms
@@ -99,6 +100,7 @@ fn receive(keeper: Storekeeper, edit tx: Tx, new: NewDelivery) -> Created<Receiv
     returning *
     """))
   added = reels.receive(edit tx, turn, delivery.id.value, receipts)
+  planning.refresh(edit tx, turn)
   Created(Received {
     delivery: format.Flat(delivery),
     reels: added.map(stored => stored.view(turn.press)),

@@ -5,6 +5,7 @@ import server/http
 import server/verbs { Verbs }
 import ./access { Worker }
 import ./ledger { Cause, Diameter, Event }
+import ./planning
 import ./reels { ReelView }
 
 pub fn add_routes(edit router: http.Router<Text>) {
@@ -34,5 +35,7 @@ fn record(edit tx: Tx, worker: Worker, id: Int, event: Event) -> ReelView {
 
   // Paper that has run since the reel was mounted would be taken for damage or a loss.
   reels.require_off_press(edit tx, turn.plant_id, id)
-  reels.record(edit tx, turn, id, event).view(turn.press)
+  stored = reels.record(edit tx, turn, id, event)
+  planning.refresh(edit tx, turn)
+  stored.view(turn.press)
 }

@@ -9,6 +9,7 @@ import server/verbs { Verbs }
 import ./access { Crew, Turn }
 import ./editions
 import ./ledger { Diameter, Run, Spoiled }
+import ./planning
 import ./plants
 import ./press { Copies }
 import ./reels
@@ -49,11 +50,13 @@ fn list_mountings(
 
 data NewMounting is Json { reel_id: Int, web_id: Int }
 
+// The reel needn't be one that was assigned. The plan follows what the crew really did.
 fn mount(crew: Crew, edit tx: Tx, new: NewMounting) -> Created<Mounting> {
   turn = crew.worker.wait_for_turn(edit tx)
   reel = reels.find(edit tx, turn.plant_id, new.reel_id).reel
   web = editions.find_web(edit tx, turn.plant_id, new.web_id)
-  if editions.find(edit tx, turn.plant_id, web.edition_id).status is :closed {
+  status = editions.find(edit tx, turn.plant_id, web.edition_id).status
+  if status is :closed {
     fail error.conflict("that edition is closed", code: "closed")
   }
 
@@ -70,6 +73,10 @@ fn mount(crew: Crew, edit tx: Tx, new: NewMounting) -> Created<Mounting> {
     """)
     else fail error.conflict("that web already has a reel", code: "web_in_use")
   _ = reels.record(edit tx, turn, new.reel_id, :mounted)
+
+  // An edition that goes on the press unplanned needs its reels now.
+  if status is :scheduled { editions.set_status(edit tx, turn, web.edition_id, :short) }
+  planning.refresh(edit tx, turn)
   Created(mounting)
 }
 
@@ -110,5 +117,6 @@ fn save_counts(edit tx: Tx, turn: Turn, id: Int, run: Run) -> Mounting {
   good = on_web.sum(mounting => Int(mounting.good_copies))
   spoiled = on_web.sum(mounting => mounting.spoiled.total())
   editions.set_progress(edit tx, turn, saved.web_id, good, spoiled)
+  planning.refresh(edit tx, turn)
   saved
 }

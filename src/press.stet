@@ -77,3 +77,11 @@ pub fn Press.length_to_run(
   if good >= wanted { return 0 }
   (wanted - good + max(spare - spoiled, 0)) * @cutoff_mm
 }
+
+// Returns the part of a reel's length that can become whole copies.
+pub fn Press.usable_length(self, remaining: Length) -> Length {
+  claim result % @cutoff_mm == 0
+  claim result <= max(remaining - @stub_mm, 0) < result + @cutoff_mm
+
+  max(remaining - @stub_mm, 0) / @cutoff_mm * @cutoff_mm
+}

@@ -21,3 +21,5 @@ expect sample.web_widths(22) == [1_600, 1_600, 1_200]
 expect sample.length_to_run(1_000, spare: 50, good: 0, spoiled: 0) == 525_000
 expect sample.length_to_run(1_000, spare: 50, good: 900, spoiled: 80) == 50_000
 expect sample.length_to_run(1_000, spare: 50, good: 1_000, spoiled: 0) == 0
+
+expect sample.usable_length(101_499) == 1_000 and sample.usable_length(99_000) == 0

@@ -124,3 +124,7 @@ pub fn Site.dismount(self, id: Int, diameter_mm: Int, good: Int, spoiled: Str = 
   body = "\{\"diameter_mm\":{diameter_mm},\"good_copies\":{good},\"spoiled\":{spoiled}}"
   @crew.post("{@path}/mountings/{id}/dismount", body)
 }
+
+pub fn Site.plan(self, night: Str = "2027-03-01") -> Reply {
+  @keeper.post("{@path}/nights/{night}/plan", "")
+}

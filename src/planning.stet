@@ -1,0 +1,125 @@
+// Keeps a plant's stored assignments in step with its reels and its editions.
+import sql { Row }
+import server/db { Tx }
+import ./access { Turn }
+import ./allocation { Plan }
+import ./editions { Status, Web }
+import ./paper { Length }
+
+data Assignment is Row { plant_id: Int, web_id: Int, reel_id: Int, length_mm: Int }
+data Shortage is Row { plant_id: Int, web_id: Int, missing_mm: Int }
+data Mounted is Row { web_id: Int, reel_id: Int }
+data Waiting is Row { id: Int, status: Status }
+data InStock is Row { id: Int, width_mm: Int, remaining_mm: Length }
+
+// Assigns reels afresh to every edition that has been planned and still has copies to print. Call
+// it at the end of any change to a plant's reels or editions. The database refuses a commit that
+// leaves an assignment wrong.
+pub fn refresh(edit tx: Tx, turn: Turn) {
+  plant_id = turn.plant_id
+  waiting = load_waiting(edit tx, plant_id)
+  webs = editions.webs_of(edit tx, waiting.map(edition => edition.id))
+  mounted =
+    tx.all<Mounted>("select * from {access.current_mountings()} where plant_id = {plant_id}")
+  before = tx.all<Assignment>(
+    "select * from {access.assignments()} where plant_id = {plant_id} order by id"
+  ).group_by(assignment => assignment.web_id)
+
+  var plan = Plan.new(load_stock(edit tx, turn, webs, mounted))
+  demands = demands_by_edition(webs, plan.stock, mounted, before)
+  var shortages = List<Shortage>()
+  for edition in waiting {
+    lacking = plan.add_edition(demands.get(edition.id) else panic("an edition has a web"))
+    status: Status = if lacking.is_empty() { :assigned } else { :short }
+    if status != edition.status { editions.set_status(edit tx, turn, edition.id, status) }
+    for each in lacking {
+      shortages.push(Shortage { plant_id, web_id: each.web_id, missing_mm: each.missing_mm })
+    }
+  }
+
+  after = plan.shares.map(share => Assignment {
+    plant_id,
+    web_id: share.web_id,
+    reel_id: plan.stock[share.reel].id,
+    length_mm: share.length_mm,
+  })
+
+  save_assignments(edit tx, turn, before, after)
+  tx.execute("delete from {access.shortages_for(turn)} where plant_id = {plant_id}")
+  _ = tx.insert_all(access.shortages_for(turn), shortages)
+}
+
+// Editions that are on the press choose first, and then the others by night and as they were
+// entered.
+fn load_waiting(edit tx: Tx, plant_id: Int) -> List<Waiting> {
+  tx.all<Waiting>("""
+    select id, status from {access.editions()}
+    where plant_id = {plant_id} and status in ('assigned', 'short')
+    order by
+      id in (
+        select web.edition_id from {access.current_mountings()}
+        join {access.webs()} on web.id = mounting.web_id
+        where mounting.plant_id = {plant_id}) desc,
+      night, id
+    """)
+}
+
+// Partial reels are used first, from the smallest up, and then full ones from the oldest.
+fn load_stock(edit tx: Tx, turn: Turn, webs: [Web], mounted: [Mounted]) -> List<allocation.Reel> {
+  widths = Set.of(webs.map(web => web.width_mm)).keys()
+  web_of_reel = Map.of(mounted, each => (each.reel_id, each.web_id))
+  rows = tx.all<InStock>("""
+    select reel.id, reel.width_mm, reel.remaining_mm
+    from {access.reels()} join {access.deliveries()} on delivery.id = reel.delivery_id
+    where reel.plant_id = {turn.plant_id} and reel.remaining_mm > 0 and reel.width_mm = any({widths})
+    order by
+      case when reel.remaining_mm < reel.length_mm then reel.remaining_mm end nulls last,
+      delivery.received_on, reel.id
+    """)
+  rows.map(reel => allocation.Reel {
+    id: reel.id,
+    width_mm: reel.width_mm,
+    usable_mm: turn.press.usable_length(reel.remaining_mm),
+    mounted_on: web_of_reel.get(reel.id),
+  })
+}
+
+fn demands_by_edition(
+  webs: [Web],
+  stock: [allocation.Reel],
+  mounted: [Mounted],
+  assigned: Map<Int, List<Assignment>>,
+) -> Map<Int, List<allocation.Web>> {
+  var positions = Map<Int, Size>()
+  for at, reel in stock { positions[reel.id] = at }
+  reel_of_web = Map.of(mounted, each => (each.web_id, each.reel_id))
+
+  var demands = Map<Int, List<allocation.Web>>()
+  for web in webs {
+    // A reel that has been used up since it was assigned is no longer in the stock.
+    kept = (assigned.get(web.id) else []).filter_map(each => positions.get(each.reel_id))
+    demands.get_or_insert(web.edition_id, []).push(allocation.Web {
+      id: web.id,
+      width_mm: web.width_mm,
+      needed_mm: web.needed_mm,
+      mounted: if reel_of_web.get(web.id) is some(id) { positions.get(id) } else { none },
+      assigned: kept,
+    })
+  }
+
+  demands
+}
+
+// Writes only the webs whose reels have changed. A web's rows are numbered in their running order.
+fn save_assignments(
+  edit tx: Tx,
+  turn: Turn,
+  before: Map<Int, List<Assignment>>,
+  all: [Assignment],
+) {
+  after = all.group_by(assignment => assignment.web_id)
+  stale = before.keys().filter(web_id => before.get(web_id) != after.get(web_id))
+  fresh = Set.of(after.keys().filter(web_id => before.get(web_id) != after.get(web_id)))
+  tx.execute("delete from {access.assignments_for(turn)} where web_id = any({stale})")
+  _ = tx.insert_all(access.assignments_for(turn), all.filter(each => fresh.has(each.web_id)))
+}

@@ -1,0 +1,126 @@
+import json
+import keys
+import tasks
+import server/scenarios
+import ./scene { Site, add_site, reel, with_server }
+
+with scenarios
+with Keys, KeyChecks = scene.test_keys()
+
+// Returns an edition's status and each web's reels in meters, as in "assigned: A 100 + B 5; C 105".
+fn summary(site: Site, edition_id: Int) -> Text {
+  edition = json.parse(site.show_edition(edition_id).body)
+  var webs = List<Text>()
+  for web in edition.at("webs").items() {
+    var parts = List<Text>()
+    for reel in web.at("reels").items() {
+      parts.push("{reel.at("label").text()} {reel.at("length_mm").int() / 1_000}")
+    }
+
+    missing_mm = web.at("missing_mm").int()
+    if missing_mm > 0 { parts.push("lacks {missing_mm / 1_000}") }
+    webs.push(parts.join(" + "))
+  }
+
+  "{edition.at("status").text()}: {webs.join("; ")}"
+}
+
+// A full reel has 19,900 m above its stub, and one of 500 mm has 3,900 m.
+test "partial reels go first, then the oldest, each to a web of its width" {
+  with_server(() => {
+    site = add_site()
+    _ = site.deliver([reel("new"), reel("part"), reel("half", width_mm: 800)])
+    _ = site.deliver([reel("old")], day: "2027-02-01")
+    _ = site.measure(2, 500)
+    _ = site.schedule("Coast", pages: 12, copies: 10_000)
+    _ = site.schedule("Hills", pages: 8, copies: 40_000)
+    _ = site.schedule("Sunday", pages: 8, copies: 10, night: "2027-03-07")
+
+    planned = site.plan()
+    expect planned.int_at("editions.size") == 2
+    expect planned.json_at("editions.0.webs.0.reels.0.is_partial") == "true"
+    expect summary(site, 1) == "assigned: part 3900 + old 1100; half 5000"
+    expect summary(site, 2) == "assigned: old 18800 + new 1200"
+    expect summary(site, 3) == "scheduled: "
+    expect site.plan().body == planned.body
+    expect site.buyer.get("{site.path}/nights/2027-03-01/plan").body == planned.body
+  })
+}
+
+test "damage makes an edition short, and a delivery serves it again" {
+  with_server(() => {
+    (site, other) = (add_site(), add_site("South"))
+    _ = other.deliver([reel("elsewhere")])
+    _ = site.deliver([reel("A")])
+    _ = site.schedule("Coast", pages: 8, copies: 39_800)
+    _ = site.plan()
+    expect summary(site, 1) == "assigned: A 19900"
+    _ = site.strip(2, "storage", 700)
+    expect summary(site, 1) == "short: lacks 12000"
+    _ = site.deliver([reel("B")])
+    expect summary(site, 1) == "assigned: A 7900 + B 12000"
+  })
+}
+
+test "an earlier night takes a later one's paper, and gives it back when it's closed" {
+  with_server(() => {
+    site = add_site()
+    _ = site.deliver([reel("A")])
+    _ = site.schedule("Coast", pages: 8, copies: 30_000, night: "2027-03-02")
+    _ = site.plan("2027-03-02")
+    _ = site.schedule("Coast", pages: 8, copies: 30_000)
+    _ = site.plan()
+    expect summary(site, 1) == "short: lacks 10100" and summary(site, 2) == "assigned: A 15000"
+    _ = site.crew.post("{site.path}/editions/2/close", "")
+    expect summary(site, 1) == "assigned: A 15000" and summary(site, 2) == "closed: "
+  })
+}
+
+test "the plan follows a crew that mounts another edition's reel and spoils copies" {
+  with_server(() => {
+    site = add_site()
+    _ = site.deliver([reel("A"), reel("B")])
+    _ = site.schedule("Coast", pages: 8, copies: 30_000)
+    _ = site.plan()
+    _ = site.schedule("Hills", pages: 8, copies: 30_000)
+    _ = site.mount(1, web_id: 2)
+    expect summary(site, 2) == "assigned: A 15000"
+    expect summary(site, 1) == "assigned: A 4900 + B 10100"
+
+    _ = site.dismount(1, 500, good: 29_000, spoiled: `{"web_break":3000}`)
+    expect summary(site, 1) == "assigned: A 3900 + B 11100"
+    expect summary(site, 2) == "assigned: B 500"
+    _ = site.dismount(site.mount(2, web_id: 2).int_at("id"), 1_086, good: 1_000)
+    expect summary(site, 2) == "printed: "
+  })
+}
+
+test "planning, damage and another night's planning at once promise nothing twice" {
+  with_server(() => {
+    site = add_site()
+    _ = site.deliver([reel("A"), reel("B")])
+    _ = site.schedule("Coast", pages: 8, copies: 39_800)
+    _ = site.schedule("Coast", pages: 8, copies: 39_800, night: "2027-03-02")
+    statuses = tasks.map_index(3, at => match at {
+      0 => site.plan("2027-03-02").status()
+      1 => site.plan().status()
+      else => site.strip(1, "storage", 100).status()
+    })
+
+    expect statuses == [200, 200, 200]
+    expect summary(site, 1) == "assigned: B 19900" and summary(site, 2) == "short: lacks 19900"
+  })
+}
+
+test "the database refuses an assignment that's too narrow, too short or more than its reel" {
+  with_server(() => {
+    site = add_site()
+    _ = site.deliver([reel("A"), reel("half", width_mm: 800)])
+    _ = site.schedule("Coast", pages: 8, copies: 1_000)
+    _ = site.plan()
+    expect scene.breaks_rule("assigned_width_fits", "update assignment set reel_id = 2")
+    expect scene.breaks_rule("assigned_length_is_enough", "update assignment set length_mm = 1")
+    expect scene.breaks_rule("assigned_length_is_enough", "delete from assignment")
+    expect scene.breaks_rule("assigned_paper_exists", "update reel set remaining_mm = 1")
+  })
+}
