@@ -10,6 +10,7 @@ import server/db { Db }
 import server/http
 import ./access { Role }
 import ./accounts
+import ./claims
 import ./conversion
 import ./database
 import ./deliveries
@@ -30,6 +31,7 @@ fn add_routes(edit router: http.Router<Text>) {
   inspections.add_routes(edit router)
   editions.add_routes(edit router)
   mountings.add_routes(edit router)
+  claims.add_routes(edit router)
   router.health("/healthz", () => true)
 }
 

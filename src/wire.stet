@@ -1,5 +1,6 @@
 // What the requests of several routes have in common.
 import time
+import server/http
 import server/owned
 
 pub type Name = Text where 1 <= it.char_count() <= 100
@@ -9,3 +10,6 @@ pub type Paging = owned.Wanted<100>
 
 // Postgres has no year 0, and reads other years only if they have four digits.
 pub type Day = time.Date where 1_000 <= it.year <= 9_999
+
+// Chooses the deliveries that a report covers, by where and when they were received.
+pub data Scope is http.Query { plant_id: Int?, mill_id: Int?, from: Day?, to: Day? }
