@@ -16,6 +16,7 @@ import ./database
 import ./deliveries
 import ./editions
 import ./inspections
+import ./mill_report
 import ./mountings
 import ./orders
 import ./plants
@@ -32,6 +33,7 @@ fn add_routes(edit router: http.Router<Text>) {
   editions.add_routes(edit router)
   mountings.add_routes(edit router)
   claims.add_routes(edit router)
+  mill_report.add_routes(edit router)
   router.health("/healthz", () => true)
 }
 

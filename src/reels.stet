@@ -179,13 +179,14 @@ fn list_reels(
   Page { items: page.items.map(stored => stored.view(press)), next: page.next }
 }
 
-// Returns the grams of each kind, by its name, including the kinds that have none.
-pub fn totals_by_kind(entries: [Entry]) -> Map<Text, Int> {
+// Returns the grams of each kind by its name, even if it has none, and then those that remain.
+pub fn account(entries: [Entry], remaining_g: Int) -> Map<Text, Int> {
   var totals = Map<Text, Int>()
   for kind in Kind.all {
     totals[kind.name] = entries.filter(entry => entry.kind == kind).sum(entry => entry.grams)
   }
 
+  totals["remaining"] = remaining_g
   totals
 }
 
@@ -194,9 +195,8 @@ data ReelWithAccount is Json { reel: format.Flat<ReelView>, account_g: Map<Text,
 
 fn show_reel(_: SignedIn<Text>, edit tx: Tx, plant: Int, id: Int) -> ReelWithAccount {
   view = find(edit tx, plant, id).view(plants.find(edit tx, plant).press)
-  var account_g =
-    totals_by_kind(tx.all<Entry>("select kind, grams from {access.entries()} where reel_id = {id}"))
-  account_g["remaining"] = view.remaining_g
+  entries = tx.all<Entry>("select kind, grams from {access.entries()} where reel_id = {id}")
+  account_g = account(entries, view.remaining_g)
   ReelWithAccount { reel: format.Flat(view), account_g }
 }
 

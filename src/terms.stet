@@ -11,7 +11,7 @@ pub type Percent = Decimal(2)
 // How far over its ordered grammage paper may be before it justifies a claim.
 pub type Tolerance = Percent where 0 <= it <= 25
 
-const grams_per_tonne = 1_000_000
+pub const grams_per_tonne = 1_000_000
 
 // A hundred percent, in a Percent's units.
 const whole = 10_000

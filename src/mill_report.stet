@@ -1,0 +1,118 @@
+// Compares the mills for purchasing, by what has become of their reels so far.
+import error
+import format
+import json { Json }
+import sql { Row }
+import server/db { Tx }
+import server/http
+import server/verbs { Verbs }
+import ./access { Buyer }
+import ./deliveries
+import ./ledger { Entry }
+import ./reels
+import ./terms { Price }
+import ./wire { Scope }
+import ./yields { Output, Usage, Yield }
+
+pub fn add_routes(edit router: http.Router<Text>) { router.query("GET /yields", compare_mills) }
+
+data ScopedReel is Row {
+  id: Int,
+  mill_id: Int,
+  price_per_tonne: Price,
+  gross_g: Int,
+  paper_g: Int,
+  remaining_g: Int,
+}
+
+fn reels_in(scope: Scope) -> sql.Rows<ScopedReel> {
+  """
+    select reel.id, mill_id, price_per_tonne, gross_g, gross_g - wrapper_g - core_g as paper_g,
+      remaining_g
+    from {deliveries.in_scope(scope)}
+    join {access.orders()} on paper_order.id = delivery.order_id
+    join {access.reels()} on reel.delivery_id = delivery.id
+    """
+}
+
+data Bought is Row {
+  mill_id: Int,
+  mill: Text,
+  price_per_tonne: Price,
+  gross_g: Int,
+  remaining_g: Int,
+  used_g: Size,
+}
+
+data Printed is Row { mill_id: Int, edition_pages: Int, good_pages: Size }
+data MillEntry is Row { mill_id: Int, entry: Entry }
+
+// The account's figures add up to the weight that was delivered.
+data MillView is Json {
+  mill_id: Int,
+  mill: Text,
+  delivered_g: Int,
+  figures: format.Flat<Yield>,
+  account_g: Map<Text, Int>,
+}
+
+data Comparison is Json { mills: List<MillView> }
+
+// The mill with the most pages to the tonne comes first, and those that are untried come last.
+fn compare_mills(_: Buyer, edit tx: Tx, scope: Scope) -> Comparison {
+  scoped = reels_in(scope)
+
+  // A reel's wrapper and core are charged as its paper is used, so that stock in hand costs
+  // nothing.
+  bought = tx.all<Bought>("""
+    select mill_id, mill.name as mill, price_per_tonne,
+      sum(gross_g)::bigint as gross_g, sum(remaining_g)::bigint as remaining_g,
+      sum(gross_g * (paper_g - remaining_g) / paper_g)::bigint as used_g
+    from {scoped} scoped join {access.mills()} on mill.id = scoped.mill_id
+    group by mill_id, mill.name, price_per_tonne order by mill_id
+    """)
+  printed = tx.all<Printed>("""
+    select mill_id, edition.pages as edition_pages,
+      sum(mounting.good_copies * web.pages)::bigint as good_pages
+    from {scoped} scoped
+    join {access.mountings()} on mounting.reel_id = scoped.id
+    join {access.webs()} on web.id = mounting.web_id
+    join {access.editions()} on edition.id = web.edition_id
+    group by mill_id, edition.pages
+    """)
+  totals = tx.all<MillEntry>("""
+    select mill_id, kind, sum(grams)::bigint as grams
+    from {scoped} scoped join {access.entries()} on entry.reel_id = scoped.id
+    group by mill_id, kind
+    """)
+
+  var mills = bought.group_by(each => each.mill_id).map((id, own) => {
+    view(own, printed.filter(each => each.mill_id == id), totals.filter(each => each.mill_id == id))
+  })
+
+  mills.sort_by(
+    mill => (
+      mill.figures.value.pages_per_tonne is none,
+      -(mill.figures.value.pages_per_tonne else 0),
+    )
+  )
+  Comparison { mills }
+}
+
+// These are one mill's rows, and it has at least one in `bought`.
+fn view(bought: [Bought], printed: [Printed], totals: [MillEntry]) -> MillView {
+  figures = yields.work_out(
+    bought.map(each => Usage { billed_g: each.used_g, price_per_tonne: each.price_per_tonne }),
+    printed.map(each => Output { edition_pages: each.edition_pages, good_pages: each.good_pages }),
+  ) catch _ {
+    fail error.new(422, "the figures are too large, so ask for fewer days")
+  }
+
+  MillView {
+    mill_id: bought[0].mill_id,
+    mill: bought[0].mill,
+    delivered_g: bought.sum(each => each.gross_g),
+    figures: format.Flat(figures),
+    account_g: reels.account(totals.map(each => each.entry), bought.sum(each => each.remaining_g)),
+  }
+}
