@@ -54,3 +54,16 @@ test "transit damage adds to a claim, and nothing that happens in the plant does
     expect site.buyer.get("/claims").body == claims.body
   })
 }
+
+test "damage that was wrongly put down to transit can be taken out of a claim" {
+  with_server(() => {
+    site = add_site()
+    _ = site.deliver([reel("A", gsm: 48)])
+    claims = site.buyer.get("/claims").body
+    _ = site.strip(1, "transit", 1_090)
+    expect site.crew.delete("{site.path}/reels/1/transit-damage").status() == 204
+    expect site.crew.delete("{site.path}/reels/1/transit-damage").status() == 404
+    expect site.buyer.get("/claims").body == claims
+    expect site.show_reel(1).int_at("account_g.pressroom_damage") == 28_032
+  })
+}

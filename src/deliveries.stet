@@ -21,6 +21,7 @@ import ./wire { Day, Name, Paging, Scope }
 
 pub fn add_routes(edit router: http.Router<Text>) {
   router.query("GET /plants/:plant/deliveries", list_deliveries)
+  router.change("DELETE /plants/:plant/deliveries/:id", remove)
   router.with(http.Options { max_body: 2_000_000 }, group => {
     group.change("POST /plants/:plant/deliveries", receive)
   })
@@ -120,4 +121,12 @@ fn receive(keeper: Storekeeper, edit tx: Tx, new: NewDelivery) -> Created<Receiv
     delivery: format.Flat(delivery),
     reels: added.map(stored => stored.view(turn.press)),
   })
+}
+
+// This is for a delivery that was entered wrongly, which can then be entered again.
+fn remove(keeper: Storekeeper, edit tx: Tx, id: Int) {
+  turn = keeper.worker.wait_for_turn(edit tx)
+  reels.remove_delivered(edit tx, turn, id)
+  tx.must_change("delete from {access.deliveries_for(turn)} where id = {id}")
+  planning.refresh(edit tx, turn)
 }

@@ -77,6 +77,8 @@ pub fn set_progress(edit tx: Tx, turn: Turn, web_id: Int, good: Size, spoiled: S
 
   if webs_of(edit tx, [edition.id.value]).all(web => web.needed_mm == 0) {
     set_status(edit tx, turn, edition.id.value, :printed)
+  } else if edition.status is :printed {
+    set_status(edit tx, turn, edition.id.value, :short)  // A recount has left copies to print.
   }
 }
 

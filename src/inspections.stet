@@ -1,4 +1,5 @@
 // What's found on a reel while it's off the press: torn wrapping, its diameter, or that it's spent.
+import error
 import json { Json }
 import server/db { Tx }
 import server/http
@@ -12,6 +13,7 @@ pub fn add_routes(edit router: http.Router<Text>) {
   router.change("POST /plants/:plant/reels/:id/damage", record_damage)
   router.change("POST /plants/:plant/reels/:id/measurement", record_measurement)
   router.change("POST /plants/:plant/reels/:id/scrap", scrap)
+  router.change("DELETE /plants/:plant/reels/:id/transit-damage", withdraw_transit_damage)
 }
 
 // The diameter is the reel's once the spoiled layers are off, and the same as before if none were.
@@ -28,6 +30,16 @@ fn record_measurement(worker: Worker, edit tx: Tx, id: Int, found: Measurement) 
 
 fn scrap(worker: Worker, edit tx: Tx, id: Int) -> ReelView {
   record(edit tx, worker, id, :scrapped)
+}
+
+fn withdraw_transit_damage(worker: Worker, edit tx: Tx, id: Int) {
+  turn = worker.wait_for_turn(edit tx)
+  grams = tx.all<Int>("""
+    select grams from {access.entries_for(turn)} where reel_id = {id} and kind = 'transit_damage'
+    """)
+    .sum()
+  if grams == 0 { fail error.not_found("that reel has no transit damage") }
+  reels.correct(edit tx, turn, id, :not_transit(grams))
 }
 
 fn record(edit tx: Tx, worker: Worker, id: Int, event: Event) -> ReelView {

@@ -200,3 +200,29 @@ fn Reel.open_to(edit self, diameter: Diameter) -> Int {
   @is_unopened = false
   before - @remaining_g()
 }
+
+// Entries are never changed, so a mistake is put right by more of them.
+pub type Correction =
+  | recounted(before: Run, after: Run)
+  | not_transit(grams: ReelWeight)  // What was put down to transit was the pressroom's doing.
+
+pub fn Receipt.correct(self, correction: Correction) -> List<Entry> {
+  // A correction only moves grams between kinds, and never toward the mill.
+  claim if succeeds { result.sum(entry => entry.grams) == 0 }
+  claim if succeeds {
+    result.all(entry => entry.kind is not :transit_damage or entry.grams <= 0)
+  }
+
+  match correction {
+    :recounted(before, after) => {
+      undone = @weigh_run(before).map(entry => Entry { ..entry, grams: -entry.grams })
+      moved = undone + @weigh_run(after)
+      unexplained_g = -moved.sum(entry => entry.grams)
+      moved + [Entry { kind: :unexplained, grams: unexplained_g }]
+    }
+    :not_transit(grams) => [
+      Entry { kind: :transit_damage, grams: -grams },
+      Entry { kind: :pressroom_damage, grams },
+    ]
+  }
+}

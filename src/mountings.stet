@@ -19,6 +19,7 @@ pub fn add_routes(edit router: http.Router<Text>) {
   router.query("GET /plants/:plant/mountings", list_mountings)
   router.change("POST /plants/:plant/mountings", mount)
   router.change("POST /plants/:plant/mountings/:id/dismount", dismount)
+  router.change("PUT /plants/:plant/mountings/:id/counts", recount)
 }
 
 data Mounting is Json, Row {
@@ -97,6 +98,23 @@ fn dismount(crew: Crew, edit tx: Tx, id: Int, report: Dismount) -> Mounting {
 
   _ = reels.record(edit tx, turn, mounting.reel_id, :dismounted(run, report.diameter_mm))
   save_counts(edit tx, turn, id, run)
+}
+
+data Counts is Json { good_copies: Copies, spoiled: Spoiled = Spoiled {} }
+
+// Replaces the counts that were reported. A wrong diameter is put right by measuring the reel.
+fn recount(crew: Crew, edit tx: Tx, id: Int, counts: Counts) -> Mounting {
+  turn = crew.worker.wait_for_turn(edit tx)
+  mounting = find(edit tx, turn, id)
+  if mounting.dismounted_at is none {
+    fail error.conflict("that reel is on the press", code: "mounted")
+  }
+
+  cutoff_mm = turn.press.cutoff_mm
+  before = Run { cutoff_mm, good_copies: mounting.good_copies, spoiled: mounting.spoiled }
+  after = Run { cutoff_mm, good_copies: counts.good_copies, spoiled: counts.spoiled }
+  reels.correct(edit tx, turn, mounting.reel_id, :recounted(before, after))
+  save_counts(edit tx, turn, id, after)
 }
 
 fn find(edit tx: Tx, turn: Turn, id: Int) -> Mounting {

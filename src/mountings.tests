@@ -84,3 +84,26 @@ test "a report that's sent again after a lost reply counts once" {
     expect site.show_reel(1).int_at("account_g.good_copies") == 36_000
   })
 }
+
+test "a recount moves grams between kinds, and reopens an edition that it leaves unfinished" {
+  with_server(() => {
+    site = site_with_edition()
+    path = "{site.path}/mountings/1/counts"
+    counts = `{"good_copies":30000,"spoiled":{"web_break":1500}}`
+    _ = site.mount(1, web_id: 1)
+    expect site.crew.put(path, counts).status() == 409
+    _ = site.dismount(1, 500, good: 31_000, spoiled: `{"startup":900}`)
+    _ = site.dismount(site.mount(3, web_id: 2).int_at("id"), 500, good: 31_000)
+    expect site.crew.put(path, counts).status() == 200
+
+    shown = site.show_reel(1)
+    expect shown.int_at("account_g.good_copies") == 1_080_000
+    expect shown.int_at("account_g.startup") == 0 and shown.int_at("account_g.web_break") == 54_000
+    expect shown.int_at("account_g.unexplained") == 18_000
+    expect shown.int_at("account_g.remaining") == 288_000
+
+    edition = site.show_edition(1)
+    expect edition.text_at("status") == "assigned"
+    expect edition.int_at("webs.0.reels.0.length_mm") == 500_000
+  })
+}

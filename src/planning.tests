@@ -124,3 +124,18 @@ test "the database refuses an assignment that's too narrow, too short or more th
     expect scene.breaks_rule("assigned_paper_exists", "update reel set remaining_mm = 1")
   })
 }
+
+test "a delivery that was entered wrongly can be removed until one of its reels is mounted" {
+  with_server(() => {
+    (site, other) = (add_site(), add_site("South"))
+    _ = site.deliver([reel("A")])
+    _ = site.schedule("Coast", pages: 8, copies: 1_000)
+    _ = site.plan()
+    expect other.keeper.delete("{other.path}/deliveries/1").status() == 404
+    expect site.keeper.delete("{site.path}/deliveries/1").status() == 204
+    expect summary(site, 1) == "short: lacks 500"
+
+    _ = site.mount(site.deliver([reel("A")]).int_at("reels.0.id"), web_id: 1)
+    expect site.keeper.delete("{site.path}/deliveries/2").status() == 409
+  })
+}

@@ -8,7 +8,7 @@ import server/http { SignedIn }
 import server/row_ids { Id }
 import server/verbs { Verbs }
 import ./access { Reels, Turn }
-import ./ledger { Entry, Event, Kind, Receipt, Reel, Refusal }
+import ./ledger { Correction, Entry, Event, Kind, Receipt, Reel, Refusal }
 import ./paper { Grammage }
 import ./plants
 import ./press { Press }
@@ -97,6 +97,24 @@ pub fn record(edit tx: Tx, turn: Turn, id: Int, event: Event) -> StoredReel {
     """)
   _ = tx.insert_all(access.entries_for(turn), entry_rows(turn, stored, entries))
   stored
+}
+
+pub fn correct(edit tx: Tx, turn: Turn, id: Int, correction: Correction) {
+  stored = find(edit tx, turn.plant_id, id)
+  entries = stored.reel.receipt.correct(correction) catch refusal { fail explain(refusal) }
+  _ = tx.insert_all(access.entries_for(turn), entry_rows(turn, stored, entries))
+}
+
+// Removes a delivery's reels with their accounts, unless one has been on the press.
+pub fn remove_delivered(edit tx: Tx, turn: Turn, delivery_id: Int) {
+  ids = tx.all<Int>("select id from {access.reels_for(turn)} where delivery_id = {delivery_id}")
+  mounting = tx.one<Int>("select id from {access.mountings()} where reel_id = any({ids}) limit 1")
+  if mounting is not none {
+    fail error.conflict("one of its reels has been mounted", code: "in_use")
+  }
+
+  tx.execute("delete from {access.assignments_for(turn)} where reel_id = any({ids})")
+  tx.execute("delete from {access.reels_for(turn)} where id = any({ids})")
 }
 
 fn explain(refusal: Refusal) -> error.Error {
