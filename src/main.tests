@@ -1,6 +1,9 @@
 // Scenes that cover the whole server. Each module of routes has its own beside it.
+import server/access_test { Customer }
+import server/request_search
 import server/scenarios { anonymous }
-import ./scene { add_account, add_plant, admin, with_server }
+import server/test_db
+import ./scene { add_account, add_plant, admin, reel, with_server }
 
 with scenarios
 with Keys, KeyChecks = scene.test_keys()
@@ -28,4 +31,57 @@ test "crews and storekeepers belong to a plant, and nobody else does" {
     expect admin().post("/accounts", `{"name":"a","role":"crew","plant_id":2}`).status() == 404
     expect admin().post("/accounts", `{"name":"a","role":"admin","plant_id":1}`).status() == 400
   })
+}
+
+// Takes a plant through a night, leaving something for each route to work on.
+fn set_up_plant(name: Str) -> Customer {
+  neighbor = scene.add_site("{name} neighbor")
+  _ = neighbor.deliver([reel("{name} N", gsm: 48)])
+  _ = neighbor.schedule("{name} valley", pages: 8, copies: 1_000)
+
+  site = scene.add_site(name)
+  received = site.deliver(["A", "B", "C"].map(label => reel("{name} {label}", gsm: 48)))
+  reel_ids = [0, 1, 2].map(at => received.int_at("reels.{at}.id"))
+  _ = site.deliver([reel("{name} D", width_mm: 800)])
+  _ = site.strip(reel_ids[2], "transit", 1_090)
+  _ = site.measure(reel_ids[2], 700)
+  _ = site.schedule("{name} hills", pages: 12, copies: 9_000)
+  edition = site.schedule("{name} coast", pages: 16, copies: 30_000)
+  _ = site.plan()
+  finished = site.mount(reel_ids[0], edition.int_at("webs.0.id")).int_at("id")
+  _ = site.dismount(finished, 700, good: 23_000, spoiled: `{"startup":800}`)
+  _ = site.mount(reel_ids[1], edition.int_at("webs.1.id"))
+  _ = site.crew.get("{site.path}/conversion?width_mm=800&gsm=45&pages=1000")
+  _ = site.crew.get("{site.path}/nights/2027-03-01/plan")
+  _ = site.buyer.get("/claims?after={site.buyer.get("/claims?limit=1").text_at("next")}")
+
+  Customer {
+    people: [site.keeper, site.crew],
+    staff: [admin(), site.buyer],
+    staff_only: ["/accounts/*", "/claims", "/yields", "/orders/:id/price"],
+    never_changes: [
+      ([site.keeper, site.crew], "select * from reel where plant_id <> {site.id}"),
+      ([site.keeper, site.crew], "select * from entry where plant_id <> {site.id}"),
+      ([site.keeper, site.crew], "select * from edition where plant_id <> {site.id}"),
+      ([site.keeper, site.crew], "select * from paper_order"),
+      ([site.crew], "select * from delivery"),
+      ([site.keeper], "select * from mounting"),
+    ],
+    refused: [
+      (site.buyer, "POST PUT DELETE /plants/*"),
+      (admin(), "POST PUT DELETE /plants/:plant/*"),
+    ],
+  }
+}
+
+// The plants are one newspaper's, so they may read each other's records.
+test "each route keeps to its roles" {
+  set_time_limit(10m)
+  access_test.run(with_server, set_up_plant, [:shared("/*")], read_rows: test_db.rows)
+}
+
+// A change that breaks one of the database's rules gets a 500, which fails this.
+test "no run of requests breaks a rule" (seed: request_search.Seed) {
+  set_time_limit(10m)
+  request_search.run(with_server, seed, set_up_plant, requests: 400)
 }
