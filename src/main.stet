@@ -27,13 +27,18 @@ fn add_routes(edit router: http.Router<Text>) {
   plants.add_routes(edit router)
   conversion.add_routes(edit router)
   orders.add_routes(edit router)
-  deliveries.add_routes(edit router)
   reels.add_routes(edit router)
-  inspections.add_routes(edit router)
-  editions.add_routes(edit router)
-  mountings.add_routes(edit router)
   claims.add_routes(edit router)
   mill_report.add_routes(edit router)
+
+  // These plan the plant's editions again, and a very large plan mustn't keep a record out.
+  router.with(http.Options { cpu: 20s }, group => {
+    deliveries.add_routes(edit group)
+    inspections.add_routes(edit group)
+    editions.add_routes(edit group)
+    mountings.add_routes(edit group)
+  })
+
   router.health("/healthz", () => true)
 }
 

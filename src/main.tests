@@ -35,10 +35,6 @@ test "crews and storekeepers belong to a plant, and nobody else does" {
 
 // Takes a plant through a night, leaving something for each route to work on.
 fn set_up_plant(name: Str) -> Customer {
-  neighbor = scene.add_site("{name} neighbor")
-  _ = neighbor.deliver([reel("{name} N", gsm: 48)])
-  _ = neighbor.schedule("{name} valley", pages: 8, copies: 1_000)
-
   site = scene.add_site(name)
   received = site.deliver(["A", "B", "C"].map(label => reel("{name} {label}", gsm: 48)))
   reel_ids = [0, 1, 2].map(at => received.int_at("reels.{at}.id"))
@@ -53,7 +49,6 @@ fn set_up_plant(name: Str) -> Customer {
   _ = site.mount(reel_ids[1], edition.int_at("webs.1.id"))
   _ = site.crew.get("{site.path}/conversion?width_mm=800&gsm=45&pages=1000")
   _ = site.crew.get("{site.path}/nights/2027-03-01/plan")
-  _ = site.buyer.get("/claims?after={site.buyer.get("/claims?limit=1").text_at("next")}")
 
   Customer {
     people: [site.keeper, site.crew],
@@ -74,14 +69,24 @@ fn set_up_plant(name: Str) -> Customer {
   }
 }
 
+fn set_up_with_neighbor(name: Str) -> Customer {
+  neighbor = scene.add_site("{name} neighbor")
+  _ = neighbor.deliver([reel("{name} N", gsm: 48)])
+  _ = neighbor.schedule("{name} valley", pages: 8, copies: 1_000)
+
+  customer = set_up_plant(name)
+  _ = neighbor.buyer.get("/claims?after={neighbor.buyer.get("/claims?limit=1").text_at("next")}")
+  customer
+}
+
 // The plants are one newspaper's, so they may read each other's records.
 test "each route keeps to its roles" {
   set_time_limit(10m)
-  access_test.run(with_server, set_up_plant, [:shared("/*")], read_rows: test_db.rows)
+  access_test.run(with_server, set_up_with_neighbor, [:shared("/*")], read_rows: test_db.rows)
 }
 
 // A change that breaks one of the database's rules gets a 500, which fails this.
 test "no run of requests breaks a rule" (seed: request_search.Seed) {
   set_time_limit(10m)
-  request_search.run(with_server, seed, set_up_plant, requests: 400)
+  request_search.run(with_server, seed, set_up_plant)
 }

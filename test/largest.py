@@ -1,0 +1,125 @@
+#!/usr/bin/env python3
+"""Runs the built server on the largest requests, at a plant with a very large stock."""
+import json
+import os
+import subprocess
+import time
+import urllib.error
+import urllib.request
+from concurrent.futures import ThreadPoolExecutor
+
+URL = os.environ["URL"]
+ADMIN = "the admin's token for this script"
+DELIVERIES = 30
+NIGHT = "2027-03-01"
+slowest = {}
+
+
+def call(token, method, path, body=None):
+    data = None if body is None else json.dumps(body).encode()
+    headers = {"authorization": f"Bearer {token}", "content-type": "application/json"}
+    began = time.monotonic()
+    try:
+        with urllib.request.urlopen(urllib.request.Request(URL + path, data, headers, method=method)) as reply:
+            text = reply.read()
+    except urllib.error.HTTPError as refusal:
+        raise AssertionError(f"{method} {path}: {refusal.code} {refusal.read()}") from None
+    route = method + " " + "/".join(":id" if part[:1].isdigit() else part for part in path.split("/"))
+    slowest[route] = max(slowest.get(route, 0), time.monotonic() - began)
+    return json.loads(text) if text else None
+
+
+def wait_for_server():
+    for _ in range(600):
+        try:
+            return urllib.request.urlopen(URL + "/healthz").close()
+        except OSError:
+            time.sleep(0.1)
+    raise AssertionError("the server didn't start")
+
+
+def add_account(role, **more):
+    account = call(ADMIN, "POST", "/accounts", {"name": role, "role": role, **more})
+    return call(ADMIN, "POST", f"/accounts/{account['id']}/token")["token"]
+
+
+def full_reel(number):
+    return {
+        "label": f"{number:0100}", "width_mm": 400, "gross_g": 404_000, "wrapper_g": 12_000,
+        "core_g": 8_000, "full_diameter_mm": 1100, "core_diameter_mm": 100, "length_mm": 20_000_000,
+    }
+
+
+def check_plan(plan):
+    promised = {}
+    for edition in plan["editions"]:
+        reel_ids = [reel["id"] for web in edition["webs"] for reel in web["reels"]]
+        assert len(reel_ids) == len(set(reel_ids))
+        for web in edition["webs"]:
+            length = sum(reel["length_mm"] for reel in web["reels"])
+            assert length == (web["needed_mm"] if edition["status"] == "assigned" else 0)
+            for reel in web["reels"]:
+                promised[reel["id"]] = promised.get(reel["id"], 0) + reel["length_mm"]
+    assert max(promised.values()) <= 19_900_000
+    assert {edition["status"] for edition in plan["editions"]} == {"assigned", "short"}
+
+
+def run():
+    press = {"page_width_mm": 400, "cutoff_mm": 500, "pages_across": 1, "stub_mm": 100_000}
+    plant_id = call(ADMIN, "POST", "/plants", {"name": "North", "press": press})["id"]
+    plant = f"/plants/{plant_id}"
+    buyer = add_account("purchasing")
+    keeper = add_account("storekeeper", plant_id=plant_id)
+    crew = add_account("crew", plant_id=plant_id)
+    mill = call(buyer, "POST", "/mills", {"name": "Fjord"})
+    order = {"mill_id": mill["id"], "reference": "A", "gsm": 45, "price_per_tonne": 100_000_000}
+    order_id = call(buyer, "POST", "/orders", order)["id"]
+
+    def deliver(number):
+        reels = [full_reel(number * 1000 + at) for at in range(1000)]
+        body = {"order_id": order_id, "reference": "note", "received_on": NIGHT, "reels": reels}
+        return call(keeper, "POST", f"{plant}/deliveries", body)["id"]
+
+    for number in range(DELIVERIES):
+        deliver(number)
+
+    # A full night of editions with 100 webs each. Every fourth needs more paper than there is.
+    for number in range(200):
+        copies = 10_000_000 if number % 4 == 3 else 50_000
+        edition = {"night": NIGHT, "name": f"district {number}", "pages": 200, "copies": copies}
+        call(crew, "POST", f"{plant}/editions", edition)
+
+    plan = call(keeper, "POST", f"{plant}/nights/{NIGHT}/plan")
+    check_plan(plan)
+
+    def print_from(web):
+        reel_id = web["reels"][0]["id"]
+        mounting = call(crew, "POST", f"{plant}/mountings", {"reel_id": reel_id, "web_id": web["id"]})
+        report = {"diameter_mm": 500, "good_copies": 31_000, "spoiled": {"startup": 900}}
+        call(crew, "POST", f"{plant}/mountings/{mounting['id']}/dismount", report)
+        call(crew, "POST", f"{plant}/reels/{reel_id}/damage", {"cause": "pressroom", "diameter_mm": 490})
+
+    with ThreadPoolExecutor(2) as crews:
+        list(crews.map(print_from, plan["editions"][0]["webs"][:2]))
+
+    call(keeper, "DELETE", f"{plant}/deliveries/{deliver(DELIVERIES)}")
+    call(crew, "POST", f"{plant}/editions/{plan['editions'][0]['id']}/close")
+    check_plan(call(crew, "GET", f"{plant}/nights/{NIGHT}/plan"))
+    assert len(call(crew, "GET", f"{plant}/reels")["items"]) == 100
+
+    [fjord] = call(buyer, "GET", "/yields")["mills"]
+    assert sum(fjord["account_g"].values()) == fjord["delivered_g"] == DELIVERIES * 1000 * 404_000
+    assert fjord["good_pages"] == 2 * 31_000 * 2
+    claims = call(buyer, "GET", "/claims")["items"]
+    assert [claim["amount"] for claim in claims] == [24 * 100_000_000] * DELIVERIES
+
+
+server = subprocess.Popen([os.environ["PROGRAM"]], env={**os.environ, "ADMIN_TOKEN": ADMIN})
+try:
+    wait_for_server()
+    run()
+finally:
+    server.terminate()
+    server.wait()
+    for route, seconds in slowest.items():
+        print(f"{seconds:6.2f} s  {route}")
