@@ -62,6 +62,20 @@ spec fn fits(plan: Plan, start: Int, webs: [Web]) -> Bool {
   }
 }
 
+spec fn are_different_reels(shares: [Share], start: Int) -> Bool {
+  every later in 0..shares.size {
+    every at in 0..later {
+      if start <= at { shares[at].reel != shares[later].reel }
+    }
+  }
+}
+
+spec fn are_all_used(shares: [Share], start: Int, used: Set<Size>) -> Bool {
+  every at in 0..shares.size {
+    if start <= at { used.has(shares[at].reel) }
+  }
+}
+
 // Gives an edition all that its webs need and returns no shortages, or else gives it nothing.
 pub fn Plan.add_edition(edit self, webs: [Web]) -> List<Shortage> {
   claim if result.is_empty() {
@@ -71,6 +85,7 @@ pub fn Plan.add_edition(edit self, webs: [Web]) -> List<Shortage> {
   }
 
   claim fits(self, (old @shares).size, webs)
+  claim are_different_reels(@shares, (old @shares).size)
 
   // Earlier editions keep what they were given.
   claim @stock == old @stock and (old @shares).size <= @shares.size
@@ -96,6 +111,7 @@ fn Plan.serve(edit self, webs: [Web], strategy: Strategy) -> List<Shortage> {
   }
 
   claim fits(self, (old @shares).size, webs)
+  claim are_different_reels(@shares, (old @shares).size)
   claim @stock == old @stock and (old @shares).size <= @shares.size
   claim @shares[..(old @shares).size] == old @shares
 
@@ -119,6 +135,12 @@ fn Plan.draw(edit self, web: Web, order: [Size], edit used: Set<Size>) -> Length
   claim given_to(@shares, web.id) == given_to(old @shares, web.id) + web.needed_mm - result
   claim every id: Int { given_to(@shares, id) >= given_to(old @shares, id) }
   claim fits(self, (old @shares).size, [web])
+  claim every start: Int {
+    if are_all_used(old @shares, start, old used) and are_different_reels(old @shares, start) {
+      are_all_used(@shares, start, used) and are_different_reels(@shares, start)
+    }
+  }
+
   claim @stock == old @stock and (old @shares).size <= @shares.size
   claim @shares[..(old @shares).size] == old @shares
 

@@ -150,6 +150,15 @@ pub fn Reel.record(edit self, event: Event) -> List<Entry> {
   claim @receipt == old @receipt and 0 <= @remaining_g() <= @receipt.paper_g()
   claim if fails { self == old self }
 
+  // The reel ends at the diameter that was reported, and any that it could have may be reported.
+  claim if succeeds and event is :stripped(_, given) | :measured(given) | :dismounted(_, given) {
+    @diameter_mm == given
+  }
+
+  claim if event is :measured(given) {
+    succeeds == (@receipt.core_diameter_mm <= given <= @receipt.full_diameter_mm)
+  }
+
   // Only the unexplained difference can put grams back.
   claim if succeeds {
     result.all(entry => entry.grams >= 0 or entry.kind is :unexplained)

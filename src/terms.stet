@@ -50,6 +50,9 @@ fn weight_at(reel: Receipt, gsm: Grammage, over: Tolerance) -> Int {
 pub fn weigh(reels: [Receipt], gsm: Grammage, tolerance: Tolerance) -> Weighing {
   claim result.paper_g == reels.sum(reel => reel.gross_g - reel.wrapper_g - reel.core_g)
 
+  // What it should have weighed is never understated, so its excess is never overstated.
+  claim reels.sum(reel => exact_weight(reel, gsm, 0)) <= result.ordered_g * 1_000_000_000_000
+
   // A delivery is heavy if it's over its tolerance by a gram a reel, and never if it's within it.
   spec limit = reels.sum(reel => exact_weight(reel, gsm, tolerance))
   claim if result.paper_g * 1_000_000_000_000 <= limit { not result.is_heavy() }
@@ -61,6 +64,8 @@ pub fn weigh(reels: [Receipt], gsm: Grammage, tolerance: Tolerance) -> Weighing 
     invariant (allowed_g - at) * 1_000_000_000_000
       <= reels[..at].sum(r => exact_weight(r, gsm, tolerance))
     invariant reels[..at].sum(r => exact_weight(r, gsm, tolerance)) <= allowed_g * 1_000_000_000_000
+
+    invariant reels[..at].sum(r => exact_weight(r, gsm, 0)) <= ordered_g * 1_000_000_000_000
 
     paper_g += reel.paper_g()
     ordered_g += weight_at(reel, gsm, over: 0)
