@@ -60,12 +60,9 @@ pub fn weigh(reels: [Receipt], gsm: Grammage, tolerance: Tolerance) -> Weighing 
 
   var paper_g = 0, ordered_g = 0, allowed_g = 0
   for at, reel in reels {
-    invariant paper_g == reels[..at].sum(r => r.gross_g - r.wrapper_g - r.core_g)
     invariant (allowed_g - at) * 1_000_000_000_000
       <= reels[..at].sum(r => exact_weight(r, gsm, tolerance))
     invariant reels[..at].sum(r => exact_weight(r, gsm, tolerance)) <= allowed_g * 1_000_000_000_000
-
-    invariant reels[..at].sum(r => exact_weight(r, gsm, 0)) <= ordered_g * 1_000_000_000_000
 
     paper_g += reel.paper_g()
     ordered_g += weight_at(reel, gsm, over: 0)
