@@ -24,3 +24,41 @@ SPEC.md is silent on these. Each has the answer that the program takes today.
 4. Waste caused in the pressroom never enters a claim against a mill.
 5. A mill is never asked to pay for a delivery within its tolerance, or for more than it was paid.
 6. Only a plant's own storekeepers and crews change its records, and only purchasing sees money.
+
+## Other rules
+**Reels**
+- A label is unique across all mills and plants. A reel stays at the plant that received it.
+- A reel whose weights and length don't come to 20 to 200 gsm is refused, with its whole delivery.
+- Wrapper and core are waste from receipt. The paper remaining goes by the area of the ring.
+- Transit can be blamed once, and only on a reel that hasn't been mounted, reported damaged or found
+  smaller. So report it with the diameter after stripping.
+- A mounted reel can't be measured, stripped or scrapped. Dismount it first, with no copies if need be.
+- A reel may be measured larger than before, up to its full size, so the unexplained difference can
+  be negative.
+- One mounting's copies are refused if they need over a tenth more than the whole reel's length.
+- A receipt can't be corrected once one of its delivery's reels has been mounted.
+
+**Editions and plans**
+- A plant has one press, whose measures never change. A web is a whole number of pages wide, and a
+  reel has to match it exactly.
+- An edition has 2 to 200 pages, and 3% of spare copies unless it gives a number. To change one, close
+  it and enter it again.
+- An edition is `scheduled` until its night is planned or a reel is mounted for it. It's then
+  `assigned` or `short`, and is planned again after every change at its plant, until it's `printed`
+  or `closed`. One that's never printed holds its reels until it's closed.
+- Editions on the press choose first, then earlier nights, then those entered first. So one can take
+  reels from another that comes after it. A short edition holds nothing.
+- A web keeps its mounted reel and the reels that it had. It then takes partial reels from the
+  smallest, and full ones from the oldest. If that leaves its edition short, the closest fit is tried.
+  Neither tries every combination, so with very little stock an edition can be called short when
+  some other sharing would have served it.
+- Editions can share a reel. The press's stub, and less than one copy's length, are never assigned.
+- A crew may mount any reel of the right width that has paper, assigned or not.
+
+**Purchasing**
+- A mill's cost is the billed weight of the paper that has left its reels, with all waste and its
+  share of wrapper and core. Cost per copy depends on how thick the editions were, so mills are
+  ranked by pages per tonne. Where plants' pages differ in size, compare one plant at a time.
+- Transit damage is claimed at what it should have weighed, since the overweight covers the rest.
+- A corrected price applies to past deliveries too. An order's grammage and tolerance never change.
+- The service works claims out, and doesn't record whether they were sent or paid.
