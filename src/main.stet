@@ -22,6 +22,9 @@ import ./orders
 import ./plants
 import ./reels
 
+// The longest that a change may spend planning a plant's editions again.
+const planning_limit = 20s
+
 fn add_routes(edit router: http.Router<Text>) {
   accounts.add_routes(edit router)
   plants.add_routes(edit router)
@@ -32,7 +35,7 @@ fn add_routes(edit router: http.Router<Text>) {
   mill_report.add_routes(edit router)
 
   // These plan the plant's editions again, and a very large plan mustn't keep a record out.
-  router.with(http.Options { cpu: 20s }, group => {
+  router.with(http.Options { cpu: planning_limit }, group => {
     deliveries.add_routes(edit group)
     inspections.add_routes(edit group)
     editions.add_routes(edit group)
@@ -60,6 +63,9 @@ fn main() {
   // Most of a plant's changes touch the same rows, so they take turns by its lock (access.Turn),
   // where serializable transactions would keep starting again.
   var opened = db.open_from_settings(db.all_read_committed())
+
+  // A transaction is idle while it plans, and by default Postgres would end it after 3 s.
+  opened.idle_transaction_timeout = planning_limit
   opened.migrate<database.Migrations>()
 
   // Up to four cores serve requests. They share what's created above, and the database's
