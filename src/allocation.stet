@@ -115,11 +115,12 @@ fn Plan.serve(edit self, webs: [Web], strategy: Strategy) -> List<Shortage> {
   claim @stock == old @stock and (old @shares).size <= @shares.size
   claim @shares[..(old @shares).size] == old @shares
 
+  unspent = @unspent_reels()
   var shortages = List<Shortage>(), used = Set<Size>()
   for web in webs {
     order = match strategy {
-      :in_stock_order => @in_stock_order(web)
-      :closest_fit => @closest_fit(web, used)
+      :in_stock_order => in_stock_order(web, unspent)
+      :closest_fit => @closest_fit(web, unspent, used)
     }
 
     missing_mm = @draw(web, order, edit used)
@@ -167,19 +168,28 @@ fn Plan.can_feed(self, web: Web, reel: Size, used: Set<Size>) -> Bool {
   holder == web.id or @served_webs.has(holder)
 }
 
-fn Plan.in_stock_order(self, web: Web) -> List<Size> {
+fn Plan.unspent_reels(self) -> List<Size> {
+  var unspent = List<Size>()
+  for reel, free_mm in @free_mm {
+    if free_mm > 0 { unspent.push(reel) }
+  }
+
+  unspent
+}
+
+fn in_stock_order(web: Web, unspent: [Size]) -> List<Size> {
   var order = List<Size>()
   if web.mounted is some(reel) { order.push(reel) }
   order.extend(web.assigned)
-  for reel in 0..@stock.size { order.push(reel) }
+  order.extend(unspent)
   order
 }
 
 // The rest of a web's last reel is no use to the edition's other webs. So when paper is scarce,
 // take the longest reels, and end with the shortest that's enough.
-fn Plan.closest_fit(self, web: Web, used: Set<Size>) -> List<Size> {
+fn Plan.closest_fit(self, web: Web, unspent: [Size], used: Set<Size>) -> List<Size> {
   var order = List<Size>(), others = List<Size>(), missing_mm: Int = web.needed_mm
-  for reel in 0..@stock.size {
+  for reel in unspent {
     if not @can_feed(web, reel, used) { continue }
     if web.mounted == reel {
       order.push(reel)
