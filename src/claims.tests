@@ -1,9 +1,19 @@
 import keys
-import server/scenarios
+import server/scenarios { Reply }
 import ./scene { add_site, reel, with_server }
 
 with scenarios
 with Keys, KeyChecks = scene.test_keys()
+
+// Returns a line for each claim, from the latest delivery back.
+fn summary(claims: Reply) -> List<Text> {
+  List.filled_by(claims.int_at("items.size"), at => {
+    (mill, amount) = (claims.text_at("items.{at}.mill"), claims.json_at("items.{at}.amount"))
+    (over, damaged) =
+      (claims.int_at("items.{at}.overweight_g"), claims.int_at("items.{at}.damaged_g"))
+    "{mill}: {over} g over and {damaged} g damaged come to {amount}"
+  })
+}
 
 test "only deliveries past their tolerance are listed, and only for purchasing" {
   with_server(() => {
@@ -65,5 +75,61 @@ test "damage that was wrongly put down to transit can be taken out of a claim" {
     expect site.crew.delete("{site.path}/reels/1/transit-damage").status() == 404
     expect site.buyer.get("/claims").body == claims
     expect site.show_reel(1).int_at("account_g.pressroom_damage") == 28_032
+  })
+}
+
+test "each delivery is claimed for its own transit damage, at its own price" {
+  with_server(() => {
+    site = add_site()
+    _ = site.deliver([reel("A", gsm: 48)])
+    _ = site.deliver([reel("B", gsm: 48)], scene.add_order(site.buyer, "Lake", 500))
+    _ = site.deliver([reel("C", gsm: 48)])
+    _ = site.strip(1, "transit", 1_090)
+    _ = site.strip(2, "transit", 700)
+
+    expect summary(site.buyer.get("/claims")) == [
+      "North mill: 96000 g over and 0 g damaged come to 57.60",
+      "Lake: 96000 g over and 864000 g damaged come to 480.00",
+      "North mill: 96000 g over and 26280 g damaged come to 73.36",
+    ]
+  })
+}
+
+test "a delivery is weighed by its own order's grammage and tolerance" {
+  with_server(() => {
+    site = add_site()
+    thick = scene.add_order(site.buyer, "Thick", gsm: 50)
+    lenient = scene.add_order(site.buyer, "Lenient", gsm: 40, tolerance_percent: 20)
+    strict = scene.add_order(site.buyer, "Strict", gsm: 52, tolerance_percent: 0)
+
+    // Each of these is at the very limit.
+    for (order_id, gsm) in [(thick, 51), (lenient, 48), (strict, 52)] {
+      expect site.deliver([reel("{order_id} within", gsm: gsm)], order_id).status() == 201
+    }
+
+    expect summary(site.buyer.get("/claims")).is_empty()
+
+    for (order_id, gsm) in [(thick, 52), (lenient, 49), (strict, 53)] {
+      _ = site.deliver([reel("{order_id} over", gsm: gsm)], order_id)
+    }
+
+    expect summary(site.buyer.get("/claims")) == [
+      "Strict: 32000 g over and 0 g damaged come to 19.20",
+      "Lenient: 288000 g over and 0 g damaged come to 172.80",
+      "Thick: 64000 g over and 0 g damaged come to 38.40",
+    ]
+  })
+}
+
+test "a corrected price applies to a past delivery's claim" {
+  with_server(() => {
+    site = add_site()
+    _ = site.deliver([reel("A", gsm: 48)])
+    _ = site.deliver([reel("B", gsm: 48)], scene.add_order(site.buyer, "Lake"))
+    _ = site.buyer.put("/orders/{site.order_id}/price", `{"price_per_tonne":500}`)
+    expect summary(site.buyer.get("/claims")) == [
+      "Lake: 96000 g over and 0 g damaged come to 57.60",
+      "North mill: 96000 g over and 0 g damaged come to 48.00",
+    ]
   })
 }

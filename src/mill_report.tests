@@ -34,3 +34,24 @@ test "heavy paper that's cheaper by the tonne costs more by the copy" {
     expect site.keeper.get("/yields").status() == 403
   })
 }
+
+test "a reel is charged only for the paper that has left it, at its own order's price" {
+  with_server(() => {
+    site = add_site()
+    dearer = `{"mill_id":1,"reference":"dearer","gsm":45,"price_per_tonne":700}`
+    _ = site.deliver([reel("printed")])
+    _ = site.deliver([reel("torn")], site.buyer.post("/orders", dearer).int_at("id"))
+    _ = site.schedule("Coast", pages: 12, copies: 30_000)
+    _ = site.dismount(site.mount(1, web_id: 1).int_at("id"), 500, good: 30_000)
+    _ = site.strip(2, "pressroom", 700)
+
+    // Four fifths of one reel's 1,460,000 g are gone, and three fifths of the other's.
+    report = site.buyer.get("/yields")
+    expect report.int_at("mills.size") == 1
+    expect report.int_at("mills.0.used_g") == 1_168_000 + 876_000
+    expect report.json_at("mills.0.cost") == "1314.00"
+    expect report.int_at("mills.0.good_pages") == 240_000
+    expect report.json_at("mills.0.cost_per_good_copy") == "0.0657"
+    expect report.int_at("mills.0.account_g.remaining") == 288_000 + 576_000
+  })
+}

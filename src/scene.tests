@@ -38,11 +38,19 @@ pub fn add_plant(name: Str) -> Int {
   admin().post("/plants", "\{\"name\":{json.quote(name)},\"press\":{press}}").int_at("id")
 }
 
-// Adds a mill, and returns the id of an order from it for paper of 45 gsm.
-pub fn add_order(buyer: TestClient, mill: Str, price_per_tonne: Int = 600) -> Int {
+// Adds a mill, and returns the id of an order from it.
+pub fn add_order(
+  buyer: TestClient,
+  mill: Str,
+  price_per_tonne: Int = 600,
+  gsm: Int = 45,
+  tolerance_percent: Int? = none,
+) -> Int {
   mill_id = buyer.post("/mills", json.object().put("name", mill).finish()).int_at("id")
-  body = json.object().put("mill_id", mill_id).put("reference", "order from {mill}").put("gsm", 45)
-  buyer.post("/orders", body.put("price_per_tonne", price_per_tonne).finish()).int_at("id")
+  var body = json.object().put("mill_id", mill_id).put("reference", "order from {mill}")
+  if tolerance_percent is some(percent) { body = body.put("tolerance_percent", percent) }
+  body = body.put("gsm", gsm).put("price_per_tonne", price_per_tonne)
+  buyer.post("/orders", body.finish()).int_at("id")
 }
 
 // A plant with its people, and an order for them to receive. Each of its paths begins with `path`.
