@@ -107,3 +107,19 @@ test "a recount moves grams between kinds, and reopens an edition that it leaves
     expect edition.int_at("webs.0.reels.0.length_mm") == 500_000
   })
 }
+
+test "a recount leaves a closed edition closed, whether or not it finishes it" {
+  with_server(() => {
+    site = add_site()
+    _ = site.deliver([reel("A")])
+    _ = site.schedule("Coast", pages: 8, copies: 1_000)
+    _ = site.dismount(site.mount(1, web_id: 1).int_at("id"), 1_090, good: 900)
+    _ = site.close(1)
+    for good in [1_000, 800] {
+      expect site.recount(1, good).status() == 200
+      edition = site.show_edition(1)
+      expect edition.text_at("status") == "closed" and edition.int_at("webs.0.reels.size") == 0
+      expect edition.int_at("webs.0.good_copies") == good
+    }
+  })
+}

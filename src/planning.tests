@@ -95,6 +95,57 @@ test "the plan follows a crew that mounts another edition's reel and spoils copi
   })
 }
 
+test "paper that's running on one web isn't promised to another" {
+  with_server(() => {
+    site = add_site()
+    _ = site.deliver([reel("A"), reel("B")])
+    _ = site.schedule("Coast", pages: 16, copies: 10_000)
+    _ = site.mount(1, web_id: 2)
+    expect summary(site, 1) == "assigned: B 5000; A 5000"
+
+    // Hills is short, so it holds nothing, but it's using up B all the same.
+    _ = site.schedule("Hills", pages: 8, copies: 90_000)
+    _ = site.schedule("Vale", pages: 8, copies: 1_000)
+    _ = site.plan()
+    _ = site.mount(2, web_id: 3)
+    expect summary(site, 1) == "short: lacks 5000; "
+    expect summary(site, 2) == "short: lacks 25100" and summary(site, 3) == "short: lacks 500"
+  })
+}
+
+test "spoiled copies use up a web's spare ones, one for one" {
+  with_server(() => {
+    site = add_site()
+    _ = site.deliver([reel("A")])
+    _ = site.schedule("Coast", pages: 8, copies: 10_000, spare: 1_000)
+    _ = site.dismount(site.mount(1, web_id: 1).int_at("id"), 1_000, 4_000, `{"startup":200}`)
+    expect summary(site, 1) == "assigned: A 3400"
+
+    spoiled = `{"startup":10,"reel_change":20,"web_break":40,"print_fault":80,"paper_fault":160}`
+    _ = site.dismount(site.mount(1, web_id: 1).int_at("id"), 950, 2_000, spoiled)
+    expect summary(site, 1) == "assigned: A 2245"
+    _ = site.recount(1, good: 4_000, spoiled: `{"startup":5000}`)
+    expect summary(site, 1) == "assigned: A 2000"
+  })
+}
+
+test "a web keeps its reels when older or partial ones turn up" {
+  with_server(() => {
+    site = add_site()
+    _ = site.deliver([reel("A"), reel("B")])
+    _ = site.schedule("Coast", pages: 8, copies: 10_000)
+    _ = site.plan()
+    _ = site.deliver([reel("old")], day: "2027-02-01")
+    expect summary(site, 1) == "assigned: A 5000"
+    _ = site.measure(2, 500)
+    expect summary(site, 1) == "assigned: A 5000"
+
+    _ = site.schedule("Hills", pages: 8, copies: 10_000)
+    _ = site.plan()
+    expect summary(site, 2) == "assigned: B 3900 + old 1100"
+  })
+}
+
 test "planning, damage and another night's planning at once promise nothing twice" {
   with_server(() => {
     site = add_site()

@@ -115,11 +115,20 @@ pub fn breaks_rule(rule: Str, write: Sql) -> Bool {
   }
 }
 
-// The edition has no spare copies, so each of its webs needs half a meter for each copy.
-pub fn Site.schedule(self, name: Str, pages: Int, copies: Int, night: Str = "2027-03-01") -> Reply {
+// Each of the edition's webs needs half a meter for each copy, and for each spare one.
+pub fn Site.schedule(
+  self,
+  name: Str,
+  pages: Int,
+  copies: Int,
+  night: Str = "2027-03-01",
+  spare: Int = 0,
+) -> Reply {
   body = json.object().put("name", name).put("night", night).put("pages", pages)
-  @crew.post("{@path}/editions", body.put("copies", copies).put("spare_copies", 0).finish())
+  @crew.post("{@path}/editions", body.put("copies", copies).put("spare_copies", spare).finish())
 }
+
+pub fn Site.close(self, id: Int) -> Reply { @crew.post("{@path}/editions/{id}/close", "") }
 
 pub fn Site.show_edition(self, id: Int) -> Reply { @crew.get("{@path}/editions/{id}") }
 
@@ -131,6 +140,10 @@ pub fn Site.mount(self, reel_id: Int, web_id: Int) -> Reply {
 pub fn Site.dismount(self, id: Int, diameter_mm: Int, good: Int, spoiled: Str = `{}`) -> Reply {
   body = "\{\"diameter_mm\":{diameter_mm},\"good_copies\":{good},\"spoiled\":{spoiled}}"
   @crew.post("{@path}/mountings/{id}/dismount", body)
+}
+
+pub fn Site.recount(self, id: Int, good: Int, spoiled: Str = `{}`) -> Reply {
+  @crew.put("{@path}/mountings/{id}/counts", "\{\"good_copies\":{good},\"spoiled\":{spoiled}}")
 }
 
 pub fn Site.plan(self, night: Str = "2027-03-01") -> Reply {
