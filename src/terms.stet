@@ -51,15 +51,25 @@ pub fn weigh(reels: [Receipt], gsm: Grammage, tolerance: Tolerance) -> Weighing 
   claim result.paper_g == reels.sum(reel => reel.gross_g - reel.wrapper_g - reel.core_g)
 
   // What it should have weighed is never understated, so its excess is never overstated.
-  claim reels.sum(reel => exact_weight(reel, gsm, 0)) <= result.ordered_g * 1_000_000_000_000
+  spec ordered = reels.sum(reel => exact_weight(reel, gsm, 0))
+  claim ordered <= result.ordered_g * 1_000_000_000_000
+
+  // Nor is the excess understated by more than a gram a reel.
+  claim (result.ordered_g - reels.size) * 1_000_000_000_000 <= ordered
 
   // A delivery is heavy if it's over its tolerance by a gram a reel, and never if it's within it.
   spec limit = reels.sum(reel => exact_weight(reel, gsm, tolerance))
   claim if result.paper_g * 1_000_000_000_000 <= limit { not result.is_heavy() }
   claim if (result.paper_g - reels.size) * 1_000_000_000_000 > limit { result.is_heavy() }
 
+  // Nor is it heavy if none of its reels is.
+  claim if every reel in reels { reel.paper_g() <= weight_at(reel, gsm, over: tolerance) } {
+    not result.is_heavy()
+  }
+
   var paper_g = 0, ordered_g = 0, allowed_g = 0
   for at, reel in reels {
+    invariant (ordered_g - at) * 1_000_000_000_000 <= reels[..at].sum(r => exact_weight(r, gsm, 0))
     invariant (allowed_g - at) * 1_000_000_000_000
       <= reels[..at].sum(r => exact_weight(r, gsm, tolerance))
     invariant reels[..at].sum(r => exact_weight(r, gsm, tolerance)) <= allowed_g * 1_000_000_000_000
@@ -72,6 +82,19 @@ pub fn weigh(reels: [Receipt], gsm: Grammage, tolerance: Tolerance) -> Weighing 
   Weighing { paper_g, ordered_g, allowed_g }
 }
 
+// A length that comes from a sample is rounded down, which makes the paper look a little heavier.
+// That never takes a reel past a tolerance that its sample is within.
+pub proof fn sample_within_tolerance_is_not_heavy(
+  reel: Receipt,
+  sample: Grammage,
+  gsm: Grammage,
+  tolerance: Tolerance,
+) {
+  require reel.length_mm == paper.length_of(reel.paper_g(), reel.width_mm, sample)
+  require sample.units * 10_000 <= gsm.units * (10_000 + tolerance.units)
+  claim reel.paper_g() <= weight_at(reel, gsm, over: tolerance)
+}
+
 pub data Claim { overweight_g: Weight, damaged_g: Weight, amount: Money }
 
 // Returns the claim that a delivery justifies, given the entries in its reels' accounts.
@@ -79,9 +102,21 @@ pub fn assess(weighing: Weighing, entries: [Entry], price: Price) -> Claim? {
   claim (result is not none) == (weighing.paper_g > weighing.allowed_g)
   claim if result is some(made) { made.overweight_g == weighing.paper_g - weighing.ordered_g }
 
+  // Transit damage is claimed at what it should have weighed, to the gram below.
+  spec transit_g = entries.filter(entry => entry.kind is :transit_damage).sum(entry => entry.grams)
+  claim if result is some(made) {
+    made.damaged_g * weighing.paper_g <= transit_g * weighing.ordered_g
+      and transit_g * weighing.ordered_g < (made.damaged_g + 1) * weighing.paper_g
+  }
+
+  // The newspaper loses less than a cent of what it's owed.
+  claim if result is some(made) {
+    (made.overweight_g + made.damaged_g) * price.units < (made.amount.units + 1) * 1_000_000
+  }
+
   // The mill never pays for waste other than transit damage, or more than it was paid.
   claim if result is some(made) {
-    made.damaged_g <= entries.filter(entry => entry.kind is :transit_damage).sum(e => e.grams)
+    made.damaged_g <= transit_g
       and made.amount.units * 1_000_000 <= (made.overweight_g + made.damaged_g) * price.units
       and made.amount.units * 1_000_000 <= weighing.paper_g * price.units
   }
