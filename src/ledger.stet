@@ -25,6 +25,10 @@ pub Kind is Row
 
 pub data Entry is Row { kind: Kind, grams: Int }
 
+spec fn grams_of(entries: [Entry], kind: Kind) -> Int {
+  entries.sum(entry => if entry.kind == kind { entry.grams } else { 0 })
+}
+
 pub type ReelWeight = Int where 0 <= it <= 10_000_000
 pub type ReelLength = Int where 1 <= it <= 5_000_000_000
 pub type Diameter = Int where 1 <= it <= 3_000
@@ -46,6 +50,7 @@ pub fn Receipt.paper_g(self) -> ReelWeight { @gross_g - @wrapper_g - @core_g }
 pub fn Receipt.opening_entries(self) -> List<Entry> {
   claim @gross_g == result.sum(entry => entry.grams) + Reel.new(self).remaining_g()
   claim not result.any(entry => entry.kind is :transit_damage)
+  claim grams_of(result, :wrapper) == @wrapper_g and grams_of(result, :core) == @core_g
 
   [Entry { kind: :wrapper, grams: @wrapper_g }, Entry { kind: :core, grams: @core_g }]
 }
@@ -77,8 +82,24 @@ pub fn Reel.new(receipt: Receipt) -> Reel {
   Reel { receipt, diameter_mm: receipt.full_diameter_mm, is_unopened: true }
 }
 
-pub fn Reel.remaining_g(self) -> Int { @receipt.part_left(@receipt.paper_g(), @diameter_mm) }
-pub fn Reel.remaining_mm(self) -> Int { @receipt.part_left(@receipt.length_mm, @diameter_mm) }
+// `part` is to `whole` as the ring that's left is to the full one, rounded down.
+spec fn is_part_left(reel: Reel, part: Int, whole: Int) -> Bool {
+  (core, full) = (reel.receipt.core_diameter_mm, reel.receipt.full_diameter_mm)
+  left = (reel.diameter_mm - core) * (reel.diameter_mm + core)
+  part * (full - core) * (full + core) <= whole * left < (part + 1) * (full - core) * (full + core)
+}
+
+pub fn Reel.remaining_g(self) -> Int {
+  claim is_part_left(self, result, @receipt.gross_g - @receipt.wrapper_g - @receipt.core_g)
+
+  @receipt.part_left(@receipt.paper_g(), @diameter_mm)
+}
+
+pub fn Reel.remaining_mm(self) -> Int {
+  claim is_part_left(self, result, @receipt.length_mm)
+
+  @receipt.part_left(@receipt.length_mm, @diameter_mm)
+}
 
 // Where a reel's wrapping was torn.
 pub table Cause | kind: Kind {
@@ -104,10 +125,38 @@ pub fn Spoiled.total(self) -> Size {
 // The copies that were printed while a reel was mounted.
 pub data Run { cutoff_mm: Cutoff, good_copies: Copies, spoiled: Spoiled }
 
+spec fn copies_of(run: Run, kind: Kind) -> Int {
+  match kind {
+    :good_copies => run.good_copies
+    :startup => run.spoiled.startup
+    :reel_change => run.spoiled.reel_change
+    :web_break => run.spoiled.web_break
+    :print_fault => run.spoiled.print_fault
+    :paper_fault => run.spoiled.paper_fault
+    else => 0
+  }
+}
+
+// The weight of a run's copies of one kind.
+spec fn printed_g(receipt: Receipt, run: Run, kind: Kind) -> Int {
+  copies_of(run, kind) * run.cutoff_mm * receipt.paper_g() / receipt.length_mm
+}
+
+spec fn could_print(receipt: Receipt, run: Run) -> Bool {
+  Spoiled { startup, reel_change, web_break, print_fault, paper_fault } = run.spoiled
+  copies = run.good_copies + startup + reel_change + web_break + print_fault + paper_fault
+  copies * run.cutoff_mm * 10 <= receipt.length_mm * 11
+}
+
 // Copies are weighed by their own reel's paper, so a heavy reel doesn't look like a loss.
 fn Receipt.weigh_run(self, run: Run) -> List<Entry> {
   claim if succeeds {
     result.all(entry => entry.grams > 0 and entry.kind is not :transit_damage)
+  }
+
+  claim succeeds == could_print(self, run)
+  claim every kind: Kind {
+    if succeeds { grams_of(result, kind) == printed_g(self, run, kind) }
   }
 
   // A label's length may be a little short, but a tenth more than it says is a typing mistake.
@@ -155,8 +204,29 @@ pub fn Reel.record(edit self, event: Event) -> List<Entry> {
     @diameter_mm == given
   }
 
-  claim if event is :measured(given) {
-    succeeds == (@receipt.core_diameter_mm <= given <= @receipt.full_diameter_mm)
+  spec core = (old @receipt).core_diameter_mm
+  spec full = (old @receipt).full_diameter_mm
+  claim succeeds == match event {
+    :stripped(cause, given) =>
+      core <= given <= old @diameter_mm and (cause is not :transit or old @is_unopened)
+    :measured(given) => core <= given <= full
+    :scrapped | :mounted => true
+    :dismounted(run, given) => core <= given <= full and could_print(@receipt, run)
+  }
+
+  // Each gram goes to the kind that the event names. What a run's copies leave is unexplained.
+  claim if succeeds {
+    match event {
+      :stripped(:transit, _) => result.all(entry => entry.kind is :transit_damage)
+      :stripped(:storage, _) => result.all(entry => entry.kind is :storage_damage)
+      :stripped(:pressroom, _) => result.all(entry => entry.kind is :pressroom_damage)
+      :measured(_) => result.all(entry => entry.kind is :unexplained)
+      :scrapped => result.all(entry => entry.kind is :stub) and @remaining_g() == 0
+      :mounted => result.is_empty()
+      :dismounted(run, _) => every kind: Kind {
+        kind is :unexplained or grams_of(result, kind) == printed_g(@receipt, run, kind)
+      }
+    }
   }
 
   // Only the unexplained difference can put grams back.
@@ -222,10 +292,27 @@ pub fn Receipt.correct(self, correction: Correction) -> List<Entry> {
     result.all(entry => entry.kind is not :transit_damage or entry.grams <= 0)
   }
 
+  // It leaves each kind as if the right thing had been reported at first.
+  claim if succeeds and correction is :recounted(before, after) {
+    every kind: Kind {
+      kind is :unexplained
+        or grams_of(result, kind) == printed_g(self, after, kind) - printed_g(self, before, kind)
+    }
+  }
+
+  claim if correction is :not_transit(grams) {
+    succeeds
+      and grams_of(result, :transit_damage) == -grams
+      and grams_of(result, :pressroom_damage) == grams
+  }
+
+  claim if correction is :recounted(before, after) {
+    succeeds == (could_print(self, before) and could_print(self, after))
+  }
+
   match correction {
     :recounted(before, after) => {
-      undone = @weigh_run(before).map(entry => Entry { ..entry, grams: -entry.grams })
-      moved = undone + @weigh_run(after)
+      moved = undo(@weigh_run(before)) + @weigh_run(after)
       unexplained_g = -moved.sum(entry => entry.grams)
       moved + [Entry { kind: :unexplained, grams: unexplained_g }]
     }
@@ -234,4 +321,10 @@ pub fn Receipt.correct(self, correction: Correction) -> List<Entry> {
       Entry { kind: :pressroom_damage, grams },
     ]
   }
+}
+
+fn undo(entries: [Entry]) -> List<Entry> {
+  claim every kind: Kind { grams_of(result, kind) == -grams_of(entries, kind) }
+
+  entries.map(entry => Entry { ..entry, grams: -entry.grams })
 }
