@@ -197,5 +197,47 @@ pub Migrations is db.Schema {
       "reel",
       "remaining_mm >= (select coalesce(sum(length_mm), 0) from assignment where reel_id = reel.id)",
     ),
+
+    // A reel's stored figures follow from its receipt and its diameter.
+    db.step(
+      "check_reel",
+      """
+        alter table reel add constraint remaining_fits_diameter check (
+          diameter_mm between core_diameter_mm and full_diameter_mm
+          and remaining_g = (gross_g - wrapper_g - core_g)
+            * (diameter_mm - core_diameter_mm) * (diameter_mm + core_diameter_mm)
+            / ((full_diameter_mm - core_diameter_mm) * (full_diameter_mm + core_diameter_mm))
+          and remaining_mm = length_mm
+            * (diameter_mm - core_diameter_mm) * (diameter_mm + core_diameter_mm)
+            / ((full_diameter_mm - core_diameter_mm) * (full_diameter_mm + core_diameter_mm))
+        ) not valid
+        """,
+    ),
+    db.step("validate_reel", "alter table reel validate constraint remaining_fits_diameter"),
+    db_rules.on_update(
+      "receipt_is_final",
+      "reel",
+      """
+        (new.plant_id, new.delivery_id, new.width_mm, new.gross_g, new.wrapper_g, new.core_g,
+          new.length_mm, new.full_diameter_mm, new.core_diameter_mm)
+        = (old.plant_id, old.delivery_id, old.width_mm, old.gross_g, old.wrapper_g, old.core_g,
+          old.length_mm, old.full_diameter_mm, old.core_diameter_mm)
+        """,
+    ),
+    db.step(
+      "check_entry",
+      """
+        alter table entry add constraint kind_is_named check (kind in (
+          'good_copies', 'wrapper', 'core', 'transit_damage', 'storage_damage', 'pressroom_damage',
+          'startup', 'reel_change', 'web_break', 'print_fault', 'paper_fault', 'stub', 'unexplained'
+        )) not valid
+        """,
+    ),
+    db.step("validate_entry", "alter table entry validate constraint kind_is_named"),
+    db_rules.on_delete(
+      "entry_goes_only_with_its_reel",
+      "entry",
+      "not exists (select 1 from reel where id = old.reel_id)",
+    ),
   ]
 }

@@ -1,4 +1,5 @@
 import keys
+import sql
 import tasks
 import server/scenarios { kill, start }
 import ./scene { Site, add_site, reel, with_server }
@@ -51,8 +52,42 @@ test "when several people report the same damage at once, it's counted once" {
 test "the database refuses to lose a gram, or to rewrite an entry" {
   with_server(() => {
     _ = add_site().deliver([reel("A")])
-    expect scene.breaks_rule("grams_add_up", "update reel set remaining_g = remaining_g - 1")
-    expect scene.breaks_rule("grams_add_up", "delete from entry where kind = 'core'")
-    expect scene.breaks_rule("entry_is_final", "update entry set kind = 'transit_damage'")
+    expect scene.breaks_rule("grams_add_up", [scene.shrink_to_500])
+    expect scene.breaks_rule("grams_add_up", ["delete from entry where kind = 'core'"])
+    expect scene.breaks_rule("entry_is_final", ["update entry set kind = 'transit_damage'"])
+  })
+}
+
+test "the database refuses paper that a reel's receipt and diameter don't give" {
+  with_server(() => {
+    _ = add_site().deliver([reel("A")])
+    mistakes: List<Sql> = [
+      "update reel set remaining_g = remaining_g - 1",
+      "update reel set remaining_mm = 1",
+      "update reel set remaining_mm = remaining_mm + 1",
+      "update reel set diameter_mm = 500",
+    ]
+    for mistake in mistakes {
+      expect scene.breaks_rule("remaining_fits_diameter", [mistake])
+    }
+
+    longer: Sql = "update reel set length_mm = length_mm + 1, remaining_mm = remaining_mm + 1"
+    expect scene.breaks_rule("receipt_is_final", [longer])
+  })
+}
+
+test "the database refuses waste with no name, and to forget a correction" {
+  with_server(() => {
+    site = add_site()
+    _ = site.deliver([reel("A")])
+    _ = site.strip(1, "transit", 1_090)
+    _ = site.crew.delete("{site.path}/reels/1/transit-damage")
+    expect scene.breaks_rule("entry_goes_only_with_its_reel", ["delete from entry where id > 3"])
+
+    unnamed: Sql = """
+      insert into entry (plant_id, reel_id, kind, grams, diameter_mm, recorded_by)
+      values (1, 1, 'other', 0, 1090, 1)
+      """
+    expect scene.breaks_rule("kind_is_named", [unnamed])
   })
 }

@@ -169,10 +169,18 @@ test "the database refuses an assignment that's too narrow, too short or more th
     _ = site.deliver([reel("A"), reel("half", width_mm: 800)])
     _ = site.schedule("Coast", pages: 8, copies: 1_000)
     _ = site.plan()
-    expect scene.breaks_rule("assigned_width_fits", "update assignment set reel_id = 2")
-    expect scene.breaks_rule("assigned_length_is_enough", "update assignment set length_mm = 1")
-    expect scene.breaks_rule("assigned_length_is_enough", "delete from assignment")
-    expect scene.breaks_rule("assigned_paper_exists", "update reel set remaining_mm = 1")
+    expect scene.breaks_rule("assigned_width_fits", ["update assignment set reel_id = 2"])
+    expect scene.breaks_rule("assigned_length_is_enough", ["update assignment set length_mm = 1"])
+    expect scene.breaks_rule("assigned_length_is_enough", ["delete from assignment"])
+
+    scrapped: List<Sql> = [
+      "update reel set diameter_mm = 100, remaining_g = 0, remaining_mm = 0 where id = 1",
+      """
+        insert into entry (plant_id, reel_id, kind, grams, diameter_mm, recorded_by)
+        values (1, 1, 'stub', 1440000, 100, 1)
+        """,
+    ]
+    expect scene.breaks_rule("assigned_paper_exists", scrapped)
   })
 }
 

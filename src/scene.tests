@@ -107,10 +107,20 @@ pub fn Site.measure(self, reel_id: Int, diameter_mm: Int) -> Reply {
   @crew.post("{@path}/reels/{reel_id}/measurement", "\{\"diameter_mm\":{diameter_mm}}")
 }
 
-// Sends a write straight to the database, and returns true if the named rule refuses it.
-pub fn breaks_rule(rule: Str, write: Sql) -> Bool {
+// Makes the first reel smaller, with no entry for the 1,152,000 g that a full one loses.
+pub const shrink_to_500: Sql =
+  "update reel set diameter_mm = 500, remaining_g = 288000, remaining_mm = 4000000 where id = 1"
+
+// Sends writes straight to the database in one transaction, and returns true if the named rule
+// refuses them.
+pub fn breaks_rule(rule: Str, writes: [Sql]) -> Bool {
   with db.Pool = db.new_pool(), db.Db = test_db.of_scene() {
-    _ = db.execute(db.unchecked(write)) catch e { return "{e.detail()}".contains(rule) }
+    db.transaction(tx => {
+      for write in writes { tx.execute(db.unchecked(write)) }
+    }) catch e {
+      return "{e.detail()}".contains(rule)
+    }
+
     false
   }
 }
