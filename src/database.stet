@@ -239,5 +239,50 @@ pub Migrations is db.Schema {
       "entry",
       "not exists (select 1 from reel where id = old.reel_id)",
     ),
+
+    // A claim is worked out from a delivery's weighing and its reels' transit damage. The weighing
+    // multiplies by 1e-8 since that's exact, where dividing would round.
+    db.step(
+      "index_delivery_by_order",
+      "create index concurrently if not exists delivery_by_order on delivery (order_id)",
+    ),
+    db_rules.always(
+      "weighing_fits_receipts",
+      "delivery",
+      """
+        (select sum(reel.gross_g - reel.wrapper_g - reel.core_g) = delivery.paper_g
+            and sum(ceil(reel.length_mm * reel.width_mm * terms.gsm * 100 * 1e-8)) = delivery.ordered_g
+            and sum(ceil(
+              reel.length_mm * reel.width_mm * terms.gsm * (100 + terms.tolerance_percent) * 1e-8
+            )) = delivery.allowed_g
+          from reel, paper_order terms
+          where reel.delivery_id = delivery.id and terms.id = delivery.order_id)
+        """,
+    ),
+
+    // Transit can be blamed only for all that's missing from a reel which has never been mounted,
+    // and has no other history than being measured as full. No more than that can be taken back.
+    db_rules.on_insert(
+      "transit_damage_comes_first",
+      "entry",
+      """
+        new.kind <> 'transit_damage' or new.grams <= 0 or (
+          new.grams = (select gross_g - wrapper_g - core_g - remaining_g from reel where id = new.reel_id)
+          and not exists (select 1 from mounting where reel_id = new.reel_id)
+          and not exists (
+            select 1 from entry other
+            where other.reel_id = new.reel_id and other.id <> new.id
+              and other.kind not in ('wrapper', 'core')
+              and (other.kind <> 'unexplained' or other.grams <> 0)))
+        """,
+    ),
+    db_rules.on_insert(
+      "transit_damage_is_not_negative",
+      "entry",
+      """
+        new.kind <> 'transit_damage'
+          or (select sum(grams) from entry where reel_id = new.reel_id and kind = 'transit_damage') >= 0
+        """,
+    ),
   ]
 }

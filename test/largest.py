@@ -72,7 +72,7 @@ def run():
     keeper = add_account("storekeeper", plant_id=plant_id)
     crew = add_account("crew", plant_id=plant_id)
     mill = call(buyer, "POST", "/mills", {"name": "Fjord"})
-    order = {"mill_id": mill["id"], "reference": "A", "gsm": 45, "price_per_tonne": 100_000_000}
+    order = {"mill_id": mill["id"], "reference": "A", "gsm": 45, "price_per_tonne": 600}
     order_id = call(buyer, "POST", "/orders", order)["id"]
 
     def deliver(number):
@@ -107,6 +107,7 @@ def run():
     check_plan(call(crew, "GET", f"{plant}/nights/{NIGHT}/plan"))
     assert len(call(crew, "GET", f"{plant}/reels")["items"]) == 100
 
+    call(buyer, "PUT", f"/orders/{order_id}/price", {"price_per_tonne": 100_000_000})
     [fjord] = call(buyer, "GET", "/yields")["mills"]
     assert sum(fjord["account_g"].values()) == fjord["delivered_g"] == DELIVERIES * 1000 * 404_000
     assert fjord["good_pages"] == 2 * 31_000 * 2
