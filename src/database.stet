@@ -284,5 +284,39 @@ pub Migrations is db.Schema {
           or (select sum(grams) from entry where reel_id = new.reel_id and kind = 'transit_damage') >= 0
         """,
     ),
+
+    // What a web needs follows from its edition, its press and the copies that it has run.
+    db_rules.always(
+      "needed_length_fits_counts",
+      "web",
+      """
+        good_copies = (select coalesce(sum(good_copies), 0) from mounting where web_id = web.id)
+        and needed_mm = (select cutoff_mm from plant where id = web.plant_id) * (
+          select case when web.good_copies >= edition.copies then 0 else
+            edition.copies - web.good_copies + greatest(0, edition.spare_copies - (
+              select coalesce(sum(startup + reel_change + web_break + print_fault + paper_fault), 0)
+              from mounting where mounting.web_id = web.id))
+          end
+          from edition where edition.id = web.edition_id)
+        """,
+    ),
+    db_rules.always(
+      "webs_hold_the_pages",
+      "edition",
+      """
+        (select sum(web.pages) = edition.pages
+            and bool_and(2 * web.width_mm = web.pages * plant.page_width_mm)
+          from web, plant where web.edition_id = edition.id and plant.id = edition.plant_id)
+        """,
+    ),
+    db_rules.always(
+      "printed_when_no_web_needs_paper",
+      "edition",
+      """
+        status = 'closed' or (status = 'printed')
+          = not exists (select 1 from web where edition_id = edition.id and needed_mm > 0)
+        """,
+    ),
+    db_rules.on_update("closed_is_final", "edition", "old.status <> 'closed' or new.status = 'closed'"),
   ]
 }

@@ -1,6 +1,6 @@
 import keys
 import server/scenarios
-import ./scene { Site, add_site, with_server }
+import ./scene { Site, add_site, reel, with_server }
 
 with scenarios
 with Keys, KeyChecks = scene.test_keys()
@@ -39,5 +39,43 @@ test "a name is used once a night, until its edition is closed" {
     expect site.schedule("Coast", 16, 100).status() == 201
     listed = site.keeper.get("{site.path}/editions?night=2027-03-01&status=scheduled")
     expect listed.int_at("items.size") == 1 and listed.int_at("items.0.pages") == 16
+  })
+}
+
+test "the database refuses a web whose needs don't follow from its edition and its counts" {
+  with_server(() => {
+    site = add_site()
+    _ = site.deliver([reel("A")])
+    _ = site.schedule("Coast", pages: 12, copies: 10_000, spare: 1_000)
+    _ = site.dismount(site.mount(1, web_id: 1).int_at("id"), 1_000, 4_000, `{"startup":200}`)
+    mistakes: List<Sql> = [
+      "update web set needed_mm = needed_mm - 500",
+      "update web set good_copies = good_copies + 1, needed_mm = needed_mm - 500",
+      "update edition set copies = copies + 1",
+      "update edition set spare_copies = spare_copies + 1",
+      "update mounting set good_copies = 0",
+      "update mounting set paper_fault = 1",
+      "delete from mounting",
+      "update plant set cutoff_mm = 501",
+    ]
+    for mistake in mistakes {
+      expect scene.breaks_rule("needed_length_fits_counts", [mistake])
+    }
+  })
+}
+
+test "the database refuses webs that miss an edition's pages, and a status that's untrue" {
+  with_server(() => {
+    site = add_site()
+    _ = site.schedule("Coast", pages: 12, copies: 10_000)
+    expect scene.breaks_rule("webs_hold_the_pages", ["delete from web where id = 2"])
+    expect scene.breaks_rule("webs_hold_the_pages", ["delete from web"])
+    expect scene.breaks_rule("webs_hold_the_pages", ["update web set width_mm = 800"])
+    expect scene.breaks_rule("printed_when_no_web_needs_paper", [
+      "update edition set status = 'printed'",
+    ])
+
+    _ = site.close(1)
+    expect scene.breaks_rule("closed_is_final", ["update edition set status = 'short'"])
   })
 }
