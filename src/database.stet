@@ -318,5 +318,31 @@ pub Migrations is db.Schema {
         """,
     ),
     db_rules.on_update("closed_is_final", "edition", "old.status <> 'closed' or new.status = 'closed'"),
+
+    // Only whole copies above the press's stub can be promised.
+    db_rules.always(
+      "assigned_paper_can_run",
+      "reel",
+      """
+        (select coalesce(sum(length_mm), 0) from assignment where reel_id = reel.id) <= (
+          select greatest(reel.remaining_mm - plant.stub_mm, 0) / plant.cutoff_mm * plant.cutoff_mm
+          from plant where plant.id = reel.plant_id)
+        """,
+    ),
+    db_rules.drop("assigned_paper_exists"),
+
+    // Other webs can count only on what a mounted reel will have left once its own has finished.
+    db_rules.always(
+      "mounted_reel_serves_its_web_first",
+      "mounting",
+      """
+        dismounted_at is not null
+        or not exists (
+          select 1 from assignment where reel_id = mounting.reel_id and web_id <> mounting.web_id)
+        or (select needed_mm from web where id = mounting.web_id) = (
+          select coalesce(sum(length_mm), 0) from assignment
+          where reel_id = mounting.reel_id and web_id = mounting.web_id)
+        """,
+    ),
   ]
 }

@@ -180,7 +180,43 @@ test "the database refuses an assignment that's too narrow, too short or more th
         values (1, 1, 'stub', 1440000, 100, 1)
         """,
     ]
-    expect scene.breaks_rule("assigned_paper_exists", scrapped)
+    expect scene.breaks_rule("assigned_paper_can_run", scrapped)
+  })
+}
+
+test "the database refuses to assign the stub, or part of a copy" {
+  with_server(() => {
+    site = add_site()
+    _ = site.deliver([reel("A", length_mm: 20_000_250), reel("B")])
+    _ = site.schedule("Coast", pages: 8, copies: 40_000)
+    _ = site.plan()
+    expect summary(site, 1) == "assigned: A 19900 + B 100"
+
+    // Each takes this much more from A, and less from B.
+    mistakes: List<Sql> = [
+      "update assignment set length_mm = length_mm + case reel_id when 1 then 500 else -500 end",
+      "update assignment set length_mm = length_mm + case reel_id when 1 then 1 else -1 end",
+    ]
+    for mistake in mistakes {
+      expect scene.breaks_rule("assigned_paper_can_run", [mistake])
+    }
+  })
+}
+
+test "the database refuses to give a running reel to another web" {
+  with_server(() => {
+    site = add_site()
+    _ = site.deliver([reel("A"), reel("B"), reel("C")])
+    _ = site.schedule("Coast", pages: 16, copies: 1_000)
+    _ = site.schedule("Hills", pages: 8, copies: 1_000)
+    _ = site.plan()
+    _ = site.mount(1, web_id: 1)
+    expect summary(site, 1) == "assigned: A 500; B 500" and summary(site, 2) == "assigned: A 500"
+    elsewhere: Sql = "update assignment set reel_id = 3 where web_id = 1"
+    expect scene.breaks_rule("mounted_reel_serves_its_web_first", [elsewhere])
+
+    twice: Sql = "insert into mounting (plant_id, reel_id, web_id) values (1, 1, 3)"
+    expect scene.breaks_rule("reel_on_one_web", [twice])
   })
 }
 
