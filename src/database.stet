@@ -317,7 +317,11 @@ pub Migrations is db.Schema {
           = not exists (select 1 from web where edition_id = edition.id and needed_mm > 0)
         """,
     ),
-    db_rules.on_update("closed_is_final", "edition", "old.status <> 'closed' or new.status = 'closed'"),
+    db_rules.on_update(
+      "closed_is_final",
+      "edition",
+      "old.status <> 'closed' or new.status = 'closed'",
+    ),
 
     // Only whole copies above the press's stub can be promised.
     db_rules.always(

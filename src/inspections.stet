@@ -17,7 +17,7 @@ pub fn add_routes(edit router: http.Router<Text>) {
 }
 
 // The diameter is the reel's once the spoiled layers are off, and the same as before if none were.
-data Damage is Json { cause: Cause, diameter_mm: Diameter }
+pub data Damage is Json { cause: Cause, diameter_mm: Diameter }
 data Measurement is Json { diameter_mm: Diameter }
 
 fn record_damage(worker: Worker, edit tx: Tx, id: Int, found: Damage) -> ReelView {
@@ -35,7 +35,8 @@ fn scrap(worker: Worker, edit tx: Tx, id: Int) -> ReelView {
 fn withdraw_transit_damage(worker: Worker, edit tx: Tx, id: Int) {
   turn = worker.wait_for_turn(edit tx)
   grams = tx.all<Int>("""
-    select grams from {access.entries_for(turn)} where reel_id = {id} and kind = 'transit_damage'
+    select grams from {access.entries()}
+    where plant_id = {turn.plant_id} and reel_id = {id} and kind = 'transit_damage'
     """)
     .sum()
   if grams == 0 { fail error.not_found("that reel has no transit damage") }

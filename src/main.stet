@@ -22,6 +22,15 @@ import ./orders
 import ./plants
 import ./reels
 
+// Whatever the route, grams are saved as transit damage only in a request that reported that cause.
+claim before reels.add_entries(_, _, rows) inside http.run_route {
+  if rows.any(row => row.entry.kind is :transit_damage and row.entry.grams > 0) {
+    any http.has_read<inspections.Damage>(_, _, found) returned _ { found.cause is :transit }
+  }
+}
+
+claim never uses access.entries_for except [reels.add_entries]
+
 // The longest that a change may spend planning a plant's editions again.
 const planning_limit = 20s
 

@@ -71,7 +71,7 @@ pub fn receive(
     entry_rows(turn, stored, stored.reel.receipt.opening_entries())
   })
 
-  _ = tx.insert_all(access.entries_for(turn), entries)
+  add_entries(edit tx, turn, entries)
   added
 }
 
@@ -95,14 +95,14 @@ pub fn record(edit tx: Tx, turn: Turn, id: Int, event: Event) -> StoredReel {
       remaining_g = {reel.remaining_g()}, remaining_mm = {reel.remaining_mm()}
     where id = {id}
     """)
-  _ = tx.insert_all(access.entries_for(turn), entry_rows(turn, stored, entries))
+  add_entries(edit tx, turn, entry_rows(turn, stored, entries))
   stored
 }
 
 pub fn correct(edit tx: Tx, turn: Turn, id: Int, correction: Correction) {
   stored = find(edit tx, turn.plant_id, id)
   entries = stored.reel.receipt.correct(correction) catch refusal { fail explain(refusal) }
-  _ = tx.insert_all(access.entries_for(turn), entry_rows(turn, stored, entries))
+  add_entries(edit tx, turn, entry_rows(turn, stored, entries))
 }
 
 // Removes a delivery's reels with their accounts, unless one has been on the press.
@@ -134,6 +134,11 @@ fn explain(refusal: Refusal) -> error.Error {
       code: "too_many_copies",
     )
   }
+}
+
+// Nothing else writes to the accounts, so the claims in main.stet cover every saved entry.
+fn add_entries(edit tx: Tx, turn: Turn, rows: [NewEntry]) {
+  _ = tx.insert_all(access.entries_for(turn), rows)
 }
 
 fn entry_rows(turn: Turn, stored: StoredReel, entries: [Entry]) -> List<NewEntry> {
