@@ -21,6 +21,7 @@ import ./mountings
 import ./orders
 import ./plants
 import ./reels
+import ./terms
 
 // Whatever the route, grams are saved as transit damage only in a request that reported that cause.
 claim before reels.add_entries(_, _, rows) inside http.run_route {
@@ -30,6 +31,14 @@ claim before reels.add_entries(_, _, rows) inside http.run_route {
 }
 
 claim never uses access.entries_for except [reels.add_entries]
+
+// Whatever the route, money is worked out or an order's price shown only for a caller in
+// purchasing.
+claim before terms.value_of(_, _) inside http.run_route { access.sees_money returned true }
+
+claim before orders.Order.view(_, shows_price) inside http.run_route {
+  if shows_price { access.sees_money returned true }
+}
 
 // The longest that a change may spend planning a plant's editions again.
 const planning_limit = 20s

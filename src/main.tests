@@ -3,6 +3,7 @@ import server/access_test { Customer }
 import server/request_search
 import server/scenarios { anonymous }
 import server/test_db
+import server/two_worlds
 import ./scene { add_account, add_plant, admin, reel, with_server }
 
 with scenarios
@@ -83,6 +84,26 @@ fn set_up_with_neighbor(name: Str) -> Customer {
 test "each route keeps to its roles" {
   set_time_limit(10m)
   access_test.run(with_server, set_up_with_neighbor, [:shared("/*")], read_rows: test_db.rows)
+}
+
+// A storekeeper is the outsider, since receiving a delivery reads its order. Each further outsider,
+// id or word in the scene makes this much slower.
+test "nothing that's sent to a storekeeper depends on a price" {
+  set_time_limit(10m)
+  two_worlds.run(with_server, worlds => {
+    site = scene.add_site()
+    path = "/orders/{site.order_id}/price"
+    _ = worlds.secretly_either(
+      owner: site.buyer,
+      outsiders: [site.keeper],
+      () => site.buyer.put(path, `{"price_per_tonne":0}`),
+      () => site.buyer.put(path, `{"price_per_tonne":98765.43}`),
+    )
+
+    _ = site.deliver([reel("A", gsm: 48)])
+    _ = site.keeper.delete("{site.path}/deliveries/1")
+    _ = site.deliver([reel("A", gsm: 48)])
+  })
 }
 
 // A change that breaks one of the database's rules gets a 500, which fails this.

@@ -63,6 +63,8 @@ data OrderView is Json {
 }
 
 fn Order.view(self, shows_price: Bool) -> OrderView {
+  claim result.price_per_tonne == if shows_price { some(@price_per_tonne) } else { none }
+
   OrderView {
     id: @id,
     mill_id: @mill_id,
