@@ -76,6 +76,15 @@ spec fn are_all_used(shares: [Share], start: Int, used: Set<Size>) -> Bool {
   }
 }
 
+// No share from `start` on takes a reel off a web that hasn't been served yet.
+spec fn respects_mountings(plan: Plan, start: Int, served: Set<Int>) -> Bool {
+  every at in 0..plan.shares.size {
+    if start <= at and plan.stock.get(plan.shares[at].reel) is some(reel) and reel.mounted_on is some(holder) {
+      holder == plan.shares[at].web_id or served.has(holder)
+    }
+  }
+}
+
 // Gives an edition all that its webs need and returns no shortages, or else gives it nothing.
 pub fn Plan.add_edition(edit self, webs: [Web]) -> List<Shortage> {
   claim if result.is_empty() {
@@ -86,6 +95,14 @@ pub fn Plan.add_edition(edit self, webs: [Web]) -> List<Shortage> {
 
   claim fits(self, (old @shares).size, webs)
   claim are_different_reels(@shares, (old @shares).size)
+
+  // A web counts as served only once it has been given all that it needs.
+  claim respects_mountings(self, (old @shares).size, old @served_webs)
+  claim every id: Int {
+    if @served_webs.has(id) {
+      (old @served_webs).has(id) or (result.is_empty() and webs.any(web => web.id == id))
+    }
+  }
 
   // Earlier editions keep what they were given.
   claim @stock == old @stock and (old @shares).size <= @shares.size
@@ -112,6 +129,11 @@ fn Plan.serve(edit self, webs: [Web], strategy: Strategy) -> List<Shortage> {
 
   claim fits(self, (old @shares).size, webs)
   claim are_different_reels(@shares, (old @shares).size)
+  claim respects_mountings(self, (old @shares).size, old @served_webs)
+  claim every id: Int {
+    if @served_webs.has(id) { (old @served_webs).has(id) or webs.any(web => web.id == id) }
+  }
+
   claim @stock == old @stock and (old @shares).size <= @shares.size
   claim @shares[..(old @shares).size] == old @shares
 
@@ -136,6 +158,8 @@ fn Plan.draw(edit self, web: Web, order: [Size], edit used: Set<Size>) -> Length
   claim given_to(@shares, web.id) == given_to(old @shares, web.id) + web.needed_mm - result
   claim every id: Int { given_to(@shares, id) >= given_to(old @shares, id) }
   claim fits(self, (old @shares).size, [web])
+  claim respects_mountings(self, (old @shares).size, @served_webs)
+  claim identical(@served_webs, old @served_webs)
   claim every start: Int {
     if are_all_used(old @shares, start, old used) and are_different_reels(old @shares, start) {
       are_all_used(@shares, start, used) and are_different_reels(@shares, start)

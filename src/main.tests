@@ -1,4 +1,5 @@
 // Scenes that cover the whole server. Each module of routes has its own beside it.
+import sql
 import server/access_test { Customer }
 import server/request_search
 import server/scenarios { anonymous }
@@ -84,6 +85,53 @@ fn set_up_with_neighbor(name: Str) -> Customer {
 test "each route keeps to its roles" {
   set_time_limit(10m)
   access_test.run(with_server, set_up_with_neighbor, [:shared("/*")], read_rows: test_db.rows)
+}
+
+fn rows_of_north() -> List<List<List<Text?>>> {
+  queries: List<Sql> = [
+    "select * from delivery where plant_id = 1 order by id",
+    "select * from reel where plant_id = 1 order by id",
+    "select * from entry where plant_id = 1 order by id",
+    "select * from edition where plant_id = 1 order by id",
+    "select * from mounting where plant_id = 1 order by id",
+    "select * from assignment where plant_id = 1 order by id",
+  ]
+  queries.map(query => test_db.rows(query))
+}
+
+// The access test can't check the rows after a delivery or damage, since each works only once.
+test "nobody else changes a plant's records, by its path or by their own" {
+  with_server(() => {
+    (north, south) = (scene.add_site(), scene.add_site("South"))
+    _ = north.deliver([reel("A"), reel("B"), reel("C"), reel("D")])
+    _ = north.schedule("Coast", pages: 16, copies: 1_000)
+    _ = north.strip(2, "transit", 1_090)
+    _ = north.dismount(north.mount(3, web_id: 1).int_at("id"), 1_090, good: 500)
+    _ = north.mount(4, web_id: 2)
+    before = rows_of_north()
+
+    for outsider in [south.keeper, south.crew, north.buyer, admin()] {
+      intruder = scene.Site { ..north, keeper: outsider, crew: outsider }
+      expect intruder.deliver([reel("E")]).status() == 403
+      expect intruder.strip(1, "transit", 1_000).status() == 403
+    }
+
+    expect south.deliver([reel("E")]).status() == 201
+    expect south.schedule("Coast", pages: 8, copies: 1_000).status() == 201
+    expect south.strip(5, "transit", 1_000).status() == 200 and south.plan().status() == 200
+    attempts = [
+      south.strip(1, "transit", 1_000),
+      south.crew.delete("{south.path}/reels/2/transit-damage"),
+      south.crew.post("{south.path}/reels/1/scrap", ""),
+      south.mount(1, web_id: 3),
+      south.mount(5, web_id: 1),
+      south.dismount(2, 1_000, good: 0),
+      south.recount(1, good: 0),
+      south.keeper.delete("{south.path}/deliveries/1"),
+    ]
+    expect attempts.all(reply => reply.status() == 404)
+    expect rows_of_north() == before
+  })
 }
 
 // A storekeeper is the outsider, since receiving a delivery reads its order. Each further outsider,
