@@ -47,7 +47,7 @@ pub type Plan {
 
 // The stock is in the order in which it should be used.
 pub fn Plan.new(take stock: List<Reel>) -> Plan {
-  claim result.stock == stock and result.shares.is_empty()
+  claim result.stock == stock and result.shares.is_empty() and result.served_webs.is_empty()
 
   free_mm = stock.map(reel => reel.usable_mm)
   Plan { stock, shares: [], free_mm, served_webs: Set() }
@@ -79,7 +79,9 @@ spec fn are_all_used(shares: [Share], start: Int, used: Set<Size>) -> Bool {
 // No share from `start` on takes a reel off a web that hasn't been served yet.
 spec fn respects_mountings(plan: Plan, start: Int, served: Set<Int>) -> Bool {
   every at in 0..plan.shares.size {
-    if start <= at and plan.stock.get(plan.shares[at].reel) is some(reel) and reel.mounted_on is some(holder) {
+    if start <= at
+        and plan.stock.get(plan.shares[at].reel) is some(reel)
+        and reel.mounted_on is some(holder) {
       holder == plan.shares[at].web_id or served.has(holder)
     }
   }
