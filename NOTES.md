@@ -53,6 +53,9 @@ SPEC.md is silent on these. Each has the answer that the program takes today.
   Neither tries every combination, so with very little stock an edition can be called short when
   some other sharing would have served it.
 - Editions can share a reel. The press's stub, and less than one copy's length, are never assigned.
+- A mounted reel is promised to another web only for what its own web won't need. While its edition is
+  short, it's promised to no other.
+- A closed edition stays closed, even if its copies are recounted.
 - A crew may mount any reel of the right width that has paper, assigned or not.
 
 **Purchasing**

@@ -92,25 +92,52 @@ The rest begin with `/plants/:plant`. Any role may read them, and only that plan
 
 ## What's proved, checked and tested
 
-**Proved,** of the functions that do the arithmetic and make the decisions:
+**Proved,** of the functions that do the arithmetic and make the decisions. These proofs stop at the
+function, and don't say that it was given the right rows.
 - A reel's opening entries and its paper come to its gross weight. Each later event's entries come to
-  exactly what left the reel, and a correction's come to zero. That each gram goes to the right kind
-  is only tested.
+  exactly what left the reel, and a correction's come to zero.
+- Each gram goes to the kind that its event or correction names, and the paper left goes by the area
+  of the ring. An event is refused only for an impossible diameter or count, or for blaming transit
+  too late.
 - An edition is given enough length for every web, from reels of that web's width, or else nothing.
-  No reel feeds two of its webs, and no reel is promised more than its usable length. That an edition
-  gets reels when there are enough, and which it gets, is only tested.
+  No reel feeds two of its webs, and no reel is promised more than its usable length. A mounted reel
+  goes to no other web until its own edition has been served.
 - An edition's webs hold exactly its pages, and the length asked for covers its unprinted copies.
 - Waste other than transit damage doesn't change a claim. Grams are added to transit damage only by
   a report that says so, on a reel that was never mounted and is still its full size.
 - A delivery within its tolerance gives no claim, and one that's over it by more than a gram a reel
-  gives one. A claim never overstates the excess weight, or comes to more than the paper's price.
+  gives one. Rounding a length that comes from a sample never takes a reel past its tolerance.
+- A claim's excess is never overstated, and is within a gram a reel. Its damage and its amount are
+  right to the gram and the cent below, and it never comes to more than the paper's price.
 - Weight and length convert to within a gram and a millimeter.
 
-**Checked by the database at every commit:** each reel's grams add up, no entry is edited, assigned
-reels have the right width and enough length, no more is assigned than a reel has, and a reel is on
-one web at a time.
+**Proved of every route** (src/main.stet):
+- Grams are saved as transit damage only in a request that reported damage in transit.
+- A claim's amount or a mill's cost is worked out, or an order is shown with its price, only after the
+  caller has passed the test for purchasing. That the test picks the right role, and that a price
+  gets out in no other way, are only tested.
 
-**Only tested:** reading and saving the rows that the proved functions work on, the paper left at a
-diameter, page counts, the mills' yields and costs, who may do what, and requests that race or are
-repeated. At a plant with 30,000 reels and 200 planned editions of 100 webs each, a change took one
-to four seconds.
+**Checked by the database at every commit** (src/database.stet), whichever program writes:
+- Each reel's grams add up, in named kinds, and its remaining weight and length are what its receipt
+  and its diameter give. A receipt or an entry is never edited, and an entry goes only with its reel.
+- A delivery's weighing is what its receipts and its order give.
+- New transit damage is the first thing that happens to a reel, apart from being measured as full, so
+  paper lost on the press or in an earlier report can't be moved there. The database can't know where
+  an untouched reel was really torn, and doesn't look again at entries from before this check.
+- An edition's webs hold its pages, and each needs what its copies and counts say. It's `printed`
+  just when none needs more, unless it's closed, and then it stays closed.
+- Assigned reels have the right width and enough length. No more is assigned than the whole copies
+  above a reel's stub. A reel is on one web at a time, and others get only what that web won't need.
+
+**Only tested:**
+- Reading the rows that the proved functions work on, and the replies. src/model.tests compares the
+  server with a plain model on generated work: what's refused, accounts, claims, plans, and each
+  mill's weight and pages.
+- That an edition gets reels when there are enough, and which it gets.
+- Page counts, and the mills' costs and ranking.
+- Who may do what, and that no reply to a storekeeper depends on a price. For crews and admins, the
+  tests only look for the price in an order, and for the refusals.
+- Requests that race or are repeated.
+
+At a plant with 30,000 reels and 200 planned editions of 100 webs each, most changes took one or two
+seconds, and one that moved nearly every assignment took about five.
