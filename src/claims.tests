@@ -78,6 +78,29 @@ test "damage that was wrongly put down to transit can be taken out of a claim" {
   })
 }
 
+test "paper that's found on a reel after all leaves its claim, whatever then becomes of it" {
+  is_measured = each(true, false)
+  with_server(() => {
+    site = add_site()
+    _ = site.deliver([reel("A", gsm: 48)])
+    _ = site.schedule("Coast", pages: 8, copies: 1_000)
+    _ = site.strip(1, "transit", 109)  // They meant 1,090.
+    found = if is_measured {
+      site.measure(1, 1_090)
+    } else {
+      site.dismount(site.mount(1, web_id: 1).int_at("id"), 1_090, good: 0)
+    }
+
+    expect found.status() == 200 and site.strip(1, "pressroom", 500).status() == 200
+    expect summary(site.buyer.get("/claims"))
+      == ["North mill: 96000 g over and 26280 g damaged come to 73.36"]
+
+    shown = site.show_reel(1)
+    expect shown.int_at("account_g.transit_damage") == 28_032
+    expect shown.int_at("account_g.unexplained") == 0
+  })
+}
+
 test "each delivery is claimed for its own transit damage, at its own price" {
   with_server(() => {
     site = add_site()
