@@ -1,5 +1,9 @@
 import keys
+import server/db { Schema }
 import server/scenarios { Reply }
+import server/test_db
+import ./database
+import ./main
 import ./scene { add_site, reel, with_server }
 
 with scenarios
@@ -227,5 +231,60 @@ test "the database refuses to move other waste to transit, or to take back too m
       values (1, 2, 'transit_damage', -26281, 1090, 1), (1, 2, 'pressroom_damage', 26281, 1090, 1)
       """
     expect scene.breaks_rule("transit_damage_is_not_negative", [taken_back])
+  })
+}
+
+test "the database refuses to put paper back on a reel while transit is blamed for it" {
+  with_server(() => {
+    site = add_site()
+    _ = site.deliver([reel("A")])
+    _ = site.strip(1, "transit", 100)
+
+    found: Sql = """
+      insert into entry (plant_id, reel_id, kind, grams, diameter_mm, recorded_by)
+      values (1, 1, 'unexplained', -288000, 500, 1)
+      """
+    expect scene.breaks_rule("transit_damage_is_off_the_reel", [scene.shrink_to_500, found])
+  })
+}
+
+// Each reel was reported stripped to 500 mm in transit, and has since been scrapped. In between,
+// the first was found to be 700 mm, and so was the third, whose report was withdrawn.
+const older_rows: List<Sql> = [
+  """
+    with
+      plants as (insert into plant values (1, 'North', 400, 500, 4, 100000)),
+      mills as (insert into mill values (1, 'Fjord')),
+      orders as (insert into paper_order values (1, 1, 'order', 45, 0, 600)),
+      deliveries as (
+        insert into delivery values (1, 1, 1, 'note', '2027-03-01', 4320000, 4320000, 4320000)),
+      reels as (
+        insert into reel
+        select id, 1, 1, id::text, 1600, 1460000, 12000, 8000, 20000000, 1100, 100,
+          500, false, 288000, 4000000
+        from generate_series(1, 3) id)
+    insert into entry (plant_id, reel_id, kind, grams, diameter_mm, recorded_by)
+    select 1, reel_id, kind, grams, diameter_mm, 1
+    from generate_series(1, 3) reel_id, (
+      values ('wrapper', 12000, 1100), ('core', 8000, 1100), ('transit_damage', 1152000, 500)
+    ) history (kind, grams, diameter_mm)
+    order by diameter_mm desc
+    """,
+  """
+    with scrapped as (update reel set diameter_mm = 100, remaining_g = 0, remaining_mm = 0)
+    insert into entry (plant_id, reel_id, kind, grams, diameter_mm, recorded_by) values
+      (1, 1, 'unexplained', -288000, 700, 1), (1, 1, 'stub', 576000, 100, 1),
+      (1, 2, 'stub', 288000, 100, 1),
+      (1, 3, 'unexplained', -288000, 700, 1), (1, 3, 'stub', 576000, 100, 1),
+      (1, 3, 'transit_damage', -1152000, 100, 1), (1, 3, 'pressroom_damage', 1152000, 100, 1)
+    """,
+]
+
+test "an upgrade takes back the transit damage that older rows show was still on its reel" {
+  before_upgrade = database.Migrations.steps[..30]
+  test_db.run(main.main, before_upgrade, inserts: older_rows, () => {
+    shown = [1, 2, 3].map(id => scene.admin().get("/plants/1/reels/{id}"))
+    expect shown.map(each => each.int_at("account_g.transit_damage")) == [864_000, 1_152_000, 0]
+    expect shown.map(each => each.int_at("account_g.unexplained")) == [0, 0, -288_000]
   })
 }

@@ -348,5 +348,39 @@ pub Migrations is db.Schema {
           where reel_id = mounting.reel_id and web_id = mounting.web_id)
         """,
     ),
+
+    // Paper that's put down to transit is never also on the reel, where the plant could use or waste
+    // it. Older rows are first corrected by the largest that their reel has been since its report.
+    db.step(
+      "take_back_transit_paper_that_was_found",
+      """
+        insert into entry (plant_id, reel_id, kind, grams, diameter_mm, recorded_by)
+        select reel.plant_id, reel.id, side.kind, side.sign * found.grams, reel.diameter_mm, 1
+        from (
+          select reel_id, min(id) as first_id, sum(grams) as grams from entry
+          where kind = 'transit_damage' group by reel_id) blamed
+        join reel on reel.id = blamed.reel_id,
+        lateral (
+          select max(diameter_mm) as mm from entry
+          where reel_id = reel.id and id >= blamed.first_id) largest,
+        lateral (select gross_g - wrapper_g - core_g as grams) paper,
+        lateral (
+          select blamed.grams - paper.grams
+            + paper.grams * (largest.mm - core_diameter_mm) * (largest.mm + core_diameter_mm)
+              / ((full_diameter_mm - core_diameter_mm) * (full_diameter_mm + core_diameter_mm))
+            as grams) found,
+        (values ('transit_damage', -1), ('unexplained', 1)) side (kind, sign)
+        where found.grams > 0
+        """,
+    ),
+    db_rules.always(
+      "transit_damage_is_off_the_reel",
+      "reel",
+      """
+        gross_g - wrapper_g - core_g - remaining_g >= (
+          select coalesce(sum(grams), 0) from entry
+          where reel_id = reel.id and kind = 'transit_damage')
+        """,
+    ),
   ]
 }
