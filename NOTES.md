@@ -34,7 +34,8 @@ SPEC.md is silent on these. Each has the answer that the program takes today.
   smaller. So report it with the diameter after stripping.
 - A mounted reel can't be measured, stripped or scrapped. Dismount it first, with no copies if need be.
 - A reel may be measured larger than before, up to its full size, so the unexplained difference can
-  be negative.
+  be negative. If it's measured or dismounted larger than its transit damage left it, that much of
+  the damage is taken back for good.
 - One mounting's copies are refused if they need over a tenth more than the whole reel's length.
 - A receipt can't be corrected once one of its delivery's reels has been mounted.
 

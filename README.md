@@ -78,7 +78,7 @@ The rest begin with `/plants/:plant`. Any role may read them, and only that plan
 | | `GET /reels/:id`, `/reels/:id/entries` | A reel's account, and its history |
 | either | `POST /reels/:id/damage` | Torn wrapping from `transit`, `storage` or `pressroom`, and the diameter once stripped |
 | either | `DELETE /reels/:id/transit-damage` | Moves that damage to the pressroom's account |
-| either | `POST /reels/:id/measurement` | Takes `diameter_mm`. Any change is unexplained |
+| either | `POST /reels/:id/measurement` | Takes `diameter_mm`. A change is unexplained, unless it disproves transit damage |
 | either | `POST /reels/:id/scrap` | Writes off what's left as `stub` |
 | crew | `GET`, `POST /editions` | Up to 200 a night, which may give `spare_copies`. Listed by `night` and `status` |
 | | `GET /editions/:id` | Its webs, each with its reels in order or its `missing_mm` |
@@ -124,6 +124,7 @@ function, and don't say that it was given the right rows.
 - New transit damage is the first thing that happens to a reel, apart from being measured as full, so
   paper lost on the press or in an earlier report can't be moved there. The database can't know where
   an untouched reel was really torn, and doesn't look again at entries from before this check.
+- A reel's transit damage is never more than the paper that's off it.
 - An edition's webs hold its pages, and each needs what its copies and counts say. It's `printed`
   just when none needs more, unless it's closed, and then it stays closed.
 - Assigned reels have the right width and enough length. No more is assigned than the whole copies

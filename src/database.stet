@@ -349,8 +349,9 @@ pub Migrations is db.Schema {
         """,
     ),
 
-    // Paper that's put down to transit is never also on the reel, where the plant could use or waste
-    // it. Older rows are first corrected by the largest that their reel has been since its report.
+    // Paper that's put down to transit is never also on the reel, where the plant could use or
+    // waste it. Older rows are first corrected by the largest that their reel has been since its
+    // report.
     db.step(
       "take_back_transit_paper_that_was_found",
       """

@@ -34,11 +34,7 @@ fn scrap(worker: Worker, edit tx: Tx, id: Int) -> ReelView {
 
 fn withdraw_transit_damage(worker: Worker, edit tx: Tx, id: Int) {
   turn = worker.wait_for_turn(edit tx)
-  grams = tx.all<Int>("""
-    select grams from {access.entries()}
-    where plant_id = {turn.plant_id} and reel_id = {id} and kind = 'transit_damage'
-    """)
-    .sum()
+  grams = reels.transit_damage_g(edit tx, turn.plant_id, id)
   if grams == 0 { fail error.not_found("that reel has no transit damage") }
   reels.correct(edit tx, turn, id, :not_transit(grams))
 }

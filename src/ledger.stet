@@ -283,7 +283,8 @@ fn Reel.open_to(edit self, diameter: Diameter) -> Int {
 // Entries are never changed, so a mistake is put right by more of them.
 pub type Correction =
   | recounted(before: Run, after: Run)
-  | not_transit(grams: ReelWeight)  // What was put down to transit was the pressroom's doing.
+  | not_transit(grams: ReelWeight)   // What was put down to transit was the pressroom's doing.
+  | not_stripped(grams: ReelWeight)  // What was put down to transit is still on the reel.
 
 pub fn Receipt.correct(self, correction: Correction) -> List<Entry> {
   // A correction only moves grams between kinds, and never toward the mill.
@@ -306,6 +307,12 @@ pub fn Receipt.correct(self, correction: Correction) -> List<Entry> {
       and grams_of(result, :pressroom_damage) == grams
   }
 
+  claim if correction is :not_stripped(grams) {
+    succeeds
+      and grams_of(result, :transit_damage) == -grams
+      and grams_of(result, :unexplained) == grams
+  }
+
   claim if correction is :recounted(before, after) {
     succeeds == (could_print(self, before) and could_print(self, after))
   }
@@ -319,6 +326,10 @@ pub fn Receipt.correct(self, correction: Correction) -> List<Entry> {
     :not_transit(grams) => [
       Entry { kind: :transit_damage, grams: -grams },
       Entry { kind: :pressroom_damage, grams },
+    ]
+    :not_stripped(grams) => [
+      Entry { kind: :transit_damage, grams: -grams },
+      Entry { kind: :unexplained, grams },
     ]
   }
 }

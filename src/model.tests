@@ -46,6 +46,13 @@ fn Reel.strip(edit self, kind: Str, diameter_mm: Int) {
   @stripped_g.get_or_insert(kind, 0) += before - @left_of(@paper_g)
 }
 
+// Transit is blamed for no more than the paper that's off the reel.
+fn Reel.find_at(edit self, diameter_mm: Int) {
+  @diameter_mm = diameter_mm
+  blamed_g = @stripped_g.get("transit_damage") else 0
+  @stripped_g["transit_damage"] = min(blamed_g, @paper_g - @left_of(@paper_g))
+}
+
 type Spoilage = startup | reel_change | web_break | print_fault | paper_fault
 type Good = Int where 0 <= it <= 12
 type Spoiled = Int where 0 <= it <= 700
@@ -249,7 +256,7 @@ fn Plant.withdraw_transit_damage(edit self, at: Int) {
 fn Plant.measure(edit self, at: Int, diameter_mm: Int) {
   if not accepted(@site.measure(@reels[at].id, diameter_mm), not @is_running(@reels[at])) { return }
   if diameter_mm < full_mm { @reels[at].is_opened = true }
-  @reels[at].diameter_mm = diameter_mm
+  @reels[at].find_at(diameter_mm)
 }
 
 fn Plant.scrap(edit self, at: Int) {
@@ -297,7 +304,7 @@ fn Plant.dismount(edit self, at: Int, diameter_mm: Int, counts: Counts) {
   reply = @site.dismount(@mountings[at].id, diameter_mm, counts.good(), counts.spoiled_json())
   if not accepted(reply, @mountings[at].counts is none and counts.fit(@reels[reel])) { return }
   @mountings[at].counts = counts
-  @reels[reel].diameter_mm = diameter_mm
+  @reels[reel].find_at(diameter_mm)
 }
 
 fn Plant.recount(edit self, at: Int, counts: Counts) {

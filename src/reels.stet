@@ -96,7 +96,20 @@ pub fn record(edit tx: Tx, turn: Turn, id: Int, event: Event) -> StoredReel {
     where id = {id}
     """)
   add_entries(edit tx, turn, entry_rows(turn, stored, entries))
+
+  // A reel can turn out larger than its transit damage left it, and the mill mustn't pay for that.
+  gone_g = reel.receipt.paper_g() - reel.remaining_g()
+  found_g = transit_damage_g(edit tx, turn.plant_id, id) - gone_g
+  if found_g > 0 { correct(edit tx, turn, id, :not_stripped(found_g)) }
   stored
+}
+
+pub fn transit_damage_g(edit tx: Tx, plant_id: Int, id: Int) -> Int {
+  tx.all<Int>("""
+    select grams from {access.entries()}
+    where plant_id = {plant_id} and reel_id = {id} and kind = 'transit_damage'
+    """)
+    .sum()
 }
 
 pub fn correct(edit tx: Tx, turn: Turn, id: Int, correction: Correction) {
