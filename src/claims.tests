@@ -105,6 +105,21 @@ test "paper that's found on a reel after all leaves its claim, whatever then bec
   })
 }
 
+test "entering a delivery again can't turn the pressroom's damage into a claim" {
+  with_server(() => {
+    site = add_site()
+    _ = site.deliver([reel("A", gsm: 48), reel("B", gsm: 48)])
+    claims = site.buyer.get("/claims")
+    _ = site.strip(2, "pressroom", 700)
+
+    removal = site.keeper.delete("{site.path}/deliveries/1")
+    _ = site.deliver([reel("A", gsm: 48), reel("B", gsm: 48)])
+    _ = site.strip(site.crew.get("{site.path}/reels?label=B").int_at("items.0.id"), "transit", 700)
+    expect summary(site.buyer.get("/claims")) == summary(claims)
+    expect removal.status() == 409
+  })
+}
+
 test "each delivery is claimed for its own transit damage, at its own price" {
   with_server(() => {
     site = add_site()
