@@ -383,5 +383,13 @@ pub Migrations is db.Schema {
           where reel_id = reel.id and kind = 'transit_damage')
         """,
     ),
+
+    // What the pressroom printed or wasted is never forgotten, even with its reel. Otherwise that
+    // reel could be received again, and the loss put down to transit.
+    db_rules.on_delete(
+      "pressroom_entry_is_kept",
+      "entry",
+      "old.kind in ('wrapper', 'core', 'transit_damage', 'storage_damage', 'stub', 'unexplained')",
+    ),
   ]
 }

@@ -91,3 +91,15 @@ test "the database refuses waste with no name, and to forget a correction" {
     expect scene.breaks_rule("kind_is_named", [unnamed])
   })
 }
+
+test "the database refuses to forget the pressroom's damage, even with its reel" {
+  with_server(() => {
+    site = add_site()
+    _ = site.deliver([reel("A")])
+    _ = site.strip(1, "pressroom", 700)
+    expect scene.breaks_rule("pressroom_entry_is_kept", [
+      "delete from reel",
+      "delete from delivery",
+    ])
+  })
+}
