@@ -37,7 +37,8 @@ SPEC.md is silent on these. Each has the answer that the program takes today.
   be negative. If it's measured or dismounted larger than its transit damage left it, that much of
   the damage is taken back for good.
 - One mounting's copies are refused if they need over a tenth more than the whole reel's length.
-- A receipt can't be corrected once one of its delivery's reels has been mounted.
+- A receipt can't be corrected once one of its delivery's reels has been mounted, or has damage in the
+  pressroom's account. Until then, removing the delivery removes its reels' other history too.
 
 **Editions and plans**
 - A plant has one press, whose measures never change. A web is a whole number of pages wide, and a

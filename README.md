@@ -73,7 +73,7 @@ The rest begin with `/plants/:plant`. Any role may read them, and only that plan
 |-|-|-|
 | | `GET /conversion` | Takes `width_mm`, `gsm` and one of `weight_g`, `length_mm` and `pages` |
 | storekeeper | `GET`, `POST /deliveries` | Up to 1,000 reels, each with `length_mm` or `sample_gsm` |
-| storekeeper | `DELETE /deliveries/:id` | Removes a mistyped one, until one of its reels is mounted |
+| storekeeper | `DELETE /deliveries/:id` | Removes a mistyped one, until one of its reels is mounted or has pressroom damage |
 | | `GET /reels` | By `label`, `delivery_id`, `width_mm` and `in_stock` |
 | | `GET /reels/:id`, `/reels/:id/entries` | A reel's account, and its history |
 | either | `POST /reels/:id/damage` | Torn wrapping from `transit`, `storage` or `pressroom`, and the diameter once stripped |
@@ -120,6 +120,7 @@ function, and don't say that it was given the right rows.
 **Checked by the database at every commit** (src/database.stet), whichever program writes:
 - Each reel's grams add up, in named kinds, and its remaining weight and length are what its receipt
   and its diameter give. A receipt or an entry is never edited, and an entry goes only with its reel.
+  What the pressroom printed or wasted never goes.
 - A delivery's weighing is what its receipts and its order give.
 - New transit damage is the first thing that happens to a reel, apart from being measured as full, so
   paper lost on the press or in an earlier report can't be moved there. The database can't know where

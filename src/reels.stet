@@ -118,12 +118,21 @@ pub fn correct(edit tx: Tx, turn: Turn, id: Int, correction: Correction) {
   add_entries(edit tx, turn, entry_rows(turn, stored, entries))
 }
 
-// Removes a delivery's reels with their accounts, unless one has been on the press.
+// Removes a delivery's reels with their accounts, unless one has been mounted, or damaged in the
+// pressroom.
 pub fn remove_delivered(edit tx: Tx, turn: Turn, delivery_id: Int) {
   ids = tx.all<Int>("select id from {access.reels_for(turn)} where delivery_id = {delivery_id}")
   mounting = tx.one<Int>("select id from {access.mountings()} where reel_id = any({ids}) limit 1")
   if mounting is not none {
     fail error.conflict("one of its reels has been mounted", code: "in_use")
+  }
+
+  damage = tx.one<Int>("""
+    select id from {access.entries()}
+    where reel_id = any({ids}) and kind = 'pressroom_damage' limit 1
+    """)
+  if damage is not none {
+    fail error.conflict("one of its reels was damaged in the pressroom", code: "in_use")
   }
 
   tx.execute("delete from {access.assignments_for(turn)} where reel_id = any({ids})")
