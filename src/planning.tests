@@ -146,6 +146,18 @@ test "a web keeps its reels when older or partial ones turn up" {
   })
 }
 
+test "a web keeps its reel when another web of its edition needs more" {
+  with_server(() => {
+    site = add_site()
+    _ = site.deliver([reel("A"), reel("B"), reel("C")])
+    _ = site.schedule("Coast", pages: 16, copies: 30_000)
+    _ = site.plan()
+    expect summary(site, 1) == "assigned: A 15000; B 15000"
+    _ = site.strip(1, "storage", 700)
+    expect summary(site, 1) == "assigned: A 7900 + C 7100; B 15000"
+  })
+}
+
 test "planning, damage and another night's planning at once promise nothing twice" {
   with_server(() => {
     site = add_site()
