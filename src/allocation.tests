@@ -73,3 +73,24 @@ test "no edition has a reel twice, or more than it needs" (
     expect added.sum(share => Int(share.length_mm)) == needs.sum(need => Int(need))
   }
 }
+
+data Fetched { needed_mm: Small, lengths: List<Small> }
+
+test "while there's paper to spare, each web draws all that it can from the reels that it had" (
+  edition: List<Fetched>,
+) {
+  var lengths = List<Int>(), webs = List<Web>()
+  for id, fetched in edition {
+    assigned = List.filled_by(fetched.lengths.size, at => Size(lengths.size + at))
+    lengths.append(fetched.lengths.map(length => Int(length)))
+    webs.push(Web { ..web(id, fetched.needed_mm), assigned })
+  }
+
+  var plan = plan_of(lengths + List.filled(webs.size, 30))
+  expect plan.add_edition(webs).is_empty()
+  for web in webs {
+    kept = plan.shares.filter(share => share.web_id == web.id and web.assigned.has(share.reel))
+    expect kept.sum(share => Int(share.length_mm))
+      == min(web.needed_mm, web.assigned.sum(reel => lengths[reel]))
+  }
+}
