@@ -139,15 +139,43 @@ fn Plan.serve(edit self, webs: [Web], strategy: Strategy) -> List<Shortage> {
   claim @stock == old @stock and (old @shares).size <= @shares.size
   claim @shares[..(old @shares).size] == old @shares
 
-  unspent = @unspent_reels()
-  var shortages = List<Shortage>(), used = Set<Size>()
-  for web in webs {
-    order = match strategy {
-      :in_stock_order => in_stock_order(web, unspent)
-      :closest_fit => @closest_fit(web, unspent, used)
+  // Every web draws on the reels that it had before any looks further, or it could take another's.
+  var lacking_mm = List<Length>(), used = Set<Size>()
+  for at, web in webs {
+    invariant lacking_mm.size == at
+    invariant every i in 0..at {
+      given_to(@shares, webs[i].id) + lacking_mm[i] >= webs[i].needed_mm
     }
 
-    missing_mm = @draw(web, order, edit used)
+    invariant fits(self, (old @shares).size, webs)
+    invariant are_all_used(@shares, (old @shares).size, used)
+    invariant are_different_reels(@shares, (old @shares).size)
+
+    kept = if strategy is :in_stock_order { kept_reels(web) } else { [] }
+    lacking_mm.push(@draw(web, kept, edit used))
+  }
+
+  unspent = @unspent_reels()
+  var shortages = List<Shortage>()
+  for at, web in webs {
+    invariant every i in at..webs.size {
+      given_to(@shares, webs[i].id) + lacking_mm[i] >= webs[i].needed_mm
+    }
+
+    invariant if shortages.is_empty() {
+      every i in 0..at { given_to(@shares, webs[i].id) >= webs[i].needed_mm }
+    }
+
+    invariant fits(self, (old @shares).size, webs)
+    invariant are_all_used(@shares, (old @shares).size, used)
+    invariant are_different_reels(@shares, (old @shares).size)
+
+    rest = Web { ..web, needed_mm: lacking_mm[at], assigned: [] }
+    missing_mm = match strategy {
+      :in_stock_order => @draw(rest, unspent, edit used)
+      :closest_fit => @draw(rest, @closest_fit(rest, unspent, used), edit used)
+    }
+
     if missing_mm > 0 { shortages.push(Shortage { web_id: web.id, missing_mm }) }
   }
 
@@ -203,11 +231,10 @@ fn Plan.unspent_reels(self) -> List<Size> {
   unspent
 }
 
-fn in_stock_order(web: Web, unspent: [Size]) -> List<Size> {
+fn kept_reels(web: Web) -> List<Size> {
   var order = List<Size>()
   if web.mounted is some(reel) { order.push(reel) }
   order.extend(web.assigned)
-  order.extend(unspent)
   order
 }
 
