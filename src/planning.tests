@@ -113,6 +113,27 @@ test "paper that's running on one web isn't promised to another" {
   })
 }
 
+test "a reel that's still on the press when its edition is printed serves the next one" {
+  with_server(() => {
+    site = add_site()
+    _ = site.deliver([reel("A"), reel("B"), reel("C")])
+    _ = site.schedule("Coast", pages: 16, copies: 39_800)
+    _ = site.schedule("Hills", pages: 8, copies: 30_000)
+    _ = site.plan()
+    last = site.mount(2, web_id: 2).int_at("id")
+    _ = site.dismount(site.mount(1, web_id: 1).int_at("id"), 100, good: 39_800)
+    _ = site.mount(3, web_id: 1)
+    expect summary(site, 2) == "assigned: C 15000"
+
+    _ = site.dismount(last, 100, good: 39_800)
+    expect summary(site, 1) == "printed: ; " and summary(site, 2) == "assigned: C 15000"
+
+    // The reel is its own web's again if that turns out not to have finished.
+    _ = site.recount(2, good: 19_800)
+    expect summary(site, 1) == "assigned: C 10000; " and summary(site, 2) == "short: lacks 5100"
+  })
+}
+
 test "spoiled copies use up a web's spare ones, one for one" {
   with_server(() => {
     site = add_site()
