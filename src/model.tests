@@ -104,6 +104,15 @@ fn Plant.needed_mm(self, web: Web) -> Int {
   if unprinted > 0 { (unprinted + spare) * cutoff_mm } else { 0 }
 }
 
+fn Plant.is_printed(self, edition: Int) -> Bool {
+  @webs.all(web => web.edition != edition or @needed_mm(web) == 0)
+}
+
+fn Plant.is_printing_from(self, reel: Reel) -> Bool {
+  mounting = @running().first_where(each => each.reel_id == reel.id) else return false
+  @webs.any(web => web.id == mounting.web_id and not @is_printed(web.edition))
+}
+
 // Returns the grams of each kind that has any, and those that remain.
 fn Plant.account(self, reel: Reel) -> Map<Text, Int> {
   var account = copy reel.stripped_g
@@ -178,6 +187,7 @@ type Action =
   | mount(reel: Pick, web: Pick)
   | dismount(mounting: Pick, diameter: Diameter, counts: Counts)
   | print(reel: Pick, web: Pick, diameter: Diameter, counts: Counts)
+  | print_and_reload(Pick)
   | recount(mounting: Pick, counts: Counts)
 
 // Expects the server to accept just what the model allows, and returns whether it did.
@@ -206,6 +216,7 @@ fn Plant.act(edit self, action: Action) {
       @act(:mount(reel, web))
       @act(:dismount(0, diameter, counts))
     }
+    :print_and_reload(pick) => @print_and_reload(pick % @reels.size)
     :recount(pick, counts) => if not @mountings.is_empty() {
       @recount(pick % @mountings.size, counts)
     }
@@ -309,6 +320,16 @@ fn Plant.dismount(edit self, at: Int, diameter_mm: Int, counts: Counts) {
   @reels[reel].find_at(diameter_mm)
 }
 
+// Prints all of a small edition, and leaves its reel on the press. The other actions seldom do.
+fn Plant.print_and_reload(edit self, at: Int) {
+  format: Format = if @reels[at].width_mm == 800 { :one_narrow_web } else { :one_full_web }
+  @schedule(:monday, format, copies: 1_000, spare: 0)
+  web = @webs[@webs.size - 1]
+  @mount(at, web)
+  @act(:dismount(0, 10, Counts { thousands: 1, why: :startup, spoiled: 0 }))
+  @mount(at, web)
+}
+
 fn Plant.recount(edit self, at: Int, counts: Counts) {
   reel = @reels[@position_of(@mountings[at].reel_id)]
   reply = @site.recount(@mountings[at].id, counts.good(), counts.spoiled_json())
@@ -378,12 +399,12 @@ data ShownEdition is json.Json { status: Text, webs: List<ShownWeb> }
 fn Plant.compare_plan(self) {
   shown = @editions.map(edition => json.decode<ShownEdition>(@site.show_edition(edition.id).body))
   shares = shown.flat_map(edition => edition.webs.flat_map(web => web.reels))
-  var spare_mm = Map<Int, Int>()  // By width, from reels that are off the press.
+  var spare_mm = Map<Int, Int>()  // By width, from reels that no unfinished edition is running.
   for reel in @reels {
     free_mm =
       reel.usable_mm() - shares.filter(each => each.id == reel.id).sum(each => each.length_mm)
     expect free_mm >= 0
-    if not @is_running(reel) { spare_mm.get_or_insert(reel.width_mm, 0) += free_mm }
+    if not @is_printing_from(reel) { spare_mm.get_or_insert(reel.width_mm, 0) += free_mm }
   }
 
   for at, edition in @editions {
@@ -391,7 +412,7 @@ fn Plant.compare_plan(self) {
     status = shown[at].status
     if edition.is_closed {
       expect status == "closed"
-    } else if webs.all(web => @needed_mm(web) == 0) {
+    } else if @is_printed(at) {
       expect status == "printed"
     } else if not edition.is_planned {
       expect status == "scheduled"
