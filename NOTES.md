@@ -56,7 +56,7 @@ SPEC.md is silent on these. Each has the answer that the program takes today.
   some other sharing would have served it.
 - Editions can share a reel. The press's stub, and less than one copy's length, are never assigned.
 - A mounted reel is promised to another web only for what its own web won't need. While its edition is
-  short, it's promised to no other.
+  short, it's promised to no other, and once that's printed, it's stock like any other reel.
 - A closed edition stays closed, even if its copies are recounted.
 - A crew may mount any reel of the right width that has paper, assigned or not.
 

@@ -101,7 +101,7 @@ function, and don't say that it was given the right rows.
   too late.
 - An edition is given enough length for every web, from reels of that web's width, or else nothing.
   No reel feeds two of its webs, and no reel is promised more than its usable length. A mounted reel
-  goes to no other web until its own edition has been served.
+  goes to no other web until its own edition has been served or printed.
 - An edition's webs hold exactly its pages, and the length asked for covers its unprinted copies.
 - Waste other than transit damage doesn't change a claim. Grams are added to transit damage only by
   a report that says so, on a reel that was never mounted and is still its full size.

@@ -19,8 +19,11 @@ pub fn refresh(edit tx: Tx, turn: Turn) {
   plant_id = turn.plant_id
   waiting = load_waiting(edit tx, plant_id)
   webs = editions.webs_of(edit tx, waiting.map(edition => edition.id))
+
+  // A reel that's left on a printed edition's web has nothing more to run, so it's stock again.
+  web_ids = webs.map(web => web.id)
   mounted =
-    tx.all<Mounted>("select * from {access.current_mountings()} where plant_id = {plant_id}")
+    tx.all<Mounted>("select * from {access.current_mountings()} where web_id = any({web_ids})")
   before = tx.all<Assignment>(
     "select * from {access.assignments()} where plant_id = {plant_id} order by id"
   ).group_by(assignment => assignment.web_id)
