@@ -26,6 +26,14 @@ test "only an admin hands out tokens, and a token ends when it's replaced or rev
   })
 }
 
+test "the token that's a setting isn't reported as replaced or revoked" {
+  with_server(() => {
+    expect admin().delete("/accounts/1/token").status() == 409
+    expect admin().post("/accounts/1/token", "").status() == 409
+    expect admin().get("/accounts").status() == 200
+  })
+}
+
 test "crews and storekeepers belong to a plant, and nobody else does" {
   with_server(() => {
     _ = add_plant("North")
