@@ -391,5 +391,15 @@ pub Migrations is db.Schema {
       "entry",
       "old.kind in ('wrapper', 'core', 'transit_damage', 'storage_damage', 'stub', 'unexplained')",
     ),
+
+    // The first account's only token is ADMIN_TOKEN, so changing that setting shuts it out.
+    db.step(
+      "check_account",
+      """
+        update account set token_hash = null where id = 1;
+        alter table account add constraint first_admin_stores_no_token
+          check (id <> 1 or token_hash is null)
+        """,
+    ),
   ]
 }

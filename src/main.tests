@@ -5,6 +5,7 @@ import server/request_search
 import server/scenarios { anonymous }
 import server/test_db
 import server/two_worlds
+import ./access { Role }
 import ./scene { add_account, add_plant, admin, reel, with_server }
 
 with scenarios
@@ -26,11 +27,25 @@ test "only an admin hands out tokens, and a token ends when it's replaced or rev
   })
 }
 
+test "any account's token ends just when the reply says that it was replaced or revoked" {
+  (role, replaces) = (each(Role.all), each(true, false))
+  with_server(() => {
+    plant_id = add_plant("North")
+    other = add_account("other", role, if role.works_at_a_plant() { plant_id } else { none })
+    for (id, holder) in [(2, other), (1, admin())] {
+      path = "/accounts/{id}/token"
+      reply = if replaces { admin().post(path, "") } else { admin().delete(path) }
+      expect holder.get("/plants").status() == if reply.status() < 300 { 401 } else { 200 }
+    }
+  })
+}
+
 test "the token that's a setting isn't reported as replaced or revoked" {
   with_server(() => {
     expect admin().delete("/accounts/1/token").status() == 409
     expect admin().post("/accounts/1/token", "").status() == 409
     expect admin().get("/accounts").status() == 200
+    expect scene.breaks_rule("first_admin_stores_no_token", ["update account set token_hash = 'a'"])
   })
 }
 
