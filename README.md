@@ -58,7 +58,7 @@ copy. Lists come 100 at a time: pass a reply's `next` as `after`. A write that r
 |-|-|-|
 | admin | `POST /plants` | Adds a plant and its press |
 | admin | `GET`, `POST /accounts` | The roles are `crew`, `storekeeper`, `purchasing` and `admin` |
-| admin | `POST`, `DELETE /accounts/:id/token` | Replaces or revokes a token |
+| admin | `POST`, `DELETE /accounts/:id/token` | Replaces or revokes a token. For account 1, change `ADMIN_TOKEN` instead |
 | any role | `GET /plants`, `/mills`, `/orders` | Only purchasing is shown prices |
 | purchasing | `POST /mills`, `/orders` | An order may give its own `tolerance_percent` |
 | purchasing | `PUT /orders/:id/price` | Corrects `price_per_tonne` |

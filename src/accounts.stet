@@ -43,6 +43,7 @@ fn add_account(admin: Staff<Text>, edit tx: Tx, new: NewAccount) -> Created<Acco
 
 // The account's last token stops working.
 fn replace_token(admin: Staff<Text>, edit tx: Tx, id: Int) -> http.Response {
+  require_stored_token(id)
   token = auth.new_token()
   tx.must_change(
     "update {access.accounts_for(admin)} set token_hash = {token.hash} where id = {id}"
@@ -52,5 +53,12 @@ fn replace_token(admin: Staff<Text>, edit tx: Tx, id: Int) -> http.Response {
 
 // The account stays, since the records that it made name it.
 fn revoke_token(admin: Staff<Text>, edit tx: Tx, id: Int) {
+  require_stored_token(id)
   tx.must_change("update {access.accounts_for(admin)} set token_hash = null where id = {id}")
+}
+
+fn require_stored_token(id: Int) {
+  if id == access.admin_id {
+    fail error.conflict("to end that token, change ADMIN_TOKEN and restart", code: "is_setting")
+  }
 }
