@@ -14,6 +14,26 @@ SPEC.md is silent on these. Each has the answer that the program takes today.
 - **What is the ton, and what is billed?** The metric tonne, in one currency. The mill bills the
   gross weight, with wrapper and core.
 - **Whose copy is it when several mills' paper is in it?** Each mill gets the share of its pages.
+- **Should copies count against transit damage?** Only a later diameter takes it back. So if 1,090 mm
+  is reported as 990 and the reel is run to its core, 256 kg that was printed stays in the claim,
+  and shows as a negative unexplained difference. Going by copies would let a miscount cut a claim.
+- **Can a mistyped diameter be withdrawn?** No. One that's too large takes transit damage back for
+  good, and storage or pressroom damage that was overstated stays in its kind.
+- **Should transit damage need a second person?** It's taken on one worker's word, up to the whole
+  reel. A delivery that's removed and entered again also loses its storage damage, measurements and
+  scrapping, so that paper is planned with, and can be put down to transit.
+- **Should a short edition hold what it can get?** It holds nothing, so one that lacks 100 m tonight
+  shows no reels, and tomorrow's takes them. A recount that reopens an old edition can cause that.
+- **Is an edition on the press during a reel change?** Only while it has a reel mounted. So if it's
+  printed out of turn, an earlier one can take its next reel until that's mounted.
+- **Should editions be planned together?** They're served one at a time. With two full reels, an
+  edition that needs the length of one takes all of it, and a small one on two webs is then short.
+- **Should copies be limited by the paper that a reel had left?** Only by its whole length. So 44,000
+  copies from a reel's last 35 m are accepted, and raise its mill's yield until they're recounted.
+- **Should yields go by area?** They go by pages, so the same paper shows four times the yield at a
+  plant whose pages are a quarter of the size, and mills that serve different plants don't compare.
+- **Should labels and dates be checked?** `F-1` and `f-1` are different reels, and a delivery that's
+  dated in the future is in stock at once.
 
 ## Rules that must always hold
 1. Every gram of a reel is in good copies, a named kind of waste, the paper remaining or the
@@ -48,11 +68,11 @@ SPEC.md is silent on these. Each has the answer that the program takes today.
 - An edition is `scheduled` until its night is planned or a reel is mounted for it. It's then
   `assigned` or `short`, and is planned again after every change at its plant, until it's `printed`
   or `closed`. One that's never printed holds its reels until it's closed.
-- Editions on the press choose first, then earlier nights, then those entered first. So one can take
+- Editions that have a reel mounted choose first, then earlier nights, then those entered first. So one can take
   reels from another that comes after it. A short edition holds nothing.
 - A web keeps its mounted reel and the reels that it had. It then takes partial reels from the
   smallest, and full ones from the oldest. If that leaves its edition short, the closest fit is tried.
-  Neither tries every combination, so with very little stock an edition can be called short when
+  Neither tries every combination, so with few reels of a width an edition can be called short when
   some other sharing would have served it.
 - Editions can share a reel. The press's stub, and less than one copy's length, are never assigned.
 - A mounted reel is promised to another web only for what its own web won't need. While its edition is

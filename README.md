@@ -124,8 +124,9 @@ function, and don't say that it was given the right rows.
 - A delivery's weighing is what its receipts and its order give.
 - New transit damage is the first thing that happens to a reel, apart from being measured as full, so
   paper lost on the press or in an earlier report can't be moved there. The database can't know where
-  an untouched reel was really torn, and doesn't look again at entries from before this check.
-- A reel's transit damage is never more than the paper that's off it.
+  an untouched reel was really torn, or what was reported of one whose delivery was removed and
+  entered again. It doesn't look again at entries from before this check.
+- A reel's transit damage is never more than the paper that's off it, going by its diameter.
 - An edition's webs hold its pages, and each needs what its copies and counts say. It's `printed`
   just when none needs more, unless it's closed, and then it stays closed.
 - Assigned reels have the right width and enough length. No more is assigned than the whole copies
@@ -135,6 +136,7 @@ function, and don't say that it was given the right rows.
 - Reading the rows that the proved functions work on, and the replies. src/model.tests compares the
   server with a plain model on generated work: what's refused, accounts, claims, plans, and each
   mill's weight and pages.
+- That no more transit damage is taken back than was found on the reel.
 - That an edition gets reels when there are enough, and which it gets.
 - Page counts, and the mills' costs and ranking.
 - Who may do what, and that no reply to a storekeeper depends on a price. For crews and admins, the
@@ -142,4 +144,6 @@ function, and don't say that it was given the right rows.
 - Requests that race or are repeated.
 
 At a plant with 30,000 reels and 200 planned editions of 100 webs each, most changes took one or two
-seconds, and one that moved nearly every assignment took about five.
+seconds, and one that moved nearly every assignment took about five. Short editions cost more. With
+all 200 short and reels of many lengths, every change took up to eight seconds, and twice that with
+400. A change fails if its planning takes 20.
