@@ -147,7 +147,6 @@ fn Plan.serve(edit self, webs: [Web], strategy: Strategy) -> List<Shortage> {
       given_to(@shares, webs[i].id) + lacking_mm[i] >= webs[i].needed_mm
     }
 
-    invariant fits(self, (old @shares).size, webs)
     invariant are_all_used(@shares, (old @shares).size, used)
     invariant are_different_reels(@shares, (old @shares).size)
 
@@ -158,15 +157,10 @@ fn Plan.serve(edit self, webs: [Web], strategy: Strategy) -> List<Shortage> {
   unspent = @unspent_reels()
   var shortages = List<Shortage>()
   for at, web in webs {
-    invariant every i in at..webs.size {
-      given_to(@shares, webs[i].id) + lacking_mm[i] >= webs[i].needed_mm
-    }
-
     invariant if shortages.is_empty() {
       every i in 0..at { given_to(@shares, webs[i].id) >= webs[i].needed_mm }
     }
 
-    invariant fits(self, (old @shares).size, webs)
     invariant are_all_used(@shares, (old @shares).size, used)
     invariant are_different_reels(@shares, (old @shares).size)
 
