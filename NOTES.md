@@ -68,8 +68,8 @@ SPEC.md is silent on these. Each has the answer that the program takes today.
 - An edition is `scheduled` until its night is planned or a reel is mounted for it. It's then
   `assigned` or `short`, and is planned again after every change at its plant, until it's `printed`
   or `closed`. One that's never printed holds its reels until it's closed.
-- Editions that have a reel mounted choose first, then earlier nights, then those entered first. So one can take
-  reels from another that comes after it. A short edition holds nothing.
+- Editions that have a reel mounted choose first, then earlier nights, then those entered first. So
+  one can take reels from another that comes after it. A short edition holds nothing.
 - A web keeps its mounted reel and the reels that it had. It then takes partial reels from the
   smallest, and full ones from the oldest. If that leaves its edition short, the closest fit is tried.
   Neither tries every combination, so with few reels of a width an edition can be called short when
