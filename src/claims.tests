@@ -105,6 +105,59 @@ test "paper that's found on a reel after all leaves its claim, whatever then bec
   })
 }
 
+// Returns the grams of these kinds in a reel's account.
+fn grams_in(shown: Reply, kinds: [Str]) -> List<Int> {
+  kinds.map(kind => shown.int_at("account_g.{kind}"))
+}
+
+test "paper that went through the press leaves its claim, and no recount puts it back" {
+  with_server(() => {
+    site = add_site()
+    _ = site.deliver([reel("A", gsm: 48)])
+    _ = site.schedule("Coast", pages: 8, copies: 32_000)
+    _ = site.strip(1, "transit", 990)  // They meant 1,090.
+    expect site.buyer.get("/claims").json_at("items.0.amount") == "223.12"
+
+    _ = site.dismount(site.mount(1, web_id: 1).int_at("id"), 100, 32_000, `{"web_break":7270}`)
+    owed = "North mill: 96000 g over and 26280 g damaged come to 73.36"
+    expect summary(site.buyer.get("/claims")) == [owed]
+    expect grams_in(site.show_reel(1), ["good_copies", "web_break"]) == [1_228_800, 279_168]
+    expect grams_in(site.show_reel(1), ["transit_damage", "unexplained"]) == [28_032, 0]
+
+    _ = site.recount(1, 32_000, `{"web_break":270}`)
+    expect summary(site.buyer.get("/claims")) == [owed]
+    expect grams_in(site.show_reel(1), ["transit_damage", "unexplained"]) == [28_032, 268_800]
+
+    _ = site.recount(1, 34_000, `{"web_break":7270}`)
+    expect site.buyer.get("/claims").json_at("items.0.amount") == "57.60"
+    expect grams_in(site.show_reel(1), ["transit_damage", "unexplained"]) == [0, -48_768]
+  })
+}
+
+test "one reel's copies don't count against another's transit damage" {
+  with_server(() => {
+    site = add_site()
+    _ = site.deliver([reel("A", gsm: 48), reel("B", gsm: 48)])
+    _ = site.schedule("Coast", pages: 8, copies: 41_000)
+    _ = site.strip(1, "transit", 1_090)
+    _ = site.dismount(site.mount(2, web_id: 1).int_at("id"), 100, good: 41_000)
+    expect grams_in(site.show_reel(1), ["transit_damage", "unexplained"]) == [28_032, 0]
+    expect grams_in(site.show_reel(2), ["transit_damage", "unexplained"]) == [0, -38_400]
+    expect site.buyer.get("/claims").json_at("items.0.amount") == "130.96"
+  })
+}
+
+test "a measurement counts against transit damage, though other waste has left the reel since" {
+  with_server(() => {
+    site = add_site()
+    _ = site.deliver([reel("A")])
+    _ = site.strip(1, "transit", 700)
+    _ = site.strip(1, "storage", 100)
+    _ = site.measure(1, 500)
+    expect grams_in(site.show_reel(1), ["transit_damage", "unexplained"]) == [576_000, 0]
+  })
+}
+
 test "entering a delivery again can't turn the pressroom's damage into a claim" {
   with_server(() => {
     site = add_site()
