@@ -316,6 +316,20 @@ test "the database refuses to put paper back on a reel while transit is blamed f
   })
 }
 
+test "the database refuses to count paper as the pressroom's while transit is blamed for it" {
+  with_server(() => {
+    site = add_site()
+    _ = site.deliver([reel("A")])
+    _ = site.strip(1, "transit", 100)
+
+    counted: Sql = """
+      insert into entry (plant_id, reel_id, kind, grams, diameter_mm, recorded_by)
+      values (1, 1, 'web_break', 1, 100, 1), (1, 1, 'unexplained', -1, 100, 1)
+      """
+    expect scene.breaks_rule("transit_damage_is_not_counted_twice", [counted])
+  })
+}
+
 // Each reel was reported stripped to 500 mm in transit, and has since been scrapped. In between,
 // the first was found to be 700 mm, and so was the third, whose report was withdrawn.
 const older_rows: List<Sql> = [
@@ -354,5 +368,50 @@ test "an upgrade takes back the transit damage that older rows show was still on
     shown = [1, 2, 3].map(id => scene.admin().get("/plants/1/reels/{id}"))
     expect shown.map(each => each.int_at("account_g.transit_damage")) == [864_000, 1_152_000, 0]
     expect shown.map(each => each.int_at("account_g.unexplained")) == [0, 0, -288_000]
+  })
+}
+
+// Each heavy reel came by itself, was reported stripped to 990 mm in transit, and was then run to
+// its core for 32,000 good copies. They spoiled 7,270, 9,270 and 270 more.
+const older_runs: List<Sql> = [
+  """
+    with
+      plants as (insert into plant values (1, 'North', 400, 500, 4, 100000)),
+      mills as (insert into mill values (1, 'Fjord')),
+      orders as (insert into paper_order values (1, 1, 'order', 45, 2, 600)),
+      deliveries as (
+        insert into delivery
+        select id, 1, 1, 'note', '2027-03-01', 1536000, 1440000, 1468800
+        from generate_series(1, 3) id),
+      reels as (
+        insert into reel
+        select id, 1, id, id::text, 1600, 1556000, 12000, 8000, 20000000, 1100, 100,
+          990, false, 1241728, 16168333
+        from generate_series(1, 3) id)
+    insert into entry (plant_id, reel_id, kind, grams, diameter_mm, recorded_by)
+    select 1, reel_id, kind, grams, diameter_mm, 1
+    from generate_series(1, 3) reel_id, (
+      values ('wrapper', 12000, 1100), ('core', 8000, 1100), ('transit_damage', 294272, 990)
+    ) history (kind, grams, diameter_mm)
+    """,
+  """
+    with emptied as (update reel set diameter_mm = 100, remaining_g = 0, remaining_mm = 0)
+    insert into entry (plant_id, reel_id, kind, grams, diameter_mm, recorded_by)
+    select 1, reel_id, kind, grams, 100, 1
+    from (values (1, 279168), (2, 355968), (3, 10368)) run (reel_id, spoiled_g), lateral (
+      values ('good_copies', 1228800), ('web_break', spoiled_g), ('unexplained', 12928 - spoiled_g)
+    ) history (kind, grams)
+    """,
+]
+
+test "an upgrade counts older reels' copies against their own transit damage" {
+  before_upgrade = database.Migrations.steps[..34]
+  test_db.run(main.main, before_upgrade, inserts: older_runs, () => {
+    shown = [1, 2, 3].map(id => scene.admin().get("/plants/1/reels/{id}"))
+    expect shown.map(each => each.int_at("account_g.transit_damage")) == [28_032, 0, 294_272]
+    expect shown.map(each => each.int_at("account_g.unexplained")) == [0, -48_768, 2_560]
+
+    claims = scene.add_account("buyer", :purchasing).get("/claims")
+    expect [2, 1, 0].map(at => claims.json_at("items.{at}.amount")) == ["73.36", "57.60", "223.12"]
   })
 }

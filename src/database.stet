@@ -401,5 +401,33 @@ pub Migrations is db.Schema {
           check (id <> 1 or token_hash is null)
         """,
     ),
+
+    // Nor is paper that's put down to transit also in copies or other waste, which would show as a
+    // negative unexplained difference. Older rows are first corrected by their present difference.
+    db.step(
+      "take_back_transit_paper_that_was_counted",
+      """
+        insert into entry (plant_id, reel_id, kind, grams, diameter_mm, recorded_by)
+        select reel.plant_id, reel.id, side.kind, side.sign * found.grams, reel.diameter_mm, 1
+        from (
+          select reel_id, least(
+            sum(case kind when 'transit_damage' then grams else 0 end),
+            -sum(case kind when 'unexplained' then grams else 0 end)) as grams
+          from entry group by reel_id) found
+        join reel on reel.id = found.reel_id,
+        (values ('transit_damage', -1), ('unexplained', 1)) side (kind, sign)
+        where found.grams > 0
+        """,
+    ),
+    db_rules.always(
+      "transit_damage_is_not_counted_twice",
+      "reel",
+      """
+        (select coalesce(sum(grams), 0) from entry
+          where reel_id = reel.id and kind = 'transit_damage') = 0
+        or (select coalesce(sum(grams), 0) from entry
+          where reel_id = reel.id and kind = 'unexplained') >= 0
+        """,
+    ),
   ]
 }

@@ -46,13 +46,6 @@ fn Reel.strip(edit self, kind: Str, diameter_mm: Int) {
   @stripped_g.get_or_insert(kind, 0) += before - @left_of(@paper_g)
 }
 
-// Transit is blamed for no more than the paper that's off the reel.
-fn Reel.find_at(edit self, diameter_mm: Int) {
-  @diameter_mm = diameter_mm
-  blamed_g = @stripped_g.get("transit_damage") else 0
-  @stripped_g["transit_damage"] = min(blamed_g, @paper_g - @left_of(@paper_g))
-}
-
 type Spoilage = startup | reel_change | web_break | print_fault | paper_fault
 type Good = Int where 0 <= it <= 12
 type Spoiled = Int where 0 <= it <= 700
@@ -130,6 +123,13 @@ fn Plant.account(self, reel: Reel) -> Map<Text, Int> {
   account
 }
 
+// A negative unexplained difference comes out of the reel's transit damage, while it has any.
+fn Plant.take_back_transit_damage(edit self, at: Int) {
+  unexplained_g = @account(@reels[at]).get("unexplained") else 0
+  edit blamed_g = @reels[at].stripped_g.get("transit_damage") else return
+  if unexplained_g < 0 { blamed_g = max(blamed_g + unexplained_g, 0) }
+}
+
 // Returns the delivery's id, its excess, its damage and the cents that the mill owes.
 fn Plant.claim_on(self, delivery: Delivery) -> List<Int>? {
   reels = @reels.filter(reel => reel.delivery_id == delivery.id)
@@ -188,6 +188,7 @@ type Action =
   | dismount(mounting: Pick, diameter: Diameter, counts: Counts)
   | print(reel: Pick, web: Pick, diameter: Diameter, counts: Counts)
   | print_and_reload(Pick)
+  | tear_and_print(reel: Pick, torn_to: Diameter, diameter: Diameter, counts: Counts)
   | recount(mounting: Pick, counts: Counts)
 
 // Expects the server to accept just what the model allows, and returns whether it did.
@@ -217,6 +218,12 @@ fn Plant.act(edit self, action: Action) {
       @act(:dismount(0, diameter, counts))
     }
     :print_and_reload(pick) => @print_and_reload(pick % @reels.size)
+    :tear_and_print(pick, torn_to, diameter, counts) => {
+      // Webs 0 and 1 are the first edition's, which has one of each width.
+      web = if @reels[pick % @reels.size].width_mm == 800 { 1 } else { 0 }
+      @act(:strip(pick, :transit, torn_to))
+      @act(:print(pick, web, diameter, counts))
+    }
     :recount(pick, counts) => if not @mountings.is_empty() {
       @recount(pick % @mountings.size, counts)
     }
@@ -269,7 +276,8 @@ fn Plant.withdraw_transit_damage(edit self, at: Int) {
 fn Plant.measure(edit self, at: Int, diameter_mm: Int) {
   if not accepted(@site.measure(@reels[at].id, diameter_mm), not @is_running(@reels[at])) { return }
   if diameter_mm < full_mm { @reels[at].is_opened = true }
-  @reels[at].find_at(diameter_mm)
+  @reels[at].diameter_mm = diameter_mm
+  @take_back_transit_damage(at)
 }
 
 fn Plant.scrap(edit self, at: Int) {
@@ -317,7 +325,8 @@ fn Plant.dismount(edit self, at: Int, diameter_mm: Int, counts: Counts) {
   reply = @site.dismount(@mountings[at].id, diameter_mm, counts.good(), counts.spoiled_json())
   if not accepted(reply, @mountings[at].counts is none and counts.fit(@reels[reel])) { return }
   @mountings[at].counts = counts
-  @reels[reel].find_at(diameter_mm)
+  @reels[reel].diameter_mm = diameter_mm
+  @take_back_transit_damage(reel)
 }
 
 // Prints all of a small edition, and leaves its reel on the press. The other actions seldom do.
@@ -331,11 +340,11 @@ fn Plant.print_and_reload(edit self, at: Int) {
 }
 
 fn Plant.recount(edit self, at: Int, counts: Counts) {
-  reel = @reels[@position_of(@mountings[at].reel_id)]
+  reel = @position_of(@mountings[at].reel_id)
   reply = @site.recount(@mountings[at].id, counts.good(), counts.spoiled_json())
-  if accepted(reply, @mountings[at].counts is not none and counts.fit(reel)) {
-    @mountings[at].counts = counts
-  }
+  if not accepted(reply, @mountings[at].counts is not none and counts.fit(@reels[reel])) { return }
+  @mountings[at].counts = counts
+  @take_back_transit_damage(reel)
 }
 
 // ## Comparing
