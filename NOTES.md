@@ -14,9 +14,6 @@ SPEC.md is silent on these. Each has the answer that the program takes today.
 - **What is the ton, and what is billed?** The metric tonne, in one currency. The mill bills the
   gross weight, with wrapper and core.
 - **Whose copy is it when several mills' paper is in it?** Each mill gets the share of its pages.
-- **Should copies count against transit damage?** Only a later diameter takes it back. So if 1,090 mm
-  is reported as 990 and the reel is run to its core, 256 kg that was printed stays in the claim,
-  and shows as a negative unexplained difference. Going by copies would let a miscount cut a claim.
 - **Can a mistyped diameter be withdrawn?** No. One that's too large takes transit damage back for
   good, and storage or pressroom damage that was overstated stays in its kind.
 - **Should transit damage need a second person?** It's taken on one worker's word, up to the whole
@@ -41,7 +38,8 @@ SPEC.md is silent on these. Each has the answer that the program takes today.
 2. A reel that's assigned to an edition has the right width, and the edition's reels are long enough
    to print it. That stays true when a reel is damaged, measured or used afterward.
 3. The same paper is never promised twice, and a reel is never on two webs at once.
-4. Waste caused in the pressroom never enters a claim against a mill.
+4. Waste caused in the pressroom never enters a claim against a mill. No reel has both transit damage
+   and a negative unexplained difference, and nothing reported from the press ever raises a claim.
 5. A mill is never asked to pay for a delivery within its tolerance, or for more than it was paid.
 6. Only a plant's own storekeepers and crews change its records, and only purchasing sees money.
 
@@ -53,9 +51,10 @@ SPEC.md is silent on these. Each has the answer that the program takes today.
 - Transit can be blamed once, and only on a reel that hasn't been mounted, reported damaged or found
   smaller. So report it with the diameter after stripping.
 - A mounted reel can't be measured, stripped or scrapped. Dismount it first, with no copies if need be.
-- A reel may be measured larger than before, up to its full size, so the unexplained difference can
-  be negative. If it's measured or dismounted larger than its transit damage left it, that much of
-  the damage is taken back for good.
+- A reel may be measured larger than before, up to its full size, or give more copies than the paper
+  that left it, so the unexplained difference can be negative. Whenever a measurement, a dismount or
+  a recount would leave it so, that much of the same reel's transit damage is taken back for good, up
+  to all of it. The claim for overweight is untouched.
 - One mounting's copies are refused if they need over a tenth more than the whole reel's length.
 - A receipt can't be corrected once one of its delivery's reels has been mounted, or has damage in the
   pressroom's account. Until then, removing the delivery removes its reels' other history too.

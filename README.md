@@ -88,6 +88,9 @@ The rest begin with `/plants/:plant`. Any role may read them, and only that plan
 | crew | `POST /mountings/:id/dismount` | Copies are spoiled by `startup`, `reel_change`, `web_break`, `print_fault` or `paper_fault` |
 | crew | `PUT /mountings/:id/counts` | Corrects `good_copies` and `spoiled` |
 
+Paper that turns up on a reel or in its copies is taken out of that reel's transit damage for good.
+So correcting a count that was too high, or a diameter that was too large, doesn't restore the claim.
+
 [NOTES.md](NOTES.md) has the rules that these follow, and the questions that are open.
 
 ## What's proved, checked and tested
@@ -105,6 +108,8 @@ function, and don't say that it was given the right rows.
 - An edition's webs hold exactly its pages, and the length asked for covers its unprinted copies.
 - Waste other than transit damage doesn't change a claim. Grams are added to transit damage only by
   a report that says so, on a reel that was never mounted and is still its full size.
+- A negative unexplained difference takes back just that much of an account's transit damage, or all
+  of it if that's less.
 - A delivery within its tolerance gives no claim, and one that's over it by more than a gram a reel
   gives one. Rounding a length that comes from a sample never takes a reel past its tolerance.
 - A claim's excess is never overstated, and is within a gram a reel. Its damage and its amount are
@@ -126,7 +131,8 @@ function, and don't say that it was given the right rows.
   paper lost on the press or in an earlier report can't be moved there. The database can't know where
   an untouched reel was really torn, or what was reported of one whose delivery was removed and
   entered again. It doesn't look again at entries from before this check.
-- A reel's transit damage is never more than the paper that's off it, going by its diameter.
+- A reel's transit damage is never more than the paper that's off it, going by its diameter. No reel
+  has both transit damage and a negative unexplained difference.
 - An edition's webs hold its pages, and each needs what its copies and counts say. It's `printed`
   just when none needs more, unless it's closed, and then it stays closed.
 - Assigned reels have the right width and enough length. No more is assigned than the whole copies
@@ -136,7 +142,6 @@ function, and don't say that it was given the right rows.
 - Reading the rows that the proved functions work on, and the replies. src/model.tests compares the
   server with a plain model on generated work: what's refused, accounts, claims, plans, and each
   mill's weight and pages.
-- That no more transit damage is taken back than was found on the reel.
 - That an edition gets reels when there are enough, and which it gets.
 - Page counts, and the mills' costs and ranking.
 - Who may do what, and that no reply to a storekeeper depends on a price. For crews and admins, the

@@ -283,8 +283,7 @@ fn Reel.open_to(edit self, diameter: Diameter) -> Int {
 // Entries are never changed, so a mistake is put right by more of them.
 pub type Correction =
   | recounted(before: Run, after: Run)
-  | not_transit(grams: ReelWeight)   // What was put down to transit was the pressroom's doing.
-  | not_stripped(grams: ReelWeight)  // What was put down to transit is still on the reel.
+  | not_transit(grams: ReelWeight)  // What was put down to transit was the pressroom's doing.
 
 pub fn Receipt.correct(self, correction: Correction) -> List<Entry> {
   // A correction only moves grams between kinds, and never toward the mill.
@@ -307,12 +306,6 @@ pub fn Receipt.correct(self, correction: Correction) -> List<Entry> {
       and grams_of(result, :pressroom_damage) == grams
   }
 
-  claim if correction is :not_stripped(grams) {
-    succeeds
-      and grams_of(result, :transit_damage) == -grams
-      and grams_of(result, :unexplained) == grams
-  }
-
   claim if correction is :recounted(before, after) {
     succeeds == (could_print(self, before) and could_print(self, after))
   }
@@ -327,10 +320,6 @@ pub fn Receipt.correct(self, correction: Correction) -> List<Entry> {
       Entry { kind: :transit_damage, grams: -grams },
       Entry { kind: :pressroom_damage, grams },
     ]
-    :not_stripped(grams) => [
-      Entry { kind: :transit_damage, grams: -grams },
-      Entry { kind: :unexplained, grams },
-    ]
   }
 }
 
@@ -338,4 +327,29 @@ fn undo(entries: [Entry]) -> List<Entry> {
   claim every kind: Kind { grams_of(result, kind) == -grams_of(entries, kind) }
 
   entries.map(entry => Entry { ..entry, grams: -entry.grams })
+}
+
+// A negative unexplained difference is paper that turned up, on the reel or in its copies, after it
+// had been written off. Returns the entries that take it out of this account's transit damage.
+pub fn take_back_transit(account: [Entry]) -> List<Entry> {
+  // They only move grams from transit damage to the unexplained difference.
+  claim result.sum(entry => entry.grams) == 0
+  claim result.all(entry => {
+    entry.kind is :unexplained or (entry.kind is :transit_damage and entry.grams < 0)
+  })
+
+  // The mill is left with no damage to pay for, or else no paper has turned up.
+  claim grams_of(account + result, :transit_damage) <= 0
+    or grams_of(account + result, :unexplained) >= 0
+
+  // The newspaper gives up no more than it blamed on transit, and no more than turned up.
+  claim result.is_empty()
+    or (grams_of(account + result, :transit_damage) >= 0
+      and grams_of(account + result, :unexplained) <= 0)
+
+  blamed_g = account.filter(entry => entry.kind is :transit_damage).sum(entry => entry.grams)
+  found_g = -account.filter(entry => entry.kind is :unexplained).sum(entry => entry.grams)
+  grams = min(blamed_g, found_g)
+  if grams <= 0 { return [] }
+  [Entry { kind: :transit_damage, grams: -grams }, Entry { kind: :unexplained, grams }]
 }

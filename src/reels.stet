@@ -95,12 +95,7 @@ pub fn record(edit tx: Tx, turn: Turn, id: Int, event: Event) -> StoredReel {
       remaining_g = {reel.remaining_g()}, remaining_mm = {reel.remaining_mm()}
     where id = {id}
     """)
-  add_entries(edit tx, turn, entry_rows(turn, stored, entries))
-
-  // A reel can turn out larger than its transit damage left it, and the mill mustn't pay for that.
-  gone_g = reel.receipt.paper_g() - reel.remaining_g()
-  found_g = transit_damage_g(edit tx, turn.plant_id, id) - gone_g
-  if found_g > 0 { correct(edit tx, turn, id, :not_stripped(found_g)) }
+  add_to_account(edit tx, turn, stored, entries)
   stored
 }
 
@@ -115,7 +110,17 @@ pub fn transit_damage_g(edit tx: Tx, plant_id: Int, id: Int) -> Int {
 pub fn correct(edit tx: Tx, turn: Turn, id: Int, correction: Correction) {
   stored = find(edit tx, turn.plant_id, id)
   entries = stored.reel.receipt.correct(correction) catch refusal { fail explain(refusal) }
-  add_entries(edit tx, turn, entry_rows(turn, stored, entries))
+  add_to_account(edit tx, turn, stored, entries)
+}
+
+// New entries can show that transit damage was overstated, and the mill mustn't pay for that.
+fn add_to_account(edit tx: Tx, turn: Turn, stored: StoredReel, entries: [Entry]) {
+  taken_back = ledger.take_back_transit(entries_of(edit tx, stored.id.value) + entries)
+  add_entries(edit tx, turn, entry_rows(turn, stored, entries + taken_back))
+}
+
+fn entries_of(edit tx: Tx, id: Int) -> List<Entry> {
+  tx.all<Entry>("select kind, grams from {access.entries()} where reel_id = {id}")
 }
 
 // Removes a delivery's reels with their accounts, unless one has been mounted, or damaged in the
@@ -240,8 +245,7 @@ data ReelWithAccount is Json { reel: format.Flat<ReelView>, account_g: Map<Text,
 
 fn show_reel(_: SignedIn<Text>, edit tx: Tx, plant: Int, id: Int) -> ReelWithAccount {
   view = find(edit tx, plant, id).view(plants.find(edit tx, plant).press)
-  entries = tx.all<Entry>("select kind, grams from {access.entries()} where reel_id = {id}")
-  account_g = account(entries, view.remaining_g)
+  account_g = account(entries_of(edit tx, id), view.remaining_g)
   ReelWithAccount { reel: format.Flat(view), account_g }
 }
 
