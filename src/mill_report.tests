@@ -1,6 +1,7 @@
 import keys
-import server/scenarios
-import ./scene { add_site, reel, with_server }
+import server/scenarios { Reply }
+import ./press { Press }
+import ./scene { Site, add_site, reel, usual_press, with_server }
 
 with scenarios
 with Keys, KeyChecks = scene.test_keys()
@@ -53,5 +54,47 @@ test "a reel is charged only for the paper that has left it, at its own order's 
     expect report.int_at("mills.0.good_pages") == 240_000
     expect report.json_at("mills.0.cost_per_good_copy") == "0.0657"
     expect report.int_at("mills.0.account_g.remaining") == 288_000 + 576_000
+  })
+}
+
+// Receives a reel, and runs it to its core for an edition of one web.
+fn run_reel(site: Site, order_id: Int, sent: Text, good: Int, pages: Int = 8) {
+  reel_id = site.deliver([sent], order_id).int_at("reels.0.id")
+  web_id = site.schedule("for reel {reel_id}", pages, copies: 1_000).int_at("webs.0.id")
+  expect site.dismount(site.mount(reel_id, web_id).int_at("id"), 100, good).status() == 200
+}
+
+fn ranking(report: Reply) -> List<Text> {
+  List.filled_by(report.int_at("mills.size"), at => report.text_at("mills.{at}.mill"))
+}
+
+test "lighter paper ranks first, though it was printed at a plant with longer pages" {
+  with_server(() => {
+    (north, south) = (add_site(), add_site("South", Press { ..usual_press, cutoff_mm: 578 }))
+    _ = north.deliver([reel("unused")], scene.add_order(north.buyer, "New"))
+    run_reel(north, scene.add_order(north.buyer, "Heavy"), reel("heavy", gsm: 48), good: 40_000)
+    run_reel(south, scene.add_order(north.buyer, "Light"), reel("true"), good: 34_602)
+
+    report = north.buyer.get("/yields")
+    expect ranking(report) == ["Light", "Heavy", "New"]
+    expect [0, 1].map(at => report.int_at("mills.{at}.good_m2_per_tonne")) == [21_918, 20_566]
+    expect [0, 1].map(at => report.int_at("mills.{at}.pages_per_tonne")) == [189_600, 205_656]
+    expect not report.json_at("mills.2").contains("per_tonne")
+  })
+}
+
+test "mills that tie go by pages to the tonne and then as entered, and an untried one is last" {
+  with_server(() => {
+    (north, south) = (add_site(), add_site("South", Press { ..usual_press, cutoff_mm: 1_000 }))
+    _ = north.deliver([reel("unused")], scene.add_order(north.buyer, "Untried"))
+    run_reel(north, scene.add_order(north.buyer, "Wasted"), reel("A"), good: 0)
+    run_reel(south, scene.add_order(north.buyer, "Long pages"), reel("B"), good: 20_000)
+    run_reel(north, scene.add_order(north.buyer, "Earlier"), reel("C"), good: 40_000)
+    run_reel(north, scene.add_order(north.buyer, "Later"), reel("D"), good: 40_000)
+
+    report = north.buyer.get("/yields")
+    expect ranking(report) == ["Earlier", "Later", "Long pages", "Wasted", "Untried"]
+    expect [0, 1, 2, 3].map(at => report.int_at("mills.{at}.good_m2_per_tonne"))
+      == [21_918, 21_918, 21_918, 0]
   })
 }

@@ -9,6 +9,7 @@ import server/test_db
 import ./access { Role }
 import ./database
 import ./main
+import ./press { Press }
 
 const admin_token: Str = "the admin's token for tests"
 
@@ -33,9 +34,10 @@ pub fn add_account(name: Str, role: Role, plant_id: Int? = none) -> TestClient {
 }
 
 // A full web of this press is 1,600 mm wide, and gives 8 pages for each half meter.
-pub fn add_plant(name: Str) -> Int {
-  press = `{"page_width_mm":400,"cutoff_mm":500,"pages_across":4,"stub_mm":100000}`
-  admin().post("/plants", "\{\"name\":{json.quote(name)},\"press\":{press}}").int_at("id")
+pub const usual_press = Press { page_width_mm: 400, cutoff_mm: 500, pages_across: 4, stub_mm: 100_000 }
+
+pub fn add_plant(name: Str, press: Press = usual_press) -> Int {
+  admin().post("/plants", json.object().put("name", name).put("press", press).finish()).int_at("id")
 }
 
 // Adds a mill, and returns the id of an order from it.
@@ -63,8 +65,8 @@ pub data Site {
   order_id: Int,
 }
 
-pub fn add_site(name: Str = "North") -> Site {
-  id = add_plant(name)
+pub fn add_site(name: Str = "North", press: Press = usual_press) -> Site {
+  id = add_plant(name, press)
   buyer = add_account("{name} buyer", :purchasing)
   Site {
     id,
