@@ -1,6 +1,6 @@
 import keys
 import server/scenarios { Reply }
-import ./press { Press }
+import ./press { Cutoff, PageWidth, PagesAcross, Press }
 import ./scene { Site, add_site, reel, usual_press, with_server }
 
 with scenarios
@@ -96,5 +96,56 @@ test "mills that tie go by pages to the tonne and then as entered, and an untrie
     expect ranking(report) == ["Earlier", "Later", "Long pages", "Wasted", "Untried"]
     expect [0, 1, 2, 3].map(at => report.int_at("mills.{at}.good_m2_per_tonne"))
       == [21_918, 21_918, 21_918, 0]
+  })
+}
+
+type Mill = Int where 0 <= it <= 2
+type Gsm = Int where 40 <= it <= 52
+type Percent = Int where 0 <= it <= 100
+
+// One of a mill's reels, at a plant of its own. Part of its length becomes good copies.
+data Job {
+  mill: Mill,
+  gsm: Gsm,
+  good_percent: Percent,
+  page_width_mm: PageWidth,
+  cutoff_mm: Cutoff,
+  pages_across: PagesAcross,
+}
+
+fn Job.width_mm(self) -> Int { @page_width_mm * @pages_across }
+fn Job.gross_g(self) -> Int { @width_mm() * 20 * @gsm + 20_000 }
+fn Job.good_copies(self) -> Int { 200_000 * @good_percent / @cutoff_mm }
+
+// In square meters.
+fn printed_to_the_tonne(jobs: [Job]) -> F64 {
+  area_m2 = jobs.sum(job => F64(job.good_copies() * job.cutoff_mm * job.width_mm()) / 1e6)
+  area_m2 / jobs.sum(job => F64(job.gross_g()) / 1e6)
+}
+
+type Jobs = List<Job> where 2 <= it.size <= 4
+
+test "the mill with more printed paper to the tonne ranks higher, on any presses" (jobs: Jobs) {
+  set_time_limit(2m)
+  with_server(() => {
+    buyer = scene.add_account("buyer", :purchasing)
+    order_ids = [0, 1, 2].map(mill => scene.add_order(buyer, "{mill}"))
+    for at, job in jobs {
+      Job { page_width_mm, cutoff_mm, pages_across, .. } = job
+      site = add_site("plant {at}", Press { page_width_mm, cutoff_mm, pages_across, stub_mm: 0 })
+      sent = reel("{at}", job.width_mm(), job.gsm)
+      run_reel(site, order_ids[job.mill], sent, job.good_copies(), pages: 2 * pages_across)
+    }
+
+    report = buyer.get("/yields")
+    exact =
+      ranking(report).map(name => printed_to_the_tonne(jobs.filter(job => "{job.mill}" == name)))
+    expect exact.size == Set.of(jobs.map(job => job.mill)).size
+
+    // The figure is in whole square meters, so mills can tie if they're less than one apart.
+    for at in 1..exact.size { expect exact[at - 1] >= exact[at] - 1.0 }
+    for at, figure in exact {
+      expect (F64(report.int_at("mills.{at}.good_m2_per_tonne")) - figure).abs() < 0.500001
+    }
   })
 }

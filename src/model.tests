@@ -385,17 +385,20 @@ fn Plant.compare_yields(self) {
       @deliveries.any(each => each.id == reel.delivery_id and each.order.id == mill_id)
     })
 
-    var used_g = 0, good_pages = 0, account = Map<Text, Int>()
+    var used_g = 0, good_pages = 0, good_mm2 = 0, account = Map<Text, Int>()
     for reel in reels {
       gone_g = reel.paper_g - reel.left_of(reel.paper_g)
       used_g += (reel.paper_g + wrapper_and_core_g) * gone_g / reel.paper_g
       runs = @mountings.filter(each => each.reel_id == reel.id).filter_map(each => each.counts)
       good_pages += runs.sum(counts => counts.good()) * reel.width_mm / 200
+      good_mm2 += runs.sum(counts => counts.good()) * reel.width_mm * cutoff_mm
       for kind, grams in @account(reel) { account.get_or_insert(kind, 0) += grams }
     }
 
     account.retain((_, grams) => grams != 0)
     expect mill.at("used_g").int() == used_g and mill.at("good_pages").int() == good_pages
+    expect mill.at("good_m2_per_tonne").opt_int()
+      == if used_g == 0 { none } else { good_mm2.mul_div(1, used_g, :half_even) }
     expect account_in(mill) == account
   }
 }
