@@ -27,8 +27,6 @@ SPEC.md is silent on these. Each has the answer that the program takes today.
   edition that needs the length of one takes all of it, and a small one on two webs is then short.
 - **Should copies be limited by the paper that a reel had left?** Only by its whole length. So 44,000
   copies from a reel's last 35 m are accepted, and raise its mill's yield until they're recounted.
-- **Should yields go by area?** They go by pages, so the same paper shows four times the yield at a
-  plant whose pages are a quarter of the size, and mills that serve different plants don't compare.
 - **Should labels and dates be checked?** `F-1` and `f-1` are different reels, and a delivery that's
   dated in the future is in stock at once.
 
@@ -42,6 +40,8 @@ SPEC.md is silent on these. Each has the answer that the program takes today.
    and a negative unexplained difference, and nothing reported from the press ever raises a claim.
 5. A mill is never asked to pay for a delivery within its tolerance, or for more than it was paid.
 6. Only a plant's own storekeepers and crews change its records, and only purchasing sees money.
+7. Between two mills, the one with more printed paper to the tonne ranks higher, whichever plants
+   printed it. That's measured in whole square meters.
 
 ## Other rules
 **Reels**
@@ -81,8 +81,12 @@ SPEC.md is silent on these. Each has the answer that the program takes today.
 
 **Purchasing**
 - A mill's cost is the billed weight of the paper that has left its reels, with all waste and its
-  share of wrapper and core. Cost per copy depends on how thick the editions were, so mills are
-  ranked by pages per tonne. Where plants' pages differ in size, compare one plant at a time.
+  share of wrapper and core.
+- `good_m2_per_tonne` is the paper in a mill's good copies for each tonne of `used_g`, rounded half to
+  even. Each good copy on a web counts as that web's width times its plant's cutoff.
+- Mills are ranked by that figure, since cost per copy depends on how thick the editions were, and
+  pages per tonne on the size of a plant's pages. Ties go by pages per tonne, and then as the mills
+  were entered. A mill with nothing used has neither figure, and comes last.
 - Transit damage is claimed at what it should have weighed, since the overweight covers the rest.
 - A corrected price applies to past deliveries too. An order's grammage and tolerance never change.
 - The service works claims out, and doesn't record whether they were sent or paid.

@@ -62,7 +62,7 @@ copy. Lists come 100 at a time: pass a reply's `next` as `after`. A write that r
 | any role | `GET /plants`, `/mills`, `/orders` | Only purchasing is shown prices |
 | purchasing | `POST /mills`, `/orders` | An order may give its own `tolerance_percent` |
 | purchasing | `PUT /orders/:id/price` | Corrects `price_per_tonne` |
-| purchasing | `GET /yields` | Each mill's pages per tonne, cost per good copy and waste, best first |
+| purchasing | `GET /yields` | Each mill's pages per tonne, cost per good copy and waste, ranked by `good_m2_per_tonne` |
 | purchasing | `GET /claims` | The heavy deliveries, each with its amount |
 
 `/yields` and `/claims` choose deliveries by `plant_id`, `mill_id`, `from` and `to`.
@@ -141,9 +141,9 @@ function, and don't say that it was given the right rows.
 **Only tested:**
 - Reading the rows that the proved functions work on, and the replies. src/model.tests compares the
   server with a plain model on generated work: what's refused, accounts, claims, plans, and each
-  mill's weight and pages.
+  mill's weight, pages and area.
 - That an edition gets reels when there are enough, and which it gets.
-- Page counts, and the mills' costs and ranking.
+- Page counts, and the mills' costs and ranking. The ranking is tried on generated presses.
 - Who may do what, and that no reply to a storekeeper depends on a price. For crews and admins, the
   tests only look for the price in an order, and for the refusals.
 - Requests that race or are repeated.

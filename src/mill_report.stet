@@ -44,7 +44,7 @@ data Bought is Row {
   used_g: Size,
 }
 
-data Printed is Row { mill_id: Int, edition_pages: Int, good_pages: Size }
+data Printed is Row { mill_id: Int, edition_pages: Int, good_pages: Size, good_mm2: Int }
 data MillEntry is Row { mill_id: Int, entry: Entry }
 
 // The account's figures add up to the weight that was delivered.
@@ -58,7 +58,8 @@ data MillView is Json {
 
 data Comparison is Json { mills: List<MillView> }
 
-// The mill with the most pages to the tonne comes first, and those that are untried come last.
+// The mill with the most printed paper to the tonne comes first, and those that are untried come
+// last. It goes by area, since plants' pages differ in size.
 fn compare_mills(_: Buyer, edit tx: Tx, scope: Scope) -> Comparison {
   scoped = reels_in(scope)
 
@@ -73,11 +74,13 @@ fn compare_mills(_: Buyer, edit tx: Tx, scope: Scope) -> Comparison {
     """)
   printed = tx.all<Printed>("""
     select mill_id, edition.pages as edition_pages,
-      sum(mounting.good_copies * web.pages)::bigint as good_pages
+      sum(mounting.good_copies * web.pages)::bigint as good_pages,
+      sum(mounting.good_copies * web.width_mm * plant.cutoff_mm)::bigint as good_mm2
     from {scoped} scoped
     join {access.mountings()} on mounting.reel_id = scoped.id
     join {access.webs()} on web.id = mounting.web_id
     join {access.editions()} on edition.id = web.edition_id
+    join {access.plants()} on plant.id = web.plant_id
     group by mill_id, edition.pages
     """)
   totals = tx.all<MillEntry>("""
@@ -90,12 +93,11 @@ fn compare_mills(_: Buyer, edit tx: Tx, scope: Scope) -> Comparison {
     view(own, printed.filter(each => each.mill_id == id), totals.filter(each => each.mill_id == id))
   })
 
-  mills.sort_by(
-    mill => (
-      mill.figures.value.pages_per_tonne is none,
-      -(mill.figures.value.pages_per_tonne else 0),
-    )
-  )
+  mills.sort_by(mill => {
+    Yield { good_m2_per_tonne, pages_per_tonne, .. } = mill.figures.value
+    (good_m2_per_tonne is none, -(good_m2_per_tonne else 0), -(pages_per_tonne else 0))
+  })
+
   Comparison { mills }
 }
 
@@ -103,7 +105,11 @@ fn compare_mills(_: Buyer, edit tx: Tx, scope: Scope) -> Comparison {
 fn view(bought: [Bought], printed: [Printed], totals: [MillEntry]) -> MillView {
   figures = yields.work_out(
     bought.map(each => Usage { billed_g: each.used_g, price_per_tonne: each.price_per_tonne }),
-    printed.map(each => Output { edition_pages: each.edition_pages, good_pages: each.good_pages }),
+    printed.map(each => Output {
+      edition_pages: each.edition_pages,
+      good_pages: each.good_pages,
+      good_mm2: each.good_mm2,
+    }),
   ) catch _ {
     fail error.new(422, "the figures are too large, so ask for fewer days")
   }

@@ -34,7 +34,12 @@ pub fn add_account(name: Str, role: Role, plant_id: Int? = none) -> TestClient {
 }
 
 // A full web of this press is 1,600 mm wide, and gives 8 pages for each half meter.
-pub const usual_press = Press { page_width_mm: 400, cutoff_mm: 500, pages_across: 4, stub_mm: 100_000 }
+pub const usual_press = Press {
+  page_width_mm: 400,
+  cutoff_mm: 500,
+  pages_across: 4,
+  stub_mm: 100_000,
+}
 
 pub fn add_plant(name: Str, press: Press = usual_press) -> Int {
   admin().post("/plants", json.object().put("name", name).put("press", press).finish()).int_at("id")
