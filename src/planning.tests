@@ -95,6 +95,34 @@ test "the plan follows a crew that mounts another edition's reel and spoils copi
   })
 }
 
+// There's paper for only one of the two, and City has gone on the press out of turn, with reel A.
+fn site_printing_city() -> Site {
+  site = add_site()
+  _ = site.deliver([reel("A"), reel("B"), reel("C")])
+  _ = site.schedule("Coast", pages: 8, copies: 50_000)
+  _ = site.schedule("City", pages: 8, copies: 75_000)
+  _ = site.plan()
+  _ = site.mount(1, web_id: 2)
+  site
+}
+
+test "a half-printed edition keeps its reels during a reel change" {
+  with_server(() => {
+    site = site_printing_city()
+    _ = site.dismount(1, 100, good: 39_800)
+    expect summary(site, 2) == "assigned: B 17600" and summary(site, 1) == "short: lacks 2800"
+  })
+}
+
+test "a reel that's mounted by mistake gives its edition no lasting place" {
+  with_server(() => {
+    site = site_printing_city()
+    _ = site.dismount(1, 1_100, good: 0)
+    expect summary(site, 1) == "assigned: A 19900 + B 5100"
+    expect summary(site, 2) == "short: lacks 2800"
+  })
+}
+
 test "paper that's running on one web isn't promised to another" {
   with_server(() => {
     site = add_site()
