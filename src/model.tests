@@ -106,6 +106,16 @@ fn Plant.is_printing_from(self, reel: Reel) -> Bool {
   @webs.any(web => web.id == mounting.web_id and not @is_printed(web.edition))
 }
 
+// An edition with a lower place chooses its reels first.
+fn Plant.place_of(self, edition: Int) -> (Int, Text, Int) {
+  own = @mountings.filter(
+    each => @webs.any(web => web.id == each.web_id and web.edition == edition)
+  )
+  has_copies = own.filter_map(each => each.counts).any(each => each.good() + each.spoiled > 0)
+  group = if own.any(each => each.counts is none) { 0 } else if has_copies { 1 } else { 2 }
+  (group, @editions[edition].night, edition)
+}
+
 // Returns the grams of each kind that has any, and those that remain.
 fn Plant.account(self, reel: Reel) -> Map<Text, Int> {
   var account = copy reel.stripped_g
@@ -411,12 +421,10 @@ data ShownEdition is json.Json { status: Text, webs: List<ShownWeb> }
 fn Plant.compare_plan(self) {
   shown = @editions.map(edition => json.decode<ShownEdition>(@site.show_edition(edition.id).body))
   shares = shown.flat_map(edition => edition.webs.flat_map(web => web.reels))
-  var spare_mm = Map<Int, Int>()  // By width, from reels that no unfinished edition is running.
   for reel in @reels {
     free_mm =
       reel.usable_mm() - shares.filter(each => each.id == reel.id).sum(each => each.length_mm)
     expect free_mm >= 0
-    if not @is_printing_from(reel) { spare_mm.get_or_insert(reel.width_mm, 0) += free_mm }
   }
 
   for at, edition in @editions {
@@ -441,9 +449,25 @@ fn Plant.compare_plan(self) {
 
     // Webs of different widths don't compete, so nothing excuses leaving them short.
     if status == "short" and Set.of(webs.map(web => web.width_mm)).size == webs.size {
-      expect webs.any(web => (spare_mm.get(web.width_mm) else 0) < @needed_mm(web))
+      expect webs.any(web => @left_for(web, shown) < @needed_mm(web))
     }
   }
+}
+
+// The length that the editions ahead of a web's leave it, on reels that no unfinished one is
+// running.
+fn Plant.left_for(self, web: Web, shown: [ShownEdition]) -> Int {
+  var taken = List<ShownShare>()
+  for at, edition in shown {
+    if @place_of(at) < @place_of(web.edition) { taken += edition.webs.flat_map(each => each.reels) }
+  }
+
+  @reels
+    .filter(reel => reel.width_mm == web.width_mm and not @is_printing_from(reel))
+    .sum(
+      reel => reel.usable_mm()
+        - taken.filter(each => each.id == reel.id).sum(each => each.length_mm)
+    )
 }
 
 fn Plant.compare_web(self, web: Web, shown: ShownWeb, is_assigned: Bool) {

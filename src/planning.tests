@@ -123,6 +123,85 @@ test "a reel that's mounted by mistake gives its edition no lasting place" {
   })
 }
 
+type Count = none_at_all | good | startup | reel_change | web_break | print_fault | paper_fault
+
+// One copy of this kind, as a report's good copies and its spoiled ones.
+fn Count.report(self) -> (Int, Text) {
+  match self {
+    :none_at_all => (0, `{}`)
+    :good => (1, `{}`)
+    else => (0, json.object().put(@name, 1).finish())
+  }
+}
+
+// If it has counts, it has had a reel off. The first was reported then, and the rest are recounts.
+data Progress { night: Text, counts: List<Count>, is_mounted: Bool }
+
+fn every_progress() -> List<Progress> {
+  var histories: List<List<Count>> = [[], [:good, :none_at_all], [:none_at_all, :startup]]
+  for count in Count.all { histories.push([count]) }
+
+  var all = List<Progress>()
+  for counts in histories {
+    for night in ["2027-03-02", "2027-03-01"] {
+      for is_mounted in [false, true] { all.push(Progress { night, counts, is_mounted }) }
+    }
+  }
+
+  all
+}
+
+fn Progress.group(self) -> Int {
+  has_copies = @counts.last() is some(count) and count is not :none_at_all
+  if @is_mounted { 0 } else if has_copies { 1 } else { 2 }
+}
+
+// Enters an edition, and returns its id. The work is all on its narrow web, with a reel of its own.
+fn enter(site: Site, name: Str, progress: Progress) -> Int {
+  reel_id = site.deliver([reel(name, width_mm: 800)]).int_at("reels.0.id")
+  edition = site.schedule(name, pages: 12, copies: 1_000, progress.night)
+  web_id = edition.int_at("webs.1.id")
+  if not progress.counts.is_empty() {
+    id = site.mount(reel_id, web_id).int_at("id")
+    for at, count in progress.counts {
+      (good, spoiled) = count.report()
+      reply = if at == 0 {
+        site.dismount(id, 1_090, good, spoiled)
+      } else {
+        site.recount(id, good, spoiled)
+      }
+
+      expect reply.status() == 200
+    }
+  }
+
+  if progress.is_mounted { expect site.mount(reel_id, web_id).status() == 201 }
+  edition.int_at("id")
+}
+
+test "scarce paper goes to editions on the press, then to those begun, and then by night" {
+  set_time_limit(2m)
+  entered = if each(true, false) { every_progress() } else { every_progress().reversed() }
+  with_server(() => {
+    site = add_site()
+    var places = List<(Int, Text, Int)>()
+    for at, progress in entered {
+      places.push((progress.group(), progress.night, enter(site, "{at}", progress)))
+    }
+
+    for night in ["2027-03-01", "2027-03-02"] { _ = site.plan(night) }
+    in_order = places.sorted().map(((_, _, id)) => id)
+
+    // Each of these reels is just enough for one edition's wide web.
+    for served in 1..=in_order.size {
+      _ = site.deliver([reel("wide {served}", length_mm: 600_000)])
+      shown = json.parse(site.crew.get("{site.path}/editions?status=assigned").body)
+      assigned = shown.at("items").items().map(edition => edition.at("id").int())
+      expect assigned.sorted() == in_order[..served].sorted()
+    }
+  })
+}
+
 test "paper that's running on one web isn't promised to another" {
   with_server(() => {
     site = add_site()
