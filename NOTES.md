@@ -21,8 +21,6 @@ SPEC.md is silent on these. Each has the answer that the program takes today.
   scrapping, so that paper is planned with, and can be put down to transit.
 - **Should a short edition hold what it can get?** It holds nothing, so one that lacks 100 m tonight
   shows no reels, and tomorrow's takes them. A recount that reopens an old edition can cause that.
-- **Is an edition on the press during a reel change?** Only while it has a reel mounted. So if it's
-  printed out of turn, an earlier one can take its next reel until that's mounted.
 - **Should editions be planned together?** They're served one at a time. With two full reels, an
   edition that needs the length of one takes all of it, and a small one on two webs is then short.
 - **Should copies be limited by the paper that a reel had left?** Only by its whole length. So 44,000
@@ -67,7 +65,8 @@ SPEC.md is silent on these. Each has the answer that the program takes today.
 - An edition is `scheduled` until its night is planned or a reel is mounted for it. It's then
   `assigned` or `short`, and is planned again after every change at its plant, until it's `printed`
   or `closed`. One that's never printed holds its reels until it's closed.
-- Editions that have a reel mounted choose first, then earlier nights, then those entered first. So
+- Editions that have a reel mounted choose first, then those with any copies counted, good or
+  spoiled, and then the rest. Within each group it's earlier nights first, and then as entered. So
   one can take reels from another that comes after it. A short edition holds nothing.
 - A web keeps its mounted reel and the reels that it had. It then takes partial reels from the
   smallest, and full ones from the oldest. If that leaves its edition short, the closest fit is tried.

@@ -142,7 +142,7 @@ function, and don't say that it was given the right rows.
 - Reading the rows that the proved functions work on, and the replies. src/model.tests compares the
   server with a plain model on generated work: what's refused, accounts, claims, plans, and each
   mill's weight, pages and area.
-- That an edition gets reels when there are enough, and which it gets.
+- That an edition gets reels when there are enough, which it gets, and which edition chooses first.
 - Page counts, and the mills' costs and ranking. The ranking is tried on generated presses.
 - Who may do what, and that no reply to a storekeeper depends on a price. For crews and admins, the
   tests only look for the price in an order, and for the refusals.

@@ -52,17 +52,19 @@ pub fn refresh(edit tx: Tx, turn: Turn) {
   _ = tx.insert_all(access.shortages_for(turn), shortages)
 }
 
-// Editions that are on the press choose first, and then the others by night and as they were
-// entered.
+// Editions that have a reel mounted choose first. Next come those with any copies counted, so that
+// one keeps its reels during a reel change. Each group goes by night, and then as entered.
 fn load_waiting(edit tx: Tx, plant_id: Int) -> List<Waiting> {
   tx.all<Waiting>("""
     select id, status from {access.editions()}
     where plant_id = {plant_id} and status in ('assigned', 'short')
     order by
-      id in (
-        select web.edition_id from {access.current_mountings()}
-        join {access.webs()} on web.id = mounting.web_id
-        where mounting.plant_id = {plant_id}) desc,
+      (select min(case
+          when dismounted_at is null then 1
+          when mounting.good_copies + startup + reel_change + web_break + print_fault + paper_fault > 0
+            then 2 end)
+        from {access.webs()} join {access.mountings()} on mounting.web_id = web.id
+        where web.edition_id = edition.id) nulls last,
       night, id
     """)
 }

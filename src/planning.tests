@@ -88,8 +88,8 @@ test "the plan follows a crew that mounts another edition's reel and spoils copi
     expect summary(site, 1) == "assigned: A 4900 + B 10100"
 
     _ = site.dismount(1, 500, good: 29_000, spoiled: `{"web_break":3000}`)
-    expect summary(site, 1) == "assigned: A 3900 + B 11100"
-    expect summary(site, 2) == "assigned: B 500"
+    expect summary(site, 1) == "assigned: A 3400 + B 11600"
+    expect summary(site, 2) == "assigned: A 500"
     _ = site.dismount(site.mount(2, web_id: 2).int_at("id"), 1_086, good: 1_000)
     expect summary(site, 2) == "printed: "
   })
