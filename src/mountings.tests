@@ -1,6 +1,10 @@
 import keys
 import tasks
-import server/scenarios
+import server/db { Schema }
+import server/scenarios { Reply }
+import server/test_db
+import ./database
+import ./main
 import ./scene { Site, add_site, reel, with_server }
 
 with scenarios
@@ -121,5 +125,80 @@ test "a recount leaves a closed edition closed, whether or not it finishes it" {
       expect edition.text_at("status") == "closed" and edition.int_at("webs.0.reels.size") == 0
       expect edition.int_at("webs.0.good_copies") == good
     }
+  })
+}
+
+fn is_too_many(reply: Reply) -> Bool { reply.status() == 400 and reply.contains("too_many_copies") }
+
+// The reel holds 40,000 copies, so its limit is 44,000.
+test "the limit on a reel's copies is for all of its mountings together" {
+  with_server(() => {
+    site = add_site()
+    _ = site.deliver([reel("A")])
+    _ = site.schedule("Coast", pages: 8, copies: 90_000)
+    _ = site.dismount(site.mount(1, web_id: 1).int_at("id"), 360, good: 36_000)
+    _ = site.mount(1, web_id: 1)
+    before = site.show_reel(1).body
+
+    mistyped = site.dismount(2, 100, good: 40_000)
+    expect is_too_many(mistyped) and mistyped.contains("an earlier count may be the wrong one")
+    expect is_too_many(site.dismount(2, 100, good: 8_000, spoiled: `{"startup":1}`))
+    expect site.crew.get("{site.path}/mountings?on_press=true").int_at("items.size") == 1
+    expect site.show_reel(1).body == before
+
+    expect site.dismount(2, 100, good: 8_000).status() == 200
+    expect is_too_many(site.recount(1, good: 36_001))
+    expect site.recount(1, good: 32_000).status() == 200
+  })
+}
+
+test "when crews race, two reports that each fit a reel don't pass its limit together" {
+  with_server(() => {
+    site = site_with_edition()
+    _ = site.dismount(site.mount(1, web_id: 1).int_at("id"), 700, good: 20_000)
+    _ = site.mount(1, web_id: 1)
+    statuses = tasks.map_index(2, at => match at {
+      0 => site.recount(1, good: 24_000).status()
+      else => site.dismount(2, 100, good: 24_000).status()
+    })
+
+    expect statuses.sorted() == [200, 400]
+  })
+}
+
+// A reel has had two mountings of 40,000 good copies each, and is still 500 mm across.
+const reel_past_its_limit: Sql = """
+  with
+    plants as (insert into plant values (1, 'North', 400, 500, 4, 100000)),
+    mills as (insert into mill values (1, 'Fjord')),
+    orders as (insert into paper_order values (1, 1, 'order', 45, 0, 600)),
+    deliveries as (
+      insert into delivery values (1, 1, 1, 'note', '2027-03-01', 1440000, 1440000, 1440000)),
+    reels as (
+      insert into reel values (1, 1, 1, 'A', 1600, 1460000, 12000, 8000, 20000000, 1100, 100,
+        500, false, 288000, 4000000)),
+    editions as (insert into edition values (1, 1, '2027-03-01', 'Coast', 8, 90000, 0, 'short')),
+    webs as (insert into web values (1, 1, 1, 1600, 8, 80000, 5000000)),
+    mountings as (
+      insert into mounting (plant_id, reel_id, web_id, dismounted_at, good_copies)
+      values (1, 1, 1, now(), 40000), (1, 1, 1, now(), 40000))
+  insert into entry (plant_id, reel_id, kind, grams, diameter_mm, recorded_by) values
+    (1, 1, 'wrapper', 12000, 1100, 1), (1, 1, 'core', 8000, 1100, 1),
+    (1, 1, 'good_copies', 2880000, 500, 1), (1, 1, 'unexplained', -1728000, 500, 1)
+  """
+
+test "an older reel that's past its limit takes any report that doesn't raise its total" {
+  before_upgrade = database.Migrations.steps[..34]
+  test_db.run(main.main, before_upgrade, inserts: [reel_past_its_limit], () => {
+    crew = scene.add_account("crew", :crew, plant_id: 1)
+    site = Site { id: 1, path: "/plants/1", keeper: crew, crew, buyer: crew, order_id: 1 }
+    expect is_too_many(site.recount(2, good: 40_001))
+    expect site.recount(2, good: 30_000).status() == 200
+    expect is_too_many(site.recount(2, good: 30_001))
+    expect site.recount(2, good: 29_000, spoiled: `{"web_break":1000}`).status() == 200
+
+    expect site.mount(1, web_id: 1).status() == 201
+    expect is_too_many(site.dismount(3, 100, good: 0, spoiled: `{"startup":1}`))
+    expect site.dismount(3, 100, good: 0).status() == 200
   })
 }
