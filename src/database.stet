@@ -429,5 +429,35 @@ pub Migrations is db.Schema {
           where reel_id = reel.id and kind = 'unexplained') >= 0
         """,
     ),
+
+    // No write raises a reel's copies past its length and a tenth. Older reels may be past that
+    // already, so these look at what changes, and let such a reel's total stay or fall.
+    db_rules.on_insert(
+      "new_copies_fit_the_reel",
+      "mounting",
+      """
+        new.good_copies + new.startup + new.reel_change + new.web_break + new.print_fault
+          + new.paper_fault = 0
+        or (select sum(good_copies + startup + reel_change + web_break + print_fault + paper_fault)
+            from mounting where reel_id = new.reel_id)
+          * (select cutoff_mm from plant where id = new.plant_id) * 10
+          <= (select length_mm from reel where id = new.reel_id) * 11
+        """,
+    ),
+    db_rules.on_update(
+      "raised_copies_fit_the_reel",
+      "mounting",
+      """
+        (new.reel_id = old.reel_id
+          and new.good_copies + new.startup + new.reel_change + new.web_break + new.print_fault
+            + new.paper_fault
+          <= old.good_copies + old.startup + old.reel_change + old.web_break + old.print_fault
+            + old.paper_fault)
+        or (select sum(good_copies + startup + reel_change + web_break + print_fault + paper_fault)
+            from mounting where reel_id = new.reel_id)
+          * (select cutoff_mm from plant where id = new.plant_id) * 10
+          <= (select length_mm from reel where id = new.reel_id) * 11
+        """,
+    ),
   ]
 }

@@ -56,10 +56,6 @@ data Counts { thousands: Good, why: Spoilage, spoiled: Spoiled }
 fn Counts.good(self) -> Int { @thousands * 1_000 }
 fn Counts.spoiled_json(self) -> Text { json.object().put(@why.name, Int(@spoiled)).finish() }
 
-fn Counts.fit(self, reel: Reel) -> Bool {
-  (@good() + @spoiled) * cutoff_mm * 10 <= reel.length_mm * 11
-}
-
 data Mounting { id: Int, reel_id: Int, web_id: Int, counts: Counts? = none }  // None while it runs.
 data Web { id: Int, edition: Int, width_mm: Int }  // `edition` is a position.
 
@@ -88,6 +84,14 @@ fn Plant.is_running(self, reel: Reel) -> Bool { @running().any(each => each.reel
 
 fn Plant.position_of(self, reel_id: Int) -> Int {
   @reels.find_where(reel => reel.id == reel_id) else panic("the plant has that reel")
+}
+
+// Whether a mounting's reel is within its length and a tenth, once that mounting has these counts.
+fn Plant.has_length_for(self, mounting: Mounting, counts: Counts) -> Bool {
+  others = @mountings.filter(each => each.reel_id == mounting.reel_id and each.id != mounting.id)
+  copies =
+    (others.filter_map(each => each.counts) + [counts]).sum(each => each.good() + each.spoiled)
+  copies * cutoff_mm * 10 <= @reels[@position_of(mounting.reel_id)].length_mm * 11
 }
 
 fn Plant.needed_mm(self, web: Web) -> Int {
@@ -333,7 +337,8 @@ fn Plant.mount(edit self, at: Int, web: Web) {
 fn Plant.dismount(edit self, at: Int, diameter_mm: Int, counts: Counts) {
   reel = @position_of(@mountings[at].reel_id)
   reply = @site.dismount(@mountings[at].id, diameter_mm, counts.good(), counts.spoiled_json())
-  if not accepted(reply, @mountings[at].counts is none and counts.fit(@reels[reel])) { return }
+  is_allowed = @mountings[at].counts is none and @has_length_for(@mountings[at], counts)
+  if not accepted(reply, is_allowed) { return }
   @mountings[at].counts = counts
   @reels[reel].diameter_mm = diameter_mm
   @take_back_transit_damage(reel)
@@ -352,7 +357,8 @@ fn Plant.print_and_reload(edit self, at: Int) {
 fn Plant.recount(edit self, at: Int, counts: Counts) {
   reel = @position_of(@mountings[at].reel_id)
   reply = @site.recount(@mountings[at].id, counts.good(), counts.spoiled_json())
-  if not accepted(reply, @mountings[at].counts is not none and counts.fit(@reels[reel])) { return }
+  is_allowed = @mountings[at].counts is not none and @has_length_for(@mountings[at], counts)
+  if not accepted(reply, is_allowed) { return }
   @mountings[at].counts = counts
   @take_back_transit_damage(reel)
 }

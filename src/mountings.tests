@@ -166,6 +166,36 @@ test "when crews race, two reports that each fit a reel don't pass its limit tog
   })
 }
 
+test "the database refuses a copy past a reel's limit, however it gets there" {
+  with_server(() => {
+    site = add_site()
+    _ = site.deliver([reel("A"), reel("B")])
+    _ = site.schedule("Coast", pages: 8, copies: 90_000)
+    spoiled = `{"startup":10,"reel_change":20,"web_break":30,"print_fault":15,"paper_fault":25}`
+    _ = site.dismount(site.mount(1, web_id: 1).int_at("id"), 700, good: 23_900, spoiled)
+    _ = site.dismount(site.mount(1, web_id: 1).int_at("id"), 100, good: 20_000)
+    _ = site.dismount(site.mount(2, web_id: 1).int_at("id"), 1_090, good: 1)
+
+    mistakes: List<Sql> = [
+      "update mounting set startup = 1 where id = 2",
+      "update mounting set reel_change = 1 where id = 2",
+      "update mounting set web_break = 1 where id = 2",
+      "update mounting set print_fault = 1 where id = 2",
+      "update mounting set paper_fault = 1 where id = 2",
+      "update mounting set reel_id = 1 where id = 3",
+    ]
+    for mistake in mistakes {
+      expect scene.breaks_rule("raised_copies_fit_the_reel", [mistake])
+    }
+
+    added: Sql = """
+      insert into mounting (plant_id, reel_id, web_id, dismounted_at, startup)
+      values (1, 1, 1, now(), 1)
+      """
+    expect scene.breaks_rule("new_copies_fit_the_reel", [added])
+  })
+}
+
 // A reel has had two mountings of 40,000 good copies each, and is still 500 mm across.
 const reel_past_its_limit: Sql = """
   with
