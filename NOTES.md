@@ -23,8 +23,6 @@ SPEC.md is silent on these. Each has the answer that the program takes today.
   shows no reels, and tomorrow's takes them. A recount that reopens an old edition can cause that.
 - **Should editions be planned together?** They're served one at a time. With two full reels, an
   edition that needs the length of one takes all of it, and a small one on two webs is then short.
-- **Should copies be limited by the paper that a reel had left?** Only by its whole length. So 44,000
-  copies from a reel's last 35 m are accepted, and raise its mill's yield until they're recounted.
 - **Should labels and dates be checked?** `F-1` and `f-1` are different reels, and a delivery that's
   dated in the future is in stock at once.
 
@@ -40,6 +38,7 @@ SPEC.md is silent on these. Each has the answer that the program takes today.
 6. Only a plant's own storekeepers and crews change its records, and only purchasing sees money.
 7. Between two mills, the one with more printed paper to the tonne ranks higher, whichever plants
    printed it. That's measured in whole square meters.
+8. Nothing is accepted that raises a reel's copies past its length and a tenth.
 
 ## Other rules
 **Reels**
@@ -53,7 +52,9 @@ SPEC.md is silent on these. Each has the answer that the program takes today.
   that left it, so the unexplained difference can be negative. Whenever a measurement, a dismount or
   a recount would leave it so, that much of the same reel's transit damage is taken back for good, up
   to all of it. The claim for overweight is untouched.
-- One mounting's copies are refused if they need over a tenth more than the whole reel's length.
+- The good and spoiled copies of all of a reel's mountings together may need up to a tenth more than
+  its whole length, however little it had left. A dismount or a recount that would pass that gets 400
+  `too_many_copies`. A reel that's already past it takes any that doesn't raise its total.
 - A receipt can't be corrected once one of its delivery's reels has been mounted, or has damage in the
   pressroom's account. Until then, removing the delivery removes its reels' other history too.
 

@@ -102,6 +102,8 @@ function, and don't say that it was given the right rows.
 - Each gram goes to the kind that its event or correction names, and the paper left goes by the area
   of the ring. An event is refused only for an impossible diameter or count, or for blaming transit
   too late.
+- A dismount or a recount is refused for its copies just when it raises a reel's total, and that total
+  needs more than the reel's length and a tenth. Adding up its other mountings is only tested.
 - An edition is given enough length for every web, from reels of that web's width, or else nothing.
   No reel feeds two of its webs, and no reel is promised more than its usable length. A mounted reel
   goes to no other web until its own edition has been served or printed.
@@ -133,6 +135,8 @@ function, and don't say that it was given the right rows.
   entered again. It doesn't look again at entries from before this check.
 - A reel's transit damage is never more than the paper that's off it, going by its diameter. No reel
   has both transit damage and a negative unexplained difference.
+- No write raises a reel's copies past its length and a tenth. A reel from before this check may
+  still be past it.
 - An edition's webs hold its pages, and each needs what its copies and counts say. It's `printed`
   just when none needs more, unless it's closed, and then it stays closed.
 - Assigned reels have the right width and enough length. No more is assigned than the whole copies

@@ -125,6 +125,8 @@ pub fn Spoiled.total(self) -> Size {
 // The copies that were printed while a reel was mounted.
 pub data Run { cutoff_mm: Cutoff, good_copies: Copies, spoiled: Spoiled }
 
+fn Run.copies(self) -> Size { @good_copies + @spoiled.total() }
+
 spec fn copies_of(run: Run, kind: Kind) -> Int {
   match kind {
     :good_copies => run.good_copies
@@ -142,27 +144,29 @@ spec fn printed_g(receipt: Receipt, run: Run, kind: Kind) -> Int {
   copies_of(run, kind) * run.cutoff_mm * receipt.paper_g() / receipt.length_mm
 }
 
-spec fn could_print(receipt: Receipt, run: Run) -> Bool {
+spec fn all_copies(run: Run) -> Int {
   Spoiled { startup, reel_change, web_break, print_fault, paper_fault } = run.spoiled
-  copies = run.good_copies + startup + reel_change + web_break + print_fault + paper_fault
-  copies * run.cutoff_mm * 10 <= receipt.length_mm * 11
+  run.good_copies + startup + reel_change + web_break + print_fault + paper_fault
+}
+
+spec fn could_print(receipt: Receipt, run: Run, others: Int) -> Bool {
+  (others + all_copies(run)) * run.cutoff_mm * 10 <= receipt.length_mm * 11
+}
+
+// A label's length may be a little short, but a tenth more than it says is a typing mistake. A reel
+// that's already recorded as past that mustn't get stuck, so only a rise is refused. `replaced` is
+// the copies that this run's mounting had before.
+fn Receipt.require_length(self, run: Run, replaced: Size, others: Size) {
+  claim succeeds == (all_copies(run) <= replaced or could_print(self, run, others))
+
+  limit = @length_mm * 11 / (run.cutoff_mm * 10)
+  if run.copies() > replaced and others + run.copies() > limit { fail Refusal.too_many_copies }
 }
 
 // Copies are weighed by their own reel's paper, so a heavy reel doesn't look like a loss.
 fn Receipt.weigh_run(self, run: Run) -> List<Entry> {
-  claim if succeeds {
-    result.all(entry => entry.grams > 0 and entry.kind is not :transit_damage)
-  }
-
-  claim succeeds == could_print(self, run)
-  claim every kind: Kind {
-    if succeeds { grams_of(result, kind) == printed_g(self, run, kind) }
-  }
-
-  // A label's length may be a little short, but a tenth more than it says is a typing mistake.
-  if (run.good_copies + run.spoiled.total()) * run.cutoff_mm * 10 > @length_mm * 11 {
-    fail Refusal.too_many_copies
-  }
+  claim result.all(entry => entry.grams > 0 and entry.kind is not :transit_damage)
+  claim every kind: Kind { grams_of(result, kind) == printed_g(self, run, kind) }
 
   counts: List<(Kind, Copies)> = [
     (:good_copies, run.good_copies),
@@ -180,13 +184,14 @@ fn Receipt.weigh_run(self, run: Run) -> List<Entry> {
     .filter(entry => entry.grams > 0)
 }
 
-// Each diameter is the reel's after the event.
+// Each diameter is the reel's after the event. Here and in a recount, `others` is the good and
+// spoiled copies of the reel's other mountings.
 pub type Event =
   | stripped(cause: Cause, diameter: Diameter)
   | measured(diameter: Diameter)
   | scrapped
   | mounted
-  | dismounted(run: Run, diameter: Diameter)
+  | dismounted(run: Run, diameter: Diameter, others: Size)
 
 pub type Refusal = impossible_diameter | stripping_adds_paper | already_opened | too_many_copies
 
@@ -200,7 +205,7 @@ pub fn Reel.record(edit self, event: Event) -> List<Entry> {
   claim if fails { self == old self }
 
   // The reel ends at the diameter that was reported, and any that it could have may be reported.
-  claim if succeeds and event is :stripped(_, given) | :measured(given) | :dismounted(_, given) {
+  claim if succeeds and event is :stripped(_, given) | :measured(given) | :dismounted(_, given, _) {
     @diameter_mm == given
   }
 
@@ -211,7 +216,8 @@ pub fn Reel.record(edit self, event: Event) -> List<Entry> {
       core <= given <= old @diameter_mm and (cause is not :transit or old @is_unopened)
     :measured(given) => core <= given <= full
     :scrapped | :mounted => true
-    :dismounted(run, given) => core <= given <= full and could_print(@receipt, run)
+    :dismounted(run, given, others) =>
+      core <= given <= full and (all_copies(run) == 0 or could_print(@receipt, run, others))
   }
 
   // Each gram goes to the kind that the event names. What a run's copies leave is unexplained.
@@ -223,7 +229,7 @@ pub fn Reel.record(edit self, event: Event) -> List<Entry> {
       :measured(_) => result.all(entry => entry.kind is :unexplained)
       :scrapped => result.all(entry => entry.kind is :stub) and @remaining_g() == 0
       :mounted => result.is_empty()
-      :dismounted(run, _) => every kind: Kind {
+      :dismounted(run, _, _) => every kind: Kind {
         kind is :unexplained or grams_of(result, kind) == printed_g(@receipt, run, kind)
       }
     }
@@ -257,7 +263,8 @@ pub fn Reel.record(edit self, event: Event) -> List<Entry> {
       @is_unopened = false
       []
     }
-    :dismounted(run, diameter) => {
+    :dismounted(run, diameter, others) => {
+      @receipt.require_length(run, replaced: 0, others)
       counted = @receipt.weigh_run(run)
       unexplained_g = @open_to(diameter) - counted.sum(entry => entry.grams)
       counted + [Entry { kind: :unexplained, grams: unexplained_g }]
@@ -282,7 +289,7 @@ fn Reel.open_to(edit self, diameter: Diameter) -> Int {
 
 // Entries are never changed, so a mistake is put right by more of them.
 pub type Correction =
-  | recounted(before: Run, after: Run)
+  | recounted(before: Run, after: Run, others: Size)
   | not_transit(grams: ReelWeight)  // What was put down to transit was the pressroom's doing.
 
 pub fn Receipt.correct(self, correction: Correction) -> List<Entry> {
@@ -293,7 +300,7 @@ pub fn Receipt.correct(self, correction: Correction) -> List<Entry> {
   }
 
   // It leaves each kind as if the right thing had been reported at first.
-  claim if succeeds and correction is :recounted(before, after) {
+  claim if succeeds and correction is :recounted(before, after, _) {
     every kind: Kind {
       kind is :unexplained
         or grams_of(result, kind) == printed_g(self, after, kind) - printed_g(self, before, kind)
@@ -306,12 +313,13 @@ pub fn Receipt.correct(self, correction: Correction) -> List<Entry> {
       and grams_of(result, :pressroom_damage) == grams
   }
 
-  claim if correction is :recounted(before, after) {
-    succeeds == (could_print(self, before) and could_print(self, after))
+  claim if correction is :recounted(before, after, others) {
+    succeeds == (all_copies(after) <= all_copies(before) or could_print(self, after, others))
   }
 
   match correction {
-    :recounted(before, after) => {
+    :recounted(before, after, others) => {
+      @require_length(after, replaced: before.copies(), others)
       moved = undo(@weigh_run(before)) + @weigh_run(after)
       unexplained_g = -moved.sum(entry => entry.grams)
       moved + [Entry { kind: :unexplained, grams: unexplained_g }]

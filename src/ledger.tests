@@ -53,7 +53,7 @@ test "what a run's copies don't explain is kept apart from them" {
     spoiled: Spoiled { startup: 600, web_break: 300 },
   }
 
-  expect reel.record(:dismounted(run, 500)) == [
+  expect reel.record(:dismounted(run, 500, others: 0)) == [
     Entry { kind: :good_copies, grams: 1_116_000 },
     Entry { kind: :startup, grams: 21_600 },
     Entry { kind: :web_break, grams: 10_800 },
@@ -64,8 +64,12 @@ test "what a run's copies don't explain is kept apart from them" {
 test "a reel may give a tenth more copies than its length, and no more" {
   var reel = Reel.new(sample)
   run = Run { cutoff_mm: 500, good_copies: 44_000, spoiled: Spoiled {} }
-  expect reel.record(:dismounted(Run { ..run, good_copies: 44_001 }, 100)) fails :too_many_copies
-  expect reel.record(:dismounted(run, 100))[1] == Entry { kind: :unexplained, grams: -144_000 }
+  expect reel.record(
+    :dismounted(Run { ..run, good_copies: 44_001 }, 100, others: 0)
+  ) fails :too_many_copies
+  expect reel.record(:dismounted(run, 100, others: 1)) fails :too_many_copies
+  expect reel.record(:dismounted(run, 100, others: 0))[1]
+    == Entry { kind: :unexplained, grams: -144_000 }
 }
 
 test "any history accounts for the gross weight" (receipt: Receipt, events: List<Event>) {

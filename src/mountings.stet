@@ -96,7 +96,8 @@ fn dismount(crew: Crew, edit tx: Tx, id: Int, report: Dismount) -> Mounting {
     spoiled: report.spoiled,
   }
 
-  _ = reels.record(edit tx, turn, mounting.reel_id, :dismounted(run, report.diameter_mm))
+  others = other_copies(edit tx, mounting)
+  _ = reels.record(edit tx, turn, mounting.reel_id, :dismounted(run, report.diameter_mm, others))
   save_counts(edit tx, turn, id, run)
 }
 
@@ -113,13 +114,21 @@ fn recount(crew: Crew, edit tx: Tx, id: Int, counts: Counts) -> Mounting {
   cutoff_mm = turn.press.cutoff_mm
   before = Run { cutoff_mm, good_copies: mounting.good_copies, spoiled: mounting.spoiled }
   after = Run { cutoff_mm, good_copies: counts.good_copies, spoiled: counts.spoiled }
-  reels.correct(edit tx, turn, mounting.reel_id, :recounted(before, after))
+  others = other_copies(edit tx, mounting)
+  reels.correct(edit tx, turn, mounting.reel_id, :recounted(before, after, others))
   save_counts(edit tx, turn, id, after)
 }
 
 fn find(edit tx: Tx, turn: Turn, id: Int) -> Mounting {
   tx.find<Mounting>(access.mountings_for(turn), id)
     else fail error.not_found("this plant has no such mounting")
+}
+
+// Returns the good and spoiled copies of the same reel's other mountings.
+fn other_copies(edit tx: Tx, mounting: Mounting) -> Size {
+  tx.all<Mounting>(
+    "select * from {access.mountings()} where reel_id = {mounting.reel_id} and id <> {mounting.id}"
+  ).sum(other => other.good_copies + other.spoiled.total())
 }
 
 fn save_counts(edit tx: Tx, turn: Turn, id: Int, run: Run) -> Mounting {

@@ -157,7 +157,7 @@ fn explain(refusal: Refusal) -> error.Error {
       code: "already_opened",
     )
     :too_many_copies => error.bad_request(
-      "the whole reel wasn't long enough for that many copies",
+      "the reel wasn't long enough for all of its copies, and an earlier count may be the wrong one",
       code: "too_many_copies",
     )
   }
