@@ -1,30 +1,8 @@
 # Notes
 
 ## Open questions
-SPEC.md is silent on these. Each has the answer that the program takes today.
-
-- **How heavy justifies a claim?** Each order has a tolerance, 2% unless purchasing gives another. A
-  delivery is heavy when its paper, taken as a whole, is more than that over what its length should
-  weigh. The claim is then for all of the excess, and not just the part past the tolerance.
-- **Does any waste enter a claim?** Only paper stripped for damage in transit, and only on a heavy
-  delivery. Spoiled copies never do, even those that the crew puts down to the paper, since the
-  service can't tell who caused them.
-- **How is a reel's real grammage known?** From the receipt: the length on its label, or a weighed
-  sample. It's never worked out from copies printed, which would blame the mill for the pressroom.
-- **What is the ton, and what is billed?** The metric tonne, in one currency. The mill bills the
-  gross weight, with wrapper and core.
-- **Whose copy is it when several mills' paper is in it?** Each mill gets the share of its pages.
-- **Can a mistyped diameter be withdrawn?** No. One that's too large takes transit damage back for
-  good, and storage or pressroom damage that was overstated stays in its kind.
-- **Should transit damage need a second person?** It's taken on one worker's word, up to the whole
-  reel. A delivery that's removed and entered again also loses its storage damage, measurements and
-  scrapping, so that paper is planned with, and can be put down to transit.
-- **Should a short edition hold what it can get?** It holds nothing, so one that lacks 100 m tonight
-  shows no reels, and tomorrow's takes them. A recount that reopens an old edition can cause that.
-- **Should editions be planned together?** They're served one at a time. With two full reels, an
-  edition that needs the length of one takes all of it, and a small one on two webs is then short.
-- **Should labels and dates be checked?** `F-1` and `f-1` are different reels, and a delivery that's
-  dated in the future is in stock at once.
+- **Which mills tie?** Those whose rounded `good_m2_per_tonne` is the same, and they then go by pages
+  per tonne. So a mill that's ahead by less than a square meter to the tonne can be listed second.
 
 ## Rules that must always hold
 1. Every gram of a reel is in good copies, a named kind of waste, the paper remaining or the
@@ -42,21 +20,29 @@ SPEC.md is silent on these. Each has the answer that the program takes today.
 
 ## Other rules
 **Reels**
-- A label is unique across all mills and plants. A reel stays at the plant that received it.
+- A label is unique across all mills and plants, and `F-1` and `f-1` are different reels. A reel stays
+  at the plant that received it. A delivery that's dated in the future is in stock at once.
+- A reel's real grammage comes from its receipt: the length on its label, or a weighed sample. It's
+  never worked out from copies printed, which would blame the mill for the pressroom.
 - A reel whose weights and length don't come to 20 to 200 gsm is refused, with its whole delivery.
 - Wrapper and core are waste from receipt. The paper remaining goes by the area of the ring.
 - Transit can be blamed once, and only on a reel that hasn't been mounted, reported damaged or found
-  smaller. So report it with the diameter after stripping.
+  smaller. So report it with the diameter after stripping. It's taken on one worker's word, up to the
+  whole reel.
 - A mounted reel can't be measured, stripped or scrapped. Dismount it first, with no copies if need be.
 - A reel may be measured larger than before, up to its full size, or give more copies than the paper
   that left it, so the unexplained difference can be negative. Whenever a measurement, a dismount or
   a recount would leave it so, that much of the same reel's transit damage is taken back for good, up
   to all of it. The claim for overweight is untouched.
+- A mistyped diameter can't be withdrawn. One that's too large takes transit damage back for good, and
+  storage or pressroom damage that was overstated stays in its kind.
 - The good and spoiled copies of all of a reel's mountings together may need up to a tenth more than
   its whole length, however little it had left. A dismount or a recount that would pass that gets 400
   `too_many_copies`. A reel that's already past it takes any that doesn't raise its total.
 - A receipt can't be corrected once one of its delivery's reels has been mounted, or has damage in the
-  pressroom's account. Until then, removing the delivery removes its reels' other history too.
+  pressroom's account. Until then, removing the delivery removes its reels' storage damage,
+  measurements and scrapping too. Entered again, that paper is planned with, and can be put down to
+  transit.
 
 **Editions and plans**
 - A plant has one press, whose measures never change. A web is a whole number of pages wide, and a
@@ -68,7 +54,11 @@ SPEC.md is silent on these. Each has the answer that the program takes today.
   or `closed`. One that's never printed holds its reels until it's closed.
 - Editions that have a reel mounted choose first, then those with any copies counted, good or
   spoiled, and then the rest. Within each group it's earlier nights first, and then as entered. So
-  one can take reels from another that comes after it. A short edition holds nothing.
+  one can take reels from another that comes after it.
+- A short edition holds nothing, so one that lacks 100 m tonight shows no reels, and tomorrow's takes
+  them. A recount that reopens an old edition can cause that.
+- Editions are served one at a time. With two full reels, an edition that needs the length of one
+  takes all of it, and a small one on two webs is then short.
 - A web keeps its mounted reel and the reels that it had. It then takes partial reels from the
   smallest, and full ones from the oldest. If that leaves its edition short, the closest fit is tried.
   Neither tries every combination, so with few reels of a width an edition can be called short when
@@ -80,6 +70,9 @@ SPEC.md is silent on these. Each has the answer that the program takes today.
 - A crew may mount any reel of the right width that has paper, assigned or not.
 
 **Purchasing**
+- The ton is the metric tonne, and there's one currency. The mill bills the gross weight, with wrapper
+  and core.
+- A copy with several mills' paper in it counts for each by its share of the pages.
 - A mill's cost is the billed weight of the paper that has left its reels, with all waste and its
   share of wrapper and core.
 - `good_m2_per_tonne` is the paper in a mill's good copies for each tonne of `used_g`, rounded half to
@@ -87,6 +80,12 @@ SPEC.md is silent on these. Each has the answer that the program takes today.
 - Mills are ranked by that figure, since cost per copy depends on how thick the editions were, and
   pages per tonne on the size of a plant's pages. Ties go by pages per tonne, and then as the mills
   were entered. A mill with nothing used has neither figure, and comes last.
+- Each order has a tolerance, 2% unless purchasing gives another. A delivery is heavy when its paper,
+  taken as a whole, is more than that over what its length should weigh. The claim is then for all of
+  the excess, and not just the part past the tolerance.
+- The only waste in a claim is paper stripped for damage in transit, and only on a heavy delivery.
+  Spoiled copies never are, even those that the crew puts down to the paper, since the service can't
+  tell who caused them.
 - Transit damage is claimed at what it should have weighed, since the overweight covers the rest.
 - A corrected price applies to past deliveries too. An order's grammage and tolerance never change.
 - The service works claims out, and doesn't record whether they were sent or paid.
