@@ -97,6 +97,7 @@ def run():
         mounting = call(crew, "POST", f"{plant}/mountings", {"reel_id": reel_id, "web_id": web["id"]})
         report = {"diameter_mm": 500, "good_copies": 31_000, "spoiled": {"startup": 900}}
         call(crew, "POST", f"{plant}/mountings/{mounting['id']}/dismount", report)
+        call(crew, "PUT", f"{plant}/mountings/{mounting['id']}/counts", {"good_copies": 31_000})
         call(crew, "POST", f"{plant}/reels/{reel_id}/damage", {"cause": "pressroom", "diameter_mm": 490})
 
     with ThreadPoolExecutor(2) as crews:
@@ -111,6 +112,7 @@ def run():
     [fjord] = call(buyer, "GET", "/yields")["mills"]
     assert sum(fjord["account_g"].values()) == fjord["delivered_g"] == DELIVERIES * 1000 * 404_000
     assert fjord["good_pages"] == 2 * 31_000 * 2
+    assert fjord["good_m2_per_tonne"] == round(2 * 31_000 * 400 * 500 / fjord["used_g"])
     claims = call(buyer, "GET", "/claims")["items"]
     assert [claim["amount"] for claim in claims] == [24 * 100_000_000] * DELIVERIES
 
