@@ -1,8 +1,12 @@
 # Notes
 
 ## Open questions
-- **Which mills tie?** Those whose rounded `good_m2_per_tonne` is the same, and they then go by pages
-  per tonne. So a mill that's ahead by less than a square meter to the tonne can be listed second.
+- **Which order are documents in?** "In order of delivery" and "newest first" go by when things were
+  entered, as the list of claims does, and not by `received_on` or `dated`. So a backdated letter is
+  listed first, and a delivery that was entered late is a letter's last line.
+- **May a plant wait for a letter?** Rule 9 needs a letter and a change that lowers one of its claims to
+  take turns. So a removal, or a report that takes transit damage back, waits while a letter or a credit
+  note for that mill is being saved. It's then carried out as ever.
 
 ## Rules that must always hold
 1. Every gram of a reel is in good copies, a named kind of waste, the paper remaining or the
@@ -17,6 +21,11 @@
 7. Between two mills, the one with more printed paper to the tonne ranks higher, whichever plants
    printed it. That's measured in whole square meters.
 8. Nothing is accepted that raises a reel's copies past its length and a tenth.
+9. No paper is claimed twice. After each letter, the mill's letters together ask no more for any
+   delivery than it then justifies, even when requests race or are repeated.
+10. A letter or a credit note never changes, and a claim's `claimed` and `credited` are exactly the sums
+    of their lines.
+11. No reply to anyone but purchasing depends on a letter, a credit or a drop.
 
 ## Other rules
 **Reels**
@@ -78,8 +87,9 @@
 - `good_m2_per_tonne` is the paper in a mill's good copies for each tonne of `used_g`, rounded half to
   even. Each good copy on a web counts as that web's width times its plant's cutoff.
 - Mills are ranked by that figure, since cost per copy depends on how thick the editions were, and
-  pages per tonne on the size of a plant's pages. Ties go by pages per tonne, and then as the mills
-  were entered. A mill with nothing used has neither figure, and comes last.
+  pages per tonne on the size of a plant's pages. Mills tie when the rounded figure is the same, and
+  then go by pages per tonne, and then as they were entered. A mill with nothing used has neither
+  figure, and comes last.
 - Each order has a tolerance, 2% unless purchasing gives another. A delivery is heavy when its paper,
   taken as a whole, is more than that over what its length should weigh. The claim is then for all of
   the excess, and not just the part past the tolerance.
@@ -88,4 +98,22 @@
   tell who caused them.
 - Transit damage is claimed at what it should have weighed, since the overweight covers the rest.
 - A corrected price applies to past deliveries too. An order's grammage and tolerance never change.
-- The service works claims out, and doesn't record whether they were sent or paid.
+- A mill's `net_cost` is its `cost` less the credits on the deliveries chosen. A delivery's credit counts
+  up to its present `amount`, times the share of its billed weight that's in `used_g`, rounded down to
+  the cent. The ranking doesn't use it.
+
+**Letters and credits**
+- A letter has a line for each of its mill's claims whose `amount` has fallen below its `claimed`. It
+  has one for a claim that has risen too, unless that's dropped or left out of `delivery_ids`. An id
+  that's given twice counts once.
+- A claim's `credited` stays between zero and the highest that its `claimed` has ever been. A dropped or
+  removed claim can still be credited.
+- A claim's `status` is the first that fits of `overstated`, `overpaid`, `dropped`, `unsent`, `sent` and
+  `settled`.
+- A removed delivery that a letter has named stays among the claims, with the figures of its last line,
+  `removed` true and `amount` zero. Entered again, it's a new claim, with no credits and no drop.
+- Every claim and every line of a letter has `removed`. A credit note has a `total`, and its lines are in
+  order of delivery, as a letter's are.
+- A document is refused first for an unknown mill or delivery, then for its reference, and last for its
+  lines. So one that's sent twice gets `name_taken`. References are compared exactly.
+- Listing the documents of an unknown mill gives none, as listing its claims does.
