@@ -109,6 +109,16 @@ pub fn Worker.wait_for_turn(self, edit tx: Tx) -> Turn {
   Turn { account_id: @id, plant_id: @plant_id, press }
 }
 
+// Shows that purchasing holds a mill's lock, which recording a document for it needs. So a mill's
+// documents take turns, and each counts those before it.
+pub type MillTurn { pub readonly mill_id: Int }
+
+pub fn Buyer.wait_for_mill(self, edit tx: Tx, id: Int) -> MillTurn {
+  mill_id = tx.one<Int>("select id from {Mills.rows()} where id = {id} for no key update")
+    else fail error.not_found("there's no such mill")
+  MillTurn { mill_id }
+}
+
 // ## Tables
 
 pub type Writable<T> = sql.Writable<T, sql.Everyone>
@@ -159,6 +169,32 @@ pub Orders is row_ids.Table {
 
 pub fn orders() -> sql.Rows<Orders> { Orders.rows().read_only() }
 pub fn orders_for(_: Buyer) -> Writable<Orders> { Orders.rows() }
+
+// ## Purchasing's tables
+// Nobody else may even read these, so no other reply can depend on them.
+
+pub type Letters {}
+Letters is tables.Shared { name = "letter" }
+
+pub Letters is row_ids.Table {
+  Key = Int
+  fn column() -> row_ids.Column { Letters.whole().ids_in("id") }
+}
+
+pub fn letters(_: Buyer) -> sql.Rows<Letters> { Letters.rows().read_only() }
+
+pub fn letters_for(turn: MillTurn) -> Writable<Letters> {
+  Letters.rows().restrict_to("mill_id = {turn.mill_id}")
+}
+
+pub type LetterLines {}
+LetterLines is tables.Shared { name = "letter_line" }
+
+pub fn letter_lines(_: Buyer) -> sql.Rows<LetterLines> { LetterLines.rows().read_only() }
+
+pub fn letter_lines_for(turn: MillTurn) -> Writable<LetterLines> {
+  LetterLines.rows().restrict_to("mill_id = {turn.mill_id}")
+}
 
 // ## A plant's tables
 // Anyone who's signed in may read these, and only a plant's own workers may write its rows.

@@ -1,4 +1,5 @@
-// Shows purchasing the deliveries that are heavy enough to justify a claim.
+// Shows purchasing the deliveries that are heavy enough to justify a claim, and how each stands.
+import error
 import format
 import json { Json }
 import sql { Row }
@@ -7,15 +8,56 @@ import server/db { Page, Tx }
 import server/http
 import server/verbs { Verbs }
 import ./access { Buyer }
-import ./deliveries
 import ./ledger { Entry }
 import ./paper { Grammage }
-import ./terms { Claim, Money, Percent, Price, Tolerance, Weighing }
+import ./settlement { Balance, Standing }
+import ./terms { Money, Percent, Price, Tolerance, Weighing }
 import ./wire { Paging, Scope }
 
 pub fn add_routes(edit router: http.Router<Text>) { router.query("GET /claims", list_claims) }
 
-data Heading is Json, Row {
+// ## Finding
+
+pub data Listed is Row { delivery_id: Int, plant_id: Int, mill_id: Int, received_on: Date }
+
+fn listed(_: Buyer) -> sql.Rows<Listed> {
+  """
+    select delivery.id as delivery_id, plant_id, mill_id, received_on
+    from {access.deliveries()} join {access.orders()} on paper_order.id = delivery.order_id
+    where paper_g > allowed_g
+    """
+}
+
+// Both of a scope's days are included.
+fn in_scope(buyer: Buyer, scope: Scope) -> sql.Rows<Listed> {
+  var rows = listed(buyer)
+  if scope.plant_id is some(id) { rows = rows.where("plant_id = {id}") }
+  if scope.mill_id is some(id) { rows = rows.where("mill_id = {id}") }
+  if scope.from is some(day) { rows = rows.where("received_on >= {day}") }
+  if scope.to is some(day) { rows = rows.where("received_on <= {day}") }
+  rows
+}
+
+// Returns the deliveries that a mill has claims for, in order.
+pub fn of_mill(edit tx: Tx, buyer: Buyer, mill_id: Int) -> List<Int> {
+  tx.all<Int>(
+    "select delivery_id from {listed(buyer)} listed where mill_id = {mill_id} order by delivery_id"
+  )
+}
+
+pub fn require_of_mill(edit tx: Tx, buyer: Buyer, mill_id: Int, ids: [Int]) {
+  found = Set.of(tx.all<Int>("""
+    select delivery_id from {listed(buyer)} listed
+    where mill_id = {mill_id} and delivery_id = any({ids})
+    """))
+  if ids.first_where(id => not found.has(id)) is some(id) {
+    fail error.not_found("that mill has no claim for delivery {id}")
+  }
+}
+
+// ## Reading
+
+pub data Heading is Json, Row {
   delivery_id: Int,
   reference: Text,
   received_on: Date,
@@ -28,10 +70,8 @@ data Heading is Json, Row {
   price_per_tonne: Price,
 }
 
-data HeavyDelivery is Row { heading: Heading, weighing: Weighing }
-data DeliveryEntry is Row { delivery_id: Int, entry: Entry }
-
-data ClaimView is Json {
+// What a delivery justifies, and why. A letter's line keeps a copy.
+pub data Figures is Json, Row {
   heading: format.Flat<Heading>,
   paper_g: Int,
   ordered_g: Int,
@@ -39,40 +79,75 @@ data ClaimView is Json {
   overweight_percent: Percent,
   damaged_g: Int,
   amount: Money,
+  removed: Bool,
 }
 
-fn list_claims(_: Buyer, edit tx: Tx, scope: Scope, paging: Paging) -> Page<ClaimView> {
-  heavy: sql.Rows<HeavyDelivery> = """
+pub data Claim { delivery_id: Int, figures: Figures, standing: Standing }
+
+// To go through more claims than this, read them a batch at a time, so that other requests get
+// their turns.
+pub const batch_size = 1_000
+
+data Asked is Row { delivery_id: Int, claimed: Balance, most_claimed: Balance }
+
+// Returns these deliveries' claims, in order of delivery.
+pub fn read(edit tx: Tx, buyer: Buyer, ids: [Int]) -> List<Claim> {
+  // A line's amount is what had been claimed once its letter was sent.
+  totals = tx.all<Asked>("""
+    select delivery_id, sum(change) as claimed, max(amount) as most_claimed
+    from {access.letter_lines(buyer)} where delivery_id = any({ids}) group by delivery_id
+    """)
+  asked = Map.of(totals, each => (each.delivery_id, each))
+
+  var claims = assess(edit tx, ids).map(figures => {
+    delivery_id = figures.heading.value.delivery_id
+    standing = Standing {
+      amount: figures.amount,
+      claimed: asked.get(delivery_id)?.claimed else 0,
+      most_claimed: asked.get(delivery_id)?.most_claimed else 0,
+      credited: 0,
+      is_dropped: false,
+    }
+
+    Claim { delivery_id, figures, standing }
+  })
+
+  claims.sort_by(each => each.delivery_id)
+  claims
+}
+
+data HeavyDelivery is Row { heading: Heading, weighing: Weighing }
+data DeliveryEntry is Row { delivery_id: Int, entry: Entry }
+
+fn assess(edit tx: Tx, ids: [Int]) -> List<Figures> {
+  heavy = tx.all<HeavyDelivery>("""
     select delivery.id as delivery_id, delivery.reference, received_on, plant_id, order_id, mill_id,
       mill.name as mill, gsm as ordered_gsm, tolerance_percent, price_per_tonne,
       paper_g, ordered_g, allowed_g
-    from {deliveries.in_scope(scope)}
+    from {access.deliveries()}
     join {access.orders()} on paper_order.id = delivery.order_id
     join {access.mills()} on mill.id = paper_order.mill_id
-    where paper_g > allowed_g
-    """
-  page = tx.page<HeavyDelivery>(heavy, "delivery_id desc", paging.page())
+    where delivery.id = any({ids}) and paper_g > allowed_g
+    """)
 
   // Every kind is read, so that only `terms.assess` decides which count.
-  ids = page.items.map(delivery => delivery.heading.delivery_id)
   totals = tx.all<DeliveryEntry>("""
     select reel.delivery_id, kind, sum(grams)::bigint as grams
     from {access.reels()} join {access.entries()} on entry.reel_id = reel.id
     where reel.delivery_id = any({ids}) group by reel.delivery_id, kind
     """)
-  items = page.items.map(delivery => {
-    own = totals.filter(total => total.delivery_id == delivery.heading.delivery_id)
-    delivery.view(own.map(total => total.entry))
+    .group_by(total => total.delivery_id)
+  heavy.map(delivery => {
+    own = totals.get(delivery.heading.delivery_id) else panic("every reel has opening entries")
+    delivery.figures(own.map(total => total.entry))
   })
-
-  Page { items, next: page.next }
 }
 
-fn HeavyDelivery.view(self, entries: [Entry]) -> ClaimView {
-  Claim { overweight_g, damaged_g, amount } = terms.assess(
+fn HeavyDelivery.figures(self, entries: [Entry]) -> Figures {
+  terms.Claim { overweight_g, damaged_g, amount } = terms.assess(
     @weighing, entries, @heading.price_per_tonne,
   ) else panic("only heavy deliveries were read")
-  ClaimView {
+  Figures {
     heading: format.Flat(@heading),
     paper_g: @weighing.paper_g,
     ordered_g: @weighing.ordered_g,
@@ -81,5 +156,20 @@ fn HeavyDelivery.view(self, entries: [Entry]) -> ClaimView {
       else panic("a delivery's length weighs a gram at least"),
     damaged_g,
     amount,
+    removed: false,
   }
+}
+
+// ## Showing
+
+data ClaimView is Json { figures: format.Flat<Figures>, claimed: Money }
+
+fn Claim.view(self) -> ClaimView {
+  ClaimView { figures: format.Flat(@figures), claimed: @standing.claimed }
+}
+
+fn list_claims(buyer: Buyer, edit tx: Tx, scope: Scope, paging: Paging) -> Page<ClaimView> {
+  page = tx.page<Listed>(in_scope(buyer, scope), "delivery_id desc", paging.page())
+  claims = read(edit tx, buyer, page.items.map(each => each.delivery_id))
+  Page { items: claims.reversed().map(each => each.view()), next: page.next }
 }

@@ -459,5 +459,45 @@ pub Migrations is db.Schema {
           <= (select length_mm from reel where id = new.reel_id) * 11
         """,
     ),
+
+    // A line copies its claim's figures, and has no key to its delivery, which can still be
+    // removed.
+    db.step(
+      "create_letter",
+      """
+        create table letter (
+          id bigserial primary key,
+          mill_id bigint not null references mill,
+          reference text not null,
+          dated date not null,
+          total numeric(20, 2) not null,
+          line_count bigint not null check (line_count > 0),
+          unique (mill_id, reference),
+          unique (mill_id, id));
+        create table letter_line (
+          letter_id bigint not null,
+          delivery_id bigint not null,
+          reference text not null,
+          received_on date not null,
+          plant_id bigint not null,
+          order_id bigint not null,
+          mill_id bigint not null,
+          mill text not null,
+          ordered_gsm numeric(5, 2) not null,
+          tolerance_percent numeric(4, 2) not null,
+          price_per_tonne numeric(11, 2) not null,
+          paper_g bigint not null,
+          ordered_g bigint not null,
+          overweight_g bigint not null,
+          overweight_percent numeric(20, 2) not null,
+          damaged_g bigint not null,
+          amount numeric(20, 2) not null check (amount >= 0),
+          removed boolean not null,
+          change numeric(20, 2) not null check (change <> 0),
+          primary key (letter_id, delivery_id),
+          foreign key (mill_id, letter_id) references letter (mill_id, id));
+        create index letter_line_by_delivery on letter_line (delivery_id, letter_id)
+        """,
+    ),
   ]
 }

@@ -16,6 +16,7 @@ import ./database
 import ./deliveries
 import ./editions
 import ./inspections
+import ./letters
 import ./mill_report
 import ./mountings
 import ./orders
@@ -43,14 +44,22 @@ claim before orders.Order.view(_, shows_price) inside http.run_route {
 // The longest that a change may spend planning a plant's editions again.
 const planning_limit = 20s
 
+// The longest that a request may spend working out claims.
+const claims_limit = 20s
+
 fn add_routes(edit router: http.Router<Text>) {
   accounts.add_routes(edit router)
   plants.add_routes(edit router)
   conversion.add_routes(edit router)
   orders.add_routes(edit router)
   reels.add_routes(edit router)
-  claims.add_routes(edit router)
-  mill_report.add_routes(edit router)
+
+  // These may work out every claim that a mill has ever had.
+  router.with(http.Options { cpu: claims_limit }, group => {
+    claims.add_routes(edit group)
+    letters.add_routes(edit group)
+    mill_report.add_routes(edit group)
+  })
 
   // These plan the plant's editions again, and a very large plan mustn't keep a record out.
   router.with(http.Options { cpu: planning_limit }, group => {

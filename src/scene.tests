@@ -166,3 +166,30 @@ pub fn Site.recount(self, id: Int, good: Int, spoiled: Str = `{}`) -> Reply {
 pub fn Site.plan(self, night: Str = "2027-03-01") -> Reply {
   @keeper.post("{@path}/nights/{night}/plan", "")
 }
+
+// Receives one heavy reel by itself, which gives a claim of 57.60 at the usual order's terms.
+pub fn Site.deliver_heavy(self, label: Str, order_id: Int? = none) -> Int {
+  @deliver([reel(label, gsm: 48)], order_id).int_at("id")
+}
+
+pub fn Site.set_price(self, price_per_tonne: Int, order_id: Int? = none) -> Reply {
+  body = json.object().put("price_per_tonne", price_per_tonne).finish()
+  @buyer.put("/orders/{order_id else @order_id}/price", body)
+}
+
+pub fn Site.send_letter(self, reference: Str, only: List<Int>? = none, mill_id: Int = 1) -> Reply {
+  var body = json.object().put("mill_id", mill_id).put("reference", reference)
+  if only is some(ids) { body = body.put("delivery_ids", ids) }
+  @buyer.post("/letters", body.put("dated", "2027-03-02").finish())
+}
+
+// Returns these fields of each item in one of a reply's lists, as in "1 57.60".
+pub fn columns(reply: Reply, list: Str, fields: [Str]) -> List<Text> {
+  List.filled_by(reply.int_at("{list}.size"), at => {
+    fields.map(field => reply.json_at("{list}.{at}.{field}").replace("\"", "")).join(" ")
+  })
+}
+
+pub fn is_conflict(reply: Reply, code: Str) -> Bool {
+  reply.status() == 409 and reply.text_at("code") == code
+}

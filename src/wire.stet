@@ -13,3 +13,6 @@ pub type Day = time.Date where 1_000 <= it.year <= 9_999
 
 // Chooses the deliveries that a report covers, by where and when they were received.
 pub data Scope is http.Query { plant_id: Int?, mill_id: Int?, from: Day?, to: Day? }
+
+// Chooses whose letters or credit notes are listed.
+pub data OfMill is http.Query { mill_id: Int? }

@@ -1,0 +1,118 @@
+import keys
+import tasks
+import server/scenarios { Reply }
+import ./scene { Site, add_site, columns, is_conflict, reel, with_server }
+
+with scenarios
+with Keys, KeyChecks = scene.test_keys()
+
+fn changes(letter: Reply) -> List<Text> { columns(letter, "lines", ["delivery_id", "change"]) }
+
+fn claimed(site: Site) -> List<Text> {
+  columns(site.buyer.get("/claims"), "items", ["delivery_id", "amount", "claimed"])
+}
+
+test "a line keeps its claim's figures as they stood" {
+  with_server(() => {
+    site = add_site()
+    _ = site.deliver_heavy("A")
+    _ = site.strip(1, "transit", 1_090)
+    sent = site.send_letter("L1")
+    expect sent.status() == 201
+    expect sent.body
+      == `{"id":1,"mill_id":1,"reference":"L1","dated":"2027-03-02","total":73.36,"lines":[`
+        + `{"delivery_id":1,"reference":"note","received_on":"2027-03-01","plant_id":1,"order_id":1,`
+        + `"mill_id":1,"mill":"North mill","ordered_gsm":45.00,"tolerance_percent":2.00,`
+        + `"price_per_tonne":600.00,"paper_g":1536000,"ordered_g":1440000,"overweight_g":96000,`
+        + `"overweight_percent":6.67,"damaged_g":26280,"amount":73.36,"removed":false,`
+        + `"change":73.36}]}`
+
+    _ = site.crew.delete("{site.path}/reels/1/transit-damage")
+    _ = site.set_price(500)
+    expect changes(site.send_letter("L2")) == ["1 -25.36"]
+    expect site.buyer.get("/letters/1").body == sent.body
+    expect claimed(site) == ["1 48.00 48.00"]
+  })
+}
+
+test "a letter raises only the claims that it names, and corrects all that have fallen" {
+  with_server(() => {
+    site = add_site()
+    for label in ["A", "B", "C"] { _ = site.deliver_heavy(label) }
+    expect is_conflict(site.send_letter("L1", only: []), "nothing_to_send")
+    expect changes(site.send_letter("L1", only: [1])) == ["1 57.60"]
+
+    _ = site.set_price(500)
+    expect changes(site.send_letter("L2", only: [3, 3])) == ["1 -9.60", "3 48.00"]
+    expect claimed(site) == ["3 48.00 48.00", "2 48.00 0.00", "1 48.00 48.00"]
+  })
+}
+
+test "a letter whose lines cancel out is still sent" {
+  with_server(() => {
+    site = add_site()
+    _ = site.deliver_heavy("A")
+    _ = site.send_letter("L1")
+    _ = site.set_price(300)
+    _ = site.deliver_heavy("B")
+    sent = site.send_letter("L2")
+    expect changes(sent) == ["1 -28.80", "2 28.80"] and sent.json_at("total") == "0.00"
+  })
+}
+
+test "a letter that's refused records nothing" {
+  with_server(() => {
+    site = add_site()
+    _ = site.deliver_heavy("A")
+    _ = site.deliver([reel("true")])
+    _ = site.deliver_heavy("B", scene.add_order(site.buyer, "Lake"))
+    expect site.send_letter("L1", mill_id: 3).status() == 404
+    for other in [2, 3, 4] {
+      expect site.send_letter("L1", only: [1, other]).status() == 404
+    }
+
+    expect site.send_letter("L1", only: List.filled(1_001, 1)).status() == 400
+    expect site.buyer.get("/letters").int_at("items.size") == 0
+    expect claimed(site) == ["3 57.60 0.00", "1 57.60 0.00"]
+    expect site.send_letter("L1", only: List.filled(1_000, 1)).status() == 201
+  })
+}
+
+test "each mill has its own references, and letters are listed newest first" {
+  with_server(() => {
+    site = add_site()
+    _ = site.deliver_heavy("A")
+    _ = site.deliver_heavy("B", scene.add_order(site.buyer, "Lake", 500))
+    _ = site.send_letter("L1")
+    expect is_conflict(site.send_letter("L1"), "name_taken")
+    expect site.send_letter("L1", mill_id: 2).status() == 201
+
+    fields = ["id", "mill_id", "reference", "dated", "total"]
+    (first, second) = ("1 1 L1 2027-03-02 57.60", "2 2 L1 2027-03-02 48.00")
+    expect columns(site.buyer.get("/letters"), "items", fields) == [second, first]
+    expect columns(site.buyer.get("/letters?mill_id=1"), "items", fields) == [first]
+    expect site.buyer.get("/letters/3").status() == 404
+  })
+}
+
+test "of two letters at the same moment, only one claims the paper" {
+  with_server(() => {
+    site = add_site()
+    _ = site.deliver_heavy("A")
+    replies = tasks.map_index(2, at => site.send_letter("L{at}"))
+    expect replies.count(reply => reply.status() == 201) == 1
+    expect replies.count(reply => is_conflict(reply, "nothing_to_send")) == 1
+    expect claimed(site) == ["1 57.60 57.60"]
+  })
+}
+
+test "a letter that's sent again after a lost reply counts once" {
+  with_server(() => {
+    site = add_site()
+    _ = site.deliver_heavy("A")
+    retrying = Site { ..site, buyer: site.buyer.with_header("idempotency-key", "k") }
+    _ = simulate(only: [:lost_reply], () => retrying.send_letter("L1"))
+    expect changes(retrying.send_letter("L1")) == ["1 57.60"]
+    expect claimed(site) == ["1 57.60 57.60"]
+  })
+}
