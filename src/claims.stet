@@ -7,7 +7,7 @@ import time { Date }
 import server/db { Page, Tx }
 import server/http
 import server/verbs { Verbs }
-import ./access { Buyer }
+import ./access { Buyer, LetterLines }
 import ./ledger { Entry }
 import ./paper { Grammage }
 import ./settlement { Balance, Standing }
@@ -20,11 +20,23 @@ pub fn add_routes(edit router: http.Router<Text>) { router.query("GET /claims", 
 
 pub data Listed is Row { delivery_id: Int, plant_id: Int, mill_id: Int, received_on: Date }
 
-fn listed(_: Buyer) -> sql.Rows<Listed> {
+// Returns the last line of each delivery that has been removed since a letter named it.
+fn last_lines_of_removed(buyer: Buyer) -> sql.Rows<LetterLines> {
+  access.letter_lines(buyer).where("""
+    not exists (select 1 from {access.deliveries()} where delivery.id = letter_line.delivery_id)
+    and not exists (
+      select 1 from {access.letter_lines(buyer)} later
+      where later.delivery_id = letter_line.delivery_id and later.letter_id > letter_line.letter_id)
+    """)
+}
+
+fn listed(buyer: Buyer) -> sql.Rows<Listed> {
   """
     select delivery.id as delivery_id, plant_id, mill_id, received_on
     from {access.deliveries()} join {access.orders()} on paper_order.id = delivery.order_id
     where paper_g > allowed_g
+    union all
+    select delivery_id, plant_id, mill_id, received_on from {last_lines_of_removed(buyer)}
     """
 }
 
@@ -99,7 +111,11 @@ pub fn read(edit tx: Tx, buyer: Buyer, ids: [Int]) -> List<Claim> {
     """)
   asked = Map.of(totals, each => (each.delivery_id, each))
 
-  var claims = assess(edit tx, ids).map(figures => {
+  removed = tx.all<Figures>(
+    "select * from {last_lines_of_removed(buyer)} where delivery_id = any({ids})"
+  ).map(last => Figures { ..last, amount: 0, removed: true })
+
+  var claims = (assess(edit tx, ids) + removed).map(figures => {
     delivery_id = figures.heading.value.delivery_id
     standing = Standing {
       amount: figures.amount,

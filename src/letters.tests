@@ -116,3 +116,41 @@ test "a letter that's sent again after a lost reply counts once" {
     expect claimed(site) == ["1 57.60 57.60"]
   })
 }
+
+test "a removed delivery keeps the figures of its last line, and is withdrawn once" {
+  with_server(() => {
+    site = add_site()
+    _ = site.deliver([reel("A", gsm: 48)], day: "2027-02-10")
+    _ = site.send_letter("L1")
+    _ = site.strip(1, "transit", 1_090)
+    _ = site.send_letter("L2")
+    before = site.buyer.get("/claims").body
+    _ = site.set_price(700)
+    expect site.keeper.delete("{site.path}/deliveries/1").status() == 204
+
+    after = before.replace(`"amount":73.36,"removed":false`, `"amount":0.00,"removed":true`)
+    matching = "plant_id=1&mill_id=1&from=2027-02-10&to=2027-02-10"
+    expect claimed(site) == ["1 0.00 73.36"]
+    expect site.buyer.get("/claims?{matching}").body == after
+    for query in ["plant_id=2", "mill_id=2", "from=2027-02-11", "to=2027-02-09"] {
+      expect site.buyer.get("/claims?{query}").int_at("items.size") == 0
+    }
+
+    fields = ["price_per_tonne", "damaged_g", "amount", "removed", "change"]
+    expect columns(site.send_letter("L3", only: [1]), "lines", fields)
+      == ["600.00 26280 0.00 true -73.36"]
+    expect is_conflict(site.send_letter("L4"), "nothing_to_send")
+    expect claimed(site) == ["1 0.00 0.00"]
+  })
+}
+
+test "a delivery that's entered again is never claimed twice, whatever the letter names" {
+  with_server(() => {
+    site = add_site()
+    _ = site.deliver_heavy("A")
+    _ = site.send_letter("L1")
+    _ = site.keeper.delete("{site.path}/deliveries/1")
+    again = site.deliver_heavy("A")
+    expect changes(site.send_letter("L2", only: [again])) == ["1 -57.60", "2 57.60"]
+  })
+}
