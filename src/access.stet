@@ -119,6 +119,16 @@ pub fn Buyer.wait_for_mill(self, edit tx: Tx, id: Int) -> MillTurn {
   MillTurn { mill_id }
 }
 
+// Anything that lowers what a letter may ask calls this before it commits. It waits for a letter
+// that's being written to the order's mill, and keeps the next from starting. Callers don't wait
+// for each other.
+pub fn hold_letters(edit tx: Tx, order_id: Int) {
+  _ = tx.one<Int>("""
+    select id from {Mills.rows()}
+    where id = (select mill_id from {Orders.rows()} where paper_order.id = {order_id}) for share
+    """)
+}
+
 // ## Tables
 
 pub type Writable<T> = sql.Writable<T, sql.Everyone>

@@ -127,6 +127,11 @@ fn receive(keeper: Storekeeper, edit tx: Tx, new: NewDelivery) -> Created<Receiv
 fn remove(keeper: Storekeeper, edit tx: Tx, id: Int) {
   turn = keeper.worker.wait_for_turn(edit tx)
   reels.remove_delivered(edit tx, turn, id)
-  tx.must_change("delete from {access.deliveries_for(turn)} where id = {id}")
+  order_id = error.found(
+    tx.execute_one<Int>(
+      "delete from {access.deliveries_for(turn)} where id = {id} returning order_id"
+    )
+  )
   planning.refresh(edit tx, turn)
+  access.hold_letters(edit tx, order_id)
 }

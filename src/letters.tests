@@ -1,6 +1,8 @@
 import keys
 import tasks
+import server/db
 import server/scenarios { Reply }
+import server/test_db
 import ./scene { Site, add_site, columns, is_conflict, reel, with_server }
 
 with scenarios
@@ -152,5 +154,74 @@ test "a delivery that's entered again is never claimed twice, whatever the lette
     _ = site.keeper.delete("{site.path}/deliveries/1")
     again = site.deliver_heavy("A")
     expect changes(site.send_letter("L2", only: [again])) == ["1 -57.60", "2 57.60"]
+  })
+}
+
+// Lets a letter read its claims, and keeps it from saving its lines for two seconds.
+fn stall_letters() {
+  with db.Pool = db.new_pool(), db.Db = test_db.of_scene() {
+    db.transaction_no_retry(tx => {
+      _ = tx.execute_and_count(db.unchecked("lock table letter_line in share mode"))
+      _ = tasks.sleep(2s)
+    })
+  }
+}
+
+type Lowering = price | withdrawal | measurement | recount | removal
+
+fn lower(site: Site, how: Lowering) -> Reply {
+  match how {
+    :price => site.set_price(500)
+    :withdrawal => site.crew.delete("{site.path}/reels/1/transit-damage")
+    :measurement => site.measure(1, 1_100)
+    :recount => site.recount(1, good: 40_000)
+    :removal => site.keeper.delete("{site.path}/deliveries/1")
+  }
+}
+
+test "no letter asks for what was taken out of a claim while it was being written" {
+  how = each(Lowering.all)
+  with_server(() => {
+    site = add_site()
+    _ = site.deliver_heavy("A")
+    _ = site.strip(1, "transit", 1_090)
+    if how is :recount {
+      _ = site.schedule("Coast", pages: 8, copies: 1_000)
+      _ = site.dismount(site.mount(1, web_id: 1).int_at("id"), 100, good: 1_000)
+    }
+
+    seen = tasks.map_index(3, at => {
+      _ = tasks.sleep(500ms * at)
+      match at {
+        0 => stall_letters()
+        1 => expect site.send_letter("L1").status() == 201
+        else => expect lower(site, how).status() < 300
+      }
+
+      claimed(site)
+    })
+
+    // Once the claim was seen to have fallen, the letter that was under way added nothing to it.
+    expect seen[2] == claimed(site)
+    expect site.send_letter("L2", only: []).json_at("total").starts_with("-")
+  })
+}
+
+test "other work at a plant doesn't wait for a letter" {
+  with_server(() => {
+    site = add_site()
+    _ = site.deliver_heavy("A")
+    seen = tasks.map_index(3, at => {
+      _ = tasks.sleep(500ms * at)
+      match at {
+        0 => stall_letters()
+        1 => expect site.send_letter("L1").status() == 201
+        else => expect site.strip(1, "transit", 1_090).status() == 200
+      }
+
+      claimed(site)
+    })
+
+    expect seen[2] == ["1 73.36 0.00"] and seen[1] == ["1 73.36 57.60"]
   })
 }

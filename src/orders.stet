@@ -101,6 +101,7 @@ data NewPrice is Json { price_per_tonne: Price }
 
 // This is for correcting a price, since it applies to what has already been delivered too.
 fn set_price(buyer: Buyer, edit tx: Tx, id: Int, new: NewPrice) {
+  access.hold_letters(edit tx, id)
   tx.must_change(
     "update {access.orders_for(buyer)} set price_per_tonne = {new.price_per_tonne} where id = {id}"
   )

@@ -116,7 +116,17 @@ pub fn correct(edit tx: Tx, turn: Turn, id: Int, correction: Correction) {
 // New entries can show that transit damage was overstated, and the mill mustn't pay for that.
 fn add_to_account(edit tx: Tx, turn: Turn, stored: StoredReel, entries: [Entry]) {
   taken_back = ledger.take_back_transit(entries_of(edit tx, stored.id.value) + entries)
-  add_entries(edit tx, turn, entry_rows(turn, stored, entries + taken_back))
+  rows = entry_rows(turn, stored, entries + taken_back)
+  if rows.any(each => each.entry.kind is :transit_damage and each.entry.grams < 0) {
+    access.hold_letters(edit tx, order_of(edit tx, stored))
+  }
+
+  add_entries(edit tx, turn, rows)
+}
+
+fn order_of(edit tx: Tx, stored: StoredReel) -> Int {
+  tx.one<Int>("select order_id from {access.deliveries()} where id = {stored.delivery_id}")
+    else panic("a reel has its delivery")
 }
 
 fn entries_of(edit tx: Tx, id: Int) -> List<Entry> {
