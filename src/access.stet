@@ -206,6 +206,29 @@ pub fn letter_lines_for(turn: MillTurn) -> Writable<LetterLines> {
   LetterLines.rows().restrict_to("mill_id = {turn.mill_id}")
 }
 
+pub type CreditNotes {}
+CreditNotes is tables.Shared { name = "credit_note" }
+
+pub CreditNotes is row_ids.Table {
+  Key = Int
+  fn column() -> row_ids.Column { CreditNotes.whole().ids_in("id") }
+}
+
+pub fn credit_notes(_: Buyer) -> sql.Rows<CreditNotes> { CreditNotes.rows().read_only() }
+
+pub fn credit_notes_for(turn: MillTurn) -> Writable<CreditNotes> {
+  CreditNotes.rows().restrict_to("mill_id = {turn.mill_id}")
+}
+
+pub type CreditLines {}
+CreditLines is tables.Shared { name = "credit_line" }
+
+pub fn credit_lines(_: Buyer) -> sql.Rows<CreditLines> { CreditLines.rows().read_only() }
+
+pub fn credit_lines_for(turn: MillTurn) -> Writable<CreditLines> {
+  CreditLines.rows().restrict_to("mill_id = {turn.mill_id}")
+}
+
 // ## A plant's tables
 // Anyone who's signed in may read these, and only a plant's own workers may write its rows.
 

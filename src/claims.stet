@@ -101,6 +101,7 @@ pub data Claim { delivery_id: Int, figures: Figures, standing: Standing }
 pub const batch_size = 1_000
 
 data Asked is Row { delivery_id: Int, claimed: Balance, most_claimed: Balance }
+data Paid is Row { delivery_id: Int, credited: Balance }
 
 // Returns these deliveries' claims, in order of delivery.
 pub fn read(edit tx: Tx, buyer: Buyer, ids: [Int]) -> List<Claim> {
@@ -110,6 +111,12 @@ pub fn read(edit tx: Tx, buyer: Buyer, ids: [Int]) -> List<Claim> {
     from {access.letter_lines(buyer)} where delivery_id = any({ids}) group by delivery_id
     """)
   asked = Map.of(totals, each => (each.delivery_id, each))
+
+  credits = tx.all<Paid>("""
+    select delivery_id, sum(amount) as credited
+    from {access.credit_lines(buyer)} where delivery_id = any({ids}) group by delivery_id
+    """)
+  credited = Map.of(credits, each => (each.delivery_id, each.credited))
 
   removed = tx.all<Figures>(
     "select * from {last_lines_of_removed(buyer)} where delivery_id = any({ids})"
@@ -121,7 +128,7 @@ pub fn read(edit tx: Tx, buyer: Buyer, ids: [Int]) -> List<Claim> {
       amount: figures.amount,
       claimed: asked.get(delivery_id)?.claimed else 0,
       most_claimed: asked.get(delivery_id)?.most_claimed else 0,
-      credited: 0,
+      credited: credited.get(delivery_id) else 0,
       is_dropped: false,
     }
 
@@ -178,10 +185,14 @@ fn HeavyDelivery.figures(self, entries: [Entry]) -> Figures {
 
 // ## Showing
 
-data ClaimView is Json { figures: format.Flat<Figures>, claimed: Money }
+data ClaimView is Json { figures: format.Flat<Figures>, claimed: Money, credited: Money }
 
 fn Claim.view(self) -> ClaimView {
-  ClaimView { figures: format.Flat(@figures), claimed: @standing.claimed }
+  ClaimView {
+    figures: format.Flat(@figures),
+    claimed: @standing.claimed,
+    credited: @standing.credited,
+  }
 }
 
 fn list_claims(buyer: Buyer, edit tx: Tx, scope: Scope, paging: Paging) -> Page<ClaimView> {

@@ -499,5 +499,27 @@ pub Migrations is db.Schema {
         create index letter_line_by_delivery on letter_line (delivery_id, letter_id)
         """,
     ),
+    db.step(
+      "create_credit_note",
+      """
+        create table credit_note (
+          id bigserial primary key,
+          mill_id bigint not null references mill,
+          reference text not null,
+          dated date not null,
+          total numeric(20, 2) not null,
+          line_count bigint not null check (line_count > 0),
+          unique (mill_id, reference),
+          unique (mill_id, id));
+        create table credit_line (
+          credit_note_id bigint not null,
+          mill_id bigint not null,
+          delivery_id bigint not null,
+          amount numeric(20, 2) not null check (amount <> 0),
+          primary key (credit_note_id, delivery_id),
+          foreign key (mill_id, credit_note_id) references credit_note (mill_id, id));
+        create index credit_line_by_delivery on credit_line (delivery_id)
+        """,
+    ),
   ]
 }

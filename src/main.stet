@@ -12,6 +12,7 @@ import ./access { Role }
 import ./accounts
 import ./claims
 import ./conversion
+import ./credits
 import ./database
 import ./deliveries
 import ./editions
@@ -58,6 +59,7 @@ fn add_routes(edit router: http.Router<Text>) {
   router.with(http.Options { cpu: claims_limit }, group => {
     claims.add_routes(edit group)
     letters.add_routes(edit group)
+    credits.add_routes(edit group)
     mill_report.add_routes(edit group)
   })
 

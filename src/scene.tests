@@ -183,6 +183,13 @@ pub fn Site.send_letter(self, reference: Str, only: List<Int>? = none, mill_id: 
   @buyer.post("/letters", body.put("dated", "2027-03-02").finish())
 }
 
+// Each line is a delivery's id and an amount.
+pub fn Site.credit(self, reference: Str, lines: [(Int, Str)], mill_id: Int = 1) -> Reply {
+  head = "\"mill_id\":{mill_id},\"reference\":\"{reference}\",\"dated\":\"2027-03-03\""
+  sent = lines.map(((id, amount)) => "\{\"delivery_id\":{id},\"amount\":{amount}}")
+  @buyer.post("/credits", "\{{head},\"lines\":[{sent.join(",")}]}")
+}
+
 // Returns these fields of each item in one of a reply's lists, as in "1 57.60".
 pub fn columns(reply: Reply, list: Str, fields: [Str]) -> List<Text> {
   List.filled_by(reply.int_at("{list}.size"), at => {

@@ -1,0 +1,106 @@
+import keys
+import tasks
+import server/scenarios
+import ./scene { Site, add_site, columns, is_conflict, reel, with_server }
+
+with scenarios
+with Keys, KeyChecks = scene.test_keys()
+
+// A letter has asked for 57.60 on each of deliveries 1 and 2.
+fn site_with_letter() -> Site {
+  site = add_site()
+  for label in ["A", "B"] { _ = site.deliver_heavy(label) }
+  _ = site.send_letter("L1")
+  site
+}
+
+fn credited(site: Site) -> List<Text> {
+  columns(site.buyer.get("/claims"), "items", ["delivery_id", "credited"])
+}
+
+test "a delivery's credits stay between zero and the most that was ever claimed" {
+  with_server(() => {
+    site = site_with_letter()
+    _ = site.set_price(700)
+    expect is_conflict(site.credit("N1", [(1, "57.61")]), "too_much")
+    expect is_conflict(site.credit("N1", [(1, "-0.01")]), "too_much")
+    _ = site.send_letter("L2")
+    _ = site.keeper.delete("{site.path}/deliveries/1")
+    _ = site.send_letter("L3")
+
+    expect site.credit("N1", [(1, "67")]).status() == 201
+    expect is_conflict(site.credit("N2", [(1, "0.21")]), "too_much")
+    expect site.credit("N2", [(1, "0.2")]).status() == 201
+    expect credited(site) == ["2 0.00", "1 67.20"]
+    expect is_conflict(site.credit("N3", [(1, "-67.21")]), "too_much")
+    expect site.credit("N3", [(1, "-67.20")]).status() == 201
+    expect credited(site) == ["2 0.00", "1 0.00"]
+  })
+}
+
+test "a credit note that's refused records nothing" {
+  with_server(() => {
+    site = site_with_letter()
+    _ = site.deliver([reel("true")])
+    _ = site.deliver_heavy("C", scene.add_order(site.buyer, "Lake"))
+    _ = site.send_letter("L1", mill_id: 2)
+
+    expect site.credit("N1", [(1, "1")], mill_id: 3).status() == 404
+    for other in [3, 4, 5] {
+      expect site.credit("N1", [(1, "1"), (other, "1")]).status() == 404
+    }
+
+    for amount in ["0", "0.005", "1.001", "null"] {
+      expect site.credit("N1", [(1, "1"), (2, amount)]).status() == 400
+    }
+
+    for amount in ["57.61", "92233720368547758.07", "-92233720368547758.07"] {
+      expect is_conflict(site.credit("N1", [(1, "1"), (2, amount)]), "too_much")
+    }
+
+    expect site.credit("N1", []).status() == 400
+    expect site.credit("N1", [(1, "30"), (2, "1"), (1, "30")]).status() == 400
+    expect site.credit("N1", List.filled_by(1_001, at => (at + 1, "1"))).status() == 400
+    expect site.buyer.get("/credits").int_at("items.size") == 0
+    expect credited(site) == ["4 0.00", "2 0.00", "1 0.00"]
+  })
+}
+
+test "each mill has its own references for credit notes, which are listed newest first" {
+  with_server(() => {
+    site = site_with_letter()
+    _ = site.deliver_heavy("C", scene.add_order(site.buyer, "Lake"))
+    _ = site.send_letter("L1", mill_id: 2)
+    recorded = site.credit("L1", [(2, "57.60"), (1, "7")])
+    expect recorded.status() == 201 and site.buyer.get("/credits/1").body == recorded.body
+    expect columns(recorded, "lines", ["delivery_id", "amount"]) == ["1 7.00", "2 57.60"]
+    expect is_conflict(site.credit("L1", [(2, "57.60"), (1, "7")]), "name_taken")
+    expect site.credit("L1", [(3, "1")], mill_id: 2).status() == 201
+
+    fields = ["id", "mill_id", "reference", "dated", "total"]
+    (first, second) = ("1 1 L1 2027-03-03 64.60", "2 2 L1 2027-03-03 1.00")
+    expect columns(site.buyer.get("/credits"), "items", fields) == [second, first]
+    expect columns(site.buyer.get("/credits?mill_id=1"), "items", fields) == [first]
+    expect site.buyer.get("/credits/3").status() == 404
+  })
+}
+
+test "of two credit notes at the same moment, only one pays the claim" {
+  with_server(() => {
+    site = site_with_letter()
+    replies = tasks.map_index(2, at => site.credit("N{at}", [(1, "57.60")]))
+    expect replies.count(reply => reply.status() == 201) == 1
+    expect replies.count(reply => is_conflict(reply, "too_much")) == 1
+    expect credited(site) == ["2 0.00", "1 57.60"]
+  })
+}
+
+test "a credit note that's sent again after a lost reply counts once" {
+  with_server(() => {
+    site = site_with_letter()
+    retrying = Site { ..site, buyer: site.buyer.with_header("idempotency-key", "k") }
+    _ = simulate(only: [:lost_reply], () => retrying.credit("N1", [(1, "10")]))
+    expect retrying.credit("N1", [(1, "10")]).status() == 201
+    expect credited(site) == ["2 0.00", "1 10.00"]
+  })
+}
