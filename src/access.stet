@@ -229,6 +229,11 @@ pub fn credit_lines_for(turn: MillTurn) -> Writable<CreditLines> {
   CreditLines.rows().restrict_to("mill_id = {turn.mill_id}")
 }
 
+pub type DroppedClaims {}
+DroppedClaims is tables.Shared { name = "dropped_claim" }
+
+pub fn dropped_claims(_: Buyer) -> Writable<DroppedClaims> { DroppedClaims.rows() }
+
 // ## A plant's tables
 // Anyone who's signed in may read these, and only a plant's own workers may write its rows.
 

@@ -4,17 +4,21 @@ import format
 import json { Json }
 import sql { Row }
 import time { Date }
-import server/db { Page, Tx }
+import server/db { Page, PageRequest, Tx }
 import server/http
 import server/verbs { Verbs }
 import ./access { Buyer, LetterLines }
 import ./ledger { Entry }
 import ./paper { Grammage }
-import ./settlement { Balance, Standing }
+import ./settlement { Balance, Standing, Status }
 import ./terms { Money, Percent, Price, Tolerance, Weighing }
 import ./wire { Paging, Scope }
 
-pub fn add_routes(edit router: http.Router<Text>) { router.query("GET /claims", list_claims) }
+pub fn add_routes(edit router: http.Router<Text>) {
+  router.query("GET /claims", list_claims)
+  router.change("PUT /claims/:delivery/dropped", drop_claim)
+  router.change("DELETE /claims/:delivery/dropped", undo_drop)
+}
 
 // ## Finding
 
@@ -117,6 +121,11 @@ pub fn read(edit tx: Tx, buyer: Buyer, ids: [Int]) -> List<Claim> {
     from {access.credit_lines(buyer)} where delivery_id = any({ids}) group by delivery_id
     """)
   credited = Map.of(credits, each => (each.delivery_id, each.credited))
+  dropped = Set.of(
+    tx.all<Int>(
+      "select delivery_id from {access.dropped_claims(buyer)} where delivery_id = any({ids})"
+    )
+  )
 
   removed = tx.all<Figures>(
     "select * from {last_lines_of_removed(buyer)} where delivery_id = any({ids})"
@@ -129,7 +138,7 @@ pub fn read(edit tx: Tx, buyer: Buyer, ids: [Int]) -> List<Claim> {
       claimed: asked.get(delivery_id)?.claimed else 0,
       most_claimed: asked.get(delivery_id)?.most_claimed else 0,
       credited: credited.get(delivery_id) else 0,
-      is_dropped: false,
+      is_dropped: dropped.has(delivery_id),
     }
 
     Claim { delivery_id, figures, standing }
@@ -185,18 +194,85 @@ fn HeavyDelivery.figures(self, entries: [Entry]) -> Figures {
 
 // ## Showing
 
-data ClaimView is Json { figures: format.Flat<Figures>, claimed: Money, credited: Money }
+data ClaimView is Json {
+  figures: format.Flat<Figures>,
+  claimed: Money,
+  credited: Money,
+  status: Status,
+}
 
 fn Claim.view(self) -> ClaimView {
   ClaimView {
     figures: format.Flat(@figures),
     claimed: @standing.claimed,
     credited: @standing.credited,
+    status: @standing.status(),
   }
 }
 
-fn list_claims(buyer: Buyer, edit tx: Tx, scope: Scope, paging: Paging) -> Page<ClaimView> {
-  page = tx.page<Listed>(in_scope(buyer, scope), "delivery_id desc", paging.page())
+data Filter is http.Query { status: Status? }
+
+fn list_claims(
+  buyer: Buyer,
+  edit tx: Tx,
+  scope: Scope,
+  filter: Filter,
+  paging: Paging,
+) -> Page<ClaimView> {
+  var rows = in_scope(buyer, scope)
+  if filter.status is some(status) {
+    ids = next_with_status(edit tx, buyer, rows, status, paging.page())
+    rows = rows.where("delivery_id = any({ids})")
+  }
+
+  page = tx.page<Listed>(rows, "delivery_id desc", paging.page())
   claims = read(edit tx, buyer, page.items.map(each => each.delivery_id))
   Page { items: claims.reversed().map(each => each.view()), next: page.next }
+}
+
+// The database doesn't know a claim's status. So this works claims out from where the page begins,
+// until it has enough to fill the page and to tell whether there's another.
+fn next_with_status(
+  edit tx: Tx,
+  buyer: Buyer,
+  rows: sql.Rows<Listed>,
+  status: Status,
+  wanted: PageRequest,
+) -> List<Int> {
+  start = tx.page<Listed>(rows, "delivery_id desc", wanted)
+  first = start.items.first() else return []
+  onward = tx.all<Int>("""
+    select delivery_id from {rows} listed
+    where delivery_id <= {first.delivery_id} order by delivery_id desc
+    """)
+
+  var found = List<Int>()
+  for ids in onward.chunks(batch_size) {
+    for each in read(edit tx, buyer, ids) {
+      if each.standing.status() == status { found.push(each.delivery_id) }
+    }
+
+    if found.size > wanted.limit { break }
+  }
+
+  found
+}
+
+// ## Giving up
+
+fn find(edit tx: Tx, buyer: Buyer, delivery_id: Int) -> Claim {
+  read(edit tx, buyer, [delivery_id]).first() else fail error.not_found("there's no such claim")
+}
+
+fn drop_claim(buyer: Buyer, edit tx: Tx, delivery: Int) {
+  access.hold_letters(edit tx, find(edit tx, buyer, delivery).figures.heading.value.order_id)
+  tx.execute("""
+    insert into {access.dropped_claims(buyer)} (delivery_id) values ({delivery})
+    on conflict (delivery_id) do nothing
+    """)
+}
+
+fn undo_drop(buyer: Buyer, edit tx: Tx, delivery: Int) {
+  _ = find(edit tx, buyer, delivery)
+  tx.execute("delete from {access.dropped_claims(buyer)} where delivery_id = {delivery}")
 }

@@ -4,7 +4,7 @@ import server/scenarios { Reply }
 import server/test_db
 import ./database
 import ./main
-import ./scene { add_site, reel, with_server }
+import ./scene { add_site, columns, reel, with_server }
 
 with scenarios
 with Keys, KeyChecks = scene.test_keys()
@@ -226,6 +226,49 @@ test "a corrected price applies to a past delivery's claim" {
       "Lake: 96000 g over and 0 g damaged come to 57.60",
       "North mill: 96000 g over and 0 g damaged come to 48.00",
     ]
+  })
+}
+
+test "a drop can be repeated and undone, for a claim and nothing else" {
+  with_server(() => {
+    site = add_site()
+    _ = site.deliver_heavy("A")
+    _ = site.deliver([reel("true")])
+    for _ in 0..2 { expect site.drop_claim(1).status() == 204 }
+    expect site.buyer.get("/claims").text_at("items.0.status") == "dropped"
+    expect scene.is_conflict(site.send_letter("L1"), "nothing_to_send")
+    for _ in 0..2 { expect site.undo_drop(1).status() == 204 }
+    expect site.buyer.get("/claims").text_at("items.0.status") == "unsent"
+
+    // A drop doesn't keep a delivery among the claims, or pass to one that's entered again.
+    _ = site.drop_claim(1)
+    expect site.keeper.delete("{site.path}/deliveries/1").status() == 204
+    _ = site.deliver_heavy("A")
+    expect columns(site.buyer.get("/claims"), "items", ["delivery_id", "status"]) == ["3 unsent"]
+    for id in [1, 2, 4] {
+      expect site.drop_claim(id).status() == 404 and site.undo_drop(id).status() == 404
+    }
+  })
+}
+
+test "claims with one status come in full pages, among those of others" {
+  with_server(() => {
+    site = add_site()
+    for at in 0..8 { _ = site.deliver_heavy("{at}") }
+    _ = site.send_letter("L1", only: [2, 3, 5, 6, 7])
+    _ = site.keeper.delete("{site.path}/deliveries/6")
+
+    first = site.buyer.get("/claims?status=sent&limit=2")
+    last = site.buyer.get("/claims?status=sent&limit=2&after={first.text_at("next")}")
+    expect columns(first, "items", ["delivery_id"]) == ["7", "5"]
+    expect columns(last, "items", ["delivery_id"]) == ["3", "2"] and not last.contains(`"next"`)
+
+    expect columns(site.buyer.get("/claims?status=overstated"), "items", ["delivery_id"]) == ["6"]
+    for query in ["status=settled", "status=sent&plant_id=2"] {
+      expect site.buyer.get("/claims?{query}").int_at("items.size") == 0
+    }
+
+    expect site.buyer.get("/claims?status=paid").status() == 400
   })
 }
 

@@ -521,5 +521,8 @@ pub Migrations is db.Schema {
         create index credit_line_by_delivery on credit_line (delivery_id)
         """,
     ),
+
+    // This has no key to its delivery either, since a claim can outlast that.
+    db.step("create_dropped_claim", "create table dropped_claim (delivery_id bigint primary key)"),
   ]
 }

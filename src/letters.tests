@@ -130,7 +130,9 @@ test "a removed delivery keeps the figures of its last line, and is withdrawn on
     _ = site.set_price(700)
     expect site.keeper.delete("{site.path}/deliveries/1").status() == 204
 
-    after = before.replace(`"amount":73.36,"removed":false`, `"amount":0.00,"removed":true`)
+    after = before
+      .replace(`"amount":73.36,"removed":false`, `"amount":0.00,"removed":true`)
+      .replace(`"sent"`, `"overstated"`)
     matching = "plant_id=1&mill_id=1&from=2027-02-10&to=2027-02-10"
     expect claimed(site) == ["1 0.00 73.36"]
     expect site.buyer.get("/claims?{matching}").body == after
@@ -167,6 +169,22 @@ fn stall_letters() {
   }
 }
 
+// Makes a change while a letter is stalled, and returns the claims as they are once it's answered.
+fn claimed_after_racing(site: Site, change: concurrent fn() -> Reply) -> List<Text> {
+  seen = tasks.map_index(3, at => {
+    _ = tasks.sleep(500ms * at)
+    match at {
+      0 => stall_letters()
+      1 => expect site.send_letter("L1").status() == 201
+      else => expect change().status() < 300
+    }
+
+    claimed(site)
+  })
+
+  seen[2]
+}
+
 type Lowering = price | withdrawal | measurement | recount | removal
 
 fn lower(site: Site, how: Lowering) -> Reply {
@@ -190,20 +208,20 @@ test "no letter asks for what was taken out of a claim while it was being writte
       _ = site.dismount(site.mount(1, web_id: 1).int_at("id"), 100, good: 1_000)
     }
 
-    seen = tasks.map_index(3, at => {
-      _ = tasks.sleep(500ms * at)
-      match at {
-        0 => stall_letters()
-        1 => expect site.send_letter("L1").status() == 201
-        else => expect lower(site, how).status() < 300
-      }
-
-      claimed(site)
-    })
+    seen = claimed_after_racing(site, () => lower(site, how))
 
     // Once the claim was seen to have fallen, the letter that was under way added nothing to it.
-    expect seen[2] == claimed(site)
+    expect seen == claimed(site)
     expect site.send_letter("L2", only: []).json_at("total").starts_with("-")
+  })
+}
+
+test "no letter raises a claim that was dropped while it was being written" {
+  with_server(() => {
+    site = add_site()
+    _ = site.deliver_heavy("A")
+    seen = claimed_after_racing(site, () => site.drop_claim(1))
+    expect seen == claimed(site)
   })
 }
 
@@ -211,17 +229,7 @@ test "other work at a plant doesn't wait for a letter" {
   with_server(() => {
     site = add_site()
     _ = site.deliver_heavy("A")
-    seen = tasks.map_index(3, at => {
-      _ = tasks.sleep(500ms * at)
-      match at {
-        0 => stall_letters()
-        1 => expect site.send_letter("L1").status() == 201
-        else => expect site.strip(1, "transit", 1_090).status() == 200
-      }
-
-      claimed(site)
-    })
-
-    expect seen[2] == ["1 73.36 0.00"] and seen[1] == ["1 73.36 57.60"]
+    expect claimed_after_racing(site, () => site.strip(1, "transit", 1_090)) == ["1 73.36 0.00"]
+    expect claimed(site) == ["1 73.36 57.60"]
   })
 }

@@ -183,6 +183,9 @@ pub fn Site.send_letter(self, reference: Str, only: List<Int>? = none, mill_id: 
   @buyer.post("/letters", body.put("dated", "2027-03-02").finish())
 }
 
+pub fn Site.drop_claim(self, id: Int) -> Reply { @buyer.put("/claims/{id}/dropped", "") }
+pub fn Site.undo_drop(self, id: Int) -> Reply { @buyer.delete("/claims/{id}/dropped") }
+
 // Each line is a delivery's id and an amount.
 pub fn Site.credit(self, reference: Str, lines: [(Int, Str)], mill_id: Int = 1) -> Reply {
   head = "\"mill_id\":{mill_id},\"reference\":\"{reference}\",\"dated\":\"2027-03-03\""
