@@ -148,6 +148,11 @@ pub fn read(edit tx: Tx, buyer: Buyer, ids: [Int]) -> List<Claim> {
   claims
 }
 
+// Returns how these deliveries' claims stand, by their ids.
+pub fn standings(edit tx: Tx, buyer: Buyer, ids: [Int]) -> Map<Int, Standing> {
+  Map.of(read(edit tx, buyer, ids), each => (each.delivery_id, each.standing))
+}
+
 data HeavyDelivery is Row { heading: Heading, weighing: Weighing }
 data DeliveryEntry is Row { delivery_id: Int, entry: Entry }
 

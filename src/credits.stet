@@ -69,7 +69,7 @@ fn record_note(buyer: Buyer, edit tx: Tx, new: NewNote) -> Created<NoteWithLines
     fail error.conflict("that mill has a credit note with that reference", code: "name_taken")
   }
 
-  standings = Map.of(claims.read(edit tx, buyer, ids), each => (each.delivery_id, each.standing))
+  standings = claims.standings(edit tx, buyer, ids)
   for line in lines {
     standing = standings.get(line.delivery_id) else panic("the mill's lock keeps its claims listed")
     if not standing.takes_credit(line.amount) {

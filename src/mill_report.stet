@@ -7,10 +7,11 @@ import server/db { Tx }
 import server/http
 import server/verbs { Verbs }
 import ./access { Buyer }
+import ./claims
 import ./deliveries
 import ./ledger { Entry }
 import ./reels
-import ./terms { Price }
+import ./terms { Money, Price }
 import ./wire { Scope }
 import ./yields { Output, Usage, Yield }
 
@@ -18,17 +19,20 @@ pub fn add_routes(edit router: http.Router<Text>) { router.query("GET /yields", 
 
 data ScopedReel is Row {
   id: Int,
+  delivery_id: Int,
   mill_id: Int,
   price_per_tonne: Price,
   gross_g: Int,
-  paper_g: Int,
   remaining_g: Int,
+  used_g: Int,
 }
 
+// A reel's wrapper and core are charged as its paper is used, so that stock in hand costs nothing.
 fn reels_in(scope: Scope) -> sql.Rows<ScopedReel> {
   """
-    select reel.id, mill_id, price_per_tonne, gross_g, gross_g - wrapper_g - core_g as paper_g,
-      remaining_g
+    select reel.id, delivery_id, mill_id, price_per_tonne, gross_g, remaining_g,
+      gross_g * (gross_g - wrapper_g - core_g - remaining_g) / (gross_g - wrapper_g - core_g)
+        as used_g
     from {deliveries.in_scope(scope)}
     join {access.orders()} on paper_order.id = delivery.order_id
     join {access.reels()} on reel.delivery_id = delivery.id
@@ -60,15 +64,12 @@ data Comparison is Json { mills: List<MillView> }
 
 // The mill with the most printed paper to the tonne comes first, and those that are untried come
 // last. It goes by area, since plants' pages differ in size.
-fn compare_mills(_: Buyer, edit tx: Tx, scope: Scope) -> Comparison {
+fn compare_mills(buyer: Buyer, edit tx: Tx, scope: Scope) -> Comparison {
   scoped = reels_in(scope)
-
-  // A reel's wrapper and core are charged as its paper is used, so that stock in hand costs
-  // nothing.
   bought = tx.all<Bought>("""
     select mill_id, mill.name as mill, price_per_tonne,
       sum(gross_g)::bigint as gross_g, sum(remaining_g)::bigint as remaining_g,
-      sum(gross_g * (paper_g - remaining_g) / paper_g)::bigint as used_g
+      sum(used_g)::bigint as used_g
     from {scoped} scoped join {access.mills()} on mill.id = scoped.mill_id
     group by mill_id, mill.name, price_per_tonne order by mill_id
     """)
@@ -89,8 +90,15 @@ fn compare_mills(_: Buyer, edit tx: Tx, scope: Scope) -> Comparison {
     group by mill_id, kind
     """)
 
+  credits = credits_on_used(edit tx, buyer, scoped)
+
   var mills = bought.group_by(each => each.mill_id).map((id, own) => {
-    view(own, printed.filter(each => each.mill_id == id), totals.filter(each => each.mill_id == id))
+    view(
+      own,
+      printed.filter(each => each.mill_id == id),
+      totals.filter(each => each.mill_id == id),
+      credits.get(id) else [],
+    )
   })
 
   mills.sort_by(mill => {
@@ -101,8 +109,36 @@ fn compare_mills(_: Buyer, edit tx: Tx, scope: Scope) -> Comparison {
   Comparison { mills }
 }
 
+data CreditedDelivery is Row { delivery_id: Int, mill_id: Int, billed_g: Size, used_g: Size }
+
+// Returns, for each mill, the part of each delivery's credit that's for paper which has been used.
+fn credits_on_used(
+  edit tx: Tx,
+  buyer: Buyer,
+  scoped: sql.Rows<ScopedReel>,
+) -> Map<Int, List<Money>> {
+  credited = tx.all<CreditedDelivery>("""
+    select delivery_id, mill_id, sum(gross_g)::bigint as billed_g, sum(used_g)::bigint as used_g
+    from {scoped} scoped
+    where delivery_id in (select credit_line.delivery_id from {access.credit_lines(buyer)})
+    group by delivery_id, mill_id order by delivery_id
+    """)
+
+  var credits = Map<Int, List<Money>>()
+  for batch in credited.chunks(claims.batch_size) {
+    standings = claims.standings(edit tx, buyer, batch.map(each => each.delivery_id))
+    for each in batch {
+      standing = standings.get(each.delivery_id) else panic("only a claim can be credited")
+      credit = standing.credit_on_used(each.used_g, each.billed_g)
+      credits.get_or_insert(each.mill_id, []).push(credit)
+    }
+  }
+
+  credits
+}
+
 // These are one mill's rows, and it has at least one in `bought`.
-fn view(bought: [Bought], printed: [Printed], totals: [MillEntry]) -> MillView {
+fn view(bought: [Bought], printed: [Printed], totals: [MillEntry], credits: [Money]) -> MillView {
   figures = yields.work_out(
     bought.map(each => Usage { billed_g: each.used_g, price_per_tonne: each.price_per_tonne }),
     printed.map(each => Output {
@@ -110,6 +146,7 @@ fn view(bought: [Bought], printed: [Printed], totals: [MillEntry]) -> MillView {
       good_pages: each.good_pages,
       good_mm2: each.good_mm2,
     }),
+    credits,
   ) catch _ {
     fail error.new(422, "the figures are too large, so ask for fewer days")
   }

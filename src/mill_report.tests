@@ -1,7 +1,7 @@
 import keys
 import server/scenarios { Reply }
 import ./press { Cutoff, PageWidth, PagesAcross, Press }
-import ./scene { Site, add_site, reel, usual_press, with_server }
+import ./scene { Site, add_site, columns, reel, usual_press, with_server }
 
 with scenarios
 with Keys, KeyChecks = scene.test_keys()
@@ -54,6 +54,51 @@ test "a reel is charged only for the paper that has left it, at its own order's 
     expect report.int_at("mills.0.good_pages") == 240_000
     expect report.json_at("mills.0.cost_per_good_copy") == "0.0657"
     expect report.int_at("mills.0.account_g.remaining") == 288_000 + 576_000
+  })
+}
+
+fn costs(site: Site, query: Str = "") -> List<Text> {
+  columns(site.buyer.get("/yields{query}"), "mills", ["mill_id", "cost", "net_cost"])
+}
+
+test "a credit lowers the cost as its paper is used, up to what the claim now comes to" {
+  with_server(() => {
+    site = add_site()
+    _ = site.deliver([reel("A", gsm: 48), reel("B", gsm: 48)])
+    _ = site.send_letter("L1")
+    _ = site.credit("N1", [(1, "115.20")])
+    expect costs(site) == ["1 0.00 0.00"]
+    expect not site.buyer.get("/yields").contains("cost_per_good_copy")
+
+    _ = site.schedule("Coast", pages: 8, copies: 40_000)
+    _ = site.dismount(site.mount(1, web_id: 1).int_at("id"), 100, good: 40_000)
+    expect costs(site) == ["1 933.60 876.00"]
+    expect columns(site.buyer.get("/yields"), "mills", [
+      "cost_per_good_copy", "net_cost_per_good_copy",
+    ]) == ["0.0233 0.0219"]
+
+    _ = site.set_price(300)
+    expect costs(site) == ["1 466.80 438.00"]
+  })
+}
+
+test "each chosen delivery's credit is rounded down by itself, and a removed one's doesn't count" {
+  with_server(() => {
+    site = add_site()
+    for label in ["A", "B", "C"] { _ = site.deliver_heavy(label) }
+    _ = site.deliver([reel("D", gsm: 48)], day: "2027-02-10")
+    _ = site.deliver_heavy("E", scene.add_order(site.buyer, "Lake"))
+    _ = site.send_letter("L1")
+    _ = site.send_letter("L1", mill_id: 2)
+    _ = site.credit("N1", [(1, "0.02"), (2, "0.02"), (3, "50"), (4, "10")])
+    _ = site.credit("N1", [(5, "57.60")], mill_id: 2)
+
+    // Four fifths of each reel are gone.
+    for reel_id in 1..=5 { _ = site.strip(reel_id, "storage", 500) }
+    _ = site.keeper.delete("{site.path}/deliveries/3")
+    _ = site.drop_claim(4)
+    expect costs(site) == ["1 2240.64 2232.62", "2 746.88 700.80"]
+    expect costs(site, "?to=2027-02-10") == ["1 746.88 738.88"]
   })
 }
 

@@ -55,6 +55,22 @@ pub fn Standing.takes_credit(self, credit: Money) -> Bool {
   -@credited <= credit <= @most_claimed - @credited
 }
 
+// Returns the part of the credit that lowers the cost of the paper used so far.
+pub fn Standing.credit_on_used(self, used_g: Size, billed_g: Size) -> Money {
+  require used_g <= billed_g and billed_g > 0
+
+  spec counted = min(@credited.units, @amount.units)
+  claim result.units * billed_g <= counted * used_g < (result.units + 1) * billed_g
+
+  // A mill never looks cheaper for money that it hasn't paid or is owed back, or for paper in
+  // store.
+  claim 0 <= result <= @credited and result <= @amount
+  claim if used_g == 0 { result == 0 }
+
+  cents = min(@credited.units, @amount.units).mul_div(used_g, billed_g, :floor)
+  Money.units(cents else panic("a share is no more than the whole"))
+}
+
 test "a credit of any size is weighed without overflowing" {
   paid = Standing { amount: 5, claimed: 5, most_claimed: 7, credited: 5, is_dropped: false }
   expect paid.takes_credit(2) and paid.takes_credit(-5)
