@@ -104,3 +104,30 @@ test "a credit note that's sent again after a lost reply counts once" {
     expect credited(site) == ["2 0.00", "1 10.00"]
   })
 }
+
+test "the database refuses to change a credit note, or to credit what wasn't claimed" {
+  with_server(() => {
+    site = site_with_letter()
+    _ = scene.add_order(site.buyer, "Lake")
+    _ = site.credit("N1", [(1, "50")])
+    expect scene.breaks_rule("credit_note_is_final", ["update credit_note set reference = 'N2'"])
+    expect scene.breaks_rule("credit_line_is_final", ["update credit_line set delivery_id = 2"])
+    removal: List<Sql> = ["delete from credit_line", "delete from credit_note"]
+    expect scene.breaks_rule("credit_line_is_kept", removal)
+    added: Sql = "insert into credit_line values (1, 1, 2, 5)"
+    expect scene.breaks_rule("credit_note_has_its_lines", [added])
+
+    // These are too much, below zero, on a delivery with no letter, and from another mill.
+    notes: List<Sql> = [
+      "insert into credit_note values (2, 1, 'N2', '2027-03-03', 7.61, 1)",
+      "insert into credit_note values (2, 1, 'N2', '2027-03-03', -50.01, 1)",
+      "insert into credit_note values (2, 1, 'N2', '2027-03-03', 3, 1)",
+      "insert into credit_note values (2, 2, 'N2', '2027-03-03', 1, 1)",
+    ]
+    line: Sql = """
+      insert into credit_line
+      select id, mill_id, case total when 3 then 3 else 1 end, total from credit_note where id = 2
+      """
+    for note in notes { expect scene.breaks_rule("credit_was_claimed", [note, line]) }
+  })
+}

@@ -524,5 +524,47 @@ pub Migrations is db.Schema {
 
     // This has no key to its delivery either, since a claim can outlast that.
     db.step("create_dropped_claim", "create table dropped_claim (delivery_id bigint primary key)"),
+
+    // A document never changes. Its count keeps lines from being added, and its lines keep it from
+    // being deleted.
+    db_rules.on_update("letter_is_final", "letter", "false"),
+    db_rules.on_update("letter_line_is_final", "letter_line", "false"),
+    db_rules.on_delete("letter_line_is_kept", "letter_line", "false"),
+    db_rules.always(
+      "letter_has_its_lines",
+      "letter",
+      """
+        (select count(*) = letter.line_count and sum(change) = letter.total
+          from letter_line where letter_id = letter.id)
+        """,
+    ),
+    db_rules.on_update("credit_note_is_final", "credit_note", "false"),
+    db_rules.on_update("credit_line_is_final", "credit_line", "false"),
+    db_rules.on_delete("credit_line_is_kept", "credit_line", "false"),
+    db_rules.always(
+      "credit_note_has_its_lines",
+      "credit_note",
+      """
+        (select count(*) = credit_note.line_count and sum(amount) = credit_note.total
+          from credit_line where credit_note_id = credit_note.id)
+        """,
+    ),
+
+    // A delivery's lines add up to the amount in the newest. No rule here reads a plant's tables,
+    // so none can refuse a plant's change.
+    db_rules.on_insert(
+      "nothing_is_claimed_twice",
+      "letter_line",
+      "new.amount = (select sum(change) from letter_line where delivery_id = new.delivery_id)",
+    ),
+    db_rules.on_insert(
+      "credit_was_claimed",
+      "credit_line",
+      """
+        (select sum(amount) from credit_line where delivery_id = new.delivery_id) between 0 and (
+          select max(amount) from letter_line
+          where delivery_id = new.delivery_id and mill_id = new.mill_id)
+        """,
+    ),
   ]
 }

@@ -233,3 +233,38 @@ test "other work at a plant doesn't wait for a letter" {
     expect claimed(site) == ["1 73.36 57.60"]
   })
 }
+
+const second_letter: Sql = "insert into letter values (2, 1, 'L2', '2027-03-02', 57.60, 1)"
+
+const line_again: Sql = """
+  insert into letter_line
+  select 2, delivery_id, reference, received_on, plant_id, order_id, mill_id, mill, ordered_gsm,
+    tolerance_percent, price_per_tonne, paper_g, ordered_g, overweight_g, overweight_percent,
+    damaged_g, amount, removed, change
+  from letter_line
+  """
+
+const added_line: Sql = """
+  insert into letter_line
+  select letter_id, 2, reference, received_on, plant_id, order_id, mill_id, mill, ordered_gsm,
+    tolerance_percent, price_per_tonne, paper_g, ordered_g, overweight_g, overweight_percent,
+    damaged_g, amount, removed, change
+  from letter_line
+  """
+
+test "the database refuses to change a letter, or to claim a delivery twice" {
+  with_server(() => {
+    site = add_site()
+    _ = site.deliver_heavy("A")
+    _ = site.send_letter("L1")
+    expect scene.breaks_rule("letter_is_final", ["update letter set dated = '2027-01-01'"])
+    expect scene.breaks_rule("letter_line_is_final", ["update letter_line set damaged_g = 1"])
+    expect scene.breaks_rule("letter_line_is_kept", [
+      "delete from letter_line",
+      "delete from letter",
+    ])
+    expect scene.breaks_rule("letter_has_its_lines", [added_line])
+    expect scene.breaks_rule("letter_has_its_lines", [second_letter])
+    expect scene.breaks_rule("nothing_is_claimed_twice", [second_letter, line_again])
+  })
+}
