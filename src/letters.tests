@@ -3,12 +3,10 @@ import tasks
 import server/db
 import server/scenarios { Reply }
 import server/test_db
-import ./scene { Site, add_site, columns, is_conflict, reel, with_server }
+import ./scene { Site, add_site, changes, columns, is_conflict, reel, with_server }
 
 with scenarios
 with Keys, KeyChecks = scene.test_keys()
-
-fn changes(letter: Reply) -> List<Text> { columns(letter, "lines", ["delivery_id", "change"]) }
 
 fn claimed(site: Site) -> List<Text> {
   columns(site.buyer.get("/claims"), "items", ["delivery_id", "amount", "claimed"])

@@ -42,6 +42,17 @@ claim before orders.Order.view(_, shows_price) inside http.run_route {
   if shows_price { access.sees_money returned true }
 }
 
+// Whatever the route, a letter, a credit note or a drop is read only for a caller in purchasing.
+claim before access.letters(_) inside http.run_route { access.sees_money returned true }
+claim before access.letter_lines(_) inside http.run_route { access.sees_money returned true }
+claim before access.credit_notes(_) inside http.run_route { access.sees_money returned true }
+claim before access.credit_lines(_) inside http.run_route { access.sees_money returned true }
+claim before access.dropped_claims(_) inside http.run_route { access.sees_money returned true }
+
+claim before access.Buyer.wait_for_mill(_, _, _) inside http.run_route {
+  access.sees_money returned true
+}
+
 // The longest that a change may spend planning a plant's editions again.
 const planning_limit = 20s
 

@@ -2,11 +2,11 @@
 import sql
 import server/access_test { Customer }
 import server/request_search
-import server/scenarios { anonymous }
+import server/scenarios { Reply, anonymous }
 import server/test_db
 import server/two_worlds
 import ./access { Role }
-import ./scene { add_account, add_plant, admin, reel, with_server }
+import ./scene { Site, add_account, add_plant, admin, reel, with_server }
 
 with scenarios
 with Keys, KeyChecks = scene.test_keys()
@@ -72,18 +72,31 @@ fn set_up_plant(name: Str) -> Customer {
   finished = site.mount(reel_ids[0], edition.int_at("webs.0.id")).int_at("id")
   _ = site.dismount(finished, 700, good: 23_000, spoiled: `{"startup":800}`)
   _ = site.mount(reel_ids[1], edition.int_at("webs.1.id"))
+
+  // Each order is from its own mill, and has that mill's id.
+  heavy_id = received.int_at("id")
+  _ = site.send_letter("{name} letter", only: [heavy_id], mill_id: site.order_id)
+  _ = site.credit("{name} note", [(heavy_id, "10")], mill_id: site.order_id)
+  _ = site.drop_claim(heavy_id)
+  _ = site.deliver_heavy("{name} E")
+
   _ = site.crew.get("{site.path}/conversion?width_mm=800&gsm=45&pages=1000")
   _ = site.crew.get("{site.path}/nights/2027-03-01/plan")
 
   Customer {
     people: [site.keeper, site.crew],
     staff: [admin(), site.buyer],
-    staff_only: ["/accounts/*", "/claims", "/yields", "/orders/:id/price"],
+    staff_only: [
+      "/accounts/*", "/claims/*", "/letters/*", "/credits/*", "/yields", "/orders/:id/price",
+    ],
     never_changes: [
       ([site.keeper, site.crew], "select * from reel where plant_id <> {site.id}"),
       ([site.keeper, site.crew], "select * from entry where plant_id <> {site.id}"),
       ([site.keeper, site.crew], "select * from edition where plant_id <> {site.id}"),
       ([site.keeper, site.crew], "select * from paper_order"),
+      ([site.keeper, site.crew], "select * from letter_line"),
+      ([site.keeper, site.crew], "select * from credit_line"),
+      ([site.keeper, site.crew], "select * from dropped_claim"),
       ([site.crew], "select * from delivery"),
       ([site.keeper], "select * from mounting"),
     ],
@@ -174,7 +187,54 @@ test "nothing that's sent to a storekeeper depends on a price" {
     _ = site.deliver([reel("A", gsm: 48)])
     _ = site.keeper.delete("{site.path}/deliveries/1")
     _ = site.deliver([reel("A", gsm: 48)])
+    _ = Site { ..site, buyer: site.keeper }.credit("note", [(2, "1")])
   })
+}
+
+// Returns what the others are sent as they report on two heavy deliveries, correct their reports,
+// remove one and enter it again.
+fn replies_to_others(site: Site) -> List<Text> {
+  var replies: List<Reply> = [
+    site.strip(2, "transit", 900),
+    site.measure(2, 1_000),
+    site.recount(1, good: 34_000),
+    site.crew.delete("{site.path}/reels/1/transit-damage"),
+    site.keeper.delete("{site.path}/deliveries/1"),
+    site.keeper.delete("{site.path}/deliveries/2"),
+    site.keeper.delete("{site.path}/deliveries/2"),
+    site.deliver([reel("B", gsm: 48)]),
+  ]
+  paths = ["/mills", "/orders", "/accounts", "/claims", "/yields", "/letters/1", "/credits/1"]
+  for other in [site.keeper, site.crew, admin()] {
+    for path in paths { replies.push(other.get(path)) }
+    for path in ["deliveries", "reels", "reels/1"] { replies.push(other.get("{site.path}/{path}")) }
+  }
+
+  // The network's delays differ from one run to the next, and so do the mounting's times.
+  (mounted, dismounted) = (replies[2].text_at("mounted_at"), replies[2].text_at("dismounted_at"))
+  replies.map(reply => "{reply.status()} {reply.body}".replace(mounted, "").replace(dismounted, ""))
+}
+
+test "nothing that's sent to a plant or an admin depends on a letter, a credit or a drop" {
+  var worlds = List<List<Text>>()
+  for is_pursued in [true, false] {
+    with_server(() => {
+      site = scene.add_site()
+      for label in ["A", "B"] { _ = site.deliver_heavy(label) }
+      _ = site.strip(1, "transit", 900)
+      _ = site.schedule("Coast", pages: 8, copies: 1_000)
+      _ = site.dismount(site.mount(1, web_id: 1).int_at("id"), 100, good: 1_000)
+      if is_pursued {
+        expect site.send_letter("L1").status() == 201
+        expect site.credit("N1", [(1, "1"), (2, "57.60")]).status() == 201
+        expect site.drop_claim(2).status() == 204
+      }
+
+      worlds.push(replies_to_others(site))
+    })
+  }
+
+  expect worlds[0] == worlds[1]
 }
 
 // A change that breaks one of the database's rules gets a 500, which fails this.

@@ -200,6 +200,8 @@ pub fn columns(reply: Reply, list: Str, fields: [Str]) -> List<Text> {
   })
 }
 
+pub fn changes(letter: Reply) -> List<Text> { columns(letter, "lines", ["delivery_id", "change"]) }
+
 pub fn is_conflict(reply: Reply, code: Str) -> Bool {
   reply.status() == 409 and reply.text_at("code") == code
 }

@@ -1,0 +1,149 @@
+// Follows claims through their letters, credits and drops.
+import keys
+import server/scenarios { Reply }
+import ./scene { Site, add_site, changes, columns, is_conflict, reel, with_server }
+
+with scenarios
+with Keys, KeyChecks = scene.test_keys()
+
+// Returns a claim's status, and then its amount and what's been claimed and credited.
+fn standing(site: Site, id: Int) -> Text {
+  fields = ["delivery_id", "status", "amount", "claimed", "credited"]
+  shown = columns(site.buyer.get("/claims"), "items", fields)
+  shown.filter_map(line => line.strip_prefix("{id} ")).join("; ")
+}
+
+// The deliveries, in the order that they arrive.
+const a = 1
+const b = 2
+const c = 3
+const other_mills = 4
+const d = 5
+const e = 6
+
+fn send_first_letter(north: Site, south: Site) {
+  _ = north.deliver_heavy("A")
+  _ = south.deliver([reel("B1", gsm: 48), reel("B2", gsm: 48)], north.order_id)
+  _ = north.deliver([reel("C")])
+  _ = south.deliver_heavy("other")
+  expect standing(north, a) == "unsent 57.60 0.00 0.00"
+  expect standing(north, b) == "unsent 115.20 0.00 0.00"
+  for id in [c, other_mills] { expect north.send_letter("L1", only: [id]).status() == 404 }
+
+  first = north.send_letter("L1")
+  expect changes(first) == ["{a} 57.60", "{b} 115.20"] and first.json_at("total") == "172.80"
+  expect standing(north, a) == "sent 57.60 57.60 0.00"
+  expect standing(north, b) == "sent 115.20 115.20 0.00"
+  expect standing(north, other_mills) == "unsent 57.60 0.00 0.00"
+  expect is_conflict(north.send_letter("another"), "nothing_to_send")
+}
+
+fn raise_for_damage(site: Site) {
+  _ = site.strip(1, "transit", 1_090)
+  expect standing(site, a) == "unsent 73.36 57.60 0.00"
+  expect site.buyer.get("/letters/1").int_at("lines.0.damaged_g") == 0
+  expect is_conflict(site.send_letter("L1"), "name_taken")
+  expect columns(site.send_letter("L2"), "lines", ["damaged_g", "amount", "change"])
+    == ["26280 73.36 15.76"]
+}
+
+fn withdraw_damage(site: Site) {
+  _ = site.crew.delete("{site.path}/reels/1/transit-damage")
+  expect standing(site, a) == "overstated 57.60 73.36 0.00"
+  for label in ["D", "E"] { _ = site.deliver_heavy(label) }
+  third = site.send_letter("L3", only: [d])
+  expect changes(third) == ["{a} -15.76", "{d} 57.60"] and third.json_at("total") == "41.84"
+  expect standing(site, e) == "unsent 57.60 0.00 0.00"
+}
+
+fn pay(site: Site) {
+  before = site.buyer.get("/claims").body
+  expect is_conflict(site.credit("N1", [(a, "73.36"), (b, "115.21")]), "too_much")
+  expect is_conflict(site.credit("N1", [(e, "0.01")]), "too_much")
+  expect site.buyer.get("/claims").body == before
+
+  expect site.credit("N1", [(a, "73.36"), (b, "100.00")]).status() == 201
+  expect standing(site, a) == "overpaid 57.60 57.60 73.36"
+  expect standing(site, b) == "sent 115.20 115.20 100.00"
+  expect site.credit("N2", [(a, "-15.76")]).status() == 201
+  expect standing(site, a) == "settled 57.60 57.60 57.60"
+  expect columns(site.buyer.get("/claims?status=sent"), "items", ["delivery_id"]) == ["{d}", "{b}"]
+}
+
+fn drop_and_correct_price(north: Site, south: Site) {
+  _ = north.drop_claim(b)
+  _ = south.strip(2, "transit", 1_090)
+  expect standing(north, b) == "dropped 130.96 115.20 100.00"
+  expect is_conflict(north.send_letter("L4", only: [b]), "nothing_to_send")
+  _ = north.set_price(500)
+  expect standing(north, b) == "overstated 109.14 115.20 100.00"
+
+  fourth = north.send_letter("L4", only: [])
+  expect changes(fourth) == ["{a} -9.60", "{b} -6.06", "{d} -9.60"]
+  expect fourth.json_at("total") == "-25.26"
+  expect standing(north, a) == "overpaid 48.00 48.00 57.60"
+  expect standing(north, b) == "dropped 109.14 109.14 100.00"
+  expect standing(north, e) == "unsent 48.00 0.00 0.00"
+  _ = north.undo_drop(b)
+  expect standing(north, b) == "sent 109.14 109.14 100.00"
+
+  first = north.buyer.get("/letters/1")
+  expect columns(first, "lines", ["price_per_tonne"]) == ["600.00", "600.00"]
+  expect first.json_at("total") == "172.80"
+}
+
+test "a mill's claims are sent, raised, corrected, paid and dropped" {
+  with_server(() => {
+    (north, south) = (add_site(), add_site("South"))
+    send_first_letter(north, south)
+    raise_for_damage(north)
+    withdraw_damage(north)
+    pay(north)
+    drop_and_correct_price(north, south)
+  })
+}
+
+test "a mistyped delivery is withdrawn by the letter that claims it rightly" {
+  with_server(() => {
+    site = add_site()
+    _ = site.deliver_heavy("A")
+    _ = site.send_letter("L1")
+    expect site.keeper.delete("{site.path}/deliveries/1").status() == 204
+    _ = site.deliver([reel("A").replace("1460000", "1508000")])
+    expect standing(site, 1) == "overstated 0.00 57.60 0.00"
+    expect columns(site.buyer.get("/claims"), "items", ["removed"]) == ["false", "true"]
+
+    next = site.send_letter("L2")
+    expect changes(next) == ["1 -57.60", "2 28.80"] and next.json_at("total") == "-28.80"
+    expect standing(site, 1) == "settled 0.00 0.00 0.00"
+    expect standing(site, 2) == "sent 28.80 28.80 0.00"
+
+    _ = site.keeper.delete("{site.path}/deliveries/{site.deliver_heavy("B")}")
+    expect site.buyer.get("/claims").int_at("items.size") == 2
+  })
+}
+
+test "only purchasing reaches a letter, a credit note or a drop" {
+  with_server(() => {
+    site = add_site()
+    for label in ["A", "B"] { _ = site.deliver_heavy(label) }
+    _ = site.send_letter("L1", only: [1])
+    _ = site.credit("N1", [(1, "10")])
+    _ = site.drop_claim(1)
+    before = site.buyer.get("/claims").body
+
+    for outsider in [site.keeper, site.crew, scene.admin()] {
+      intruder = Site { ..site, buyer: outsider }
+      reads = ["/letters", "/letters/1", "/credits", "/credits/1"].map(path => outsider.get(path))
+      writes: List<Reply> = [
+        intruder.send_letter("L2"),
+        intruder.credit("N2", [(1, "10")]),
+        intruder.drop_claim(2),
+        intruder.undo_drop(1),
+      ]
+      expect (reads + writes).all(reply => reply.status() == 403)
+    }
+
+    expect site.buyer.get("/claims").body == before
+  })
+}
