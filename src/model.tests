@@ -35,6 +35,10 @@ fn Reel.left_of(self, whole: Int) -> Int {
   whole * (@diameter_mm.pow(2) - core_mm.pow(2)) / (full_mm.pow(2) - core_mm.pow(2))
 }
 
+fn Reel.used_g(self) -> Int {
+  (@paper_g + wrapper_and_core_g) * (@paper_g - @left_of(@paper_g)) / @paper_g
+}
+
 fn Reel.usable_mm(self) -> Int {
   max(@left_of(@length_mm) - stub_mm, 0) / cutoff_mm * cutoff_mm
 }
@@ -403,8 +407,7 @@ fn Plant.compare_yields(self) {
 
     var used_g = 0, good_pages = 0, good_mm2 = 0, account = Map<Text, Int>()
     for reel in reels {
-      gone_g = reel.paper_g - reel.left_of(reel.paper_g)
-      used_g += (reel.paper_g + wrapper_and_core_g) * gone_g / reel.paper_g
+      used_g += reel.used_g()
       runs = @mountings.filter(each => each.reel_id == reel.id).filter_map(each => each.counts)
       good_pages += runs.sum(counts => counts.good()) * reel.width_mm / 200
       good_mm2 += runs.sum(counts => counts.good()) * reel.width_mm * cutoff_mm
@@ -507,20 +510,25 @@ const opening: List<Action> = [
   :plan(:monday),
 ]
 
+fn open_plant() -> Plant {
+  site = scene.add_site()
+  other_id = scene.add_order(site.buyer, "Lake", 555, gsm: 47, tolerance_percent: 0)
+  orders = [
+    Order { id: site.order_id, gsm: 45, tolerance_percent: 2, price: 600 },
+    Order { id: other_id, gsm: 47, tolerance_percent: 0, price: 555 },
+  ]
+
+  var plant = Plant { site, orders }
+  for action in opening { plant.act(action) }
+  plant
+}
+
 type Actions = List<Action> where 20 <= it.size <= 30
 
 test "the server agrees with a plain model of a plant" (actions: Actions) {
   set_time_limit(5m)
   with_server(() => {
-    site = scene.add_site()
-    other_id = scene.add_order(site.buyer, "Lake", 555, gsm: 47, tolerance_percent: 0)
-    orders = [
-      Order { id: site.order_id, gsm: 45, tolerance_percent: 2, price: 600 },
-      Order { id: other_id, gsm: 47, tolerance_percent: 0, price: 555 },
-    ]
-
-    var plant = Plant { site, orders }
-    for action in opening { plant.act(action) }
+    var plant = open_plant()
     for action in actions {
       plant.act(action)
       plant.compare_plan()
@@ -530,5 +538,188 @@ test "the server agrees with a plain model of a plant" (actions: Actions) {
     // A wrong entry stays wrong, so once is enough for these.
     plant.compare_accounts()
     plant.compare_yields()
+  })
+}
+
+// ## Purchasing
+
+// Amounts are in cents. Each order is from its own mill, and has that mill's id.
+data Claim { id: Int, mill_id: Int, damaged_g: Int, amount: Int, is_removed: Bool = false }
+data Line { figures: Claim, change: Int }
+
+data Office {
+  plant: Plant,
+  lines: List<Line> = [],  // Those of all letters, from the first.
+  credits: List<(Int, Int)> = [],
+  dropped: List<Int> = [],
+  documents: List<(Text, Text)> = [],  // Each one's path, and the reply that recorded it.
+}
+
+type Money = Decimal(2)
+
+fn money(cents: Int) -> Text { Money.units(cents).text() }
+
+// In order of delivery.
+fn Office.claims(self) -> List<Claim> {
+  var claims = Map<Int, Claim>()
+  for line in @lines {
+    claims[line.figures.id] = Claim { ..line.figures, amount: 0, is_removed: true }
+  }
+
+  for delivery in @plant.deliveries {
+    [id, _, damaged_g, amount] = (@plant.claim_on(delivery) else continue) else panic("it has four")
+    claims[id] = Claim { id, mill_id: delivery.order.id, damaged_g, amount }
+  }
+
+  claims.values().sorted_by(each => each.id)
+}
+
+fn claimed_in(lines: [Line], id: Int) -> Int {
+  lines.filter(line => line.figures.id == id).sum(line => line.change)
+}
+
+fn Office.credited(self, id: Int) -> Int {
+  @credits.filter(each => each.0 == id).sum(each => each.1)
+}
+
+fn Office.status(self, of: Claim) -> Str {
+  (claimed, credited) = (claimed_in(@lines, of.id), @credited(of.id))
+  if claimed > of.amount { return "overstated" }
+  if credited > claimed { return "overpaid" }
+  if @dropped.has(of.id) { return "dropped" }
+  if of.amount > claimed { return "unsent" }
+  if claimed > credited { "sent" } else { "settled" }
+}
+
+type PriceChoice = Int where 0 <= it <= 3
+type Payment = all_that_fits | a_cent_more | a_third | full_refund | a_cent_less
+
+type Step =
+  | deliver(order: Pick, first: Arrival)
+  | remove_delivery(Pick)
+  | tear(reel: Pick, diameter: Diameter)
+  | measure(reel: Pick, diameter: Diameter)
+  | withdraw_transit_damage(Pick)
+  | set_price(order: Pick, price: PriceChoice)
+  | send_all(order: Pick)
+  | send_some(order: Pick, named: Pick?)
+  | credit(Pick, Payment)
+  | set_dropped(Pick, Bool)
+
+fn Office.act(edit self, step: Step) {
+  claims = @claims()
+  match step {
+    :deliver(order, first) =>
+      @plant.act(:deliver(order, first, Arrival { is_narrow: false, is_short: false, gsm: 48 }))
+    :remove_delivery(pick) => @plant.act(:remove_delivery(pick))
+    :tear(pick, diameter) => @plant.act(:strip(pick, :transit, diameter))
+    :measure(pick, diameter) => @plant.act(:measure(pick, diameter))
+    :withdraw_transit_damage(pick) => @plant.act(:withdraw_transit_damage(pick))
+    :set_price(order, choice) => @set_price(order % 2, [0, 333, 600, 901][choice])
+    :send_all(order) => @send(order % 2 + 1, none)
+    :send_some(order, named) => {
+      own = claims.filter(each => each.mill_id == order % 2 + 1).map(each => each.id)
+      ids: List<Int> = if named is some(pick) and own.get(pick % 3) is some(id) { [id] } else { [] }
+      @send(order % 2 + 1, ids)
+    }
+    :credit(pick, payment) => if not claims.is_empty() {
+      @credit(claims[pick % claims.size], payment)
+    }
+    :set_dropped(pick, is_dropped) => {
+      (site, id) = (copy @plant.site, pick % 4 + 1)
+      reply = if is_dropped { site.drop_claim(id) } else { site.undo_drop(id) }
+      if not accepted(reply, claims.any(each => each.id == id)) { return }
+      @dropped.retain(other => other != id)
+      if is_dropped { @dropped.push(id) }
+    }
+  }
+}
+
+fn Office.set_price(edit self, at: Int, price: Int) {
+  id = @plant.orders[at].id
+  expect @plant.site.set_price(price, id).status() == 204
+  @plant.orders[at].price = price
+  for edit delivery in @plant.deliveries {
+    if delivery.order.id == id { delivery.order.price = price }
+  }
+}
+
+fn Office.send(edit self, mill_id: Int, named: List<Int>?) {
+  own = @claims().filter(each => each.mill_id == mill_id)
+  var lines =
+    own.map(each => Line { figures: each, change: each.amount - claimed_in(@lines, each.id) })
+  lines.retain(line => {
+    is_wanted = not @dropped.has(line.figures.id) and (named?.has(line.figures.id) else true)
+    line.change < 0 or (line.change > 0 and is_wanted)
+  })
+
+  reply = @plant.site.send_letter("{@documents.size}", named, mill_id)
+  if not accepted(reply, not lines.is_empty()) { return }
+  expect scene.changes(reply) == lines.map(line => "{line.figures.id} {money(line.change)}")
+  expect reply.json_at("total") == money(lines.sum(line => line.change))
+  @lines += lines
+  @documents.push(("/letters/{reply.int_at("id")}", reply.body))
+
+  // No paper is claimed twice.
+  expect own.all(each => claimed_in(@lines, each.id) <= each.amount)
+}
+
+fn Office.credit(edit self, on: Claim, payment: Payment) {
+  history = List.filled_by(@lines.size + 1, count => claimed_in(@lines[..count], on.id))
+  (highest, credited) = (history.max() else 0, @credited(on.id))
+  cents = match payment {
+    :all_that_fits => highest - credited
+    :a_cent_more => highest - credited + 1
+    :a_third => highest / 3
+    :full_refund => -credited
+    :a_cent_less => -credited - 1
+  }
+
+  reply = @plant.site.credit("{@documents.size}", [(on.id, money(cents))], on.mill_id)
+  if not accepted(reply, cents != 0 and 0 <= credited + cents <= highest) { return }
+  @credits.push((on.id, cents))
+  @documents.push(("/credits/{reply.int_at("id")}", reply.body))
+}
+
+fn Office.compare_claims(self) {
+  fields = ["delivery_id", "damaged_g", "removed", "amount", "claimed", "credited", "status"]
+  expected = @claims().reversed().map(each => {
+    sums = [each.amount, claimed_in(@lines, each.id), @credited(each.id)].map(cents => money(cents))
+    "{each.id} {each.damaged_g} {each.is_removed} {sums.join(" ")} {@status(each)}"
+  })
+
+  expect scene.columns(@plant.site.buyer.get("/claims"), "items", fields) == expected
+}
+
+fn Office.compare_net_costs(self) {
+  for shown in scene.columns(@plant.site.buyer.get("/yields"), "mills", [
+    "mill_id", "cost", "net_cost",
+  ]) {
+    [mill_id, cost, net_cost] = shown.replace(".", "").words().filter_map(word => word.to_int())
+      else panic("those are numbers")
+    var lowered = 0
+    for each in @claims().filter(each => each.mill_id == mill_id and not each.is_removed) {
+      reels = @plant.reels.filter(reel => reel.delivery_id == each.id)
+      billed_g = reels.sum(reel => reel.paper_g + wrapper_and_core_g)
+      lowered += min(@credited(each.id), each.amount) * reels.sum(reel => reel.used_g()) / billed_g
+    }
+
+    expect net_cost == cost - lowered and net_cost >= 0
+  }
+}
+
+type Steps = List<Step> where 20 <= it.size <= 30
+
+test "the server agrees with a plain model of letters, credits and drops" (steps: Steps) {
+  set_time_limit(5m)
+  with_server(() => {
+    var office = Office { plant: open_plant() }
+    for step in [Step.send_all(0), Step.credit(0, :a_third)] + steps {
+      office.act(step)
+      office.compare_claims()
+      office.compare_net_costs()
+    }
+
+    for (path, body) in office.documents { expect office.plant.site.buyer.get(path).body == body }
   })
 }
