@@ -11,6 +11,7 @@ from concurrent.futures import ThreadPoolExecutor
 URL = os.environ["URL"]
 ADMIN = "the admin's token for this script"
 DELIVERIES = 30
+CLAIMS = 1_200
 NIGHT = "2027-03-01"
 slowest = {}
 
@@ -24,7 +25,7 @@ def call(token, method, path, body=None):
             text = reply.read()
     except urllib.error.HTTPError as refusal:
         raise AssertionError(f"{method} {path}: {refusal.code} {refusal.read()}") from None
-    route = method + " " + "/".join(":id" if part[:1].isdigit() else part for part in path.split("/"))
+    route = method + " " + "/".join(":id" if part[:1].isdigit() else part for part in path.split("?")[0].split("/"))
     slowest[route] = max(slowest.get(route, 0), time.monotonic() - began)
     return json.loads(text) if text else None
 
@@ -62,6 +63,60 @@ def check_plan(plan):
                 promised[reel["id"]] = promised.get(reel["id"], 0) + reel["length_mm"]
     assert max(promised.values()) <= 19_900_000
     assert {edition["status"] for edition in plan["editions"]} == {"assigned", "short"}
+
+
+def claims_with(buyer, query):
+    page = call(buyer, "GET", f"/claims?{query}")
+    claims = page["items"]
+    while page.get("next"):
+        assert len(page["items"]) == 100
+        page = call(buyer, "GET", f"/claims?{query}&after={page['next']}")
+        claims += page["items"]
+    return [claim["delivery_id"] for claim in reversed(claims)]
+
+
+def pursue_claims(buyer, press):
+    """Follows a mill that has more claims than the server works out at once, each for 14.40."""
+    plant_id = call(ADMIN, "POST", "/plants", {"name": "South", "press": press})["id"]
+    plant = f"/plants/{plant_id}"
+    keeper = add_account("storekeeper", plant_id=plant_id)
+    mill_id = call(buyer, "POST", "/mills", {"name": "Lake"})["id"]
+    order = {"mill_id": mill_id, "reference": "A", "gsm": 45, "price_per_tonne": 600}
+    order_id = call(buyer, "POST", "/orders", order)["id"]
+
+    def deliver(number):
+        reels = [full_reel(1_000_000 + number)]
+        body = {"order_id": order_id, "reference": "n" * 100, "received_on": NIGHT, "reels": reels}
+        return call(keeper, "POST", f"{plant}/deliveries", body)
+
+    def record(path, reference, **more):
+        return call(buyer, "POST", path, {"mill_id": mill_id, "reference": reference, "dated": NIGHT, **more})
+
+    deliveries = [deliver(number) for number in range(CLAIMS)]
+    ids = [delivery["id"] for delivery in deliveries]
+    assert record("/letters", "L1", delivery_ids=ids[-1000:])["total"] == 14_400
+    assert claims_with(buyer, f"mill_id={mill_id}&status=unsent") == ids[:-1000]
+    rest = record("/letters", "L2")
+    assert [line["delivery_id"] for line in rest["lines"]] == ids[:-1000]
+
+    paid = ids[:500] + ids[-500:]
+    note = record("/credits", "N1", lines=[{"delivery_id": id, "amount": 14.4} for id in paid])
+    assert note["total"] == 14_400 and call(buyer, "GET", f"/credits/{note['id']}") == note
+    assert claims_with(buyer, "status=settled") == paid
+    record("/credits", "N2", lines=[{"delivery_id": id, "amount": 14.4} for id in ids[500:600]])
+    for delivery in (deliveries[0], deliveries[-1]):
+        call(keeper, "POST", f"{plant}/reels/{delivery['reels'][0]['id']}/scrap")
+    [lake] = call(buyer, "GET", f"/yields?mill_id={mill_id}")["mills"]
+    assert (lake["cost"], lake["net_cost"]) == (484.8, 456)
+
+    call(buyer, "PUT", f"/claims/{ids[1]}/dropped")
+    assert claims_with(buyer, "status=dropped") == [ids[1]]
+    call(keeper, "DELETE", f"{plant}/deliveries/{ids[3]}")
+    call(buyer, "PUT", f"/orders/{order_id}/price", {"price_per_tonne": 500})
+    correction = record("/letters", "L3", delivery_ids=[])
+    assert [line["change"] for line in correction["lines"]] == [-14.4 if id == ids[3] else -2.4 for id in ids]
+    assert claims_with(buyer, "status=overstated") == []
+    assert call(buyer, "GET", f"/letters/{rest['id']}") == rest
 
 
 def run():
@@ -115,6 +170,9 @@ def run():
     assert fjord["good_m2_per_tonne"] == round(2 * 31_000 * 400 * 500 / fjord["used_g"])
     claims = call(buyer, "GET", "/claims")["items"]
     assert [claim["amount"] for claim in claims] == [24 * 100_000_000] * DELIVERIES
+    letter = call(buyer, "POST", "/letters", {"mill_id": mill["id"], "reference": "L1", "dated": NIGHT})
+    assert letter["total"] == 24 * 100_000_000 * DELIVERIES
+    pursue_claims(buyer, press)
 
 
 server = subprocess.Popen([os.environ["PROGRAM"]], env={**os.environ, "ADMIN_TOKEN": ADMIN})
