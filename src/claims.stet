@@ -22,7 +22,13 @@ pub fn add_routes(edit router: http.Router<Text>) {
 
 // ## Finding
 
-pub data Listed is Row { delivery_id: Int, plant_id: Int, mill_id: Int, received_on: Date }
+data Listed is Row {
+  delivery_id: Int,
+  plant_id: Int,
+  order_id: Int,
+  mill_id: Int,
+  received_on: Date,
+}
 
 // Returns the last line of each delivery that has been removed since a letter named it.
 fn last_lines_of_removed(buyer: Buyer) -> sql.Rows<LetterLines> {
@@ -36,11 +42,11 @@ fn last_lines_of_removed(buyer: Buyer) -> sql.Rows<LetterLines> {
 
 fn listed(buyer: Buyer) -> sql.Rows<Listed> {
   """
-    select delivery.id as delivery_id, plant_id, mill_id, received_on
+    select delivery.id as delivery_id, plant_id, order_id, mill_id, received_on
     from {access.deliveries()} join {access.orders()} on paper_order.id = delivery.order_id
     where paper_g > allowed_g
     union all
-    select delivery_id, plant_id, mill_id, received_on from {last_lines_of_removed(buyer)}
+    select delivery_id, plant_id, order_id, mill_id, received_on from {last_lines_of_removed(buyer)}
     """
 }
 
@@ -107,7 +113,8 @@ pub const batch_size = 1_000
 data Asked is Row { delivery_id: Int, claimed: Balance, most_claimed: Balance }
 data Paid is Row { delivery_id: Int, credited: Balance }
 
-// Returns these deliveries' claims, in order of delivery.
+// Returns these deliveries' claims, in order of delivery. It takes several statements, so call it
+// in a snapshot, or with the mill's lock.
 pub fn read(edit tx: Tx, buyer: Buyer, ids: [Int]) -> List<Claim> {
   // A line's amount is what had been claimed once its letter was sent.
   totals = tx.all<Asked>("""
@@ -265,12 +272,14 @@ fn next_with_status(
 
 // ## Giving up
 
-fn find(edit tx: Tx, buyer: Buyer, delivery_id: Int) -> Claim {
-  read(edit tx, buyer, [delivery_id]).first() else fail error.not_found("there's no such claim")
+// This is one statement, since the delivery may be removed at any moment.
+fn find(edit tx: Tx, buyer: Buyer, delivery_id: Int) -> Listed {
+  tx.one<Listed>("select * from {listed(buyer)} listed where delivery_id = {delivery_id}")
+    else fail error.not_found("there's no such claim")
 }
 
 fn drop_claim(buyer: Buyer, edit tx: Tx, delivery: Int) {
-  access.hold_letters(edit tx, find(edit tx, buyer, delivery).figures.heading.value.order_id)
+  access.hold_letters(edit tx, find(edit tx, buyer, delivery).order_id)
   tx.execute("""
     insert into {access.dropped_claims(buyer)} (delivery_id) values ({delivery})
     on conflict (delivery_id) do nothing

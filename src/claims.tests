@@ -1,4 +1,5 @@
 import keys
+import tasks
 import server/db { Schema }
 import server/scenarios { Reply }
 import server/test_db
@@ -248,6 +249,33 @@ test "a drop can be repeated and undone, for a claim and nothing else" {
     for id in [1, 2, 4] {
       expect site.drop_claim(id).status() == 404 and site.undo_drop(id).status() == 404
     }
+  })
+}
+
+test "a claim that a letter has named can be dropped at the moment that its delivery is removed" {
+  delay = 2ms * each(0..40)
+  with_server(() => {
+    site = add_site()
+    _ = site.deliver_heavy("A")
+    _ = site.send_letter("L1")
+    statuses = tasks.map_index(2, at => {
+      if at == 0 {
+        return site.keeper.delete("{site.path}/deliveries/1").status()
+      }
+
+      _ = tasks.sleep(delay)
+      site.drop_claim(1).status()
+    })
+
+    expect statuses == [204, 204]
+  })
+}
+
+test "a reel with no wrapper or core has a claim" {
+  with_server(() => {
+    site = add_site()
+    _ = site.deliver([reel("A", gsm: 48).replace(":12000", ":0").replace(":8000", ":0")])
+    expect site.buyer.get("/claims").json_at("items.0.amount") == "69.60"
   })
 }
 
