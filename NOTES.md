@@ -6,7 +6,7 @@
   listed first, and a delivery that was entered late is a letter's last line.
 - **May a plant wait for a letter?** Rule 9 needs a letter and a change that lowers one of its claims to
   take turns. So a removal, or a report that takes transit damage back, waits while a letter or a credit
-  note for that mill is being saved. It's then carried out as ever.
+  note for that mill is being saved, and so do the plant's changes behind it. None is refused for that.
 
 ## Rules that must always hold
 1. Every gram of a reel is in good copies, a named kind of waste, the paper remaining or the

@@ -2,8 +2,8 @@
 
 An HTTP service that follows paper reels from the mill's delivery to the printed copy. It converts
 among weight, length and pages, assigns full and partial reels to each night's editions, and shows
-purchasing what each mill's paper yields and which deliveries justify a claim. Its data is in
-Postgres 14 or later.
+purchasing what each mill's paper yields and which deliveries justify a claim. It then follows
+each claim through letters and credit notes until it's paid. Its data is in Postgres 14 or later.
 
 ## Running it
 
@@ -45,6 +45,11 @@ call "$crew" POST /plants/1/mountings/1/dismount '{"diameter_mm": 510, "good_cop
 call "$crew" GET /plants/1/reels/1   # Its account_g adds up to 1556000.
 call "$buyer" GET /yields
 call "$buyer" GET /claims            # The paper was 48 gsm, so the mill owes 73.36.
+
+call "$buyer" POST /letters '{"mill_id": 1, "reference": "CL-1", "dated": "2027-03-02"}'
+call "$buyer" POST /credits '{"mill_id": 1, "reference": "CN-9", "dated": "2027-03-20",
+  "lines": [{"delivery_id": 1, "amount": 73.36}]}'
+call "$buyer" GET '/claims?status=settled'
 ```
 
 ## Routes
@@ -62,10 +67,28 @@ copy. Lists come 100 at a time: pass a reply's `next` as `after`. A write that r
 | any role | `GET /plants`, `/mills`, `/orders` | Only purchasing is shown prices |
 | purchasing | `POST /mills`, `/orders` | An order may give its own `tolerance_percent` |
 | purchasing | `PUT /orders/:id/price` | Corrects `price_per_tonne` |
-| purchasing | `GET /yields` | Each mill's pages per tonne, cost per good copy and waste, ranked by `good_m2_per_tonne` |
-| purchasing | `GET /claims` | The heavy deliveries, each with its amount |
+| purchasing | `GET /yields` | Each mill's pages per tonne, waste, and cost per good copy before and after credits, ranked by `good_m2_per_tonne` |
+| purchasing | `GET /claims` | The heavy deliveries, each with its `amount`, `claimed`, `credited` and `status` |
+| purchasing | `PUT`, `DELETE /claims/:delivery/dropped` | Gives a claim up, or takes it up again |
+| purchasing | `POST /letters` | Raises a mill's claims, or just up to 1,000 `delivery_ids`, and corrects all that have fallen |
+| purchasing | `POST /credits` | Records a credit note of up to 1,000 `lines`. A negative one is a refund |
+| purchasing | `GET /letters`, `/credits` | Newest first, and by `mill_id`. Add `/:id` for one with its lines |
 
-`/yields` and `/claims` choose deliveries by `plant_id`, `mill_id`, `from` and `to`.
+`/yields` and `/claims` choose deliveries by `plant_id`, `mill_id`, `from` and `to`, and `/claims`
+also by `status`. That's the first of these that fits:
+
+| `status` | When |
+|-|-|
+| `overstated` | Letters have asked for more than `amount`, so the next will correct it |
+| `overpaid` | `credited` is above `claimed` |
+| `dropped` | Purchasing has given it up |
+| `unsent` | `amount` is above `claimed` |
+| `sent` | `claimed` is above `credited` |
+| `settled` | All three are equal |
+
+A letter with no lines gets 409 `nothing_to_send`, and a reference that the mill already has for that
+kind of document 409 `name_taken`. A credit note gets 409 `too_much` if it would take a claim's
+`credited` below zero, or above the highest that its `claimed` has been.
 
 The rest begin with `/plants/:plant`. Any role may read them, and only that plant's people may write.
 
@@ -116,6 +139,13 @@ function, and don't say that it was given the right rows.
   gives one. Rounding a length that comes from a sample never takes a reel past its tolerance.
 - A claim's excess is never overstated, and is within a gram a reel. Its damage and its amount are
   right to the gram and the cent below, and it never comes to more than the paper's price.
+- A claim gets a line in a letter just when it has fallen, or has risen and is chosen and not dropped.
+  The line brings what's been claimed to exactly its amount, and with or without one, no more than the
+  amount is then claimed. Going through all of a mill's claims is only tested.
+- A claim's status is the first that fits, and a credit is accepted just when it keeps `credited`
+  between zero and the most that was claimed. Adding up the earlier lines is only tested.
+- The part of a delivery's credit that lowers the cost is right to the cent below. It's never more than
+  was credited or than the claim comes to, and is nothing while none of the paper has been used.
 - Weight and length convert to within a gram and a millimeter.
 
 **Proved of every route** (src/main.stet):
@@ -123,6 +153,7 @@ function, and don't say that it was given the right rows.
 - A claim's amount or a mill's cost is worked out, or an order is shown with its price, only after the
   caller has passed the test for purchasing. That the test picks the right role, and that a price
   gets out in no other way, are only tested.
+- The tables of letters, credit notes and drops are reached only after that same test.
 
 **Checked by the database at every commit** (src/database.stet), whichever program writes:
 - Each reel's grams add up, in named kinds, and its remaining weight and length are what its receipt
@@ -141,18 +172,29 @@ function, and don't say that it was given the right rows.
   just when none needs more, unless it's closed, and then it stays closed.
 - Assigned reels have the right width and enough length. No more is assigned than the whole copies
   above a reel's stub. A reel is on one web at a time, and others get only what that web won't need.
+- A letter or a credit note is never edited, added to or deleted, and its total is that of its lines.
+  `claimed` and `credited` aren't stored, but added up from those lines whenever they're read.
+- A delivery's lines in all letters add up to the amount in the newest. The database doesn't check that
+  this is what the delivery justifies.
+- A delivery's credits stay between zero and the most that letters to that mill have asked for it.
 
 **Only tested:**
 - Reading the rows that the proved functions work on, and the replies. src/model.tests compares the
   server with a plain model on generated work: what's refused, accounts, claims, plans, and each
-  mill's weight, pages and area.
+  mill's weight, pages and area. It does the same for letters, credits, drops and net cost.
 - That an edition gets reels when there are enough, which it gets, and which edition chooses first.
 - Page counts, and the mills' costs and ranking. The ranking is tried on generated presses.
 - Who may do what, and that no reply to a storekeeper depends on a price. For crews and admins, the
   tests only look for the price in an order, and for the refusals.
-- Requests that race or are repeated.
+- That replies to a plant or an admin are the same with and without a letter, a credit and a drop, on
+  one run of reports, corrections and removals.
+- Requests that race or are repeated, including a letter that races a change which lowers its claim.
 
 At a plant with 30,000 reels and 200 planned editions of 100 webs each, most changes took one or two
 seconds, and one that moved nearly every assignment took about five. Short editions cost more. With
 all 200 short and reels of many lengths, every change took up to eight seconds, and twice that with
 400. A change fails if its planning takes 20.
+
+With 30,000 claims on 210,000 reels from one mill, a letter took one second, or three if it had a line
+for each. A removal of one of that mill's deliveries waited for it. `/yields` took under two seconds with
+nearly all of them credited, and a page of `/claims` up to 0.1 s, or about a second for a rare `status`.

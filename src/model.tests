@@ -1,5 +1,6 @@
-// Runs generated work on the server and on a plain model of one plant, and compares them after each
-// step. The model is written from NOTES.md, and calls none of the program's code.
+// Runs generated work on the server and on a plain model of one plant and of purchasing, and
+// compares them after each step. The model is written from NOTES.md, and calls none of the
+// program's code.
 import json
 import keys
 import server/scenarios { Reply }
