@@ -72,14 +72,6 @@ fn set_up_plant(name: Str) -> Customer {
   finished = site.mount(reel_ids[0], edition.int_at("webs.0.id")).int_at("id")
   _ = site.dismount(finished, 700, good: 23_000, spoiled: `{"startup":800}`)
   _ = site.mount(reel_ids[1], edition.int_at("webs.1.id"))
-
-  // Each order is from its own mill, and has that mill's id.
-  heavy_id = received.int_at("id")
-  _ = site.send_letter("{name} letter", only: [heavy_id], mill_id: site.order_id)
-  _ = site.credit("{name} note", [(heavy_id, "10")], mill_id: site.order_id)
-  _ = site.drop_claim(heavy_id)
-  _ = site.deliver_heavy("{name} E")
-
   _ = site.crew.get("{site.path}/conversion?width_mm=800&gsm=45&pages=1000")
   _ = site.crew.get("{site.path}/nights/2027-03-01/plan")
 
@@ -109,8 +101,14 @@ fn set_up_plant(name: Str) -> Customer {
 
 fn set_up_with_neighbor(name: Str) -> Customer {
   neighbor = scene.add_site("{name} neighbor")
-  _ = neighbor.deliver([reel("{name} N", gsm: 48)])
+  heavy_id = neighbor.deliver_heavy("{name} N")
   _ = neighbor.schedule("{name} valley", pages: 8, copies: 1_000)
+
+  // Each order is from its own mill, and has that mill's id.
+  _ = neighbor.send_letter("{name} letter", only: [heavy_id], mill_id: neighbor.order_id)
+  _ = neighbor.credit("{name} note", [(heavy_id, "10")], mill_id: neighbor.order_id)
+  _ = neighbor.drop_claim(heavy_id)
+  _ = neighbor.deliver_heavy("{name} E")
 
   customer = set_up_plant(name)
   _ = neighbor.buyer.get("/claims?after={neighbor.buyer.get("/claims?limit=1").text_at("next")}")
