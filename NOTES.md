@@ -1,12 +1,11 @@
 # Notes
 
 ## Open questions
-- **Which order are documents in?** "In order of delivery" and "newest first" go by when things were
-  entered, as the list of claims does, and not by `received_on` or `dated`. So a backdated letter is
-  listed first, and a delivery that was entered late is a letter's last line.
-- **May a plant wait for a letter?** Rule 9 needs a letter and a change that lowers one of its claims to
-  take turns. So a removal, or a report that takes transit damage back, waits while a letter or a credit
-  note for that mill is being saved, and so do the plant's changes behind it. None is refused for that.
+- **What becomes of a claim for damage alone, once all of that damage is taken back?** If a letter has
+  named it, it stays listed with `amount` zero, since rule 9 needs the next letter to withdraw it.
+  Otherwise it leaves the list.
+- **Does a drop outlast that?** Yes. If another of the delivery's reels then has transit damage, the claim
+  comes back `dropped`, as any dropped claim stays when it rises.
 
 ## Rules that must always hold
 1. Every gram of a reel is in good copies, a named kind of waste, the paper remaining or the
@@ -16,7 +15,7 @@
 3. The same paper is never promised twice, and a reel is never on two webs at once.
 4. Waste caused in the pressroom never enters a claim against a mill. No reel has both transit damage
    and a negative unexplained difference, and nothing reported from the press ever raises a claim.
-5. A mill is never asked to pay for a delivery within its tolerance, or for more than it was paid.
+5. A mill is never asked to pay for overweight that's within its tolerance, or for more than it was paid.
 6. Only a plant's own storekeepers and crews change its records, and only purchasing sees money.
 7. Between two mills, the one with more printed paper to the tonne ranks higher, whichever plants
    printed it. That's measured in whole square meters.
@@ -26,6 +25,8 @@
 10. A letter or a credit note never changes, and a claim's `claimed` and `credited` are exactly the sums
     of their lines.
 11. No reply to anyone but purchasing depends on a letter, a credit or a drop.
+12. A heavy delivery's claim is all of its excess, and its transit damage at what that should have
+    weighed, since the excess covers the rest.
 
 ## Other rules
 **Reels**
@@ -93,10 +94,13 @@
 - Each order has a tolerance, 2% unless purchasing gives another. A delivery is heavy when its paper,
   taken as a whole, is more than that over what its length should weigh. The claim is then for all of
   the excess, and not just the part past the tolerance.
-- The only waste in a claim is paper stripped for damage in transit, and only on a heavy delivery.
-  Spoiled copies never are, even those that the crew puts down to the paper, since the service can't
-  tell who caused them.
-- Transit damage is claimed at what it should have weighed, since the overweight covers the rest.
+- The only waste in a claim is paper stripped for damage in transit. Spoiled copies never are, even those
+  that the crew puts down to the paper, since the service can't tell who caused them.
+- A delivery that isn't heavy gives a claim when its reels' accounts show any transit damage, whenever
+  that was reported. `damaged_g` is those grams as they stand, and `overweight_g` and
+  `overweight_percent` are zero, even if it's a little over.
+- A claim's `amount` is rounded down to the cent, once for the whole delivery. There's no least size, so
+  one that comes to 0.00 is listed, as `settled`.
 - A corrected price applies to past deliveries too. An order's grammage and tolerance never change.
 - A mill's `net_cost` is its `cost` less the credits on the deliveries chosen. A delivery's credit counts
   up to its present `amount`, times the share of its billed weight that's in `used_g`, rounded down to
@@ -106,6 +110,11 @@
 - A letter has a line for each of its mill's claims whose `amount` has fallen below its `claimed`. It
   has one for a claim that has risen too, unless that's dropped or left out of `delivery_ids`. An id
   that's given twice counts once.
+- "In order of delivery" and "newest first" go by when things were entered, and not by `received_on` or
+  `dated`. So a backdated letter is listed first, and a delivery that was entered late is a letter's last
+  line.
+- A removal, or a report that takes transit damage back, waits while a letter or a credit note for that
+  mill is being saved, and so do the plant's changes behind it. None is refused for that.
 - A claim's `credited` stays between zero and the highest that its `claimed` has ever been. A dropped or
   removed claim can still be credited.
 - A claim's `status` is the first that fits of `overstated`, `overpaid`, `dropped`, `unsent`, `sent` and
