@@ -1,4 +1,4 @@
-// Shows purchasing the deliveries that are heavy enough to justify a claim, and how each stands.
+// Shows purchasing the deliveries that justify a claim, by weight or damage, and how each stands.
 import error
 import format
 import json { Json }
@@ -40,11 +40,17 @@ fn last_lines_of_removed(buyer: Buyer) -> sql.Rows<LetterLines> {
     """)
 }
 
+// A delivery that a letter has named stays listed when its damage is taken back, so that the next
+// letter withdraws what was asked.
 fn listed(buyer: Buyer) -> sql.Rows<Listed> {
   """
     select delivery.id as delivery_id, plant_id, order_id, mill_id, received_on
     from {access.deliveries()} join {access.orders()} on paper_order.id = delivery.order_id
     where paper_g > allowed_g
+      or exists (select 1 from {access.letter_lines(buyer)} where delivery_id = delivery.id)
+      or 0 < (
+        select sum(grams) from {access.reels()} join {access.entries()} on entry.reel_id = reel.id
+        where reel.delivery_id = delivery.id and kind = 'transit_damage')
     union all
     select delivery_id, plant_id, order_id, mill_id, received_on from {last_lines_of_removed(buyer)}
     """
@@ -113,8 +119,8 @@ pub const batch_size = 1_000
 data Asked is Row { delivery_id: Int, claimed: Balance, most_claimed: Balance }
 data Paid is Row { delivery_id: Int, credited: Balance }
 
-// Returns these deliveries' claims, in order of delivery. It takes several statements, so call it
-// in a snapshot, or with the mill's lock.
+// Returns the claims of these listed deliveries, in order of delivery. It takes several statements,
+// so call it in a snapshot, or with the mill's lock.
 pub fn read(edit tx: Tx, buyer: Buyer, ids: [Int]) -> List<Claim> {
   // A line's amount is what had been claimed once its letter was sent.
   totals = tx.all<Asked>("""
@@ -160,18 +166,18 @@ pub fn standings(edit tx: Tx, buyer: Buyer, ids: [Int]) -> Map<Int, Standing> {
   Map.of(read(edit tx, buyer, ids), each => (each.delivery_id, each.standing))
 }
 
-data HeavyDelivery is Row { heading: Heading, weighing: Weighing }
+data WeighedDelivery is Row { heading: Heading, weighing: Weighing }
 data DeliveryEntry is Row { delivery_id: Int, entry: Entry }
 
 fn assess(edit tx: Tx, ids: [Int]) -> List<Figures> {
-  heavy = tx.all<HeavyDelivery>("""
+  weighed = tx.all<WeighedDelivery>("""
     select delivery.id as delivery_id, delivery.reference, received_on, plant_id, order_id, mill_id,
       mill.name as mill, gsm as ordered_gsm, tolerance_percent, price_per_tonne,
       paper_g, ordered_g, allowed_g
     from {access.deliveries()}
     join {access.orders()} on paper_order.id = delivery.order_id
     join {access.mills()} on mill.id = paper_order.mill_id
-    where delivery.id = any({ids}) and paper_g > allowed_g
+    where delivery.id = any({ids})
     """)
 
   // Every kind is read, so that only `terms.assess` decides which count.
@@ -181,16 +187,18 @@ fn assess(edit tx: Tx, ids: [Int]) -> List<Figures> {
     where reel.delivery_id = any({ids}) group by reel.delivery_id, kind
     """)
     .group_by(total => total.delivery_id)
-  heavy.map(delivery => {
+  weighed.map(delivery => {
     own = totals.get(delivery.heading.delivery_id) else panic("every reel has opening entries")
     delivery.figures(own.map(total => total.entry))
   })
 }
 
-fn HeavyDelivery.figures(self, entries: [Entry]) -> Figures {
-  terms.Claim { overweight_g, damaged_g, amount } = terms.assess(
-    @weighing, entries, @heading.price_per_tonne,
-  ) else panic("only heavy deliveries were read")
+// This is what a delivery that isn't heavy is left with, once its damage has been taken back.
+const nothing_owed = terms.Claim { overweight_g: 0, damaged_g: 0, amount: 0 }
+
+fn WeighedDelivery.figures(self, entries: [Entry]) -> Figures {
+  owed = terms.assess(@weighing, entries, @heading.price_per_tonne) else nothing_owed
+  terms.Claim { overweight_g, damaged_g, amount } = owed
   Figures {
     heading: format.Flat(@heading),
     paper_g: @weighing.paper_g,

@@ -5,7 +5,7 @@ import server/scenarios { Reply }
 import server/test_db
 import ./database
 import ./main
-import ./scene { add_site, columns, reel, with_server }
+import ./scene { Site, add_site, columns, reel, with_server }
 
 with scenarios
 with Keys, KeyChecks = scene.test_keys()
@@ -20,14 +20,14 @@ fn summary(claims: Reply) -> List<Text> {
   })
 }
 
-test "only deliveries past their tolerance are listed, and only for purchasing" {
+test "only deliveries past their tolerance are listed for their weight, and only for purchasing" {
   with_server(() => {
     site = add_site()
     at_the_limit = reel("A").replace(`"length_mm":20000000`, `"sample_gsm":45.9`)
     _ = site.deliver([at_the_limit])
     _ = site.deliver([reel("B", gsm: 47), reel("C", gsm: 47)], day: "2027-02-10")
     _ = site.deliver([reel("D", gsm: 43)])
-    _ = site.strip(4, "transit", 1_000)
+    _ = site.strip(4, "storage", 1_000)
 
     claims = site.buyer.get("/claims")
     expect claims.int_at("items.size") == 1 and claims.int_at("items.0.delivery_id") == 2
@@ -42,6 +42,69 @@ test "only deliveries past their tolerance are listed, and only for purchasing" 
     }
 
     for other in [site.crew, site.keeper] { expect other.get("/claims").status() == 403 }
+  })
+}
+
+fn figures(site: Site) -> List<Text> {
+  columns(site.buyer.get("/claims"), "items", [
+    "paper_g", "ordered_g", "overweight_g", "overweight_percent", "damaged_g", "amount", "status",
+  ])
+}
+
+fn reel_weighing(label: Str, gross_g: Int) -> Text { reel(label).replace("1460000", "{gross_g}") }
+
+test "a reel of the right weight gives a claim once it's stripped for damage in transit" {
+  with_server(() => {
+    site = add_site()
+    _ = site.deliver([reel("A")])
+    expect figures(site).is_empty()
+    _ = site.strip(1, "transit", 1_000)
+    expect figures(site) == ["1440000 1440000 0 0.00 252000 151.20 unsent"]
+
+    claims = site.buyer.get("/claims")
+    matching = "plant_id=1&mill_id=1&from=2027-03-01&to=2027-03-01&status=unsent"
+    expect site.buyer.get("/claims?{matching}").body == claims.body
+    for query in ["plant_id=2", "mill_id=2", "from=2027-03-02", "to=2027-02-28", "status=sent"] {
+      expect site.buyer.get("/claims?{query}").int_at("items.size") == 0
+    }
+  })
+}
+
+test "damage is claimed as it was billed up to the tolerance, and as it was ordered past that" {
+  with_server(() => {
+    site = add_site()
+    for at, gross_g in [1_420_000, 1_488_800, 1_488_801] {
+      _ = site.deliver([reel_weighing("{at}", gross_g)])
+      _ = site.strip(at + 1, "transit", 1_000)
+    }
+
+    expect figures(site).reversed() == [
+      "1400000 1440000 0 0.00 245000 147.00 unsent",
+      "1468800 1440000 0 0.00 257040 154.22 unsent",
+      "1468801 1440000 28801 2.00 252000 168.48 unsent",
+    ]
+  })
+}
+
+test "a heavy reel in a delivery that's within its tolerance is claimed only for its damage" {
+  with_server(() => {
+    site = add_site()
+    _ = site.deliver([reel("A", gsm: 48), reel_weighing("B", 1_380_000)])
+    _ = site.strip(1, "transit", 1_090)
+    expect figures(site) == ["2896000 2880000 0 0.00 28032 16.81 unsent"]
+  })
+}
+
+test "other damage gives no claim, and nor does a tear that stripped nothing" {
+  with_server(() => {
+    site = add_site()
+    _ = site.deliver([reel("A"), reel("B"), reel("C")])
+    _ = site.strip(1, "storage", 1_000)
+    _ = site.strip(2, "pressroom", 1_000)
+    expect site.strip(3, "transit", 1_100).status() == 200
+    expect figures(site).is_empty()
+    expect site.send_letter("L1", only: [1]).status() == 404
+    expect site.drop_claim(1).status() == 404
   })
 }
 

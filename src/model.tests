@@ -154,10 +154,14 @@ fn Plant.claim_on(self, delivery: Delivery) -> List<Int>? {
   reels = @reels.filter(reel => reel.delivery_id == delivery.id)
   Order { gsm, tolerance_percent, price, .. } = delivery.order
   paper_g = reels.sum(reel => reel.paper_g)
-  if paper_g <= weight_at(reels, gsm, 100 + tolerance_percent) { return none }
+  transit_g = reels.sum(reel => reel.stripped_g.get("transit_damage") else 0)
+  if paper_g <= weight_at(reels, gsm, 100 + tolerance_percent) {
+    if transit_g == 0 { return none }
+    return some([delivery.id, 0, transit_g, transit_g * price / 10_000])
+  }
 
   ordered_g = weight_at(reels, gsm, 100)
-  damaged_g = reels.sum(reel => reel.stripped_g.get("transit_damage") else 0) * ordered_g / paper_g
+  damaged_g = transit_g * ordered_g / paper_g
   some([
     delivery.id,
     paper_g - ordered_g,
@@ -568,8 +572,12 @@ fn Office.claims(self) -> List<Claim> {
   }
 
   for delivery in @plant.deliveries {
-    [id, _, damaged_g, amount] = (@plant.claim_on(delivery) else continue) else panic("it has four")
-    claims[id] = Claim { id, mill_id: delivery.order.id, damaged_g, amount }
+    (id, mill_id) = (delivery.id, delivery.order.id)
+    if @plant.claim_on(delivery) is some([_, _, damaged_g, amount]) {
+      claims[id] = Claim { id, mill_id, damaged_g, amount }
+    } else if claims.has(id) {
+      claims[id] = Claim { id, mill_id, damaged_g: 0, amount: 0 }
+    }
   }
 
   claims.values().sorted_by(each => each.id)

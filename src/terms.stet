@@ -1,4 +1,4 @@
-// What was agreed with a mill, and what it owes when a delivery is heavier than that.
+// What was agreed with a mill, and what it owes for a delivery that's heavy or came damaged.
 import sql { Row }
 import ./ledger { Entry, Receipt }
 import ./paper { Grammage, Weight }
@@ -8,7 +8,7 @@ pub type Price = Money where 0 <= it <= 100_000_000
 
 pub type Percent = Decimal(2)
 
-// How far over its ordered grammage paper may be before it justifies a claim.
+// How far over its ordered grammage paper may be before its weight justifies a claim.
 pub type Tolerance = Percent where 0 <= it <= 25
 
 pub const grams_per_tonne = 1_000_000
@@ -99,14 +99,20 @@ pub data Claim { overweight_g: Weight, damaged_g: Weight, amount: Money }
 
 // Returns the claim that a delivery justifies, given the entries in its reels' accounts.
 pub fn assess(weighing: Weighing, entries: [Entry], price: Price) -> Claim? {
-  claim (result is not none) == (weighing.paper_g > weighing.allowed_g)
-  claim if result is some(made) { made.overweight_g == weighing.paper_g - weighing.ordered_g }
-
-  // Transit damage is claimed at what it should have weighed, to the gram below.
+  spec is_over = weighing.paper_g > weighing.allowed_g
   spec transit_g = entries.filter(entry => entry.kind is :transit_damage).sum(entry => entry.grams)
-  claim if result is some(made) {
-    made.damaged_g * weighing.paper_g <= transit_g * weighing.ordered_g
+  claim (result is not none) == (is_over or transit_g > 0)
+
+  // A heavy delivery's transit damage is claimed at what it should have weighed, to the gram below.
+  claim if is_over and result is some(made) {
+    made.overweight_g == weighing.paper_g - weighing.ordered_g
+      and made.damaged_g * weighing.paper_g <= transit_g * weighing.ordered_g
       and transit_g * weighing.ordered_g < (made.damaged_g + 1) * weighing.paper_g
+  }
+
+  // The tolerance excuses any other's weight, but not its damage.
+  claim if not is_over and result is some(made) {
+    made.overweight_g == 0 and made.damaged_g == transit_g
   }
 
   // The newspaper loses less than a cent of what it's owed.
@@ -121,15 +127,20 @@ pub fn assess(weighing: Weighing, entries: [Entry], price: Price) -> Claim? {
       and made.amount.units * 1_000_000 <= weighing.paper_g * price.units
   }
 
-  if not weighing.is_heavy() { return none }
-
   stripped_g = entries.filter(entry => entry.kind is :transit_damage).sum(entry => entry.grams)
   if not (0 <= stripped_g <= weighing.paper_g) { panic("a reel is stripped for transit only once") }
 
-  // The overweight already covers the excess in the stripped paper, so that counts as it should
-  // have weighed.
-  damaged_g = stripped_g.mul_div(weighing.ordered_g, weighing.paper_g, :floor) else never
-  overweight_g = weighing.paper_g - weighing.ordered_g
+  if not weighing.is_heavy() and stripped_g == 0 { return none }
+
+  (overweight_g, damaged_g) = if weighing.is_heavy() {
+    // The overweight already covers the excess in the stripped paper, so that counts as it should
+    // have weighed.
+    as_ordered_g = stripped_g.mul_div(weighing.ordered_g, weighing.paper_g, :floor) else never
+    (weighing.paper_g - weighing.ordered_g, as_ordered_g)
+  } else {
+    (0, stripped_g)
+  }
+
   amount = value_of(overweight_g + damaged_g, price) else panic("weight and price have limits")
   Claim { overweight_g, damaged_g, amount }
 }

@@ -35,3 +35,20 @@ test "a reel that was ruined in transit is claimed once" {
   ruined = [Entry { kind: :transit_damage, grams: 1_500_000 }]
   expect assess(weigh([reel_of(1_500_000)], 45, 2), ruined, 600)?.amount == 900
 }
+
+test "any other delivery's claim is just its transit damage, as that was billed" {
+  weighing = weigh([reel_of(each(1_400_000, 1_440_000, 1_468_800))], 45, 2)
+  torn = Entry { kind: :transit_damage, grams: 25_000 }
+  withdrawn = Entry { kind: :transit_damage, grams: -25_000 }
+  wasted = Entry { kind: :pressroom_damage, grams: 25_000 }
+  expect assess(weighing, [torn, wasted], 600)
+    == Claim { overweight_g: 0, damaged_g: 25_000, amount: 15 }
+  expect assess(weighing, [], 600) is none
+  expect assess(weighing, [torn, withdrawn, wasted], 600) is none
+}
+
+test "a gram of transit damage is a claim, though it comes to less than a cent" {
+  nicked = [Entry { kind: :transit_damage, grams: 1 }]
+  expect assess(weigh([reel_of(1_440_000)], 45, 2), nicked, 600)
+    == Claim { overweight_g: 0, damaged_g: 1, amount: 0 }
+}
