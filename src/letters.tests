@@ -196,10 +196,10 @@ fn lower(site: Site, how: Lowering) -> Reply {
 }
 
 test "no letter asks for what was taken out of a claim while it was being written" {
-  how = each(Lowering.all)
+  (how, gsm) = (each(Lowering.all), each(48, 45))  // At 45 gsm, the damage is all of the claim.
   with_server(() => {
     site = add_site()
-    _ = site.deliver_heavy("A")
+    _ = site.deliver([reel("A", gsm: gsm)])
     _ = site.strip(1, "transit", 1_090)
     if how is :recount {
       _ = site.schedule("Coast", pages: 8, copies: 1_000)

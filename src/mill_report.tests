@@ -82,6 +82,22 @@ test "a credit lowers the cost as its paper is used, up to what the claim now co
   })
 }
 
+test "a credit for damage alone lowers the cost in the same way" {
+  with_server(() => {
+    site = add_site()
+    _ = site.deliver([reel("A")])
+    _ = site.strip(1, "transit", 1_000)
+    _ = site.send_letter("L1")
+    _ = site.credit("N1", [(1, "151.20")])
+    expect costs(site) == ["1 153.30 126.84"]
+
+    _ = site.schedule("Coast", pages: 8, copies: 33_000)
+    _ = site.dismount(site.mount(1, web_id: 1).int_at("id"), 100, good: 33_000)
+    expect costs(site) == ["1 876.00 724.80"]
+    expect site.buyer.get("/yields").json_at("mills.0.net_cost_per_good_copy") == "0.0220"
+  })
+}
+
 test "each chosen delivery's credit is rounded down by itself, and a removed one's doesn't count" {
   with_server(() => {
     site = add_site()

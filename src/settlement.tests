@@ -123,6 +123,105 @@ test "a mistyped delivery is withdrawn by the letter that claims it rightly" {
   })
 }
 
+test "a claim for damage alone is sent, raised, dropped and paid like any other" {
+  with_server(() => {
+    site = add_site()
+    _ = site.deliver_heavy("A")
+    _ = site.deliver([reel("B1"), reel("B2")])
+    _ = site.strip(2, "transit", 1_090)
+    first = site.send_letter("L1")
+    expect changes(first) == ["{a} 57.60", "{b} 15.76"] and first.json_at("total") == "73.36"
+
+    _ = site.strip(3, "transit", 1_090)
+    expect standing(site, b) == "unsent 31.53 15.76 0.00"
+    expect site.buyer.get("/claims").int_at("items.0.damaged_g") == 52_560
+    _ = site.drop_claim(b)
+    expect is_conflict(site.send_letter("L2"), "nothing_to_send")
+    _ = site.undo_drop(b)
+    expect changes(site.send_letter("L2")) == ["{b} 15.77"]
+
+    expect is_conflict(site.credit("N1", [(b, "31.54")]), "too_much")
+    expect site.credit("N1", [(b, "31.53")]).status() == 201
+    expect standing(site, b) == "settled 31.53 31.53 31.53"
+  })
+}
+
+type Ending = withdrawn | measured | printed | removed
+
+// Takes all of the first reel's transit damage out of its claim.
+fn end_damage(site: Site, how: Ending) {
+  reply = match how {
+    :withdrawn => site.crew.delete("{site.path}/reels/1/transit-damage")
+    :measured => site.measure(1, 1_100)
+    :printed => {
+      _ = site.schedule("Coast", pages: 8, copies: 40_000)
+      site.dismount(site.mount(1, web_id: 1).int_at("id"), 100, good: 40_000)
+    }
+    :removed => site.keeper.delete("{site.path}/deliveries/1")
+  }
+
+  expect reply.status() < 300
+}
+
+test "a claim whose damage is all taken back is withdrawn and refunded, if a letter named it" {
+  how = each(Ending.all)
+  with_server(() => {
+    site = add_site()
+    _ = site.deliver([reel("A")])
+    _ = site.strip(1, "transit", 1_000)
+    _ = site.send_letter("L1")
+    _ = site.credit("N1", [(a, "100")])
+    end_damage(site, how)
+    expect standing(site, a) == "overstated 0.00 151.20 100.00"
+    expect columns(site.buyer.get("/yields"), "mills", ["net_cost"])
+      == columns(site.buyer.get("/yields"), "mills", ["cost"])
+
+    fields = ["overweight_g", "damaged_g", "amount", "removed", "change"]
+    expect columns(site.send_letter("L2", only: []), "lines", fields)
+      == [if how is :removed { "0 252000 0.00 true -151.20" } else { "0 0 0.00 false -151.20" }]
+    expect standing(site, a) == "overpaid 0.00 0.00 100.00"
+    expect site.credit("N2", [(a, "-100")]).status() == 201
+    expect standing(site, a) == "settled 0.00 0.00 0.00"
+    expect is_conflict(site.send_letter("L3", only: [a]), "nothing_to_send")
+  })
+}
+
+test "a claim whose damage is all taken back leaves the list, if no letter named it" {
+  how = each(Ending.all)
+  with_server(() => {
+    site = add_site()
+    _ = site.deliver([reel("A")])
+    _ = site.strip(1, "transit", 1_000)
+    _ = site.drop_claim(a)
+    end_damage(site, how)
+    expect site.buyer.get("/claims").int_at("items.size") == 0
+    expect site.send_letter("L1", only: [a]).status() == 404 and site.undo_drop(a).status() == 404
+  })
+}
+
+test "a dropped claim that left the list is still dropped when more damage brings it back" {
+  with_server(() => {
+    site = add_site()
+    _ = site.deliver([reel("A1"), reel("A2")])
+    _ = site.strip(1, "transit", 1_000)
+    _ = site.drop_claim(a)
+    end_damage(site, :withdrawn)
+    _ = site.strip(2, "transit", 1_090)
+    expect standing(site, a) == "dropped 15.76 0.00 0.00"
+  })
+}
+
+test "a claim for damage is listed even if it comes to nothing" {
+  with_server(() => {
+    site = add_site()
+    _ = site.deliver([reel("A")])
+    _ = site.strip(1, "transit", 1_099)
+    _ = site.set_price(1)
+    expect standing(site, a) == "settled 0.00 0.00 0.00"
+    expect is_conflict(site.send_letter("L1", only: [a]), "nothing_to_send")
+  })
+}
+
 test "only purchasing reaches a letter, a credit note or a drop" {
   with_server(() => {
     site = add_site()
