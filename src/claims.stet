@@ -40,17 +40,23 @@ fn last_lines_of_removed(buyer: Buyer) -> sql.Rows<LetterLines> {
     """)
 }
 
-// A delivery that a letter has named stays listed when its damage is taken back, so that the next
-// letter withdraws what was asked.
+// These are the heavy deliveries, the others that have transit damage, and the removed ones. One
+// that a letter has named stays when its damage is taken back, so that the next letter withdraws
+// what was asked. An `or` in place of the first `union` has Postgres look at every delivery's
+// reels.
 fn listed(buyer: Buyer) -> sql.Rows<Listed> {
   """
     select delivery.id as delivery_id, plant_id, order_id, mill_id, received_on
     from {access.deliveries()} join {access.orders()} on paper_order.id = delivery.order_id
     where paper_g > allowed_g
-      or exists (select 1 from {access.letter_lines(buyer)} where delivery_id = delivery.id)
-      or 0 < (
-        select sum(grams) from {access.reels()} join {access.entries()} on entry.reel_id = reel.id
-        where reel.delivery_id = delivery.id and kind = 'transit_damage')
+    union all
+    select delivery.id, plant_id, order_id, mill_id, received_on
+    from {access.deliveries()} join {access.orders()} on paper_order.id = delivery.order_id
+    where paper_g <= allowed_g and delivery.id in (
+      select reel.delivery_id from {access.reels()} join {access.entries()} on entry.reel_id = reel.id
+      where kind = 'transit_damage' group by reel.delivery_id having sum(grams) > 0
+      union all
+      select letter_line.delivery_id from {access.letter_lines(buyer)})
     union all
     select delivery_id, plant_id, order_id, mill_id, received_on from {last_lines_of_removed(buyer)}
     """

@@ -566,5 +566,14 @@ pub Migrations is db.Schema {
           where delivery_id = new.delivery_id and mill_id = new.mill_id)
         """,
     ),
+
+    // This finds the deliveries that have transit damage, without reading every reel's account.
+    db.step(
+      "index_transit_damage",
+      """
+        create index concurrently if not exists entry_of_transit_damage on entry (reel_id)
+          where kind = 'transit_damage'
+        """,
+    ),
   ]
 }

@@ -75,6 +75,31 @@ def claims_with(buyer, query):
     return [claim["delivery_id"] for claim in reversed(claims)]
 
 
+def pursue_damage(buyer, press):
+    """Follows the largest delivery that isn't heavy, with every reel ruined in transit."""
+    plant_id = call(ADMIN, "POST", "/plants", {"name": "East", "press": press})["id"]
+    plant = f"/plants/{plant_id}"
+    keeper = add_account("storekeeper", plant_id=plant_id)
+    mill_id = call(buyer, "POST", "/mills", {"name": "River"})["id"]
+    order = {"mill_id": mill_id, "reference": "A", "gsm": 48, "price_per_tonne": 100_000_000}
+    order_id = call(buyer, "POST", "/orders", order)["id"]
+    reels = [full_reel(2_000_000 + at) for at in range(1000)]
+    body = {"order_id": order_id, "reference": "note", "received_on": NIGHT, "reels": reels}
+    delivery = call(keeper, "POST", f"{plant}/deliveries", body)
+    assert claims_with(buyer, f"mill_id={mill_id}") == []
+
+    for reel in delivery["reels"]:
+        call(keeper, "POST", f"{plant}/reels/{reel['id']}/damage", {"cause": "transit", "diameter_mm": 100})
+    assert claims_with(buyer, f"mill_id={mill_id}&status=unsent") == [delivery["id"]]
+    heading = {"mill_id": mill_id, "reference": "1", "dated": NIGHT}
+    [line] = call(buyer, "POST", "/letters", heading)["lines"]
+    assert (line["overweight_g"], line["damaged_g"], line["amount"]) == (0, 384_000_000, 384 * 100_000_000)
+
+    call(buyer, "POST", "/credits", {**heading, "lines": [{"delivery_id": delivery["id"], "amount": line["amount"]}]})
+    [river] = call(buyer, "GET", f"/yields?mill_id={mill_id}")["mills"]
+    assert river["net_cost"] == 20 * 100_000_000  # Only the wrappers and cores are left to pay for.
+
+
 def pursue_claims(buyer, press):
     """Follows a mill that has more claims than the server works out at once, each for 14.40."""
     plant_id = call(ADMIN, "POST", "/plants", {"name": "South", "press": press})["id"]
@@ -173,6 +198,7 @@ def run():
     letter = call(buyer, "POST", "/letters", {"mill_id": mill["id"], "reference": "L1", "dated": NIGHT})
     assert letter["total"] == 24 * 100_000_000 * DELIVERIES
     pursue_claims(buyer, press)
+    pursue_damage(buyer, press)
 
 
 server = subprocess.Popen([os.environ["PROGRAM"]], env={**os.environ, "ADMIN_TOKEN": ADMIN})
