@@ -549,3 +549,49 @@ test "an upgrade counts older reels' copies against their own transit damage" {
     expect [2, 1, 0].map(at => claims.json_at("items.{at}.amount")) == ["73.36", "57.60", "223.12"]
   })
 }
+
+// A heavy reel was claimed in a letter. Another delivery's true reel was stripped to 1,000 mm in
+// transit, which then gave no claim.
+const older_damage: List<Sql> = [
+  """
+    with
+      plants as (insert into plant values (1, 'North', 400, 500, 4, 100000)),
+      mills as (insert into mill values (1, 'Fjord')),
+      orders as (insert into paper_order values (1, 1, 'order', 45, 2, 600)),
+      deliveries as (
+        insert into delivery values
+          (1, 1, 1, 'note', '2027-03-01', 1536000, 1440000, 1468800),
+          (2, 1, 1, 'note', '2027-03-01', 1440000, 1440000, 1468800)),
+      reels as (
+        insert into reel values
+          (1, 1, 1, 'A', 1600, 1556000, 12000, 8000, 20000000, 1100, 100,
+            1100, true, 1536000, 20000000),
+          (2, 1, 2, 'B', 1600, 1460000, 12000, 8000, 20000000, 1100, 100,
+            1000, false, 1188000, 16500000))
+    insert into entry (plant_id, reel_id, kind, grams, diameter_mm, recorded_by) values
+      (1, 1, 'wrapper', 12000, 1100, 1), (1, 1, 'core', 8000, 1100, 1),
+      (1, 2, 'wrapper', 12000, 1100, 1), (1, 2, 'core', 8000, 1100, 1),
+      (1, 2, 'transit_damage', 252000, 1000, 1)
+    """,
+  """
+    with letters as (insert into letter values (1, 1, 'L1', '2027-03-02', 57.60, 1))
+    insert into letter_line values (1, 1, 'note', '2027-03-01', 1, 1, 1, 'Fjord', 45, 2, 600,
+      1536000, 1440000, 96000, 6.67, 0, 57.60, false, 57.60)
+    """,
+]
+
+test "after an upgrade, older damage is a claim with nothing claimed, and a letter is as it was" {
+  before_upgrade = database.Migrations.steps[..51]
+  test_db.run(main.main, before_upgrade, inserts: older_damage, () => {
+    buyer = scene.add_account("buyer", :purchasing)
+    expect columns(buyer.get("/claims"), "items", ["delivery_id", "status", "amount", "claimed"])
+      == ["2 unsent 151.20 0.00", "1 sent 57.60 57.60"]
+    expect buyer.get("/letters/1").body
+      == `{"id":1,"mill_id":1,"reference":"L1","dated":"2027-03-02","total":57.60,"lines":[`
+        + `{"delivery_id":1,"reference":"note","received_on":"2027-03-01","plant_id":1,"order_id":1,`
+        + `"mill_id":1,"mill":"Fjord","ordered_gsm":45.00,"tolerance_percent":2.00,`
+        + `"price_per_tonne":600.00,"paper_g":1536000,"ordered_g":1440000,"overweight_g":96000,`
+        + `"overweight_percent":6.67,"damaged_g":0,"amount":57.60,"removed":false,`
+        + `"change":57.60}]}`
+  })
+}
