@@ -605,6 +605,8 @@ type Payment = all_that_fits | a_cent_more | a_third | full_refund | a_cent_less
 
 type Step =
   | deliver(order: Pick, first: Arrival)
+  | deliver_crushed(order: Pick, diameter: Diameter)
+  | withdraw_latest_damage
   | remove_delivery(Pick)
   | tear(reel: Pick, diameter: Diameter)
   | measure(reel: Pick, diameter: Diameter)
@@ -620,6 +622,17 @@ fn Office.act(edit self, step: Step) {
   match step {
     :deliver(order, first) =>
       @plant.act(:deliver(order, first, Arrival { is_narrow: false, is_short: false, gsm: 48 }))
+    :deliver_crushed(order, diameter) => {
+      // It's true to the first order, and light for the second. The other steps seldom make a claim
+      // for damage alone, or take all of one back.
+      arrival = Arrival { is_narrow: false, is_short: false, gsm: 45 }
+      @plant.act(:deliver(order, arrival, arrival))
+      @plant.strip(@plant.reels.size - 1, :transit, diameter * 100)
+    }
+    :withdraw_latest_damage => {
+      at = @plant.reels.find_last_where(reel => reel.stripped_g.has("transit_damage")) else return
+      @plant.withdraw_transit_damage(at)
+    }
     :remove_delivery(pick) => @plant.act(:remove_delivery(pick))
     :tear(pick, diameter) => @plant.act(:strip(pick, :transit, diameter))
     :measure(pick, diameter) => @plant.act(:measure(pick, diameter))
