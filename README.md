@@ -68,11 +68,15 @@ copy. Lists come 100 at a time: pass a reply's `next` as `after`. A write that r
 | purchasing | `POST /mills`, `/orders` | An order may give its own `tolerance_percent` |
 | purchasing | `PUT /orders/:id/price` | Corrects `price_per_tonne` |
 | purchasing | `GET /yields` | Each mill's pages per tonne, waste, and cost per good copy before and after credits, ranked by `good_m2_per_tonne` |
-| purchasing | `GET /claims` | The heavy deliveries, each with its `amount`, `claimed`, `credited` and `status` |
+| purchasing | `GET /claims` | The deliveries that are heavy or have transit damage, each with its `amount`, `claimed`, `credited` and `status` |
 | purchasing | `PUT`, `DELETE /claims/:delivery/dropped` | Gives a claim up, or takes it up again |
 | purchasing | `POST /letters` | Raises a mill's claims, or just up to 1,000 `delivery_ids`, and corrects all that have fallen |
 | purchasing | `POST /credits` | Records a credit note of up to 1,000 `lines`. A negative one is a refund |
 | purchasing | `GET /letters`, `/credits` | Newest first, and by `mill_id`. Add `/:id` for one with its lines |
+
+A heavy delivery's claim is its excess and its transit damage. One that's within its tolerance, or light,
+is claimed for its transit damage alone. If all of that is taken back, it leaves the list, unless a
+letter has named it.
 
 `/yields` and `/claims` choose deliveries by `plant_id`, `mill_id`, `from` and `to`, and `/claims`
 also by `status`. That's the first of these that fits:
@@ -135,8 +139,10 @@ function, and don't say that it was given the right rows.
   a report that says so, on a reel that was never mounted and is still its full size.
 - A negative unexplained difference takes back just that much of an account's transit damage, or all
   of it if that's less.
-- A delivery within its tolerance gives no claim, and one that's over it by more than a gram a reel
-  gives one. Rounding a length that comes from a sample never takes a reel past its tolerance.
+- A delivery within its tolerance isn't heavy, and one that's over it by more than a gram a reel is.
+  Rounding a length that comes from a sample never takes a reel past its tolerance.
+- A delivery gives a claim just when it's heavy or has transit damage. Unless it's heavy, that's for no
+  overweight, and for exactly the damage in its accounts. Finding those deliveries is only tested.
 - A claim's excess is never overstated, and is within a gram a reel. Its damage and its amount are
   right to the gram and the cent below, and it never comes to more than the paper's price.
 - A claim gets a line in a letter just when it has fallen, or has risen and is chosen and not dropped.
@@ -182,6 +188,8 @@ function, and don't say that it was given the right rows.
 - Reading the rows that the proved functions work on, and the replies. src/model.tests compares the
   server with a plain model on generated work: what's refused, accounts, claims, plans, and each
   mill's weight, pages and area. It does the same for letters, credits, drops and net cost.
+- Which deliveries are listed as claims, and that one whose damage is all taken back is withdrawn by the
+  next letter.
 - That an edition gets reels when there are enough, which it gets, and which edition chooses first.
 - Page counts, and the mills' costs and ranking. The ranking is tried on generated presses.
 - Who may do what, and that no reply to a storekeeper depends on a price. For crews and admins, the
@@ -198,3 +206,4 @@ all 200 short and reels of many lengths, every change took up to eight seconds, 
 With 30,000 claims on 210,000 reels from one mill, a letter took one second, or three if it had a line
 for each. A removal of one of that mill's deliveries waited for it. `/yields` took under two seconds with
 nearly all of them credited, and a page of `/claims` up to 0.1 s, or about a second for a rare `status`.
+With all 30,000 claimed for damage alone, a page took 0.2 s, and a letter with every line four seconds.

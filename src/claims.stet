@@ -42,8 +42,7 @@ fn last_lines_of_removed(buyer: Buyer) -> sql.Rows<LetterLines> {
 
 // These are the heavy deliveries, the others that have transit damage, and the removed ones. One
 // that a letter has named stays when its damage is taken back, so that the next letter withdraws
-// what was asked. An `or` in place of the first `union` has Postgres look at every delivery's
-// reels.
+// what was asked. With `or` in place of the first `union`, Postgres reads every delivery's reels.
 fn listed(buyer: Buyer) -> sql.Rows<Listed> {
   """
     select delivery.id as delivery_id, plant_id, order_id, mill_id, received_on
