@@ -122,37 +122,52 @@ So correcting a count that was too high, or a diameter that was too large, doesn
 
 ## What's proved, checked and tested
 
-**Proved,** of the functions that do the arithmetic and make the decisions. These proofs stop at the
-function, and don't say that it was given the right rows.
-- A reel's opening entries and its paper come to its gross weight. Each later event's entries come to
-  exactly what left the reel, and a correction's come to zero.
-- Each gram goes to the kind that its event or correction names, and the paper left goes by the area
-  of the ring. An event is refused only for an impossible diameter or count, or for blaming transit
-  too late.
-- A dismount or a recount is refused for its copies just when it raises a reel's total, and that total
-  needs more than the reel's length and a tenth. Adding up its other mountings is only tested.
+**Proved,** of the functions that do the arithmetic and make the decisions. Finding and adding up the
+records that they're given is only tested: a reel's other mountings, the stock and what's mounted, the
+deliveries that have claims, and a claim's earlier letters and credits.
+
+*Reels*
+- A new reel's wrapper, core and paper come to its gross weight. Each later report accounts for exactly
+  the grams that left the reel, and a correction only moves grams from one kind to another.
+- Each gram goes to the kind that was reported, and what a run's copies don't cover is unexplained. The
+  paper left goes by the area of the ring that's seen from the reel's end.
+- A reel's account refuses a report only for an impossible diameter or count, or for blaming transit
+  too late. A count is impossible just when it raises the reel's total of copies, and that total needs
+  more than the reel's length and a tenth.
+- Grams are added to transit damage only by a report that says so, on a reel that was never mounted and
+  is still its full size.
+- A negative unexplained difference takes back just that much of the reel's transit damage, or all of it
+  if that's less.
+- Weight and length convert to within a gram and a millimeter.
+
+*Editions*
+- An edition's webs hold exactly its pages, and each asks for enough length for its unprinted copies.
 - An edition is given enough length for every web, from reels of that web's width, or else nothing.
-  No reel feeds two of its webs, and no reel is promised more than its usable length. A mounted reel
-  goes to no other web until its own edition has been served or printed.
-- An edition's webs hold exactly its pages, and the length asked for covers its unprinted copies.
-- Waste other than transit damage doesn't change a claim. Grams are added to transit damage only by
-  a report that says so, on a reel that was never mounted and is still its full size.
-- A negative unexplained difference takes back just that much of an account's transit damage, or all
-  of it if that's less.
+  It may get nothing even though some other way of sharing the reels would have been enough.
+- No reel feeds two webs of one edition, and none is promised more than its length above the stub.
+- A mounted reel goes to no other web until its own edition has all the paper that it needs.
+
+*Claims*
 - A delivery within its tolerance isn't heavy, and one that's over it by more than a gram a reel is.
   Rounding a length that comes from a sample never takes a reel past its tolerance.
 - A delivery gives a claim just when it's heavy or has transit damage. Unless it's heavy, that's for no
-  overweight, and for exactly the damage in its accounts. Finding those deliveries is only tested.
-- A claim's excess is never overstated, and is within a gram a reel. Its damage and its amount are
-  right to the gram and the cent below, and it never comes to more than the paper's price.
+  overweight, and for exactly the damage in its reels' accounts.
+- A heavy delivery's overweight is never overstated, and is right to within a gram a reel.
+- A heavy delivery's damage is claimed at what it should have weighed, but that's proved only by the
+  delivery's average: `damaged_g` is the grams stripped, times `ordered_g` over `paper_g`, rounded down.
+  If its reels differ in grammage, that can be too much or too little ([REVIEWS.md](REVIEWS.md)).
+- A claim's amount is its overweight and damage at the order's price, rounded down to the cent. It's never
+  more than the price of all of the delivery's paper.
+- No waste but transit damage is counted in a claim. Other waste can still lower one, as when spoiled
+  copies make the unexplained difference negative, and so take transit damage back.
+
+*Letters and credits*
 - A claim gets a line in a letter just when it has fallen, or has risen and is chosen and not dropped.
-  The line brings what's been claimed to exactly its amount, and with or without one, no more than the
-  amount is then claimed. Going through all of a mill's claims is only tested.
-- A claim's status is the first that fits, and a credit is accepted just when it keeps `credited`
-  between zero and the most that was claimed. Adding up the earlier lines is only tested.
-- The part of a delivery's credit that lowers the cost is right to the cent below. It's never more than
-  was credited or than the claim comes to, and is nothing while none of the paper has been used.
-- Weight and length convert to within a gram and a millimeter.
+  The line brings `claimed` to exactly `amount`, so no letter leaves `claimed` above `amount`.
+- A claim's status is the first that fits in the table above.
+- A credit is accepted just when it keeps `credited` between zero and the most that was ever claimed.
+- A delivery's credit lowers the cost by the share of its paper that's been used, rounded down to the
+  cent. That's never more than was credited, or than the claim comes to.
 
 **Proved of every route** (src/main.stet):
 - Grams are saved as transit damage only in a request that reported damage in transit.
@@ -190,7 +205,8 @@ function, and don't say that it was given the right rows.
   mill's weight, pages and area. It does the same for letters, credits, drops and net cost.
 - Which deliveries are listed as claims, and that one whose damage is all taken back is withdrawn by the
   next letter.
-- That an edition gets reels when there are enough, which it gets, and which edition chooses first.
+- Which reels an edition gets, and which edition chooses first. That it gets reels whenever enough are
+  free, as long as no two of its webs have the same width.
 - Page counts, and the mills' costs and ranking. The ranking is tried on generated presses.
 - Who may do what, and that no reply to a storekeeper depends on a price. For crews and admins, the
   tests only look for the price in an order, and for the refusals.
