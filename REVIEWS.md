@@ -64,3 +64,60 @@ All of it was on the built server and Postgres.
   copies at once was recorded once.
 
 The largest plans and upgrades from older databases weren't tried again.
+
+## 2027-01-09, a second review, at b8fb357
+No new bug was found. No code has changed since the review above, so its bug is still there. This one
+looked at plans, upgrades, long histories, and the gaps in NOTES.md that the owner hasn't settled. The
+examples use the same order, press and reels. An edition has 8 pages and no spare copies unless it says
+otherwise.
+
+### For the owner to decide
+The program did each of these, and NOTES.md or README.md allows it. The most harmful come first.
+1. **A false claim that's been sent can become impossible to withdraw.** Of two true reels in a delivery,
+   one is typed as 1,640,000 g, and a letter asks for 108.00. The *other* is mounted, and taken off unused.
+   Removing the delivery then gets 409 `in_use`. Dropping the claim leaves `claimed` at 108.00, and the next
+   letter gets 409 `nothing_to_send`. A `pressroom` tear that stripped nothing blocks a removal too. And an
+   order typed as 42 gsm for 45 claims 57.60 on a true reel, and can't be corrected. Should purchasing be
+   able to withdraw a claim, or a receipt be correctable after a mounting?
+2. **An edition can be `assigned` with no paper for one of its webs.** 30,000 copies of 16 pages are printed
+   from two reels, and the first is scrapped. The second's mounting is then recounted as 28,000 good and
+   2,000 `paper_fault`. The edition is `assigned`, with 1 km for the second web and nothing for the first,
+   though a reprint needs both and the plant has only one reel with paper. `/yields` shows 29,000 good
+   copies, where 28,000 are whole. The crew has to recount every web, and nothing tells them so. Should an
+   edition's needs go by its web with the fewest good copies?
+3. **Mounting the next edition's own reel makes the running edition short.** With two true reels, editions
+   of 44,000 and then 10,000 copies are both `assigned`. Each has its first assigned reel mounted. The first
+   edition is then `short` by 2.1 km and shows no reels, though the second needs only 5 km of its 19.9.
+   Entered in the other order, with the same reels mounted, both stay `assigned`. With two editions mounted,
+   planning a night again with nothing changed also sometimes turned `short` into `assigned`.
+4. **A spent reel is planned with, if its diameter is reported unchanged.** A true reel comes off at
+   1,100 mm with 39,000 good copies, so 500 m is really left. With no warning, it's assigned for 15 km of
+   the next edition, and its mill's `cost_per_good_copy` is 0.0000. Should a dismount be refused, or
+   flagged, when its copies need far more paper than left the reel?
+5. **The newspaper's own damage can put the worse mill first.** A true reel has `storage` damage at
+   1,000 mm, and the rest gives 33,000 good copies. Another mill's heavy reel gives 40,000. The true reel's
+   mill has a `good_m2_per_tonne` of 18,082, against 20,566, so the heavier paper ranks higher.
+   `account_g` does show why. Should the ranking leave out storage and pressroom damage?
+6. **An edition's pages fix its webs.** 12 pages always run as 1,600 mm and 800 mm. With four 1,200 mm
+   reels in stock, of which two would print it, it's `short`, and mounting one gets 409 `wrong_width`.
+7. **A recount that gives only `good_copies` erases the spoiled ones.** Correcting 30,000 to 30,010 that way
+   set 700 `startup` and 150 `web_break` to zero, and their grams became unexplained.
+8. **Once planning takes 20 s, the way out fails too,** since closing an edition also plans. That took 600
+   short editions of 100 webs, on 30,000 reels, which no real plant should have. A delivery and six
+   closings then got 500 or 503, before one went through. With 200 such editions, 16 of 20 reports sent at
+   once got 503 and saved nothing, and another plant's report waited 6 s.
+
+### What else was tried, with nothing found
+All of it was on the built server and Postgres.
+- About 2,400 generated nights in which every edition was `assigned`, printed in order and just as planned,
+  with reel changes. No edition became short. Another 2,500 had mountings out of turn, closings,
+  deliveries and measurements, and gave item 3 and the known limits of serving one edition at a time.
+- Upgrades from five earlier builds, back to the first, each after 5,000 random requests. The grams added
+  up, no claim that was already listed rose, and 3,000 more requests on each got no 5xx.
+- Ten years of history, loaded by SQL: 600,000 reels and as many mountings. `/yields` took 1 s, or 3 s
+  with 30,000 claims credited, and no change at a plant took over 0.4 s.
+- A year of 30 editions a night that were never printed or closed. Planning took 1 s.
+- Reading accounts, yields and plans during writes to two copies, while their database connections were
+  cut four times. Every reply added up, and just the writes that got 200 were saved. A revoked token
+  stopped working at once on the other copy.
+- 1,500 conversions from pages to weight and back.
