@@ -95,6 +95,39 @@ test "a heavy reel in a delivery that's within its tolerance is claimed only for
   })
 }
 
+test "a heavy reel and a true one are claimed alike for the same length of damage" {
+  reel_id = each(1, 2)
+  with_server(() => {
+    site = add_site()
+    _ = site.deliver([reel("heavy", gsm: 48), reel("true")])
+    _ = site.strip(reel_id, "transit", 1_000)
+    expect figures(site) == ["2976000 2880000 96000 3.33 252000 208.80 unsent"]
+  })
+}
+
+test "a heavy reel that's ruined among true ones is claimed for just what its paper cost" {
+  with_server(() => {
+    site = add_site()
+    _ = site.deliver([reel_weighing("A", 1_748_000)] + ["B", "C", "D", "E"].map(each => reel(each)))
+    _ = site.strip(1, "transit", 100)
+    expect figures(site) == ["7488000 7200000 288000 4.00 1440000 1036.80 unsent"]
+  })
+}
+
+test "a light reel in a heavy delivery is claimed for more than was stripped from it" {
+  with_server(() => {
+    site = add_site()
+    _ = site.deliver([reel_weighing("heavy", 1_652_000), reel_weighing("light", 1_420_000)])
+    _ = site.strip(2, "transit", 1_000)
+    expect site.show_reel(2).int_at("account_g.transit_damage") == 245_000
+    expect figures(site) == ["3032000 2880000 152000 5.28 252000 242.40 unsent"]
+
+    _ = site.strip(1, "transit", 100)
+    expect site.crew.delete("{site.path}/reels/2/transit-damage").status() == 204
+    expect figures(site) == ["3032000 2880000 152000 5.28 1440000 955.20 unsent"]
+  })
+}
+
 test "other damage gives no claim, and nor does a tear that stripped nothing" {
   with_server(() => {
     site = add_site()
@@ -593,5 +626,54 @@ test "after an upgrade, older damage is a claim with nothing claimed, and a lett
         + `"price_per_tonne":600.00,"paper_g":1536000,"ordered_g":1440000,"overweight_g":96000,`
         + `"overweight_percent":6.67,"damaged_g":0,"amount":57.60,"removed":false,`
         + `"change":57.60}]}`
+  })
+}
+
+// Two deliveries each had a heavy reel and a true one. The first's heavy reel and the second's true
+// one were stripped to 1,000 mm in transit, and a letter claimed them by their deliveries'
+// averages.
+const older_unlike_reels: List<Sql> = [
+  """
+    with
+      plants as (insert into plant values (1, 'North', 400, 500, 4, 100000)),
+      mills as (insert into mill values (1, 'Fjord')),
+      orders as (insert into paper_order values (1, 1, 'order', 45, 2, 600)),
+      deliveries as (
+        insert into delivery
+        select id, 1, 1, 'note', '2027-03-01', 2976000, 2880000, 2937600
+        from generate_series(1, 2) id),
+      reels as (
+        insert into reel
+        select id, 1, (id + 1) / 2, id::text, 1600, gross_g, 12000, 8000, 20000000, 1100, 100,
+          diameter_mm, diameter_mm = 1100, remaining_g, remaining_mm
+        from (values
+          (1, 1556000, 1000, 1267200, 16500000), (2, 1460000, 1100, 1440000, 20000000),
+          (3, 1556000, 1100, 1536000, 20000000), (4, 1460000, 1000, 1188000, 16500000)
+        ) given (id, gross_g, diameter_mm, remaining_g, remaining_mm))
+    insert into entry (plant_id, reel_id, kind, grams, diameter_mm, recorded_by)
+    select 1, reel_id, kind, grams, 1100, 1
+    from generate_series(1, 4) reel_id, (values ('wrapper', 12000), ('core', 8000)) opening (kind, grams)
+    union all
+    values (1, 1, 'transit_damage', 268800, 1000, 1), (1, 4, 'transit_damage', 252000, 1000, 1)
+    """,
+  """
+    with letters as (insert into letter values (default, 1, 'L1', '2027-03-02', 417.59, 2))
+    insert into letter_line
+    select 1, id, 'note', '2027-03-01', 1, 1, 1, 'Fjord', 45, 2, 600,
+      2976000, 2880000, 96000, 3.33, damaged_g, amount, false, amount
+    from (values (1, 260129, 213.67), (2, 243870, 203.92)) asked (id, damaged_g, amount)
+    """,
+]
+
+test "after an upgrade, the next letter corrects what was asked for a delivery of unlike reels" {
+  before_upgrade = database.Migrations.steps[..52]
+  test_db.run(main.main, before_upgrade, inserts: older_unlike_reels, () => {
+    buyer = scene.add_account("buyer", :purchasing)
+    site = Site { id: 1, path: "/plants/1", keeper: buyer, crew: buyer, buyer, order_id: 1 }
+    expect columns(buyer.get("/claims"), "items", ["delivery_id", "status", "amount"])
+      == ["2 unsent 208.80", "1 overstated 208.80"]
+    expect scene.changes(site.send_letter("L2")) == ["1 -4.87", "2 4.88"]
+    expect columns(buyer.get("/letters/1"), "lines", ["damaged_g", "amount", "change"])
+      == ["260129 213.67 213.67", "243870 203.92 203.92"]
   })
 }
