@@ -128,6 +128,43 @@ test "a light reel in a heavy delivery is claimed for more than was stripped fro
   })
 }
 
+type Gsm = Int where 35 <= it <= 70
+type Kilometers = Int where 1 <= it <= 30
+type Stripped = Int where 100 <= it <= 1_100
+data Arrival { is_narrow: Bool, gsm: Gsm, km: Kilometers, stripped_to: Stripped }
+type Arrivals = List<Arrival> where 2 <= it.size <= 4
+
+// This goes by the length that's left, and knows nothing of how a claim is worked out.
+test "a heavy delivery's claim leaves the mill paid for just the sound paper, as it was ordered" (
+  arrivals: Arrivals,
+) {
+  set_time_limit(2m)
+  with_server(() => {
+    site = add_site()
+
+    // The last two reels make the delivery heavy, however light the others are.
+    heavy = Arrival { is_narrow: false, gsm: 70, km: 30, stripped_to: 1_100 }
+    all = arrivals + [heavy, heavy]
+    widths = all.map(each => if each.is_narrow { 800 } else { 1_600 })
+    _ = site.deliver(
+      List.filled_by(all.size, at => reel("{at}", widths[at], all[at].gsm, all[at].km * 1_000_000))
+    )
+
+    var sound_g = 0
+    for at, arrival in all {
+      left_mm = site.strip(at + 1, "transit", arrival.stripped_to).int_at("remaining_mm")
+      sound_g += left_mm * widths[at] * 45 / 1_000_000
+    }
+
+    claims = site.buyer.get("/claims")
+    claimed_g = claims.int_at("items.0.overweight_g") + claims.int_at("items.0.damaged_g")
+    paid_for_g = claims.int_at("items.0.paper_g") - claimed_g
+
+    // What's left of a reel, what was stripped and what that should weigh are each rounded.
+    expect paid_for_g >= 0 and (paid_for_g - sound_g).abs() <= 3 * arrivals.size
+  })
+}
+
 test "other damage gives no claim, and nor does a tear that stripped nothing" {
   with_server(() => {
     site = add_site()

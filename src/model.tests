@@ -44,6 +44,8 @@ fn Reel.usable_mm(self) -> Int {
   max(@left_of(@length_mm) - stub_mm, 0) / cutoff_mm * cutoff_mm
 }
 
+fn Reel.transit_g(self) -> Int { @stripped_g.get("transit_damage") else 0 }
+
 fn Reel.strip(edit self, kind: Str, diameter_mm: Int) {
   before = @left_of(@paper_g)
   @diameter_mm = diameter_mm
@@ -154,14 +156,14 @@ fn Plant.claim_on(self, delivery: Delivery) -> List<Int>? {
   reels = @reels.filter(reel => reel.delivery_id == delivery.id)
   Order { gsm, tolerance_percent, price, .. } = delivery.order
   paper_g = reels.sum(reel => reel.paper_g)
-  transit_g = reels.sum(reel => reel.stripped_g.get("transit_damage") else 0)
+  transit_g = reels.sum(reel => reel.transit_g())
   if paper_g <= weight_at(reels, gsm, 100 + tolerance_percent) {
     if transit_g == 0 { return none }
     return some([delivery.id, 0, transit_g, transit_g * price / 10_000])
   }
 
   ordered_g = weight_at(reels, gsm, 100)
-  damaged_g = transit_g * ordered_g / paper_g
+  damaged_g = reels.sum(reel => reel.transit_g() * weight_at([reel], gsm, 100) / reel.paper_g)
   some([
     delivery.id,
     paper_g - ordered_g,
