@@ -25,8 +25,8 @@
 10. A letter or a credit note never changes, and a claim's `claimed` and `credited` are exactly the sums
     of their lines.
 11. No reply to anyone but purchasing depends on a letter, a credit or a drop.
-12. A heavy delivery's claim is all of its excess, and its transit damage at what that should have
-    weighed, since the excess covers the rest.
+12. A heavy delivery's claim is all of its excess, and each reel's transit damage at what that reel's
+    stripped paper should have weighed, since the excess covers the rest.
 
 ## Other rules
 **Reels**
@@ -94,6 +94,10 @@
 - Each order has a tolerance, 2% unless purchasing gives another. A delivery is heavy when its paper,
   taken as a whole, is more than that over what its length should weigh. The claim is then for all of
   the excess, and not just the part past the tolerance.
+- In a heavy delivery, a reel's transit damage counts as its grams, times what its length should weigh,
+  over its own paper's weight, rounded down. What a length should weigh is rounded up to the gram, as in
+  `ordered_g`. `damaged_g` is their sum, even where a light reel makes it more than was stripped. That
+  goes for past deliveries too.
 - The only waste in a claim is paper stripped for damage in transit. Spoiled copies never are, even those
   that the crew puts down to the paper, since the service can't tell who caused them.
 - A delivery that isn't heavy gives a claim when its reels' accounts show any transit damage, whenever

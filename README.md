@@ -153,9 +153,8 @@ deliveries that have claims, and a claim's earlier letters and credits.
 - A delivery gives a claim just when it's heavy or has transit damage. Unless it's heavy, that's for no
   overweight, and for exactly the damage in its reels' accounts.
 - A heavy delivery's overweight is never overstated, and is right to within a gram a reel.
-- A heavy delivery's damage is claimed at what it should have weighed, but that's proved only by the
-  delivery's average: `damaged_g` is the grams stripped, times `ordered_g` over `paper_g`, rounded down.
-  If its reels differ in grammage, that can be too much or too little ([REVIEWS.md](REVIEWS.md)).
+- In a heavy delivery, each reel's damage is claimed at what that reel's stripped paper should have
+  weighed, to the gram below. The mill stays paid for what the rest of those reels should weigh.
 - A claim's amount is its overweight and damage at the order's price, rounded down to the cent. It's never
   more than the price of all of the delivery's paper.
 - No waste but transit damage is counted in a claim. Other waste can still lower one, as when spoiled

@@ -8,10 +8,10 @@ import server/db { Page, PageRequest, Tx }
 import server/http
 import server/verbs { Verbs }
 import ./access { Buyer, LetterLines }
-import ./ledger { Entry }
+import ./ledger { Entry, Receipt }
 import ./paper { Grammage }
 import ./settlement { Balance, Standing, Status }
-import ./terms { Money, Percent, Price, Tolerance, Weighing }
+import ./terms { Damage, Money, Percent, Price, Tolerance, Weighing }
 import ./wire { Paging, Scope }
 
 pub fn add_routes(edit router: http.Router<Text>) {
@@ -172,7 +172,6 @@ pub fn standings(edit tx: Tx, buyer: Buyer, ids: [Int]) -> Map<Int, Standing> {
 }
 
 data WeighedDelivery is Row { heading: Heading, weighing: Weighing }
-data DeliveryEntry is Row { delivery_id: Int, entry: Entry }
 
 fn assess(edit tx: Tx, ids: [Int]) -> List<Figures> {
   weighed = tx.all<WeighedDelivery>("""
@@ -185,24 +184,41 @@ fn assess(edit tx: Tx, ids: [Int]) -> List<Figures> {
     where delivery.id = any({ids})
     """)
 
-  // Every kind is read, so that only `terms.assess` decides which count.
-  totals = tx.all<DeliveryEntry>("""
-    select reel.delivery_id, kind, sum(grams)::bigint as grams
-    from {access.reels()} join {access.entries()} on entry.reel_id = reel.id
-    where reel.delivery_id = any({ids}) group by reel.delivery_id, kind
+  damage = damage_by_delivery(edit tx, ids)
+  weighed.map(delivery => delivery.figures(damage.get(delivery.heading.delivery_id) else []))
+}
+
+data ReelTotal is Row { id: Int, delivery_id: Int, receipt: Receipt, entry: Entry }
+
+// Reads the accounts of just the reels that transit has been blamed for. Every kind is read, so
+// that only `terms.Damage` decides which count.
+fn damage_by_delivery(edit tx: Tx, ids: [Int]) -> Map<Int, List<Damage>> {
+  totals = tx.all<ReelTotal>("""
+    select reel.id, delivery_id, width_mm, gross_g, wrapper_g, core_g, length_mm, full_diameter_mm,
+      core_diameter_mm, total.kind, total.grams
+    from {access.reels()}, lateral (
+      select kind, sum(grams)::bigint as grams from {access.entries()}
+      where reel_id = reel.id group by kind) total
+    where delivery_id = any({ids})
+      and reel.id in (select reel_id from {access.entries()} where kind = 'transit_damage')
     """)
-    .group_by(total => total.delivery_id)
-  weighed.map(delivery => {
-    own = totals.get(delivery.heading.delivery_id) else panic("every reel has opening entries")
-    delivery.figures(own.map(total => total.entry))
-  })
+
+  var damage = Map<Int, List<Damage>>()
+  for _, account in totals.group_by(total => total.id) {
+    reel = account[0]
+    entries = account.map(total => total.entry)
+    damage.get_or_insert(reel.delivery_id, []).push(Damage(reel.receipt, entries))
+  }
+
+  damage
 }
 
 // This is what a delivery that isn't heavy is left with, once its damage has been taken back.
 const nothing_owed = terms.Claim { overweight_g: 0, damaged_g: 0, amount: 0 }
 
-fn WeighedDelivery.figures(self, entries: [Entry]) -> Figures {
-  owed = terms.assess(@weighing, entries, @heading.price_per_tonne) else nothing_owed
+fn WeighedDelivery.figures(self, damage: [Damage]) -> Figures {
+  owed = terms.assess(@weighing, @heading.ordered_gsm, damage, @heading.price_per_tonne)
+    else nothing_owed
   terms.Claim { overweight_g, damaged_g, amount } = owed
   Figures {
     heading: format.Flat(@heading),

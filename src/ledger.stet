@@ -25,7 +25,7 @@ pub Kind is Row
 
 pub data Entry is Row { kind: Kind, grams: Int }
 
-spec fn grams_of(entries: [Entry], kind: Kind) -> Int {
+pub spec fn grams_of(entries: [Entry], kind: Kind) -> Int {
   entries.sum(entry => if entry.kind == kind { entry.grams } else { 0 })
 }
 

@@ -95,24 +95,60 @@ pub proof fn sample_within_tolerance_is_not_heavy(
   claim reel.paper_g() <= weight_at(reel, gsm, over: tolerance)
 }
 
+// The grams that were stripped from one reel for damage in transit. It's all that a claim is told
+// of the reel's account.
+pub type Damage { receipt: Receipt, grams: Int } where 0 <= grams <= receipt.paper_g()
+
+pub fn Damage.new(receipt: Receipt, account: [Entry]) -> Damage {
+  claim result.receipt == receipt
+
+  // Two histories with the same transit damage give the same claim, whatever else was wasted.
+  claim result.grams == ledger.grams_of(account, :transit_damage)
+
+  grams = account.filter(entry => entry.kind is :transit_damage).sum(entry => entry.grams)
+  Damage { receipt, grams }
+}
+
+// What this many grams of a reel's own paper should have weighed, to the gram below.
+spec fn should_weigh(reel: Receipt, grams: Int, gsm: Grammage) -> Int {
+  grams * exact_weight(reel, gsm, 0).ceil_div(1_000_000_000_000)
+    / (reel.gross_g - reel.wrapper_g - reel.core_g)
+}
+
+fn Damage.as_ordered_g(self, gsm: Grammage) -> Int {
+  claim result == should_weigh(@receipt, @grams, gsm)
+
+  @grams * weight_at(@receipt, gsm, over: 0) / @receipt.paper_g()
+}
+
 pub data Claim { overweight_g: Weight, damaged_g: Weight, amount: Money }
 
-// Returns the claim that a delivery justifies, given the entries in its reels' accounts.
-pub fn assess(weighing: Weighing, entries: [Entry], price: Price) -> Claim? {
-  spec is_over = weighing.paper_g > weighing.allowed_g
-  spec transit_g = entries.filter(entry => entry.kind is :transit_damage).sum(entry => entry.grams)
-  claim (result is not none) == (is_over or transit_g > 0)
+// Returns the claim that a delivery justifies, given the damage to its reels. Any reel that has
+// none may be left out.
+pub fn assess(weighing: Weighing, gsm: Grammage, reels: [Damage], price: Price) -> Claim? {
+  require reels.sum(reel => Int(reel.receipt.paper_g())) <= weighing.paper_g
+  require reels.sum(reel => weight_at(reel.receipt, gsm, over: 0)) <= weighing.ordered_g
 
-  // A heavy delivery's transit damage is claimed at what it should have weighed, to the gram below.
+  spec is_over = weighing.paper_g > weighing.allowed_g
+  spec blamed_g = reels.sum(reel => reel.grams)
+  claim (result is not none) == (is_over or blamed_g > 0)
+
+  // In a heavy delivery, each reel's damage is claimed at what it should have weighed.
   claim if is_over and result is some(made) {
     made.overweight_g == weighing.paper_g - weighing.ordered_g
-      and made.damaged_g * weighing.paper_g <= transit_g * weighing.ordered_g
-      and transit_g * weighing.ordered_g < (made.damaged_g + 1) * weighing.paper_g
+      and made.damaged_g == reels.sum(reel => should_weigh(reel.receipt, reel.grams, gsm))
   }
 
   // The tolerance excuses any other's weight, but not its damage.
   claim if not is_over and result is some(made) {
-    made.overweight_g == 0 and made.damaged_g == transit_g
+    made.overweight_g == 0 and made.damaged_g == blamed_g
+  }
+
+  // No paper is claimed twice: the mill stays paid for what these reels' sound paper should weigh.
+  spec sound_g =
+    reels.sum(reel => should_weigh(reel.receipt, reel.receipt.paper_g() - reel.grams, gsm))
+  claim if is_over and result is some(made) {
+    made.overweight_g + made.damaged_g + sound_g <= weighing.paper_g
   }
 
   // The newspaper loses less than a cent of what it's owed.
@@ -120,39 +156,29 @@ pub fn assess(weighing: Weighing, entries: [Entry], price: Price) -> Claim? {
     (made.overweight_g + made.damaged_g) * price.units < (made.amount.units + 1) * 1_000_000
   }
 
-  // The mill never pays for waste other than transit damage, or more than it was paid.
+  // The mill never pays for more than those grams, or more than it was paid.
   claim if result is some(made) {
-    made.damaged_g <= transit_g
-      and made.amount.units * 1_000_000 <= (made.overweight_g + made.damaged_g) * price.units
+    made.amount.units * 1_000_000 <= (made.overweight_g + made.damaged_g) * price.units
       and made.amount.units * 1_000_000 <= weighing.paper_g * price.units
   }
 
-  stripped_g = entries.filter(entry => entry.kind is :transit_damage).sum(entry => entry.grams)
-  if not (0 <= stripped_g <= weighing.paper_g) { panic("a reel is stripped for transit only once") }
+  prove every reel in reels {
+    should_weigh(reel.receipt, reel.grams, gsm)
+        + should_weigh(reel.receipt, reel.receipt.paper_g() - reel.grams, gsm)
+      <= weight_at(reel.receipt, gsm, over: 0)
+  }
 
+  stripped_g = reels.sum(reel => reel.grams)
   if not weighing.is_heavy() and stripped_g == 0 { return none }
 
   (overweight_g, damaged_g) = if weighing.is_heavy() {
-    // The overweight already covers the excess in the stripped paper, so that counts as it should
-    // have weighed.
-    as_ordered_g = stripped_g.mul_div(weighing.ordered_g, weighing.paper_g, :floor) else never
-    (weighing.paper_g - weighing.ordered_g, as_ordered_g)
+    // The overweight already allows for how heavy or light the stripped paper was, so that counts
+    // as it should have weighed.
+    (weighing.paper_g - weighing.ordered_g, reels.sum(reel => reel.as_ordered_g(gsm)))
   } else {
     (0, stripped_g)
   }
 
   amount = value_of(overweight_g + damaged_g, price) else panic("weight and price have limits")
   Claim { overweight_g, damaged_g, amount }
-}
-
-// Two histories with the same transit damage give the same claim, whatever else was wasted.
-pub proof fn pressroom_waste_changes_no_claim(
-  weighing: Weighing,
-  price: Price,
-  a: [Entry],
-  b: [Entry],
-) {
-  require a.filter(entry => entry.kind is :transit_damage)
-    == b.filter(entry => entry.kind is :transit_damage)
-  claim assess(weighing, a, price) == assess(weighing, b, price)
 }

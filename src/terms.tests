@@ -18,37 +18,46 @@ expect not weigh([], 45, 0).is_heavy()
 // Light reels make up for heavy ones in the same delivery.
 expect not weigh([reel_of(1_500_000), reel_of(1_400_000)], 45, 2).is_heavy()
 
+// Returns the claim on a delivery of one reel, at 600 a tonne.
+fn claim_on(paper_g: Int, account: [Entry]) -> Claim? {
+  reel = reel_of(paper_g)
+  assess(weigh([reel], 45, 2), 45, [Damage(reel, account)], 600)
+}
+
 test "a heavy delivery's claim is its whole excess and its transit damage" {
-  weighing = weigh([reel_of(1_500_000)], 45, 2)
-  expect assess(weighing, [], 600) == Claim { overweight_g: 60_000, damaged_g: 0, amount: 36 }
+  expect claim_on(1_500_000, []) == Claim { overweight_g: 60_000, damaged_g: 0, amount: 36 }
 
   entries = [
     Entry { kind: :transit_damage, grams: 25_000 },
     Entry { kind: :pressroom_damage, grams: 90_000 },
     Entry { kind: :unexplained, grams: -4_000 },
   ]
-  expect assess(weighing, entries, 600)
+  expect claim_on(1_500_000, entries)
     == Claim { overweight_g: 60_000, damaged_g: 24_000, amount: 50.40 }
 }
 
 test "a reel that was ruined in transit is claimed once" {
-  ruined = [Entry { kind: :transit_damage, grams: 1_500_000 }]
-  expect assess(weigh([reel_of(1_500_000)], 45, 2), ruined, 600)?.amount == 900
+  expect claim_on(1_500_000, [Entry { kind: :transit_damage, grams: 1_500_000 }])?.amount == 900
+}
+
+test "each reel's damage is rounded down by itself" {
+  reel = reel_of(1_500_000)
+  nicked = Damage(reel, [Entry { kind: :transit_damage, grams: 2 }])  // It should weigh 1.92 g.
+  expect assess(weigh([reel, reel], 45, 2), 45, [nicked, nicked], 600)?.damaged_g == 2
 }
 
 test "any other delivery's claim is just its transit damage, as that was billed" {
-  weighing = weigh([reel_of(each(1_400_000, 1_440_000, 1_468_800))], 45, 2)
+  paper_g = each(1_400_000, 1_440_000, 1_468_800)
   torn = Entry { kind: :transit_damage, grams: 25_000 }
   withdrawn = Entry { kind: :transit_damage, grams: -25_000 }
   wasted = Entry { kind: :pressroom_damage, grams: 25_000 }
-  expect assess(weighing, [torn, wasted], 600)
+  expect claim_on(paper_g, [torn, wasted])
     == Claim { overweight_g: 0, damaged_g: 25_000, amount: 15 }
-  expect assess(weighing, [], 600) is none
-  expect assess(weighing, [torn, withdrawn, wasted], 600) is none
+  expect claim_on(paper_g, []) is none
+  expect claim_on(paper_g, [torn, withdrawn, wasted]) is none
 }
 
 test "a gram of transit damage is a claim, though it comes to less than a cent" {
-  nicked = [Entry { kind: :transit_damage, grams: 1 }]
-  expect assess(weigh([reel_of(1_440_000)], 45, 2), nicked, 600)
+  expect claim_on(1_440_000, [Entry { kind: :transit_damage, grams: 1 }])
     == Claim { overweight_g: 0, damaged_g: 1, amount: 0 }
 }
