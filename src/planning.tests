@@ -220,6 +220,51 @@ test "paper that's running on one web isn't promised to another" {
   })
 }
 
+// Each edition has its first assigned reel mounted, and City needs 5,000 m of B.
+fn site_running_two(coast_copies: Int) -> Site {
+  site = add_site()
+  _ = site.deliver([reel("A"), reel("B")])
+  _ = site.schedule("Coast", pages: 8, copies: coast_copies)
+  _ = site.schedule("City", pages: 8, copies: 10_000)
+  _ = site.plan()
+  expect site.mount(1, web_id: 1).status() == 201 and site.mount(2, web_id: 2).status() == 201
+  site
+}
+
+test "an edition can count on the rest of a reel that's mounted for a later one" {
+  (copies, coast) =
+    each((44_000, "assigned: A 19900 + B 2100"), (69_600, "assigned: A 19900 + B 14900"))
+  with_server(() => {
+    site = site_running_two(copies)
+    expect summary(site, 1) == coast and summary(site, 2) == "assigned: B 5000"
+    shown = site.crew.get("{site.path}/nights/2027-03-01/plan").body
+    expect site.plan().body == shown
+  })
+}
+
+test "an edition that chooses first can't take what a mounted reel's own web needs" {
+  with_server(() => {
+    site = site_running_two(69_601)
+    coast = site.show_edition(1)
+    expect coast.text_at("status") == "short" and coast.int_at("webs.0.missing_mm") == 500
+    expect summary(site, 2) == "assigned: B 5000"
+  })
+}
+
+test "the rest of a short edition's mounted reel is free for another" {
+  (copies, city) = each((29_800, "assigned: A 14900"), (29_801, "short: lacks 0"))
+  with_server(() => {
+    site = add_site()
+    _ = site.deliver([reel("A")])
+    _ = site.schedule("Coast", pages: 16, copies: 10_000)
+    _ = site.schedule("City", pages: 8, copies)
+    _ = site.plan()
+    _ = site.mount(1, web_id: 1)
+    expect summary(site, 1) == "short: ; lacks 5000" and summary(site, 2) == city
+    expect site.show_edition(2).int_at("webs.0.missing_mm") == (copies - 29_800) * 500
+  })
+}
+
 test "a reel that's still on the press when its edition is printed serves the next one" {
   with_server(() => {
     site = add_site()
