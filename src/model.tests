@@ -112,9 +112,11 @@ fn Plant.is_printed(self, edition: Int) -> Bool {
   @webs.all(web => web.edition != edition or @needed_mm(web) == 0)
 }
 
-fn Plant.is_printing_from(self, reel: Reel) -> Bool {
-  mounting = @running().first_where(each => each.reel_id == reel.id) else return false
-  @webs.any(web => web.id == mounting.web_id and not @is_printed(web.edition))
+// Returns the web that a reel is on, and how much of the reel that web still needs.
+fn Plant.set_aside(self, reel: Reel) -> (Int, Int)? {
+  mounting = try @running().first_where(each => each.reel_id == reel.id)
+  web = try @webs.first_where(each => each.id == mounting.web_id)
+  (web.id, min(@needed_mm(web), reel.usable_mm()))
 }
 
 // An edition with a lower place chooses its reels first.
@@ -436,11 +438,13 @@ data ShownEdition is json.Json { status: Text, webs: List<ShownWeb> }
 // The model doesn't choose reels. It checks that the server's choice keeps the rules.
 fn Plant.compare_plan(self) {
   shown = @editions.map(edition => json.decode<ShownEdition>(@site.show_edition(edition.id).body))
-  shares = shown.flat_map(edition => edition.webs.flat_map(web => web.reels))
+  shown_webs = shown.flat_map(edition => edition.webs)
   for reel in @reels {
-    free_mm =
-      reel.usable_mm() - shares.filter(each => each.id == reel.id).sum(each => each.length_mm)
-    expect free_mm >= 0
+    expect drawn_mm(shown_webs, reel) <= reel.usable_mm()
+
+    // A mounted reel is promised to other webs only for what its own won't need.
+    (web_id, own_mm) = @set_aside(reel) else continue
+    expect drawn_mm(shown_webs.filter(web => web.id != web_id), reel) + own_mm <= reel.usable_mm()
   }
 
   for at, edition in @editions {
@@ -465,25 +469,33 @@ fn Plant.compare_plan(self) {
 
     // Webs of different widths don't compete, so nothing excuses leaving them short.
     if status == "short" and Set.of(webs.map(web => web.width_mm)).size == webs.size {
-      expect webs.any(web => @left_for(web, shown) < @needed_mm(web))
+      expect shown[at].webs.map(web => web.missing_mm)
+        == webs.map(web => max(@needed_mm(web) - @left_for(web, shown), 0))
     }
   }
 }
 
-// The length that the editions ahead of a web's leave it, on reels that no unfinished one is
-// running.
+fn drawn_mm(webs: [ShownWeb], reel: Reel) -> Int {
+  webs.flat_map(web => web.reels).filter(share => share.id == reel.id).sum(share => share.length_mm)
+}
+
+// The length that's left for a web by the editions ahead of its own, and by the other webs that
+// have a reel mounted.
 fn Plant.left_for(self, web: Web, shown: [ShownEdition]) -> Int {
-  var taken = List<ShownShare>()
+  var ahead = List<ShownWeb>()
   for at, edition in shown {
-    if @place_of(at) < @place_of(web.edition) { taken += edition.webs.flat_map(each => each.reels) }
+    if @place_of(at) < @place_of(web.edition) { ahead += edition.webs }
   }
 
-  @reels
-    .filter(reel => reel.width_mm == web.width_mm and not @is_printing_from(reel))
-    .sum(
-      reel => reel.usable_mm()
-        - taken.filter(each => each.id == reel.id).sum(each => each.length_mm)
-    )
+  @reels.filter(reel => reel.width_mm == web.width_mm).sum(reel => {
+    taken_mm = if @set_aside(reel) is some((holder, own_mm)) and holder != web.id {
+      own_mm + drawn_mm(ahead.filter(each => each.id != holder), reel)
+    } else {
+      drawn_mm(ahead, reel)
+    }
+
+    reel.usable_mm() - taken_mm
+  })
 }
 
 fn Plant.compare_web(self, web: Web, shown: ShownWeb, is_assigned: Bool) {
