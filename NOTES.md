@@ -12,7 +12,8 @@
    unexplained difference.
 2. A reel that's assigned to an edition has the right width, and the edition's reels are long enough
    to print it. That stays true when a reel is damaged, measured or used afterward.
-3. The same paper is never promised twice, and a reel is never on two webs at once.
+3. The same paper is never promised twice, and a reel is never on two webs at once. A mounted reel is
+   promised to other webs only for what its own won't need.
 4. Waste caused in the pressroom never enters a claim against a mill. No reel has both transit damage
    and a negative unexplained difference, and nothing reported from the press ever raises a claim.
 5. A mill is never asked to pay for overweight that's within its tolerance, or for more than it was paid.
@@ -65,8 +66,8 @@
 - Editions that have a reel mounted choose first, then those with any copies counted, good or
   spoiled, and then the rest. Within each group it's earlier nights first, and then as entered. So
   one can take reels from another that comes after it.
-- A short edition holds nothing, so one that lacks 100 m tonight shows no reels, and tomorrow's takes
-  them. A recount that reopens an old edition can cause that.
+- A short edition holds nothing but what's set aside on its mounted reels. So one that lacks 100 m tonight
+  shows no reels, and tomorrow's takes them. A recount that reopens an old edition can cause that.
 - Editions are served one at a time. With two full reels, an edition that needs the length of one
   takes all of it, and a small one on two webs is then short.
 - A web keeps its mounted reel and the reels that it had. It then takes partial reels from the
@@ -74,8 +75,9 @@
   Neither tries every combination, so with few reels of a width an edition can be called short when
   some other sharing would have served it.
 - Editions can share a reel. The press's stub, and less than one copy's length, are never assigned.
-- A mounted reel is promised to another web only for what its own web won't need. While its edition is
-  short, it's promised to no other, and once that's printed, it's stock like any other reel.
+- What a mounted reel's own web still needs is set aside first. The rest is free for any other edition,
+  whichever chooses first, and even while the reel's own is short. It isn't free for that edition's other
+  webs. Once that's printed, it's stock like any other reel.
 - A closed edition stays closed, even if its copies are recounted.
 - A crew may mount any reel of the right width that has paper, assigned or not.
 

@@ -145,7 +145,8 @@ deliveries that have claims, and a claim's earlier letters and credits.
 - An edition is given enough length for every web, from reels of that web's width, or else nothing.
   It may get nothing even though some other way of sharing the reels would have been enough.
 - No reel feeds two webs of one edition, and none is promised more than its length above the stub.
-- A mounted reel goes to no other web until its own edition has all the paper that it needs.
+- Other webs are promised only the part of a mounted reel that its own won't need, and the other webs of
+  its own edition none of it.
 
 *Claims*
 - A delivery within its tolerance isn't heavy, and one that's over it by more than a gram a reel is.
@@ -205,7 +206,7 @@ deliveries that have claims, and a claim's earlier letters and credits.
 - Which deliveries are listed as claims, and that one whose damage is all taken back is withdrawn by the
   next letter.
 - Which reels an edition gets, and which edition chooses first. That it gets reels whenever enough are
-  free, as long as no two of its webs have the same width.
+  free, counting the rest of others' mounted reels, as long as no two of its webs have the same width.
 - Page counts, and the mills' costs and ranking. The ranking is tried on generated presses.
 - Who may do what, and that no reply to a storekeeper depends on a price. For crews and admins, the
   tests only look for the price in an order, and for the refusals.

@@ -3,17 +3,17 @@
 // them.
 //
 // A strategy only chooses the order in which reels are tried. The rules hold for any order.
+import sql { Row }
 import ./paper { Length }
 
-pub data Reel {
-  id: Int,
-  width_mm: Int,
-  usable_mm: Length,
-  mounted_on: Int?,  // A web's id.
-}
+// The web that a reel is on.
+pub data Holder is Row { web_id: Int, edition_id: Int, needed_mm: Length }
+
+pub data Reel { id: Int, width_mm: Int, usable_mm: Length, mounted_on: Holder? }
 
 pub data Web {
   id: Int,
+  edition_id: Int,
   width_mm: Int,
   needed_mm: Length,
   mounted: Size?,        // The reel that's on it now, as a position in the stock.
@@ -32,32 +32,60 @@ spec fn given_to(shares: [Share], web_id: Int) -> Int {
   shares.sum(share => if share.web_id == web_id { share.length_mm } else { 0 })
 }
 
+spec fn drawn_by_others(shares: [Share], reel: Int, web_id: Int) -> Int {
+  shares.sum(share => if share.reel == reel and share.web_id != web_id {
+    share.length_mm
+  } else {
+    0
+  })
+}
+
 pub type Plan {
   pub readonly stock: List<Reel>,
   pub readonly shares: List<Share>,
+  set_aside_mm: List<Length>,  // What's kept of each reel for the web that it's on.
   free_mm: List<Length>,
-  served_webs: Set<Int>,
 }
-  claim @free_mm.size == @stock.size
+  claim @set_aside_mm.size == @stock.size and @free_mm.size == @stock.size
 
-  // No paper is promised twice: a reel's shares and what's free of it come to its usable length.
+  // No paper is promised twice: a reel's shares and what's left of it come to its usable length.
   claim every at in 0..@stock.size {
-    drawn_from(@shares, at) + @free_mm[at] == @stock[at].usable_mm
+    drawn_from(@shares, at) + @set_aside_mm[at] + @free_mm[at] == @stock[at].usable_mm
+  }
+
+  // What other webs have of a mounted reel, and what's still free for them, is exactly what its own
+  // web won't need.
+  claim every at in 0..@stock.size {
+    if @stock[at].mounted_on is some(holder) {
+      drawn_by_others(@shares, at, holder.web_id) + @free_mm[at]
+        == max(@stock[at].usable_mm - holder.needed_mm, 0)
+    }
   }
 
 // The stock is in the order in which it should be used.
 pub fn Plan.new(take stock: List<Reel>) -> Plan {
-  claim result.stock == stock and result.shares.is_empty() and result.served_webs.is_empty()
+  claim result.stock == stock and result.shares.is_empty()
 
-  free_mm = stock.map(reel => reel.usable_mm)
-  Plan { stock, shares: [], free_mm, served_webs: Set() }
+  set_aside_mm = stock.map(reel => reel.set_aside_mm())
+  free_mm = stock.map(reel => Length(reel.usable_mm - reel.set_aside_mm()))
+  Plan { stock, shares: [], set_aside_mm, free_mm }
 }
 
-// Each share from `start` on is for one of these webs, and comes from a reel of that web's width.
+fn Reel.set_aside_mm(self) -> Length { min(@mounted_on?.needed_mm else 0, @usable_mm) }
+
+// The reel has the web's width, and isn't on another of its edition's webs.
+spec fn suits(reel: Reel, web: Web) -> Bool {
+  reel.width_mm == web.width_mm and match reel.mounted_on {
+    some(holder) => holder.web_id == web.id or holder.edition_id != web.edition_id
+    none => true
+  }
+}
+
+// Each share from `start` on is for one of these webs, and comes from a reel that suits it.
 spec fn fits(plan: Plan, start: Int, webs: [Web]) -> Bool {
   every at in start..plan.shares.size {
     at >= 0 and plan.shares[at].reel < plan.stock.size and any web in webs {
-      web.id == plan.shares[at].web_id and web.width_mm == plan.stock[plan.shares[at].reel].width_mm
+      web.id == plan.shares[at].web_id and suits(plan.stock[plan.shares[at].reel], web)
     }
   }
 }
@@ -76,17 +104,6 @@ spec fn are_all_used(shares: [Share], start: Int, used: Set<Size>) -> Bool {
   }
 }
 
-// No share from `start` on takes a reel off a web that hasn't been served yet.
-spec fn respects_mountings(plan: Plan, start: Int, served: Set<Int>) -> Bool {
-  every at in 0..plan.shares.size {
-    if start <= at
-        and plan.stock.get(plan.shares[at].reel) is some(reel)
-        and reel.mounted_on is some(holder) {
-      holder == plan.shares[at].web_id or served.has(holder)
-    }
-  }
-}
-
 // Gives an edition all that its webs need and returns no shortages, or else gives it nothing.
 pub fn Plan.add_edition(edit self, webs: [Web]) -> List<Shortage> {
   claim if result.is_empty() {
@@ -97,14 +114,6 @@ pub fn Plan.add_edition(edit self, webs: [Web]) -> List<Shortage> {
 
   claim fits(self, (old @shares).size, webs)
   claim are_different_reels(@shares, (old @shares).size)
-
-  // A web counts as served only once it has been given all that it needs.
-  claim respects_mountings(self, (old @shares).size, old @served_webs)
-  claim every id: Int {
-    if @served_webs.has(id) {
-      (old @served_webs).has(id) or (result.is_empty() and webs.any(web => web.id == id))
-    }
-  }
 
   // Earlier editions keep what they were given.
   claim @stock == old @stock and (old @shares).size <= @shares.size
@@ -131,10 +140,6 @@ fn Plan.serve(edit self, webs: [Web], strategy: Strategy) -> List<Shortage> {
 
   claim fits(self, (old @shares).size, webs)
   claim are_different_reels(@shares, (old @shares).size)
-  claim respects_mountings(self, (old @shares).size, old @served_webs)
-  claim every id: Int {
-    if @served_webs.has(id) { (old @served_webs).has(id) or webs.any(web => web.id == id) }
-  }
 
   claim @stock == old @stock and (old @shares).size <= @shares.size
   claim @shares[..(old @shares).size] == old @shares
@@ -150,8 +155,7 @@ fn Plan.serve(edit self, webs: [Web], strategy: Strategy) -> List<Shortage> {
     invariant are_all_used(@shares, (old @shares).size, used)
     invariant are_different_reels(@shares, (old @shares).size)
 
-    kept = if strategy is :in_stock_order { kept_reels(web) } else { [] }
-    lacking_mm.push(@draw(web, kept, edit used))
+    lacking_mm.push(@draw(web, kept_reels(web, strategy), edit used))
   }
 
   unspent = @unspent_reels()
@@ -173,7 +177,6 @@ fn Plan.serve(edit self, webs: [Web], strategy: Strategy) -> List<Shortage> {
     if missing_mm > 0 { shortages.push(Shortage { web_id: web.id, missing_mm }) }
   }
 
-  for web in webs { @served_webs.add(web.id) }
   shortages
 }
 
@@ -182,8 +185,6 @@ fn Plan.draw(edit self, web: Web, order: [Size], edit used: Set<Size>) -> Length
   claim given_to(@shares, web.id) == given_to(old @shares, web.id) + web.needed_mm - result
   claim every id: Int { given_to(@shares, id) >= given_to(old @shares, id) }
   claim fits(self, (old @shares).size, [web])
-  claim respects_mountings(self, (old @shares).size, @served_webs)
-  claim identical(@served_webs, old @served_webs)
   claim every start: Int {
     if are_all_used(old @shares, start, old used) and are_different_reels(old @shares, start) {
       are_all_used(@shares, start, used) and are_different_reels(@shares, start)
@@ -198,9 +199,11 @@ fn Plan.draw(edit self, web: Web, order: [Size], edit used: Set<Size>) -> Length
     if missing_mm == 0 { break }
     if not @can_feed(web, reel, used) { continue }
 
-    length_mm = min(missing_mm, @free_mm[reel])
+    is_own = @stock[reel].mounted_on?.web_id == web.id
+    edit left_mm = if is_own { @set_aside_mm[reel] } else { @free_mm[reel] }
+    length_mm = min(missing_mm, left_mm)
+    left_mm -= length_mm
     @shares.push(Share { web_id: web.id, reel, length_mm })
-    @free_mm[reel] -= length_mm
     missing_mm -= length_mm
     used.add(reel)
   }
@@ -208,12 +211,12 @@ fn Plan.draw(edit self, web: Web, order: [Size], edit used: Set<Size>) -> Length
   missing_mm
 }
 
-// A reel that's on the press is being used up, so another web can count on it only once its own
-// edition's needs have been set aside.
+// A mounted reel's own web draws on what was set aside for it, and other editions on the rest.
 fn Plan.can_feed(self, web: Web, reel: Size, used: Set<Size>) -> Bool {
-  if @stock[reel].width_mm != web.width_mm or @free_mm[reel] == 0 or used.has(reel) { return false }
-  holder = @stock[reel].mounted_on else return true
-  holder == web.id or @served_webs.has(holder)
+  if @stock[reel].width_mm != web.width_mm or used.has(reel) { return false }
+  holder = @stock[reel].mounted_on else return @free_mm[reel] > 0
+  if holder.web_id == web.id { return @set_aside_mm[reel] > 0 }
+  holder.edition_id != web.edition_id and @free_mm[reel] > 0
 }
 
 fn Plan.unspent_reels(self) -> List<Size> {
@@ -225,27 +228,18 @@ fn Plan.unspent_reels(self) -> List<Size> {
   unspent
 }
 
-fn kept_reels(web: Web) -> List<Size> {
+fn kept_reels(web: Web, strategy: Strategy) -> List<Size> {
   var order = List<Size>()
   if web.mounted is some(reel) { order.push(reel) }
-  order.extend(web.assigned)
+  if strategy is :in_stock_order { order.extend(web.assigned) }
   order
 }
 
 // The rest of a web's last reel is no use to the edition's other webs. So when paper is scarce,
 // take the longest reels, and end with the shortest that's enough.
 fn Plan.closest_fit(self, web: Web, unspent: [Size], used: Set<Size>) -> List<Size> {
-  var order = List<Size>(), others = List<Size>(), missing_mm: Int = web.needed_mm
-  for reel in unspent {
-    if not @can_feed(web, reel, used) { continue }
-    if web.mounted == reel {
-      order.push(reel)
-      missing_mm -= @free_mm[reel]
-    } else {
-      others.push(reel)
-    }
-  }
-
+  var order = List<Size>(), missing_mm: Int = web.needed_mm
+  var others = unspent.filter(reel => @can_feed(web, reel, used))
   others.sort_by_int(reel => @free_mm[reel])
   while missing_mm > 0 {
     enough = others.partition_point(reel => @free_mm[reel] < missing_mm)

@@ -3,7 +3,7 @@ fn plan_of(lengths: [Int]) -> Plan {
 }
 
 fn web(id: Int, needed_mm: Int, width_mm: Int = 800) -> Web {
-  Web { id, width_mm, needed_mm, mounted: none, assigned: [] }
+  Web { id, edition_id: id, width_mm, needed_mm, mounted: none, assigned: [] }
 }
 
 // Each is a web, a reel and a length.
@@ -36,11 +36,24 @@ test "a web keeps its mounted reel, and then those that it had" {
   expect plan.summary() == [(1, 2, 10), (1, 1, 10), (1, 0, 5)]
 }
 
-test "a mounted reel's rest is shared only once its own edition is served" {
-  var plan = Plan.new([Reel { id: 0, width_mm: 800, usable_mm: 100, mounted_on: 1 }])
-  expect not plan.add_edition([web(1, 101)]).is_empty()
-  expect not plan.add_edition([web(2, 10)]).is_empty()
-  expect plan.add_edition([web(1, 90)]).is_empty() and plan.add_edition([web(2, 10)]).is_empty()
+// Its one reel is on web 1, which needs 60 of its 100.
+fn plan_with_mounted_reel() -> Plan {
+  holder = Holder { web_id: 1, edition_id: 1, needed_mm: 60 }
+  Plan.new([Reel { id: 0, width_mm: 800, usable_mm: 100, mounted_on: holder }])
+}
+
+test "a mounted reel's rest is free for another edition, whichever chooses first" {
+  var plan = plan_with_mounted_reel()
+  expect plan.add_edition([web(2, 41)]) == [Shortage { web_id: 2, missing_mm: 1 }]
+  expect plan.add_edition([web(3, 30)]).is_empty()
+  expect plan.add_edition([Web { ..web(1, 60), mounted: 0 }]).is_empty()
+  expect plan.add_edition([web(4, 10)]).is_empty() and not plan.add_edition([web(5, 1)]).is_empty()
+}
+
+test "a mounted reel's rest isn't free for another web of its own edition" {
+  var plan = plan_with_mounted_reel()
+  webs = [Web { ..web(2, 10), edition_id: 1 }, Web { ..web(1, 60), mounted: 0 }]
+  expect plan.add_edition(webs) == [Shortage { web_id: 2, missing_mm: 10 }]
 }
 
 type Small = Int where 0 <= it <= 30

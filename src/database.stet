@@ -575,5 +575,26 @@ pub Migrations is db.Schema {
           where kind = 'transit_damage'
         """,
     ),
+
+    // Other webs can count on what a mounted reel's own won't need, even while that's short and
+    // holds nothing. If it holds anything, it runs that reel first.
+    db_rules.always(
+      "mounted_reel_keeps_what_its_web_needs",
+      "mounting",
+      """
+        dismounted_at is not null
+        or not exists (
+          select 1 from assignment where reel_id = mounting.reel_id and web_id <> mounting.web_id)
+        or (select needed_mm from web where id = mounting.web_id) = (
+          select coalesce(sum(length_mm), 0) from assignment
+          where reel_id = mounting.reel_id and web_id = mounting.web_id)
+        or (not exists (select 1 from assignment where web_id = mounting.web_id)
+          and (select needed_mm from web where id = mounting.web_id)
+            + (select sum(length_mm) from assignment where reel_id = mounting.reel_id)
+            <= (select remaining_mm from reel where id = mounting.reel_id)
+              - (select stub_mm from plant where id = mounting.plant_id))
+        """,
+    ),
+    db_rules.drop("mounted_reel_serves_its_web_first"),
   ]
 }

@@ -2,13 +2,13 @@
 import sql { Row }
 import server/db { Tx }
 import ./access { Turn }
-import ./allocation { Plan }
+import ./allocation { Holder, Plan }
 import ./editions { Status, Web }
 import ./paper { Length }
 
 data Assignment is Row { plant_id: Int, web_id: Int, reel_id: Int, length_mm: Int }
 data Shortage is Row { plant_id: Int, web_id: Int, missing_mm: Int }
-data Mounted is Row { web_id: Int, reel_id: Int }
+data Mounted is Row { reel_id: Int, holder: Holder }
 data Waiting is Row { id: Int, status: Status }
 data InStock is Row { id: Int, width_mm: Int, remaining_mm: Length }
 
@@ -22,8 +22,11 @@ pub fn refresh(edit tx: Tx, turn: Turn) {
 
   // A reel that's left on a printed edition's web has nothing more to run, so it's stock again.
   web_ids = webs.map(web => web.id)
-  mounted =
-    tx.all<Mounted>("select * from {access.current_mountings()} where web_id = any({web_ids})")
+  mounted = tx.all<Mounted>("""
+    select reel_id, web_id, edition_id, needed_mm
+    from {access.current_mountings()} join {access.webs()} on web.id = mounting.web_id
+    where web_id = any({web_ids})
+    """)
   before = tx.all<Assignment>(
     "select * from {access.assignments()} where plant_id = {plant_id} order by id"
   ).group_by(assignment => assignment.web_id)
@@ -72,7 +75,7 @@ fn load_waiting(edit tx: Tx, plant_id: Int) -> List<Waiting> {
 // Partial reels are used first, from the smallest up, and then full ones from the oldest.
 fn load_stock(edit tx: Tx, turn: Turn, webs: [Web], mounted: [Mounted]) -> List<allocation.Reel> {
   widths = Set.of(webs.map(web => web.width_mm)).keys()
-  web_of_reel = Map.of(mounted, each => (each.reel_id, each.web_id))
+  web_of_reel = Map.of(mounted, each => (each.reel_id, each.holder))
   rows = tx.all<InStock>("""
     select reel.id, reel.width_mm, reel.remaining_mm
     from {access.reels()} join {access.deliveries()} on delivery.id = reel.delivery_id
@@ -97,7 +100,7 @@ fn demands_by_edition(
 ) -> Map<Int, List<allocation.Web>> {
   var positions = Map<Int, Size>()
   for at, reel in stock { positions[reel.id] = at }
-  reel_of_web = Map.of(mounted, each => (each.web_id, each.reel_id))
+  reel_of_web = Map.of(mounted, each => (each.holder.web_id, each.reel_id))
 
   var demands = Map<Int, List<allocation.Web>>()
   for web in webs {
@@ -105,6 +108,7 @@ fn demands_by_edition(
     kept = (assigned.get(web.id) else []).filter_map(each => positions.get(each.reel_id))
     demands.get_or_insert(web.edition_id, []).push(allocation.Web {
       id: web.id,
+      edition_id: web.edition_id,
       width_mm: web.width_mm,
       needed_mm: web.needed_mm,
       mounted: if reel_of_web.get(web.id) is some(id) { positions.get(id) } else { none },

@@ -216,7 +216,7 @@ test "paper that's running on one web isn't promised to another" {
     _ = site.plan()
     _ = site.mount(2, web_id: 3)
     expect summary(site, 1) == "short: lacks 5000; "
-    expect summary(site, 2) == "short: lacks 25100" and summary(site, 3) == "short: lacks 500"
+    expect summary(site, 2) == "short: lacks 10200" and summary(site, 3) == "assigned: A 500"
   })
 }
 
@@ -398,10 +398,27 @@ test "the database refuses to give a running reel to another web" {
     _ = site.mount(1, web_id: 1)
     expect summary(site, 1) == "assigned: A 500; B 500" and summary(site, 2) == "assigned: A 500"
     elsewhere: Sql = "update assignment set reel_id = 3 where web_id = 1"
-    expect scene.breaks_rule("mounted_reel_serves_its_web_first", [elsewhere])
+    expect scene.breaks_rule("mounted_reel_keeps_what_its_web_needs", [elsewhere])
 
     twice: Sql = "insert into mounting (plant_id, reel_id, web_id) values (1, 1, 3)"
     expect scene.breaks_rule("reel_on_one_web", [twice])
+  })
+}
+
+test "the database refuses to promise what a short edition's web needs of its mounted reel" {
+  with_server(() => {
+    site = add_site()
+    _ = site.deliver([reel("A")])
+    _ = site.schedule("Coast", pages: 16, copies: 10_000)
+    _ = site.schedule("City", pages: 8, copies: 29_800)
+    _ = site.plan()
+    _ = site.mount(1, web_id: 1)
+    one_more_copy: List<Sql> = [
+      "update edition set copies = copies + 1 where id = 2",
+      "update web set needed_mm = needed_mm + 500 where id = 3",
+      "update assignment set length_mm = length_mm + 500",
+    ]
+    expect scene.breaks_rule("mounted_reel_keeps_what_its_web_needs", one_more_copy)
   })
 }
 
