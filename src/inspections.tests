@@ -1,8 +1,12 @@
 import keys
 import sql
 import tasks
+import server/db { Schema }
 import server/scenarios { kill, start }
-import ./scene { Site, add_site, reel, with_server }
+import server/test_db
+import ./database
+import ./main
+import ./scene { Site, add_site, columns, is_conflict, reel, with_server }
 
 with scenarios
 with Keys, KeyChecks = scene.test_keys()
@@ -37,6 +41,85 @@ test "what can't have happened to a reel is refused" {
     expect other.measure(1, 900).status() == 404
     expect Site { ..site, crew: other.crew }.measure(1, 900).status() == 403
     expect site.show_reel(1).int_at("diameter_mm") == 1_000
+  })
+}
+
+test "a tear that's noted in transit can be claimed once the reel is stripped for it" {
+  with_server(() => {
+    site = add_site()
+    _ = site.deliver([reel("A")])
+    for _ in 0..2 {
+      expect site.strip(1, "transit", 1_100).json_at("is_unopened") == "true"
+    }
+
+    expect site.buyer.get("/claims").int_at("items.size") == 0
+    expect columns(site.crew.get("{site.path}/reels/1/entries"), "items", ["kind", "grams"])[2..]
+      == ["transit_damage 0", "transit_damage 0"]
+
+    expect site.strip(1, "transit", 1_000).json_at("is_unopened") == "false"
+    expect site.buyer.get("/claims").json_at("items.0.amount") == "151.20"
+    for diameter_mm in [1_000, 990] {
+      expect is_conflict(site.strip(1, "transit", diameter_mm), "already_opened")
+    }
+  })
+}
+
+test "after a tear is noted, any other tear or a mounting still ends the chance to blame transit" {
+  with_server(() => {
+    site = add_site()
+    _ = site.deliver([reel("A"), reel("B"), reel("C")])
+    _ = site.schedule("Coast", pages: 8, copies: 1_000)
+    for id in 1..=3 { expect site.strip(id, "transit", 1_100).status() == 200 }
+    _ = site.strip(1, "storage", 1_100)
+    _ = site.strip(2, "pressroom", 1_100)
+    _ = site.dismount(site.mount(3, web_id: 1).int_at("id"), 1_100, good: 0)
+    for id in 1..=3 {
+      expect is_conflict(site.strip(id, "transit", 1_000), "already_opened")
+    }
+  })
+}
+
+// Each reel had a transit tear that stripped nothing, and is still its full size. Nothing else
+// happened to the first, and the second was measured as full. The others had a storage tear, had a
+// pressroom tear, were found smaller and then full again, and were mounted.
+const older_tears: Sql = """
+  with
+    plants as (insert into plant values (1, 'North', 400, 500, 4, 100000)),
+    mills as (insert into mill values (1, 'Fjord')),
+    orders as (insert into paper_order values (1, 1, 'order', 45, 0, 600)),
+    deliveries as (
+      insert into delivery values (1, 1, 1, 'note', '2027-03-01', 8640000, 8640000, 8640000)),
+    reels as (
+      insert into reel
+      select id, 1, 1, id::text, 1600, 1460000, 12000, 8000, 20000000, 1100, 100,
+        1100, false, 1440000, 20000000
+      from generate_series(1, 6) id),
+    editions as (insert into edition values (1, 1, '2027-03-01', 'Coast', 8, 1000, 0, 'short')),
+    webs as (insert into web values (1, 1, 1, 1600, 8, 0, 500000)),
+    mountings as (
+      insert into mounting (plant_id, reel_id, web_id, dismounted_at) values (1, 6, 1, now()))
+  insert into entry (plant_id, reel_id, kind, grams, diameter_mm, recorded_by)
+  select 1, reel_id, kind, grams, 1100, 1
+  from generate_series(1, 6) reel_id,
+    (values ('wrapper', 12000), ('core', 8000), ('transit_damage', 0)) history (kind, grams)
+  union all values
+    (1, 2, 'unexplained', 0, 1100, 1), (1, 3, 'storage_damage', 0, 1100, 1),
+    (1, 4, 'pressroom_damage', 0, 1100, 1),
+    (1, 5, 'unexplained', 252000, 1000, 1), (1, 5, 'unexplained', -252000, 1100, 1),
+    (1, 6, 'unexplained', 0, 1100, 1)
+  """
+
+test "after an upgrade, a reel that only had a tear noted in transit is unopened" {
+  before_upgrade = database.Migrations.steps[..52]
+  test_db.run(main.main, before_upgrade, inserts: [older_tears], () => {
+    crew = scene.add_account("crew", :crew, plant_id: 1)
+    site = Site { id: 1, path: "/plants/1", keeper: crew, crew, buyer: crew, order_id: 1 }
+    expect columns(crew.get("{site.path}/reels"), "items", ["is_unopened"])
+      == ["true", "true", "false", "false", "false", "false"]
+    for id in 1..=2 { expect site.strip(id, "transit", 1_000).status() == 200 }
+    for id in 3..=6 {
+      expect is_conflict(site.strip(id, "transit", 1_000), "already_opened")
+    }
   })
 }
 
