@@ -248,6 +248,13 @@ pub fn Reel.record(edit self, event: Event) -> List<Entry> {
   claim if event is :mounted { not @is_unopened }
   claim if @is_unopened { old @is_unopened and @diameter_mm == old @diameter_mm }
 
+  // The chance to blame transit ends just when paper has left the reel, or the plant has torn,
+  // scrapped or run it.
+  claim if succeeds and old @is_unopened {
+    @is_unopened
+      == (@diameter_mm == old @diameter_mm and event is :measured(_) | :stripped(:transit, _))
+  }
+
   match event {
     :stripped(cause, diameter) => {
       if cause is :transit and not @is_unopened { fail Refusal.already_opened }

@@ -48,8 +48,8 @@ fn Reel.transit_g(self) -> Int { @stripped_g.get("transit_damage") else 0 }
 
 fn Reel.strip(edit self, kind: Str, diameter_mm: Int) {
   before = @left_of(@paper_g)
+  if kind != "transit_damage" or diameter_mm < @diameter_mm { @is_opened = true }
   @diameter_mm = diameter_mm
-  @is_opened = true
   @stripped_g.get_or_insert(kind, 0) += before - @left_of(@paper_g)
 }
 
@@ -389,6 +389,7 @@ fn Plant.compare_accounts(self) {
     shown = json.parse(@site.show_reel(reel.id).body)
     expect account_in(shown.root()) == @account(reel)
     expect shown.at("remaining_mm").int() == reel.left_of(reel.length_mm)
+    expect shown.at("is_unopened").bool() == not reel.is_opened
   }
 }
 
