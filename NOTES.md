@@ -37,9 +37,11 @@
   never worked out from copies printed, which would blame the mill for the pressroom.
 - A reel whose weights and length don't come to 20 to 200 gsm is refused, with its whole delivery.
 - Wrapper and core are waste from receipt. The paper remaining goes by the area of the ring.
-- Transit can be blamed once, and only on a reel that hasn't been mounted, reported damaged or found
-  smaller. So report it with the diameter after stripping. It's taken on one worker's word, up to the
-  whole reel.
+- Transit can be blamed for paper once, and only on a reel that hasn't been mounted, scrapped, found
+  smaller, or reported damaged in storage or the pressroom, even by a tear that stripped nothing. It's
+  taken on one worker's word, up to the whole reel.
+- A transit report that strips nothing stays in the reel's history, but leaves it unopened. That goes for
+  reels already recorded, too.
 - A mounted reel can't be measured, stripped or scrapped. Dismount it first, with no copies if need be.
 - A reel may be measured larger than before, up to its full size, or give more copies than the paper
   that left it, so the unexplained difference can be negative. Whenever a measurement, a dismount or

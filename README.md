@@ -135,7 +135,8 @@ deliveries that have claims, and a claim's earlier letters and credits.
   too late. A count is impossible just when it raises the reel's total of copies, and that total needs
   more than the reel's length and a tenth.
 - Grams are added to transit damage only by a report that says so, on a reel that was never mounted and
-  is still its full size.
+  is still its full size. A transit report that strips nothing leaves that chance open, and so does
+  measuring the reel as full. Every other report ends it.
 - A negative unexplained difference takes back just that much of the reel's transit damage, or all of it
   if that's less.
 - Weight and length convert to within a gram and a millimeter.
@@ -181,10 +182,10 @@ deliveries that have claims, and a claim's earlier letters and credits.
   and its diameter give. A receipt or an entry is never edited, and an entry goes only with its reel.
   What the pressroom printed or wasted never goes.
 - A delivery's weighing is what its receipts and its order give.
-- New transit damage is the first thing that happens to a reel, apart from being measured as full, so
-  paper lost on the press or in an earlier report can't be moved there. The database can't know where
-  an untouched reel was really torn, or what was reported of one whose delivery was removed and
-  entered again. It doesn't look again at entries from before this check.
+- New transit damage is the first thing that happens to a reel, apart from being measured as full or
+  having a tear noted in transit, so paper lost on the press or in an earlier report can't be moved
+  there. The database can't know where an untouched reel was really torn, or what was reported of one
+  whose delivery was removed and entered again. It doesn't look again at entries from before this check.
 - A reel's transit damage is never more than the paper that's off it, going by its diameter. No reel
   has both transit damage and a negative unexplained difference.
 - No write raises a reel's copies past its length and a tenth. A reel from before this check may

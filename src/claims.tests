@@ -476,11 +476,11 @@ test "the database refuses to blame transit once anything has happened to a reel
       :on_the_press => site.mount(1, web_id: 1)
       :torn_in_the_pressroom => site.strip(1, "pressroom", 1_100)
       :found_smaller => site.measure(1, 1_000)
-      :blamed_already => site.strip(1, "transit", 1_100)
+      :blamed_already => site.strip(1, "transit", 1_090)
     }
 
     _ = site.measure(1, 1_100)
-    expect scene.breaks_rule("transit_damage_comes_first", blame_transit)
+    expect scene.breaks_rule("transit_damage_is_the_first_loss", blame_transit)
   })
 }
 
@@ -496,7 +496,7 @@ test "the database refuses to move other waste to transit, or to take back too m
       insert into entry (plant_id, reel_id, kind, grams, diameter_mm, recorded_by)
       values (1, 1, 'pressroom_damage', -252000, 1000, 1), (1, 1, 'transit_damage', 252000, 1000, 1)
       """
-    expect scene.breaks_rule("transit_damage_comes_first", [moved])
+    expect scene.breaks_rule("transit_damage_is_the_first_loss", [moved])
 
     taken_back: Sql = """
       insert into entry (plant_id, reel_id, kind, grams, diameter_mm, recorded_by)

@@ -596,5 +596,35 @@ pub Migrations is db.Schema {
         """,
     ),
     db_rules.drop("mounted_reel_serves_its_web_first"),
+
+    // A transit report that stripped nothing leaves its reel unopened, as measuring it as full
+    // does.
+    db_rules.on_insert(
+      "transit_damage_is_the_first_loss",
+      "entry",
+      """
+        new.kind <> 'transit_damage' or new.grams <= 0 or (
+          new.grams = (select gross_g - wrapper_g - core_g - remaining_g from reel where id = new.reel_id)
+          and not exists (select 1 from mounting where reel_id = new.reel_id)
+          and not exists (
+            select 1 from entry other
+            where other.reel_id = new.reel_id and other.id <> new.id
+              and other.kind not in ('wrapper', 'core')
+              and (other.kind not in ('transit_damage', 'unexplained') or other.grams <> 0)))
+        """,
+    ),
+    db_rules.drop("transit_damage_comes_first"),
+    db.step(
+      "leave_noted_tears_unopened",
+      """
+        update reel set is_unopened = true
+        where id in (select reel_id from entry where kind = 'transit_damage')
+          and not exists (select 1 from mounting where reel_id = reel.id)
+          and not exists (
+            select 1 from entry
+            where reel_id = reel.id and kind not in ('wrapper', 'core')
+              and (kind not in ('transit_damage', 'unexplained') or grams <> 0))
+        """,
+    ),
   ]
 }

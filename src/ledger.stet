@@ -242,7 +242,9 @@ pub fn Reel.record(edit self, event: Event) -> List<Entry> {
 
   // Transit is blamed only if the event says so, and only for the first paper to leave the reel.
   claim if succeeds and result.any(entry => entry.kind is :transit_damage) {
-    event is :stripped(:transit, _) and old @is_unopened and not @is_unopened
+    event is :stripped(:transit, _)
+      and old @is_unopened
+      and (not @is_unopened or result.all(entry => entry.grams == 0))
   }
 
   claim if event is :mounted { not @is_unopened }
@@ -259,7 +261,10 @@ pub fn Reel.record(edit self, event: Event) -> List<Entry> {
     :stripped(cause, diameter) => {
       if cause is :transit and not @is_unopened { fail Refusal.already_opened }
       if diameter > @diameter_mm { fail Refusal.stripping_adds_paper }
-      [Entry { kind: cause.kind, grams: @open_to(diameter) }]
+
+      // A tear may be noted at the dock before the reel is stripped for it.
+      is_only_noted = cause is :transit and diameter == @diameter_mm
+      [Entry { kind: cause.kind, grams: if is_only_noted { 0 } else { @open_to(diameter) } }]
     }
     :measured(diameter) => {
       grams = if diameter == @diameter_mm { 0 } else { @open_to(diameter) }
