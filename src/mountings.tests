@@ -152,6 +152,57 @@ test "the limit on a reel's copies is for all of its mountings together" {
   })
 }
 
+test "a spent reel can't come off, or be measured, as if it still had its paper" {
+  with_server(() => {
+    site = add_site()
+    _ = site.deliver([reel("A")])
+    _ = site.schedule("Coast", pages: 8, copies: 39_000)
+    _ = site.mount(1, web_id: 1)
+    before = site.show_reel(1).body
+
+    mistyped = site.dismount(1, 1_100, good: 39_000)
+    expect is_too_many(mistyped)
+    expect mistyped.contains("the diameter or an earlier count may be wrong")
+    expect site.crew.get("{site.path}/mountings?on_press=true").int_at("items.size") == 1
+    expect site.show_reel(1).body == before
+
+    // The copies took 19,500 m, and a reel of 400 mm has 2,500 m.
+    expect site.dismount(1, 110, good: 39_000).status() == 200
+    expect is_too_many(site.measure(1, 401)) and site.show_reel(1).int_at("diameter_mm") == 110
+    expect site.measure(1, 400).status() == 200
+    expect is_too_many(site.recount(1, good: 39_001))
+    expect site.show_edition(1).int_at("webs.0.good_copies") == 39_000
+  })
+}
+
+test "a reel that comes off at its full size may have given a tenth of its length, and no more" {
+  with_server(() => {
+    site = add_site()
+    _ = site.deliver([reel("A")])
+    _ = site.schedule("Coast", pages: 8, copies: 39_000)
+    _ = site.mount(1, web_id: 1)
+    expect is_too_many(site.dismount(1, 1_100, good: 4_000, spoiled: `{"startup":1}`))
+    expect site.dismount(1, 1_100, good: 4_000).status() == 200
+
+    _ = site.mount(1, web_id: 1)
+    expect is_too_many(site.dismount(2, 1_100, good: 1))
+    expect site.dismount(2, 1_101, good: 1).contains("impossible_diameter")
+  })
+}
+
+test "when a recount races a measurement, they don't pass the reel's limit together" {
+  with_server(() => {
+    site = site_with_edition()
+    _ = site.dismount(site.mount(1, web_id: 1).int_at("id"), 100, good: 39_000)
+    statuses = tasks.map_index(2, at => match at {
+      0 => site.recount(1, good: 39_001).status()
+      else => site.measure(1, 400).status()
+    })
+
+    expect statuses.sorted() == [200, 400]
+  })
+}
+
 test "when crews race, two reports that each fit a reel don't pass its limit together" {
   with_server(() => {
     site = site_with_edition()
@@ -230,5 +281,48 @@ test "an older reel that's past its limit takes any report that doesn't raise it
     expect site.mount(1, web_id: 1).status() == 201
     expect is_too_many(site.dismount(3, 100, good: 0, spoiled: `{"startup":1}`))
     expect site.dismount(3, 100, good: 0).status() == 200
+  })
+}
+
+// A reel came off at its full size with 39,000 good copies.
+const spent_reel_shown_as_full: Sql = """
+  with
+    plants as (insert into plant values (1, 'North', 400, 500, 4, 100000)),
+    mills as (insert into mill values (1, 'Fjord')),
+    orders as (insert into paper_order values (1, 1, 'order', 45, 0, 600)),
+    deliveries as (
+      insert into delivery values (1, 1, 1, 'note', '2027-03-01', 1440000, 1440000, 1440000)),
+    reels as (
+      insert into reel values (1, 1, 1, 'A', 1600, 1460000, 12000, 8000, 20000000, 1100, 100,
+        1100, false, 1440000, 20000000)),
+    editions as (insert into edition values (1, 1, '2027-03-01', 'Coast', 8, 39000, 0, 'printed')),
+    webs as (insert into web values (1, 1, 1, 1600, 8, 39000, 0)),
+    mountings as (
+      insert into mounting (plant_id, reel_id, web_id, dismounted_at, good_copies)
+      values (1, 1, 1, now(), 39000))
+  insert into entry (plant_id, reel_id, kind, grams, diameter_mm, recorded_by) values
+    (1, 1, 'wrapper', 12000, 1100, 1), (1, 1, 'core', 8000, 1100, 1),
+    (1, 1, 'good_copies', 1404000, 1100, 1), (1, 1, 'unexplained', -1404000, 1100, 1)
+  """
+
+test "an older reel that shows too much paper takes any report that doesn't raise its sum" {
+  before_upgrade = database.Migrations.steps[..52]
+  test_db.run(main.main, before_upgrade, inserts: [spent_reel_shown_as_full], () => {
+    crew = scene.add_account("crew", :crew, plant_id: 1)
+    site = Site { id: 1, path: "/plants/1", keeper: crew, crew, buyer: crew, order_id: 1 }
+    expect is_too_many(site.recount(1, good: 39_001))
+    expect site.recount(1, good: 38_000, spoiled: `{"startup":1000}`).status() == 200
+    for _ in 0..2 { expect site.measure(1, 1_000).status() == 200 }
+    expect is_too_many(site.measure(1, 1_001))
+
+    // From 1,000 mm to 950 is 3,250 copies.
+    _ = site.mount(1, web_id: 1)
+    expect is_too_many(site.dismount(2, 950, good: 3_251))
+    expect site.dismount(2, 950, good: 3_250).status() == 200
+
+    // This would lower the sum, but its copies alone pass the limit.
+    _ = site.mount(1, web_id: 1)
+    expect is_too_many(site.dismount(3, 100, good: 1_751))
+    expect site.dismount(3, 100, good: 1_750).status() == 200
   })
 }
