@@ -626,5 +626,32 @@ pub Migrations is db.Schema {
               and (kind not in ('transit_damage', 'unexplained') or grams <> 0))
         """,
     ),
+
+    // A reel's copies and the paper that's left on it come to no more than its length and a tenth.
+    // Older reels may be past that already. A dismount changes two rows, so no rule can tell
+    // whether it raised such a reel's sum, and they're listed and left out.
+    db.step(
+      "create_overcounted_reel",
+      """
+        create table overcounted_reel (reel_id bigint primary key references reel);
+        insert into overcounted_reel
+        select reel.id
+        from reel join plant on plant.id = reel.plant_id join (
+          select reel_id,
+            sum(good_copies + startup + reel_change + web_break + print_fault + paper_fault) as copies
+          from mounting group by reel_id) run on run.reel_id = reel.id
+        where (run.copies * plant.cutoff_mm + reel.remaining_mm) * 10 > reel.length_mm * 11
+        """,
+    ),
+    db_rules.always(
+      "copies_and_paper_left_fit_the_reel",
+      "reel",
+      """
+        (remaining_mm + (select cutoff_mm from plant where id = reel.plant_id) * (
+          select coalesce(sum(good_copies + startup + reel_change + web_break + print_fault + paper_fault), 0)
+          from mounting where reel_id = reel.id)) * 10 <= length_mm * 11
+        or exists (select 1 from overcounted_reel where reel_id = reel.id)
+        """,
+    ),
   ]
 }

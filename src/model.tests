@@ -93,12 +93,19 @@ fn Plant.position_of(self, reel_id: Int) -> Int {
   @reels.find_where(reel => reel.id == reel_id) else panic("the plant has that reel")
 }
 
-// Whether a mounting's reel is within its length and a tenth, once that mounting has these counts.
-fn Plant.has_length_for(self, mounting: Mounting, counts: Counts) -> Bool {
-  others = @mountings.filter(each => each.reel_id == mounting.reel_id and each.id != mounting.id)
-  copies =
-    (others.filter_map(each => each.counts) + [counts]).sum(each => each.good() + each.spoiled)
-  copies * cutoff_mm * 10 <= @reels[@position_of(mounting.reel_id)].length_mm * 11
+// Whether a reel's copies and the paper left on it are within its length and a tenth, once it has
+// this diameter and these counts. No reel here starts past that, so none can pass it without a
+// rise.
+fn Reel.has_length_for(self, diameter_mm: Int, counts: [Counts]) -> Bool {
+  left_mm = Reel { ..self, diameter_mm }.left_of(@length_mm)
+  (counts.sum(each => each.good() + each.spoiled) * cutoff_mm + left_mm) * 10 <= @length_mm * 11
+}
+
+// Returns the counts of a reel's mountings, but for the one with this id.
+fn Plant.counts_of(self, reel: Reel, but_for: Int? = none) -> List<Counts> {
+  @mountings
+    .filter(each => each.reel_id == reel.id and each.id != but_for)
+    .filter_map(each => each.counts)
 }
 
 fn Plant.needed_mm(self, web: Web) -> Int {
@@ -301,7 +308,9 @@ fn Plant.withdraw_transit_damage(edit self, at: Int) {
 }
 
 fn Plant.measure(edit self, at: Int, diameter_mm: Int) {
-  if not accepted(@site.measure(@reels[at].id, diameter_mm), not @is_running(@reels[at])) { return }
+  reel = @reels[at]
+  is_allowed = not @is_running(reel) and reel.has_length_for(diameter_mm, @counts_of(reel))
+  if not accepted(@site.measure(reel.id, diameter_mm), is_allowed) { return }
   if diameter_mm < full_mm { @reels[at].is_opened = true }
   @reels[at].diameter_mm = diameter_mm
   @take_back_transit_damage(at)
@@ -350,7 +359,8 @@ fn Plant.mount(edit self, at: Int, web: Web) {
 fn Plant.dismount(edit self, at: Int, diameter_mm: Int, counts: Counts) {
   reel = @position_of(@mountings[at].reel_id)
   reply = @site.dismount(@mountings[at].id, diameter_mm, counts.good(), counts.spoiled_json())
-  is_allowed = @mountings[at].counts is none and @has_length_for(@mountings[at], counts)
+  is_allowed = @mountings[at].counts is none
+    and @reels[reel].has_length_for(diameter_mm, @counts_of(@reels[reel]) + [counts])
   if not accepted(reply, is_allowed) { return }
   @mountings[at].counts = counts
   @reels[reel].diameter_mm = diameter_mm
@@ -370,7 +380,9 @@ fn Plant.print_and_reload(edit self, at: Int) {
 fn Plant.recount(edit self, at: Int, counts: Counts) {
   reel = @position_of(@mountings[at].reel_id)
   reply = @site.recount(@mountings[at].id, counts.good(), counts.spoiled_json())
-  is_allowed = @mountings[at].counts is not none and @has_length_for(@mountings[at], counts)
+  others = @counts_of(@reels[reel], but_for: @mountings[at].id)
+  is_allowed = @mountings[at].counts is not none
+    and @reels[reel].has_length_for(@reels[reel].diameter_mm, others + [counts])
   if not accepted(reply, is_allowed) { return }
   @mountings[at].counts = counts
   @take_back_transit_damage(reel)

@@ -247,6 +247,23 @@ test "the database refuses a copy past a reel's limit, however it gets there" {
   })
 }
 
+test "the database refuses a copy or a diameter that takes a reel's sum past its limit" {
+  with_server(() => {
+    site = add_site()
+    _ = site.deliver([reel("A")])
+    _ = site.schedule("Coast", pages: 8, copies: 39_000)
+    _ = site.dismount(site.mount(1, web_id: 1).int_at("id"), 400, good: 39_000)
+    rule = "copies_and_paper_left_fit_the_reel"
+    expect scene.breaks_rule(rule, ["update mounting set paper_fault = 1"])
+
+    found: Sql = """
+      insert into entry (plant_id, reel_id, kind, grams, diameter_mm, recorded_by)
+      values (1, 1, 'unexplained', -108000, 500, 1)
+      """
+    expect scene.breaks_rule(rule, [scene.shrink_to_500, found])
+  })
+}
+
 // A reel has had two mountings of 40,000 good copies each, and is still 500 mm across.
 const reel_past_its_limit: Sql = """
   with
