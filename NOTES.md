@@ -20,7 +20,8 @@
 6. Only a plant's own storekeepers and crews change its records, and only purchasing sees money.
 7. Between two mills, the one with more printed paper to the tonne ranks higher, whichever plants
    printed it. That's measured in whole square meters.
-8. Nothing is accepted that raises a reel's copies past its length and a tenth.
+8. Nothing is accepted that raises a reel's copies past its length and a tenth, or that raises its
+   copies and its remaining paper, together, past that.
 9. No paper is claimed twice. After each letter, the mill's letters together ask no more for any
    delivery than it then justifies, even when requests race or are repeated.
 10. A letter or a credit note never changes, and a claim's `claimed` and `credited` are exactly the sums
@@ -43,15 +44,16 @@
 - A transit report that strips nothing stays in the reel's history, but leaves it unopened. That goes for
   reels already recorded, too.
 - A mounted reel can't be measured, stripped or scrapped. Dismount it first, with no copies if need be.
-- A reel may be measured larger than before, up to its full size, or give more copies than the paper
+- Within rule 8, a reel may be measured larger than before, up to its full size, or give more copies than the paper
   that left it, so the unexplained difference can be negative. Whenever a measurement, a dismount or
   a recount would leave it so, that much of the same reel's transit damage is taken back for good, up
   to all of it. The claim for overweight is untouched.
 - A mistyped diameter can't be withdrawn. One that's too large takes transit damage back for good, and
   storage or pressroom damage that was overstated stays in its kind.
-- The good and spoiled copies of all of a reel's mountings together may need up to a tenth more than
-  its whole length, however little it had left. A dismount or a recount that would pass that gets 400
-  `too_many_copies`. A reel that's already past it takes any that doesn't raise its total.
+- The good and spoiled copies of all of a reel's mountings, and the length left on it, may together come
+  to its whole length and a tenth. A dismount, a recount or a measurement that would raise that sum past
+  this gets 400 `too_many_copies`, and changes nothing. A reel that's already past it takes a report that
+  doesn't raise the sum, unless that raises its copies and they pass the limit by themselves.
 - A receipt can't be corrected once one of its delivery's reels has been mounted, or has damage in the
   pressroom's account. Until then, removing the delivery removes its reels' storage damage,
   measurements and scrapping too. Entered again, that paper is planned with, and can be put down to

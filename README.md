@@ -132,8 +132,8 @@ deliveries that have claims, and a claim's earlier letters and credits.
 - Each gram goes to the kind that was reported, and what a run's copies don't cover is unexplained. The
   paper left goes by the area of the ring that's seen from the reel's end.
 - A reel's account refuses a report only for an impossible diameter or count, or for blaming transit
-  too late. A count is impossible just when it raises the reel's total of copies, and that total needs
-  more than the reel's length and a tenth.
+  too late. A count is impossible just when it raises the reel's copies past its length and a tenth.
+  A count or a diameter is also refused when it raises those copies and the paper left, together, past that.
 - Grams are added to transit damage only by a report that says so, on a reel that was never mounted and
   is still its full size. A transit report that strips nothing leaves that chance open, and so does
   measuring the reel as full. Every other report ends it.
@@ -190,6 +190,8 @@ deliveries that have claims, and a claim's earlier letters and credits.
   has both transit damage and a negative unexplained difference.
 - No write raises a reel's copies past its length and a tenth. A reel from before this check may
   still be past it.
+- A reel's copies and the paper left on it together come to no more than that. The reels that were
+  already past it are listed in `overcounted_reel`, and the database leaves them out of this check.
 - An edition's webs hold its pages, and each needs what its copies and counts say. It's `printed`
   just when none needs more, unless it's closed, and then it stays closed.
 - Assigned reels have the right width and enough length. No more is assigned than the whole copies

@@ -4,8 +4,9 @@ import json { Json }
 import server/db { Tx }
 import server/http
 import server/verbs { Verbs }
-import ./access { Worker }
+import ./access { Turn, Worker }
 import ./ledger { Cause, Diameter, Event }
+import ./mountings
 import ./planning
 import ./reels { ReelView }
 
@@ -21,15 +22,19 @@ pub data Damage is Json { cause: Cause, diameter_mm: Diameter }
 data Measurement is Json { diameter_mm: Diameter }
 
 fn record_damage(worker: Worker, edit tx: Tx, id: Int, found: Damage) -> ReelView {
-  record(edit tx, worker, id, :stripped(found.cause, found.diameter_mm))
+  turn = worker.wait_for_turn(edit tx)
+  record(edit tx, turn, id, :stripped(found.cause, found.diameter_mm))
 }
 
 fn record_measurement(worker: Worker, edit tx: Tx, id: Int, found: Measurement) -> ReelView {
-  record(edit tx, worker, id, :measured(found.diameter_mm))
+  turn = worker.wait_for_turn(edit tx)
+  copies = mountings.copies_from(edit tx, turn, id)
+  record(edit tx, turn, id, :measured(found.diameter_mm, turn.press.cutoff_mm, copies))
 }
 
 fn scrap(worker: Worker, edit tx: Tx, id: Int) -> ReelView {
-  record(edit tx, worker, id, :scrapped)
+  turn = worker.wait_for_turn(edit tx)
+  record(edit tx, turn, id, :scrapped)
 }
 
 fn withdraw_transit_damage(worker: Worker, edit tx: Tx, id: Int) {
@@ -39,9 +44,7 @@ fn withdraw_transit_damage(worker: Worker, edit tx: Tx, id: Int) {
   reels.correct(edit tx, turn, id, :not_transit(grams))
 }
 
-fn record(edit tx: Tx, worker: Worker, id: Int, event: Event) -> ReelView {
-  turn = worker.wait_for_turn(edit tx)
-
+fn record(edit tx: Tx, turn: Turn, id: Int, event: Event) -> ReelView {
   // Paper that has run since the reel was mounted would be taken for damage or a loss.
   reels.require_off_press(edit tx, turn.plant_id, id)
   stored = reels.record(edit tx, turn, id, event)

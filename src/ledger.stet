@@ -163,6 +163,34 @@ fn Receipt.require_length(self, run: Run, replaced: Size, others: Size) {
   if run.copies() > replaced and others + run.copies() > limit { fail Refusal.too_many_copies }
 }
 
+// The length that a reel's copies took, and the length that's left on it at a diameter.
+spec fn accounted_mm(receipt: Receipt, copies: Int, cutoff: Int, diameter: Int) -> Int {
+  (core, full) = (receipt.core_diameter_mm, receipt.full_diameter_mm)
+  copies * cutoff
+    + receipt.length_mm * (diameter * diameter - core * core) / (full * full - core * core)
+}
+
+// Going to this diameter and from `had` copies to `has` doesn't raise that sum past the reel's
+// length and a tenth.
+spec fn has_room(reel: Reel, diameter: Int, cutoff: Int, had: Int, has: Int) -> Bool {
+  after = accounted_mm(reel.receipt, has, cutoff, diameter)
+  after <= accounted_mm(reel.receipt, had, cutoff, reel.diameter_mm)
+    or after * 10 <= reel.receipt.length_mm * 11
+}
+
+// The same tenth limits a reel's copies together with the paper left on it, or a spent reel could
+// be planned with. A report leaves it at `diameter`, and adds `added` to the copies that it `had`.
+fn Reel.require_room(self, diameter: Diameter, cutoff: Cutoff, had: Int, added: Int) {
+  claim succeeds
+    == (@receipt.core_diameter_mm <= diameter <= @receipt.full_diameter_mm
+      and has_room(self, diameter, cutoff, had, had + added))
+
+  left_mm = @opened_to(diameter).remaining_mm()
+  is_raised = added * cutoff + left_mm > @remaining_mm()
+  limit = (@receipt.length_mm * 11 - left_mm * 10) / (cutoff * 10)
+  if is_raised and had + added > limit { fail Refusal.too_many_copies }
+}
+
 // Copies are weighed by their own reel's paper, so a heavy reel doesn't look like a loss.
 fn Receipt.weigh_run(self, run: Run) -> List<Entry> {
   claim result.all(entry => entry.grams > 0 and entry.kind is not :transit_damage)
@@ -184,11 +212,11 @@ fn Receipt.weigh_run(self, run: Run) -> List<Entry> {
     .filter(entry => entry.grams > 0)
 }
 
-// Each diameter is the reel's after the event. Here and in a recount, `others` is the good and
-// spoiled copies of the reel's other mountings.
+// Each diameter is the reel's after the event. `copies` is the good and spoiled copies of all of
+// the reel's mountings, and here and in a recount, `others` is those of its other mountings.
 pub type Event =
   | stripped(cause: Cause, diameter: Diameter)
-  | measured(diameter: Diameter)
+  | measured(diameter: Diameter, cutoff_mm: Cutoff, copies: Size)
   | scrapped
   | mounted
   | dismounted(run: Run, diameter: Diameter, others: Size)
@@ -205,7 +233,8 @@ pub fn Reel.record(edit self, event: Event) -> List<Entry> {
   claim if fails { self == old self }
 
   // The reel ends at the diameter that was reported, and any that it could have may be reported.
-  claim if succeeds and event is :stripped(_, given) | :measured(given) | :dismounted(_, given, _) {
+  claim if succeeds
+      and event is :stripped(_, given) | :measured(given, _, _) | :dismounted(_, given, _) {
     @diameter_mm == given
   }
 
@@ -214,10 +243,17 @@ pub fn Reel.record(edit self, event: Event) -> List<Entry> {
   claim succeeds == match event {
     :stripped(cause, given) =>
       core <= given <= old @diameter_mm and (cause is not :transit or old @is_unopened)
-    :measured(given) => core <= given <= full
+    :measured(given, cutoff, copies) =>
+      core <= given <= full and has_room(old self, given, cutoff, copies, copies)
     :scrapped | :mounted => true
-    :dismounted(run, given, others) =>
-      core <= given <= full and (all_copies(run) == 0 or could_print(@receipt, run, others))
+    :dismounted(run, given, others) => core <= given <= full
+      and (all_copies(run) == 0 or could_print(@receipt, run, others))
+      and has_room(old self, given, run.cutoff_mm, others, others + all_copies(run))
+  }
+
+  // No other report puts paper back on the reel.
+  claim if event is not :measured(_, _, _) | :dismounted(_, _, _) {
+    @diameter_mm <= old @diameter_mm
   }
 
   // Each gram goes to the kind that the event names. What a run's copies leave is unexplained.
@@ -226,7 +262,7 @@ pub fn Reel.record(edit self, event: Event) -> List<Entry> {
       :stripped(:transit, _) => result.all(entry => entry.kind is :transit_damage)
       :stripped(:storage, _) => result.all(entry => entry.kind is :storage_damage)
       :stripped(:pressroom, _) => result.all(entry => entry.kind is :pressroom_damage)
-      :measured(_) => result.all(entry => entry.kind is :unexplained)
+      :measured(_, _, _) => result.all(entry => entry.kind is :unexplained)
       :scrapped => result.all(entry => entry.kind is :stub) and @remaining_g() == 0
       :mounted => result.is_empty()
       :dismounted(run, _, _) => every kind: Kind {
@@ -254,7 +290,7 @@ pub fn Reel.record(edit self, event: Event) -> List<Entry> {
   // scrapped or run it.
   claim if succeeds and old @is_unopened {
     @is_unopened
-      == (@diameter_mm == old @diameter_mm and event is :measured(_) | :stripped(:transit, _))
+      == (@diameter_mm == old @diameter_mm and event is :measured(_, _, _) | :stripped(:transit, _))
   }
 
   match event {
@@ -266,7 +302,8 @@ pub fn Reel.record(edit self, event: Event) -> List<Entry> {
       is_only_noted = cause is :transit and diameter == @diameter_mm
       [Entry { kind: cause.kind, grams: if is_only_noted { 0 } else { @open_to(diameter) } }]
     }
-    :measured(diameter) => {
+    :measured(diameter, cutoff_mm, copies) => {
+      @require_room(diameter, cutoff_mm, had: copies, added: 0)
       grams = if diameter == @diameter_mm { 0 } else { @open_to(diameter) }
       [Entry { kind: :unexplained, grams }]
     }
@@ -277,6 +314,7 @@ pub fn Reel.record(edit self, event: Event) -> List<Entry> {
     }
     :dismounted(run, diameter, others) => {
       @receipt.require_length(run, replaced: 0, others)
+      @require_room(diameter, run.cutoff_mm, had: others, added: run.copies())
       counted = @receipt.weigh_run(run)
       unexplained_g = @open_to(diameter) - counted.sum(entry => entry.grams)
       counted + [Entry { kind: :unexplained, grams: unexplained_g }]
@@ -284,18 +322,21 @@ pub fn Reel.record(edit self, event: Event) -> List<Entry> {
   }
 }
 
-// Returns the grams that left the reel, which are negative if it's larger than was thought.
-fn Reel.open_to(edit self, diameter: Diameter) -> Int {
-  claim if succeeds and diameter <= old @diameter_mm { result >= 0 }
-
+fn Reel.opened_to(self, diameter: Diameter) -> Reel {
   if not (@receipt.core_diameter_mm <= diameter <= @receipt.full_diameter_mm) {
     fail Refusal.impossible_diameter
   }
 
+  Reel { receipt: @receipt, diameter_mm: diameter, is_unopened: false }
+}
+
+// Returns the grams that left the reel, which are negative if it's larger than was thought.
+fn Reel.open_to(edit self, diameter: Diameter) -> Int {
+  claim if succeeds and diameter <= old @diameter_mm { result >= 0 }
+
   proof smaller_holds_less(@receipt, diameter, @diameter_mm)
   before = @remaining_g()
-  @diameter_mm = diameter
-  @is_unopened = false
+  self = @opened_to(diameter)
   before - @remaining_g()
 }
 
@@ -304,7 +345,7 @@ pub type Correction =
   | recounted(before: Run, after: Run, others: Size)
   | not_transit(grams: ReelWeight)  // What was put down to transit was the pressroom's doing.
 
-pub fn Receipt.correct(self, correction: Correction) -> List<Entry> {
+pub fn Reel.correct(self, correction: Correction) -> List<Entry> {
   // A correction only moves grams between kinds, and never toward the mill.
   claim if succeeds { result.sum(entry => entry.grams) == 0 }
   claim if succeeds {
@@ -315,7 +356,8 @@ pub fn Receipt.correct(self, correction: Correction) -> List<Entry> {
   claim if succeeds and correction is :recounted(before, after, _) {
     every kind: Kind {
       kind is :unexplained
-        or grams_of(result, kind) == printed_g(self, after, kind) - printed_g(self, before, kind)
+        or grams_of(result, kind)
+          == printed_g(@receipt, after, kind) - printed_g(@receipt, before, kind)
     }
   }
 
@@ -326,13 +368,18 @@ pub fn Receipt.correct(self, correction: Correction) -> List<Entry> {
   }
 
   claim if correction is :recounted(before, after, others) {
-    succeeds == (all_copies(after) <= all_copies(before) or could_print(self, after, others))
+    (had, has) = (others + all_copies(before), others + all_copies(after))
+    succeeds
+      == ((has <= had or could_print(@receipt, after, others))
+        and has_room(self, @diameter_mm, after.cutoff_mm, had, has))
   }
 
   match correction {
     :recounted(before, after, others) => {
-      @require_length(after, replaced: before.copies(), others)
-      moved = undo(@weigh_run(before)) + @weigh_run(after)
+      @receipt.require_length(after, replaced: before.copies(), others)
+      added = after.copies() - before.copies()
+      @require_room(@diameter_mm, after.cutoff_mm, had: others + before.copies(), added)
+      moved = undo(@receipt.weigh_run(before)) + @receipt.weigh_run(after)
       unexplained_g = -moved.sum(entry => entry.grams)
       moved + [Entry { kind: :unexplained, grams: unexplained_g }]
     }

@@ -9,10 +9,13 @@ const sample = Receipt {
   core_diameter_mm: 100,
 }
 
+// A measurement of a reel that has given no copies.
+fn measurement(diameter: Diameter) -> Event { :measured(diameter, cutoff_mm: 500, copies: 0) }
+
 test "the outer layers weigh the most" {
   var reel = Reel.new(sample)
   expect reel.record(:stripped(:transit, 1_090)) == [Entry { kind: :transit_damage, grams: 26_280 }]
-  expect reel.record(:measured(500)) == [Entry { kind: :unexplained, grams: 1_125_720 }]
+  expect reel.record(measurement(500)) == [Entry { kind: :unexplained, grams: 1_125_720 }]
   expect reel.remaining_g() == 288_000 and reel.remaining_mm() == 4_000_000
   expect reel.record(:scrapped) == [Entry { kind: :stub, grams: 288_000 }]
   expect reel.remaining_g() == 0 and reel.remaining_mm() == 0
@@ -20,27 +23,27 @@ test "the outer layers weigh the most" {
 
 test "a second measurement corrects the first" {
   var reel = Reel.new(sample)
-  _ = reel.record(:measured(100))
-  expect reel.record(:measured(500)) == [Entry { kind: :unexplained, grams: -288_000 }]
+  _ = reel.record(measurement(100))
+  expect reel.record(measurement(500)) == [Entry { kind: :unexplained, grams: -288_000 }]
 }
 
 test "a diameter has to be one that the reel could have" {
   var reel = Reel.new(sample)
-  expect reel.record(:measured(each(99, 1_101))) fails :impossible_diameter
-  _ = reel.record(:measured(500))
+  expect reel.record(measurement(each(99, 1_101))) fails :impossible_diameter
+  _ = reel.record(measurement(500))
   expect reel.record(:stripped(:storage, 501)) fails :stripping_adds_paper
 }
 
 test "transit can't be blamed once a reel is opened, even if it's measured as full again" {
   var reel = Reel.new(sample)
   _ = reel.record(:stripped(:pressroom, each(1_100, 1_000)))
-  _ = reel.record(:measured(1_100))
+  _ = reel.record(measurement(1_100))
   expect reel.record(:stripped(:transit, 1_000)) fails :already_opened
 }
 
 test "counting a full reel in the store doesn't open it" {
   var reel = Reel.new(sample)
-  _ = reel.record(:measured(1_100))
+  _ = reel.record(measurement(1_100))
   expect reel.is_unopened
 }
 

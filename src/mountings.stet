@@ -32,6 +32,8 @@ data Mounting is Json, Row {
   spoiled: Spoiled,
 }
 
+fn Mounting.copies(self) -> Size { @good_copies + @spoiled.total() }
+
 data Filter is http.Query { reel_id: Int?, web_id: Int?, on_press: Bool? }
 
 fn list_mountings(
@@ -96,7 +98,7 @@ fn dismount(crew: Crew, edit tx: Tx, id: Int, report: Dismount) -> Mounting {
     spoiled: report.spoiled,
   }
 
-  others = other_copies(edit tx, mounting)
+  others = other_copies(edit tx, turn, mounting)
   _ = reels.record(edit tx, turn, mounting.reel_id, :dismounted(run, report.diameter_mm, others))
   save_counts(edit tx, turn, id, run)
 }
@@ -114,7 +116,7 @@ fn recount(crew: Crew, edit tx: Tx, id: Int, counts: Counts) -> Mounting {
   cutoff_mm = turn.press.cutoff_mm
   before = Run { cutoff_mm, good_copies: mounting.good_copies, spoiled: mounting.spoiled }
   after = Run { cutoff_mm, good_copies: counts.good_copies, spoiled: counts.spoiled }
-  others = other_copies(edit tx, mounting)
+  others = other_copies(edit tx, turn, mounting)
   reels.correct(edit tx, turn, mounting.reel_id, :recounted(before, after, others))
   save_counts(edit tx, turn, id, after)
 }
@@ -124,11 +126,14 @@ fn find(edit tx: Tx, turn: Turn, id: Int) -> Mounting {
     else fail error.not_found("this plant has no such mounting")
 }
 
-// Returns the good and spoiled copies of the same reel's other mountings.
-fn other_copies(edit tx: Tx, mounting: Mounting) -> Size {
-  tx.all<Mounting>(
-    "select * from {access.mountings()} where reel_id = {mounting.reel_id} and id <> {mounting.id}"
-  ).sum(other => other.good_copies + other.spoiled.total())
+// Returns the good and spoiled copies of all of a reel's mountings.
+pub fn copies_from(edit tx: Tx, turn: Turn, reel_id: Int) -> Size {
+  tx.all<Mounting>("select * from {access.mountings_for(turn)} where reel_id = {reel_id}")
+    .sum(mounting => mounting.copies())
+}
+
+fn other_copies(edit tx: Tx, turn: Turn, mounting: Mounting) -> Size {
+  copies_from(edit tx, turn, mounting.reel_id) - mounting.copies()
 }
 
 fn save_counts(edit tx: Tx, turn: Turn, id: Int, run: Run) -> Mounting {

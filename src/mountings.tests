@@ -141,7 +141,7 @@ test "the limit on a reel's copies is for all of its mountings together" {
     before = site.show_reel(1).body
 
     mistyped = site.dismount(2, 100, good: 40_000)
-    expect is_too_many(mistyped) and mistyped.contains("an earlier count may be the wrong one")
+    expect is_too_many(mistyped) and mistyped.contains("an earlier count may be wrong")
     expect is_too_many(site.dismount(2, 100, good: 8_000, spoiled: `{"startup":1}`))
     expect site.crew.get("{site.path}/mountings?on_press=true").int_at("items.size") == 1
     expect site.show_reel(1).body == before

@@ -109,7 +109,7 @@ pub fn transit_damage_g(edit tx: Tx, plant_id: Int, id: Int) -> Int {
 
 pub fn correct(edit tx: Tx, turn: Turn, id: Int, correction: Correction) {
   stored = find(edit tx, turn.plant_id, id)
-  entries = stored.reel.receipt.correct(correction) catch refusal { fail explain(refusal) }
+  entries = stored.reel.correct(correction) catch refusal { fail explain(refusal) }
   add_to_account(edit tx, turn, stored, entries)
 }
 
@@ -167,7 +167,7 @@ fn explain(refusal: Refusal) -> error.Error {
       code: "already_opened",
     )
     :too_many_copies => error.bad_request(
-      "the reel wasn't long enough for all of its copies, and an earlier count may be the wrong one",
+      "the reel wasn't long enough for that, so the diameter or an earlier count may be wrong",
       code: "too_many_copies",
     )
   }
