@@ -31,6 +31,11 @@
     stripped paper should have weighed, since the excess covers the rest.
 
 ## Other rules
+**Names**
+- A new label, name or reference that's only spaces, tabs or line breaks gets 400, as an empty one does.
+  No-break and zero-width spaces count as spaces. Others are kept as typed.
+- A blank one that's already stored is still shown, and such a reel can be found by its `label`.
+
 **Reels**
 - A label is unique across all mills and plants, and `F-1` and `f-1` are different reels. A reel stays
   at the plant that received it. A delivery that's dated in the future is in stock at once.

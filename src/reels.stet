@@ -12,7 +12,7 @@ import ./ledger { Correction, Entry, Event, Kind, Receipt, Reel, Refusal }
 import ./paper { Grammage }
 import ./plants
 import ./press { Press }
-import ./wire { Name, Paging }
+import ./wire { Paging, SoughtName }
 
 pub fn add_routes(edit router: http.Router<Text>) {
   router.query("GET /plants/:plant/reels", list_reels)
@@ -219,7 +219,7 @@ pub fn StoredReel.view(self, press: Press) -> ReelView {
   }
 }
 
-data Filter is http.Query { label: Name?, delivery_id: Int?, width_mm: Int?, in_stock: Bool? }
+data Filter is http.Query { label: SoughtName?, delivery_id: Int?, width_mm: Int?, in_stock: Bool? }
 
 fn list_reels(
   _: SignedIn<Text>,

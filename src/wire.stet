@@ -3,7 +3,11 @@ import time
 import server/http
 import server/owned
 
-pub type Name = Text where 1 <= it.char_count() <= 100
+// One that's searched for may be blank, since older records can have those.
+pub type SoughtName = Text where 1 <= it.char_count() <= 100
+
+// A label, a name or a reference for a new record.
+pub type Name = SoughtName where not it.is_blank(), "can't be blank"
 
 // Reads a list's `after` and `limit` from the query string.
 pub type Paging = owned.Wanted<100>
