@@ -41,7 +41,7 @@ spec fn drawn_by_others(shares: [Share], reel: Int, web_id: Int) -> Int {
 }
 
 pub type Plan {
-  pub readonly stock: List<Reel>,
+  pub readonly stock: Frozen<List<Reel>>,  // Each trial of an edition copies the rest.
   pub readonly shares: List<Share>,
   set_aside_mm: List<Length>,  // What's kept of each reel for the web that it's on.
   free_mm: List<Length>,
@@ -68,7 +68,7 @@ pub fn Plan.new(take stock: List<Reel>) -> Plan {
 
   set_aside_mm = stock.map(reel => reel.set_aside_mm())
   free_mm = stock.map(reel => Length(reel.usable_mm - reel.set_aside_mm()))
-  Plan { stock, shares: [], set_aside_mm, free_mm }
+  Plan { stock: Frozen.of(stock), shares: [], set_aside_mm, free_mm }
 }
 
 fn Reel.set_aside_mm(self) -> Length { min(@mounted_on?.needed_mm else 0, @usable_mm) }
@@ -158,7 +158,7 @@ fn Plan.serve(edit self, webs: [Web], strategy: Strategy) -> List<Shortage> {
     lacking_mm.push(@draw(web, kept_reels(web, strategy), edit used))
   }
 
-  unspent = @unspent_reels()
+  var unspent = @unspent_reels()
   var shortages = List<Shortage>()
   for at, web in webs {
     invariant if shortages.is_empty() {
@@ -174,7 +174,12 @@ fn Plan.serve(edit self, webs: [Web], strategy: Strategy) -> List<Shortage> {
       :closest_fit => @draw(rest, @closest_fit(rest, unspent, used), edit used)
     }
 
-    if missing_mm > 0 { shortages.push(Shortage { web_id: web.id, missing_mm }) }
+    if missing_mm > 0 {
+      shortages.push(Shortage { web_id: web.id, missing_mm })
+
+      // It took all that it could, so the edition's other webs needn't try those reels again.
+      unspent.retain(reel => @free_mm[reel] > 0)
+    }
   }
 
   shortages
