@@ -100,6 +100,23 @@ def pursue_damage(buyer, press):
     assert river["net_cost"] == 20 * 100_000_000  # Only the wrappers and cores are left to pay for.
 
 
+def pursue_unlike_reels(buyer, press):
+    """Follows the largest heavy delivery, with each reel of its own weight and ruined in transit."""
+    plant_id = call(ADMIN, "POST", "/plants", {"name": "West", "press": press})["id"]
+    plant = f"/plants/{plant_id}"
+    keeper = add_account("storekeeper", plant_id=plant_id)
+    mill_id = call(buyer, "POST", "/mills", {"name": "Sound"})["id"]
+    order = {"mill_id": mill_id, "reference": "A", "gsm": 45, "price_per_tonne": 100_000_000}
+    order_id = call(buyer, "POST", "/orders", order)["id"]
+    reels = [{**full_reel(3_000_000 + at), "gross_g": 300_000 + at * 1000} for at in range(1000)]
+    body = {"order_id": order_id, "reference": "note", "received_on": NIGHT, "reels": reels}
+    for reel in call(keeper, "POST", f"{plant}/deliveries", body)["reels"]:
+        call(keeper, "POST", f"{plant}/reels/{reel['id']}/damage", {"cause": "transit", "diameter_mm": 100})
+
+    [line] = call(buyer, "POST", "/letters", {"mill_id": mill_id, "reference": "1", "dated": NIGHT})["lines"]
+    assert line["damaged_g"] == 360_000_000 and line["amount"] == line["paper_g"] * 100
+
+
 def pursue_claims(buyer, press):
     """Follows a mill that has more claims than the server works out at once, each for 14.40."""
     plant_id = call(ADMIN, "POST", "/plants", {"name": "South", "press": press})["id"]
@@ -179,6 +196,7 @@ def run():
         call(crew, "POST", f"{plant}/mountings/{mounting['id']}/dismount", report)
         call(crew, "PUT", f"{plant}/mountings/{mounting['id']}/counts", {"good_copies": 31_000})
         call(crew, "POST", f"{plant}/reels/{reel_id}/damage", {"cause": "pressroom", "diameter_mm": 490})
+        call(crew, "POST", f"{plant}/reels/{reel_id}/measurement", {"diameter_mm": 495})
 
     with ThreadPoolExecutor(2) as crews:
         list(crews.map(print_from, plan["editions"][0]["webs"][:2]))
@@ -199,6 +217,7 @@ def run():
     assert letter["total"] == 24 * 100_000_000 * DELIVERIES
     pursue_claims(buyer, press)
     pursue_damage(buyer, press)
+    pursue_unlike_reels(buyer, press)
 
 
 server = subprocess.Popen([os.environ["PROGRAM"]], env={**os.environ, "ADMIN_TOKEN": ADMIN})
