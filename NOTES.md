@@ -1,11 +1,7 @@
 # Notes
 
 ## Open questions
-- **What becomes of a claim for damage alone, once all of that damage is taken back?** If a letter has
-  named it, it stays listed with `amount` zero, since rule 9 needs the next letter to withdraw it.
-  Otherwise it leaves the list.
-- **Does a drop outlast that?** Yes. If another of the delivery's reels then has transit damage, the claim
-  comes back `dropped`, as any dropped claim stays when it rises.
+None.
 
 ## Rules that must always hold
 1. Every gram of a reel is in good copies, a named kind of waste, the paper remaining or the
@@ -114,6 +110,9 @@
 - A delivery that isn't heavy gives a claim when its reels' accounts show any transit damage, whenever
   that was reported. `damaged_g` is those grams as they stand, and `overweight_g` and
   `overweight_percent` are zero, even if it's a little over.
+- A claim for damage alone whose damage is all taken back stays listed with `amount` zero if a letter has
+  named it, so that the next letter withdraws it. Otherwise it leaves the list. A drop outlasts that: if
+  another of the delivery's reels then has transit damage, the claim comes back `dropped`.
 - A claim's `amount` is rounded down to the cent, once for the whole delivery. There's no least size, so
   one that comes to 0.00 is listed, as `settled`.
 - A corrected price applies to past deliveries too. An order's grammage and tolerance never change.

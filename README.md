@@ -74,9 +74,9 @@ copy. Lists come 100 at a time: pass a reply's `next` as `after`. A write that r
 | purchasing | `POST /credits` | Records a credit note of up to 1,000 `lines`. A negative one is a refund |
 | purchasing | `GET /letters`, `/credits` | Newest first, and by `mill_id`. Add `/:id` for one with its lines |
 
-A heavy delivery's claim is its excess and its transit damage. One that's within its tolerance, or light,
-is claimed for its transit damage alone. If all of that is taken back, it leaves the list, unless a
-letter has named it.
+A heavy delivery's claim is its excess, and each reel's transit damage at what that paper should have
+weighed. One that's within its tolerance, or light, is claimed for its transit damage alone. If all of
+that is taken back, it leaves the list, unless a letter has named it.
 
 `/yields` and `/claims` choose deliveries by `plant_id`, `mill_id`, `from` and `to`, and `/claims`
 also by `status`. That's the first of these that fits:
@@ -118,22 +118,34 @@ The rest begin with `/plants/:plant`. Any role may read them, and only that plan
 Paper that turns up on a reel or in its copies is taken out of that reel's transit damage for good.
 So correcting a count that was too high, or a diameter that was too large, doesn't restore the claim.
 
-[NOTES.md](NOTES.md) has the rules that these follow, and the questions that are open.
+A dismount, a recount or a measurement gets 400 `too_many_copies` if it would raise a reel's copies and
+the length left on it, together, past its whole length and a tenth.
+
+[NOTES.md](NOTES.md) has the rules that these follow.
+
+## Limits
+
+- A smaller slip in a diameter still passes. It's caught only if it takes the reel past that tenth.
+- A recount replaces both counts, so one that leaves out `spoiled` sets those to zero. It has to be made
+  on each of an edition's webs.
+- Once a delivery can't be removed, a claim from a mistyped receipt can only be dropped.
+- Undoing a scrapping by measuring can take back true transit damage.
+- A mill's ranking includes waste that we caused, such as damage in storage or the pressroom.
 
 ## What's proved, checked and tested
 
 **Proved,** of the functions that do the arithmetic and make the decisions. Finding and adding up the
-records that they're given is only tested: a reel's other mountings, the stock and what's mounted, the
-deliveries that have claims, and a claim's earlier letters and credits.
+records that they're given is only tested: a reel's mountings, the stock and what's mounted, the
+deliveries that have claims, their damaged reels, and a claim's earlier letters and credits.
 
 *Reels*
 - A new reel's wrapper, core and paper come to its gross weight. Each later report accounts for exactly
   the grams that left the reel, and a correction only moves grams from one kind to another.
 - Each gram goes to the kind that was reported, and what a run's copies don't cover is unexplained. The
   paper left goes by the area of the ring that's seen from the reel's end.
-- A reel's account refuses a report only for an impossible diameter or count, or for blaming transit
-  too late. A count is impossible just when it raises the reel's copies past its length and a tenth.
-  A count or a diameter is also refused when it raises those copies and the paper left, together, past that.
+- A reel's account refuses a report only for a diameter that the reel can't have, for blaming transit
+  too late, or for too many copies. That's just when it raises the reel's copies past its length and a
+  tenth, or raises those copies and the paper left, together, past that.
 - Grams are added to transit damage only by a report that says so, on a reel that was never mounted and
   is still its full size. A transit report that strips nothing leaves that chance open, and so does
   measuring the reel as full. Every other report ends it.
@@ -210,6 +222,7 @@ deliveries that have claims, and a claim's earlier letters and credits.
   next letter.
 - Which reels an edition gets, and which edition chooses first. That it gets reels whenever enough are
   free, counting the rest of others' mounted reels, as long as no two of its webs have the same width.
+- That a blank label, name or reference is refused, and what an upgrade does to older reels and claims.
 - Page counts, and the mills' costs and ranking. The ranking is tried on generated presses.
 - Who may do what, and that no reply to a storekeeper depends on a price. For crews and admins, the
   tests only look for the price in an order, and for the refusals.
