@@ -216,8 +216,8 @@ def run():
     letter = call(buyer, "POST", "/letters", {"mill_id": mill["id"], "reference": "L1", "dated": NIGHT})
     assert letter["total"] == 24 * 100_000_000 * DELIVERIES
     pursue_claims(buyer, press)
-    pursue_damage(buyer, press)
-    pursue_unlike_reels(buyer, press)
+    with ThreadPoolExecutor(2) as plants:
+        list(plants.map(lambda pursue: pursue(buyer, press), [pursue_damage, pursue_unlike_reels]))
 
 
 server = subprocess.Popen([os.environ["PROGRAM"]], env={**os.environ, "ADMIN_TOKEN": ADMIN})
