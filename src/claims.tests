@@ -5,7 +5,7 @@ import server/scenarios { Reply }
 import server/test_db
 import ./database
 import ./main
-import ./scene { Site, add_site, columns, reel, with_server }
+import ./scene { Site, add_site, columns, outcome, reel, with_server }
 
 with scenarios
 with Keys, KeyChecks = scene.test_keys()
@@ -123,7 +123,7 @@ test "a light reel in a heavy delivery is claimed for more than was stripped fro
     expect figures(site) == ["3032000 2880000 152000 5.28 252000 242.40 unsent"]
 
     _ = site.strip(1, "transit", 100)
-    expect site.crew.delete("{site.path}/reels/2/transit-damage").status() == 204
+    expect site.withdraw_transit_damage(2).status() == 204
     expect figures(site) == ["3032000 2880000 152000 5.28 1440000 955.20 unsent"]
   })
 }
@@ -209,8 +209,8 @@ test "damage that was wrongly put down to transit can be taken out of a claim" {
     _ = site.deliver([reel("A", gsm: 48)])
     claims = site.buyer.get("/claims").body
     _ = site.strip(1, "transit", 1_090)
-    expect site.crew.delete("{site.path}/reels/1/transit-damage").status() == 204
-    expect site.crew.delete("{site.path}/reels/1/transit-damage").status() == 404
+    expect site.withdraw_transit_damage(1).status() == 204
+    expect site.withdraw_transit_damage(1).status() == 404
     expect site.buyer.get("/claims").body == claims
     expect site.show_reel(1).int_at("account_g.pressroom_damage") == 28_032
   })
@@ -299,7 +299,7 @@ test "entering a delivery again can't turn the pressroom's damage into a claim" 
     claims = site.buyer.get("/claims")
     _ = site.strip(2, "pressroom", 700)
 
-    removal = site.keeper.delete("{site.path}/deliveries/1")
+    removal = site.remove_delivery(1)
     _ = site.deliver([reel("A", gsm: 48), reel("B", gsm: 48)])
     _ = site.strip(site.crew.get("{site.path}/reels?label=B").int_at("items.0.id"), "transit", 700)
     expect summary(site.buyer.get("/claims")) == summary(claims)
@@ -370,13 +370,13 @@ test "a drop can be repeated and undone, for a claim and nothing else" {
     _ = site.deliver([reel("true")])
     for _ in 0..2 { expect site.drop_claim(1).status() == 204 }
     expect site.buyer.get("/claims").text_at("items.0.status") == "dropped"
-    expect scene.is_conflict(site.send_letter("L1"), "nothing_to_send")
+    expect outcome(site.send_letter("L1")) == "409 nothing_to_send"
     for _ in 0..2 { expect site.undo_drop(1).status() == 204 }
     expect site.buyer.get("/claims").text_at("items.0.status") == "unsent"
 
     // A drop doesn't keep a delivery among the claims, or pass to one that's entered again.
     _ = site.drop_claim(1)
-    expect site.keeper.delete("{site.path}/deliveries/1").status() == 204
+    expect site.remove_delivery(1).status() == 204
     _ = site.deliver_heavy("A")
     expect columns(site.buyer.get("/claims"), "items", ["delivery_id", "status"]) == ["3 unsent"]
     for id in [1, 2, 4] {
@@ -392,9 +392,7 @@ test "a claim that a letter has named can be dropped at the moment that its deli
     _ = site.deliver_heavy("A")
     _ = site.send_letter("L1")
     statuses = tasks.map_index(2, at => {
-      if at == 0 {
-        return site.keeper.delete("{site.path}/deliveries/1").status()
-      }
+      if at == 0 { return site.remove_delivery(1).status() }
 
       _ = tasks.sleep(delay)
       site.drop_claim(1).status()
@@ -417,7 +415,7 @@ test "claims with one status come in full pages, among those of others" {
     site = add_site()
     for at in 0..8 { _ = site.deliver_heavy("{at}") }
     _ = site.send_letter("L1", only: [2, 3, 5, 6, 7])
-    _ = site.keeper.delete("{site.path}/deliveries/6")
+    _ = site.remove_delivery(6)
 
     first = site.buyer.get("/claims?status=sent&limit=2")
     last = site.buyer.get("/claims?status=sent&limit=2&after={first.text_at("next")}")

@@ -1,7 +1,7 @@
 import keys
 import tasks
 import server/scenarios
-import ./scene { Site, add_site, columns, is_conflict, reel, with_server }
+import ./scene { Site, add_site, columns, outcome, reel, with_server }
 
 with scenarios
 with Keys, KeyChecks = scene.test_keys()
@@ -22,17 +22,17 @@ test "a delivery's credits stay between zero and the most that was ever claimed"
   with_server(() => {
     site = site_with_letter()
     _ = site.set_price(700)
-    expect is_conflict(site.credit("N1", [(1, "57.61")]), "too_much")
-    expect is_conflict(site.credit("N1", [(1, "-0.01")]), "too_much")
+    expect outcome(site.credit("N1", [(1, "57.61")])) == "409 too_much"
+    expect outcome(site.credit("N1", [(1, "-0.01")])) == "409 too_much"
     _ = site.send_letter("L2")
-    _ = site.keeper.delete("{site.path}/deliveries/1")
+    _ = site.remove_delivery(1)
     _ = site.send_letter("L3")
 
     expect site.credit("N1", [(1, "67")]).status() == 201
-    expect is_conflict(site.credit("N2", [(1, "0.21")]), "too_much")
+    expect outcome(site.credit("N2", [(1, "0.21")])) == "409 too_much"
     expect site.credit("N2", [(1, "0.2")]).status() == 201
     expect credited(site) == ["2 0.00", "1 67.20"]
-    expect is_conflict(site.credit("N3", [(1, "-67.21")]), "too_much")
+    expect outcome(site.credit("N3", [(1, "-67.21")])) == "409 too_much"
     expect site.credit("N3", [(1, "-67.20")]).status() == 201
     expect credited(site) == ["2 0.00", "1 0.00"]
   })
@@ -55,7 +55,7 @@ test "a credit note that's refused records nothing" {
     }
 
     for amount in ["57.61", "92233720368547758.07", "-92233720368547758.07"] {
-      expect is_conflict(site.credit("N1", [(1, "1"), (2, amount)]), "too_much")
+      expect outcome(site.credit("N1", [(1, "1"), (2, amount)])) == "409 too_much"
     }
 
     expect site.credit("N1", []).status() == 400
@@ -74,7 +74,7 @@ test "each mill has its own references for credit notes, which are listed newest
     recorded = site.credit("L1", [(2, "57.60"), (1, "7")])
     expect recorded.status() == 201 and site.buyer.get("/credits/1").body == recorded.body
     expect columns(recorded, "lines", ["delivery_id", "amount"]) == ["1 7.00", "2 57.60"]
-    expect is_conflict(site.credit("L1", [(2, "57.60"), (1, "7")]), "name_taken")
+    expect outcome(site.credit("L1", [(2, "57.60"), (1, "7")])) == "409 name_taken"
     expect site.credit("L1", [(3, "1")], mill_id: 2).status() == 201
 
     fields = ["id", "mill_id", "reference", "dated", "total"]
@@ -89,8 +89,7 @@ test "of two credit notes at the same moment, only one pays the claim" {
   with_server(() => {
     site = site_with_letter()
     replies = tasks.map_index(2, at => site.credit("N{at}", [(1, "57.60")]))
-    expect replies.count(reply => reply.status() == 201) == 1
-    expect replies.count(reply => is_conflict(reply, "too_much")) == 1
+    expect replies.map(reply => outcome(reply)).sorted() == ["201", "409 too_much"]
     expect credited(site) == ["2 0.00", "1 57.60"]
   })
 }

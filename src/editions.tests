@@ -34,8 +34,8 @@ test "a name is used once a night, until its edition is closed" {
     (site, other) = (add_site(), add_site("South"))
     _ = site.schedule("Coast", 8, 100)
     expect site.schedule("Coast", 16, 100).status() == 409
-    expect other.crew.post("{other.path}/editions/1/close", "").status() == 404
-    expect site.crew.post("{site.path}/editions/1/close", "").text_at("status") == "closed"
+    expect other.close(1).status() == 404
+    expect site.close(1).text_at("status") == "closed"
     expect site.schedule("Coast", 16, 100).status() == 201
     listed = site.keeper.get("{site.path}/editions?night=2027-03-01&status=scheduled")
     expect listed.int_at("items.size") == 1 and listed.int_at("items.0.pages") == 16

@@ -6,7 +6,7 @@ import server/scenarios { kill, start }
 import server/test_db
 import ./database
 import ./main
-import ./scene { Site, add_site, columns, is_conflict, reel, with_server }
+import ./scene { Site, add_site, columns, outcome, reel, with_server }
 
 with scenarios
 with Keys, KeyChecks = scene.test_keys()
@@ -36,8 +36,8 @@ test "what can't have happened to a reel is refused" {
     _ = site.deliver([reel("A")])
     expect site.measure(1, 1_101).status() == 400 and site.measure(1, 99).status() == 400
     expect site.strip(1, "storage", 1_000).status() == 200
-    expect site.strip(1, "storage", 1_001).contains("stripping_adds_paper")
-    expect site.strip(1, "transit", 900).contains("already_opened")
+    expect outcome(site.strip(1, "storage", 1_001)) == "409 stripping_adds_paper"
+    expect outcome(site.strip(1, "transit", 900)) == "409 already_opened"
     expect other.measure(1, 900).status() == 404
     expect Site { ..site, crew: other.crew }.measure(1, 900).status() == 403
     expect site.show_reel(1).int_at("diameter_mm") == 1_000
@@ -59,7 +59,7 @@ test "a tear that's noted in transit can be claimed once the reel is stripped fo
     expect site.strip(1, "transit", 1_000).json_at("is_unopened") == "false"
     expect site.buyer.get("/claims").json_at("items.0.amount") == "151.20"
     for diameter_mm in [1_000, 990] {
-      expect is_conflict(site.strip(1, "transit", diameter_mm), "already_opened")
+      expect outcome(site.strip(1, "transit", diameter_mm)) == "409 already_opened"
     }
   })
 }
@@ -74,7 +74,7 @@ test "after a tear is noted, any other tear or a mounting still ends the chance 
     _ = site.strip(2, "pressroom", 1_100)
     _ = site.dismount(site.mount(3, web_id: 1).int_at("id"), 1_100, good: 0)
     for id in 1..=3 {
-      expect is_conflict(site.strip(id, "transit", 1_000), "already_opened")
+      expect outcome(site.strip(id, "transit", 1_000)) == "409 already_opened"
     }
   })
 }
@@ -118,7 +118,7 @@ test "after an upgrade, a reel that only had a tear noted in transit is unopened
       == ["true", "true", "false", "false", "false", "false"]
     for id in 1..=2 { expect site.strip(id, "transit", 1_000).status() == 200 }
     for id in 3..=6 {
-      expect is_conflict(site.strip(id, "transit", 1_000), "already_opened")
+      expect outcome(site.strip(id, "transit", 1_000)) == "409 already_opened"
     }
   })
 }
@@ -164,7 +164,7 @@ test "the database refuses waste with no name, and to forget a correction" {
     site = add_site()
     _ = site.deliver([reel("A")])
     _ = site.strip(1, "transit", 1_090)
-    _ = site.crew.delete("{site.path}/reels/1/transit-damage")
+    _ = site.withdraw_transit_damage(1)
     expect scene.breaks_rule("entry_goes_only_with_its_reel", ["delete from entry where id > 3"])
 
     unnamed: Sql = """

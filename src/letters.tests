@@ -3,7 +3,7 @@ import tasks
 import server/db
 import server/scenarios { Reply }
 import server/test_db
-import ./scene { Site, add_site, changes, columns, is_conflict, reel, with_server }
+import ./scene { Site, add_site, changes, columns, outcome, reel, with_server }
 
 with scenarios
 with Keys, KeyChecks = scene.test_keys()
@@ -27,7 +27,7 @@ test "a line keeps its claim's figures as they stood" {
         + `"overweight_percent":6.67,"damaged_g":26280,"amount":73.36,"removed":false,`
         + `"change":73.36}]}`
 
-    _ = site.crew.delete("{site.path}/reels/1/transit-damage")
+    _ = site.withdraw_transit_damage(1)
     _ = site.set_price(500)
     expect changes(site.send_letter("L2")) == ["1 -25.36"]
     expect site.buyer.get("/letters/1").body == sent.body
@@ -39,7 +39,7 @@ test "a letter raises only the claims that it names, and corrects all that have 
   with_server(() => {
     site = add_site()
     for label in ["A", "B", "C"] { _ = site.deliver_heavy(label) }
-    expect is_conflict(site.send_letter("L1", only: []), "nothing_to_send")
+    expect outcome(site.send_letter("L1", only: [])) == "409 nothing_to_send"
     expect changes(site.send_letter("L1", only: [1])) == ["1 57.60"]
 
     _ = site.set_price(500)
@@ -84,7 +84,7 @@ test "each mill has its own references, and letters are listed newest first" {
     _ = site.deliver_heavy("A")
     _ = site.deliver_heavy("B", scene.add_order(site.buyer, "Lake", 500))
     _ = site.send_letter("L1")
-    expect is_conflict(site.send_letter("L1"), "name_taken")
+    expect outcome(site.send_letter("L1")) == "409 name_taken"
     expect site.send_letter("L1", mill_id: 2).status() == 201
 
     fields = ["id", "mill_id", "reference", "dated", "total"]
@@ -100,8 +100,7 @@ test "of two letters at the same moment, only one claims the paper" {
     site = add_site()
     _ = site.deliver_heavy("A")
     replies = tasks.map_index(2, at => site.send_letter("L{at}"))
-    expect replies.count(reply => reply.status() == 201) == 1
-    expect replies.count(reply => is_conflict(reply, "nothing_to_send")) == 1
+    expect replies.map(reply => outcome(reply)).sorted() == ["201", "409 nothing_to_send"]
     expect claimed(site) == ["1 57.60 57.60"]
   })
 }
@@ -126,7 +125,7 @@ test "a removed delivery keeps the figures of its last line, and is withdrawn on
     _ = site.send_letter("L2")
     before = site.buyer.get("/claims").body
     _ = site.set_price(700)
-    expect site.keeper.delete("{site.path}/deliveries/1").status() == 204
+    expect site.remove_delivery(1).status() == 204
 
     after = before
       .replace(`"amount":73.36,"removed":false`, `"amount":0.00,"removed":true`)
@@ -141,7 +140,7 @@ test "a removed delivery keeps the figures of its last line, and is withdrawn on
     fields = ["price_per_tonne", "damaged_g", "amount", "removed", "change"]
     expect columns(site.send_letter("L3", only: [1]), "lines", fields)
       == ["600.00 26280 0.00 true -73.36"]
-    expect is_conflict(site.send_letter("L4"), "nothing_to_send")
+    expect outcome(site.send_letter("L4")) == "409 nothing_to_send"
     expect claimed(site) == ["1 0.00 0.00"]
   })
 }
@@ -151,7 +150,7 @@ test "a delivery that's entered again is never claimed twice, whatever the lette
     site = add_site()
     _ = site.deliver_heavy("A")
     _ = site.send_letter("L1")
-    _ = site.keeper.delete("{site.path}/deliveries/1")
+    _ = site.remove_delivery(1)
     again = site.deliver_heavy("A")
     expect changes(site.send_letter("L2", only: [again])) == ["1 -57.60", "2 57.60"]
   })
@@ -188,10 +187,10 @@ type Lowering = price | withdrawal | measurement | recount | removal
 fn lower(site: Site, how: Lowering) -> Reply {
   match how {
     :price => site.set_price(500)
-    :withdrawal => site.crew.delete("{site.path}/reels/1/transit-damage")
+    :withdrawal => site.withdraw_transit_damage(1)
     :measurement => site.measure(1, 1_100)
     :recount => site.recount(1, good: 40_000)
-    :removal => site.keeper.delete("{site.path}/deliveries/1")
+    :removal => site.remove_delivery(1)
   }
 }
 

@@ -155,13 +155,13 @@ test "nobody else changes a plant's records, by its path or by their own" {
     expect south.strip(5, "transit", 1_000).status() == 200 and south.plan().status() == 200
     attempts = [
       south.strip(1, "transit", 1_000),
-      south.crew.delete("{south.path}/reels/2/transit-damage"),
+      south.withdraw_transit_damage(2),
       south.crew.post("{south.path}/reels/1/scrap", ""),
       south.mount(1, web_id: 3),
       south.mount(5, web_id: 1),
       south.dismount(2, 1_000, good: 0),
       south.recount(1, good: 0),
-      south.keeper.delete("{south.path}/deliveries/1"),
+      south.remove_delivery(1),
     ]
     expect attempts.all(reply => reply.status() == 404)
     expect rows_of_north() == before
@@ -183,7 +183,7 @@ test "nothing that's sent to a storekeeper depends on a price" {
     )
 
     _ = site.deliver([reel("A", gsm: 48)])
-    _ = site.keeper.delete("{site.path}/deliveries/1")
+    _ = site.remove_delivery(1)
     _ = site.deliver([reel("A", gsm: 48)])
     _ = Site { ..site, buyer: site.keeper }.credit("note", [(2, "1")])
   })
@@ -196,10 +196,10 @@ fn replies_to_others(site: Site) -> List<Text> {
     site.strip(2, "transit", 900),
     site.measure(2, 1_000),
     site.recount(1, good: 34_000),
-    site.crew.delete("{site.path}/reels/1/transit-damage"),
-    site.keeper.delete("{site.path}/deliveries/1"),
-    site.keeper.delete("{site.path}/deliveries/2"),
-    site.keeper.delete("{site.path}/deliveries/2"),
+    site.withdraw_transit_damage(1),
+    site.remove_delivery(1),
+    site.remove_delivery(2),
+    site.remove_delivery(2),
     site.deliver([reel("B", gsm: 48)]),
   ]
   paths = ["/mills", "/orders", "/accounts", "/claims", "/yields", "/letters/1", "/credits/1"]

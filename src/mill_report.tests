@@ -111,7 +111,7 @@ test "each chosen delivery's credit is rounded down by itself, and a removed one
 
     // Four fifths of each reel are gone.
     for reel_id in 1..=5 { _ = site.strip(reel_id, "storage", 500) }
-    _ = site.keeper.delete("{site.path}/deliveries/3")
+    _ = site.remove_delivery(3)
     _ = site.drop_claim(4)
     expect costs(site) == ["1 2240.64 2232.62", "2 746.88 700.80"]
     expect costs(site, "?to=2027-02-10") == ["1 746.88 738.88"]

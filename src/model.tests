@@ -286,7 +286,7 @@ fn Plant.remove_delivery(edit self, at: Int) {
   id = @deliveries[at].id
   is_unused = @mountings.all(each => @reels[@position_of(each.reel_id)].delivery_id != id)
     and @reels.all(reel => reel.delivery_id != id or not reel.stripped_g.has("pressroom_damage"))
-  if not accepted(@site.keeper.delete("{@site.path}/deliveries/{id}"), is_unused) { return }
+  if not accepted(@site.remove_delivery(id), is_unused) { return }
   @deliveries.retain(delivery => delivery.id != id)
   @reels.retain(reel => reel.delivery_id != id)
 }
@@ -302,7 +302,7 @@ fn Plant.strip(edit self, at: Int, cause: Cause, diameter_mm: Int) {
 
 fn Plant.withdraw_transit_damage(edit self, at: Int) {
   grams = @reels[at].stripped_g.swap_remove("transit_damage") else 0
-  reply = @site.crew.delete("{@site.path}/reels/{@reels[at].id}/transit-damage")
+  reply = @site.withdraw_transit_damage(@reels[at].id)
   if not accepted(reply, grams > 0) { return }
   @reels[at].stripped_g.get_or_insert("pressroom_damage", 0) += grams
 }

@@ -1,11 +1,11 @@
 import keys
 import tasks
 import server/db { Schema }
-import server/scenarios { Reply }
+import server/scenarios
 import server/test_db
 import ./database
 import ./main
-import ./scene { Site, add_site, reel, with_server }
+import ./scene { Site, add_site, outcome, reel, with_server }
 
 with scenarios
 with Keys, KeyChecks = scene.test_keys()
@@ -43,14 +43,14 @@ test "a run goes into its reel's account, and the edition is printed when every 
 test "a reel needs paper, a free web of its width and an open edition" {
   with_server(() => {
     site = site_with_edition()
-    expect site.mount(3, web_id: 1).contains("wrong_width")
+    expect outcome(site.mount(3, web_id: 1)) == "409 wrong_width"
     expect site.mount(1, web_id: 9).status() == 404
     _ = site.mount(1, web_id: 1)
-    expect site.mount(2, web_id: 1).contains("web_in_use")
+    expect outcome(site.mount(2, web_id: 1)) == "409 web_in_use"
     _ = site.dismount(1, 100, good: 0)
-    expect site.mount(1, web_id: 1).contains("empty")
-    _ = site.crew.post("{site.path}/editions/1/close", "")
-    expect site.mount(2, web_id: 1).contains("closed")
+    expect outcome(site.mount(1, web_id: 1)) == "409 empty"
+    _ = site.close(1)
+    expect outcome(site.mount(2, web_id: 1)) == "409 closed"
   })
 }
 
@@ -59,10 +59,10 @@ test "a mounted reel isn't inspected, and transit isn't blamed for it afterward"
     site = site_with_edition()
     _ = site.mount(1, web_id: 1)
     expect site.measure(1, 900).status() == 409 and site.strip(1, "pressroom", 900).status() == 409
-    expect site.crew.post("{site.path}/editions/1/close", "").status() == 409
-    expect site.dismount(1, 1_100, good: 310_000).contains("too_many_copies")
+    expect site.close(1).status() == 409
+    expect outcome(site.dismount(1, 1_100, good: 310_000)) == "400 too_many_copies"
     expect site.dismount(1, 1_100, good: 0).status() == 200
-    expect site.strip(1, "transit", 900).contains("already_opened")
+    expect outcome(site.strip(1, "transit", 900)) == "409 already_opened"
   })
 }
 
@@ -128,8 +128,6 @@ test "a recount leaves a closed edition closed, whether or not it finishes it" {
   })
 }
 
-fn is_too_many(reply: Reply) -> Bool { reply.status() == 400 and reply.contains("too_many_copies") }
-
 // The reel holds 40,000 copies, so its limit is 44,000.
 test "the limit on a reel's copies is for all of its mountings together" {
   with_server(() => {
@@ -141,13 +139,15 @@ test "the limit on a reel's copies is for all of its mountings together" {
     before = site.show_reel(1).body
 
     mistyped = site.dismount(2, 100, good: 40_000)
-    expect is_too_many(mistyped) and mistyped.contains("an earlier count may be wrong")
-    expect is_too_many(site.dismount(2, 100, good: 8_000, spoiled: `{"startup":1}`))
+    expect outcome(mistyped) == "400 too_many_copies"
+    expect mistyped.contains("an earlier count may be wrong")
+    expect outcome(site.dismount(2, 100, good: 8_000, spoiled: `{"startup":1}`))
+      == "400 too_many_copies"
     expect site.crew.get("{site.path}/mountings?on_press=true").int_at("items.size") == 1
     expect site.show_reel(1).body == before
 
     expect site.dismount(2, 100, good: 8_000).status() == 200
-    expect is_too_many(site.recount(1, good: 36_001))
+    expect outcome(site.recount(1, good: 36_001)) == "400 too_many_copies"
     expect site.recount(1, good: 32_000).status() == 200
   })
 }
@@ -161,16 +161,17 @@ test "a spent reel can't come off, or be measured, as if it still had its paper"
     before = site.show_reel(1).body
 
     mistyped = site.dismount(1, 1_100, good: 39_000)
-    expect is_too_many(mistyped)
+    expect outcome(mistyped) == "400 too_many_copies"
     expect mistyped.contains("the diameter or an earlier count may be wrong")
     expect site.crew.get("{site.path}/mountings?on_press=true").int_at("items.size") == 1
     expect site.show_reel(1).body == before
 
     // The copies took 19,500 m, and a reel of 400 mm has 2,500 m.
     expect site.dismount(1, 110, good: 39_000).status() == 200
-    expect is_too_many(site.measure(1, 401)) and site.show_reel(1).int_at("diameter_mm") == 110
+    expect outcome(site.measure(1, 401)) == "400 too_many_copies"
+    expect site.show_reel(1).int_at("diameter_mm") == 110
     expect site.measure(1, 400).status() == 200
-    expect is_too_many(site.recount(1, good: 39_001))
+    expect outcome(site.recount(1, good: 39_001)) == "400 too_many_copies"
     expect site.show_edition(1).int_at("webs.0.good_copies") == 39_000
   })
 }
@@ -181,12 +182,13 @@ test "a reel that comes off at its full size may have given a tenth of its lengt
     _ = site.deliver([reel("A")])
     _ = site.schedule("Coast", pages: 8, copies: 39_000)
     _ = site.mount(1, web_id: 1)
-    expect is_too_many(site.dismount(1, 1_100, good: 4_000, spoiled: `{"startup":1}`))
+    expect outcome(site.dismount(1, 1_100, good: 4_000, spoiled: `{"startup":1}`))
+      == "400 too_many_copies"
     expect site.dismount(1, 1_100, good: 4_000).status() == 200
 
     _ = site.mount(1, web_id: 1)
-    expect is_too_many(site.dismount(2, 1_100, good: 1))
-    expect site.dismount(2, 1_101, good: 1).contains("impossible_diameter")
+    expect outcome(site.dismount(2, 1_100, good: 1)) == "400 too_many_copies"
+    expect outcome(site.dismount(2, 1_101, good: 1)) == "400 impossible_diameter"
   })
 }
 
@@ -290,13 +292,14 @@ test "an older reel that's past its limit takes any report that doesn't raise it
   test_db.run(main.main, before_upgrade, inserts: [reel_past_its_limit], () => {
     crew = scene.add_account("crew", :crew, plant_id: 1)
     site = Site { id: 1, path: "/plants/1", keeper: crew, crew, buyer: crew, order_id: 1 }
-    expect is_too_many(site.recount(2, good: 40_001))
+    expect outcome(site.recount(2, good: 40_001)) == "400 too_many_copies"
     expect site.recount(2, good: 30_000).status() == 200
-    expect is_too_many(site.recount(2, good: 30_001))
+    expect outcome(site.recount(2, good: 30_001)) == "400 too_many_copies"
     expect site.recount(2, good: 29_000, spoiled: `{"web_break":1000}`).status() == 200
 
     expect site.mount(1, web_id: 1).status() == 201
-    expect is_too_many(site.dismount(3, 100, good: 0, spoiled: `{"startup":1}`))
+    expect outcome(site.dismount(3, 100, good: 0, spoiled: `{"startup":1}`))
+      == "400 too_many_copies"
     expect site.dismount(3, 100, good: 0).status() == 200
   })
 }
@@ -327,19 +330,19 @@ test "an older reel that shows too much paper takes any report that doesn't rais
   test_db.run(main.main, before_upgrade, inserts: [spent_reel_shown_as_full], () => {
     crew = scene.add_account("crew", :crew, plant_id: 1)
     site = Site { id: 1, path: "/plants/1", keeper: crew, crew, buyer: crew, order_id: 1 }
-    expect is_too_many(site.recount(1, good: 39_001))
+    expect outcome(site.recount(1, good: 39_001)) == "400 too_many_copies"
     expect site.recount(1, good: 38_000, spoiled: `{"startup":1000}`).status() == 200
     for _ in 0..2 { expect site.measure(1, 1_000).status() == 200 }
-    expect is_too_many(site.measure(1, 1_001))
+    expect outcome(site.measure(1, 1_001)) == "400 too_many_copies"
 
     // From 1,000 mm to 950 is 3,250 copies.
     _ = site.mount(1, web_id: 1)
-    expect is_too_many(site.dismount(2, 950, good: 3_251))
+    expect outcome(site.dismount(2, 950, good: 3_251)) == "400 too_many_copies"
     expect site.dismount(2, 950, good: 3_250).status() == 200
 
     // This would lower the sum, but its copies alone pass the limit.
     _ = site.mount(1, web_id: 1)
-    expect is_too_many(site.dismount(3, 100, good: 1_751))
+    expect outcome(site.dismount(3, 100, good: 1_751)) == "400 too_many_copies"
     expect site.dismount(3, 100, good: 1_750).status() == 200
   })
 }

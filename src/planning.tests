@@ -71,7 +71,7 @@ test "an earlier night takes a later one's paper, and gives it back when it's cl
     _ = site.schedule("Coast", pages: 8, copies: 30_000)
     _ = site.plan()
     expect summary(site, 1) == "short: lacks 10100" and summary(site, 2) == "assigned: A 15000"
-    _ = site.crew.post("{site.path}/editions/2/close", "")
+    _ = site.close(2)
     expect summary(site, 1) == "assigned: A 15000" and summary(site, 2) == "closed: "
   })
 }
@@ -428,11 +428,11 @@ test "a delivery that was entered wrongly can be removed until one of its reels 
     _ = site.deliver([reel("A")])
     _ = site.schedule("Coast", pages: 8, copies: 1_000)
     _ = site.plan()
-    expect other.keeper.delete("{other.path}/deliveries/1").status() == 404
-    expect site.keeper.delete("{site.path}/deliveries/1").status() == 204
+    expect other.remove_delivery(1).status() == 404
+    expect site.remove_delivery(1).status() == 204
     expect summary(site, 1) == "short: lacks 500"
 
     _ = site.mount(site.deliver([reel("A")]).int_at("reels.0.id"), web_id: 1)
-    expect site.keeper.delete("{site.path}/deliveries/2").status() == 409
+    expect site.remove_delivery(2).status() == 409
   })
 }

@@ -103,11 +103,17 @@ pub fn Site.deliver(self, reels: [Text], order_id: Int? = none, day: Str = "2027
   @keeper.post("{@path}/deliveries", "\{{head},\"reels\":[{reels.join(",")}]}")
 }
 
+pub fn Site.remove_delivery(self, id: Int) -> Reply { @keeper.delete("{@path}/deliveries/{id}") }
+
 pub fn Site.show_reel(self, id: Int) -> Reply { @crew.get("{@path}/reels/{id}") }
 
 pub fn Site.strip(self, reel_id: Int, cause: Str, diameter_mm: Int) -> Reply {
   body = json.object().put("cause", cause).put("diameter_mm", diameter_mm).finish()
   @crew.post("{@path}/reels/{reel_id}/damage", body)
+}
+
+pub fn Site.withdraw_transit_damage(self, reel_id: Int) -> Reply {
+  @crew.delete("{@path}/reels/{reel_id}/transit-damage")
 }
 
 pub fn Site.measure(self, reel_id: Int, diameter_mm: Int) -> Reply {
@@ -202,6 +208,8 @@ pub fn columns(reply: Reply, list: Str, fields: [Str]) -> List<Text> {
 
 pub fn changes(letter: Reply) -> List<Text> { columns(letter, "lines", ["delivery_id", "change"]) }
 
-pub fn is_conflict(reply: Reply, code: Str) -> Bool {
-  reply.status() == 409 and reply.text_at("code") == code
+// Returns a reply's status, and its code if it's a refusal, as in "201" or "409 name_taken".
+pub fn outcome(reply: Reply) -> Text {
+  if reply.status() < 400 { return "{reply.status()}" }
+  "{reply.status()} {reply.text_at("code")}"
 }

@@ -1,7 +1,7 @@
 // Follows claims through their letters, credits and drops.
 import keys
 import server/scenarios { Reply }
-import ./scene { Site, add_site, changes, columns, is_conflict, reel, with_server }
+import ./scene { Site, add_site, changes, columns, outcome, reel, with_server }
 
 with scenarios
 with Keys, KeyChecks = scene.test_keys()
@@ -35,20 +35,20 @@ fn send_first_letter(north: Site, south: Site) {
   expect standing(north, a) == "sent 57.60 57.60 0.00"
   expect standing(north, b) == "sent 115.20 115.20 0.00"
   expect standing(north, other_mills) == "unsent 57.60 0.00 0.00"
-  expect is_conflict(north.send_letter("another"), "nothing_to_send")
+  expect outcome(north.send_letter("another")) == "409 nothing_to_send"
 }
 
 fn raise_for_damage(site: Site) {
   _ = site.strip(1, "transit", 1_090)
   expect standing(site, a) == "unsent 73.36 57.60 0.00"
   expect site.buyer.get("/letters/1").int_at("lines.0.damaged_g") == 0
-  expect is_conflict(site.send_letter("L1"), "name_taken")
+  expect outcome(site.send_letter("L1")) == "409 name_taken"
   expect columns(site.send_letter("L2"), "lines", ["damaged_g", "amount", "change"])
     == ["26280 73.36 15.76"]
 }
 
 fn withdraw_damage(site: Site) {
-  _ = site.crew.delete("{site.path}/reels/1/transit-damage")
+  _ = site.withdraw_transit_damage(1)
   expect standing(site, a) == "overstated 57.60 73.36 0.00"
   for label in ["D", "E"] { _ = site.deliver_heavy(label) }
   third = site.send_letter("L3", only: [d])
@@ -58,8 +58,8 @@ fn withdraw_damage(site: Site) {
 
 fn pay(site: Site) {
   before = site.buyer.get("/claims").body
-  expect is_conflict(site.credit("N1", [(a, "73.36"), (b, "115.21")]), "too_much")
-  expect is_conflict(site.credit("N1", [(e, "0.01")]), "too_much")
+  expect outcome(site.credit("N1", [(a, "73.36"), (b, "115.21")])) == "409 too_much"
+  expect outcome(site.credit("N1", [(e, "0.01")])) == "409 too_much"
   expect site.buyer.get("/claims").body == before
 
   expect site.credit("N1", [(a, "73.36"), (b, "100.00")]).status() == 201
@@ -74,7 +74,7 @@ fn drop_and_correct_price(north: Site, south: Site) {
   _ = north.drop_claim(b)
   _ = south.strip(2, "transit", 1_090)
   expect standing(north, b) == "dropped 130.96 115.20 100.00"
-  expect is_conflict(north.send_letter("L4", only: [b]), "nothing_to_send")
+  expect outcome(north.send_letter("L4", only: [b])) == "409 nothing_to_send"
   _ = north.set_price(500)
   expect standing(north, b) == "overstated 109.14 115.20 100.00"
 
@@ -108,7 +108,7 @@ test "a mistyped delivery is withdrawn by the letter that claims it rightly" {
     site = add_site()
     _ = site.deliver_heavy("A")
     _ = site.send_letter("L1")
-    expect site.keeper.delete("{site.path}/deliveries/1").status() == 204
+    expect site.remove_delivery(1).status() == 204
     _ = site.deliver([reel("A").replace("1460000", "1508000")])
     expect standing(site, 1) == "overstated 0.00 57.60 0.00"
     expect columns(site.buyer.get("/claims"), "items", ["removed"]) == ["false", "true"]
@@ -118,7 +118,7 @@ test "a mistyped delivery is withdrawn by the letter that claims it rightly" {
     expect standing(site, 1) == "settled 0.00 0.00 0.00"
     expect standing(site, 2) == "sent 28.80 28.80 0.00"
 
-    _ = site.keeper.delete("{site.path}/deliveries/{site.deliver_heavy("B")}")
+    _ = site.remove_delivery(site.deliver_heavy("B"))
     expect site.buyer.get("/claims").int_at("items.size") == 2
   })
 }
@@ -136,11 +136,11 @@ test "a claim for damage alone is sent, raised, dropped and paid like any other"
     expect standing(site, b) == "unsent 31.53 15.76 0.00"
     expect site.buyer.get("/claims").int_at("items.0.damaged_g") == 52_560
     _ = site.drop_claim(b)
-    expect is_conflict(site.send_letter("L2"), "nothing_to_send")
+    expect outcome(site.send_letter("L2")) == "409 nothing_to_send"
     _ = site.undo_drop(b)
     expect changes(site.send_letter("L2")) == ["{b} 15.77"]
 
-    expect is_conflict(site.credit("N1", [(b, "31.54")]), "too_much")
+    expect outcome(site.credit("N1", [(b, "31.54")])) == "409 too_much"
     expect site.credit("N1", [(b, "31.53")]).status() == 201
     expect standing(site, b) == "settled 31.53 31.53 31.53"
   })
@@ -151,13 +151,13 @@ type Ending = withdrawn | measured | printed | removed
 // Takes all of the first reel's transit damage out of its claim.
 fn end_damage(site: Site, how: Ending) {
   reply = match how {
-    :withdrawn => site.crew.delete("{site.path}/reels/1/transit-damage")
+    :withdrawn => site.withdraw_transit_damage(1)
     :measured => site.measure(1, 1_100)
     :printed => {
       _ = site.schedule("Coast", pages: 8, copies: 40_000)
       site.dismount(site.mount(1, web_id: 1).int_at("id"), 100, good: 40_000)
     }
-    :removed => site.keeper.delete("{site.path}/deliveries/1")
+    :removed => site.remove_delivery(1)
   }
 
   expect reply.status() < 300
@@ -182,7 +182,7 @@ test "a claim whose damage is all taken back is withdrawn and refunded, if a let
     expect standing(site, a) == "overpaid 0.00 0.00 100.00"
     expect site.credit("N2", [(a, "-100")]).status() == 201
     expect standing(site, a) == "settled 0.00 0.00 0.00"
-    expect is_conflict(site.send_letter("L3", only: [a]), "nothing_to_send")
+    expect outcome(site.send_letter("L3", only: [a])) == "409 nothing_to_send"
   })
 }
 
@@ -218,7 +218,7 @@ test "a claim for damage is listed even if it comes to nothing" {
     _ = site.strip(1, "transit", 1_099)
     _ = site.set_price(1)
     expect standing(site, a) == "settled 0.00 0.00 0.00"
-    expect is_conflict(site.send_letter("L1", only: [a]), "nothing_to_send")
+    expect outcome(site.send_letter("L1", only: [a])) == "409 nothing_to_send"
   })
 }
 
