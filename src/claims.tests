@@ -5,7 +5,7 @@ import server/scenarios { Reply }
 import server/test_db
 import ./database
 import ./main
-import ./scene { Site, add_site, columns, outcome, reel, with_server }
+import ./scene { SentReel, Site, add_site, columns, outcome, reel, reel_weighing, with_server }
 
 with scenarios
 with Keys, KeyChecks = scene.test_keys()
@@ -23,7 +23,7 @@ fn summary(claims: Reply) -> List<Text> {
 test "only deliveries past their tolerance are listed for their weight, and only for purchasing" {
   with_server(() => {
     site = add_site()
-    at_the_limit = reel("A").replace(`"length_mm":20000000`, `"sample_gsm":45.9`)
+    at_the_limit = SentReel { ..reel("A"), length_mm: none, sample_gsm: 45.9 }
     _ = site.deliver([at_the_limit])
     _ = site.deliver([reel("B", gsm: 47), reel("C", gsm: 47)], day: "2027-02-10")
     _ = site.deliver([reel("D", gsm: 43)])
@@ -50,8 +50,6 @@ fn figures(site: Site) -> List<Text> {
     "paper_g", "ordered_g", "overweight_g", "overweight_percent", "damaged_g", "amount", "status",
   ])
 }
-
-fn reel_weighing(label: Str, gross_g: Int) -> Text { reel(label).replace("1460000", "{gross_g}") }
 
 test "a reel of the right weight gives a claim once it's stripped for damage in transit" {
   with_server(() => {
@@ -405,7 +403,7 @@ test "a claim that a letter has named can be dropped at the moment that its deli
 test "a reel with no wrapper or core has a claim" {
   with_server(() => {
     site = add_site()
-    _ = site.deliver([reel("A", gsm: 48).replace(":12000", ":0").replace(":8000", ":0")])
+    _ = site.deliver([SentReel { ..reel("A", gsm: 48), wrapper_g: 0, core_g: 0 }])
     expect site.buyer.get("/claims").json_at("items.0.amount") == "69.60"
   })
 }

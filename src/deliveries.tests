@@ -1,7 +1,7 @@
 import keys
 import tasks
 import server/scenarios
-import ./scene { Site, add_site, reel, with_server }
+import ./scene { SentReel, Site, add_site, reel, with_server }
 
 with scenarios
 with Keys, KeyChecks = scene.test_keys()
@@ -24,7 +24,7 @@ test "a reel's account opens with its wrapper, its core and its paper" {
 
 test "a sample gives the length of a reel whose label has none" {
   with_server(() => {
-    sampled = reel("A").replace(`"length_mm":20000000`, `"sample_gsm":48`)
+    sampled = SentReel { ..reel("A"), length_mm: none, sample_gsm: 48 }
     expect add_site().deliver([sampled]).int_at("reels.0.remaining_mm") == 18_750_000
   })
 }
@@ -35,11 +35,11 @@ test "a delivery with one impossible or repeated reel saves nothing" {
     _ = site.deliver([reel("A")])
     mistakes = [
       reel("B"),
-      reel("C").replace("20000000", "20000"),
-      reel("C").replace("1460000", "20000"),
-      reel("C").replace("1100", "100"),
-      reel("C").replace(`,"length_mm":20000000`, ""),
-      reel("C").replace(`"length_mm"`, `"sample_gsm":45,"length_mm"`),
+      SentReel { ..reel("C"), length_mm: 20_000 },
+      SentReel { ..reel("C"), gross_g: 20_000 },
+      SentReel { ..reel("C"), full_diameter_mm: 100 },
+      SentReel { ..reel("C"), length_mm: none },
+      SentReel { ..reel("C"), sample_gsm: 45 },
     ]
     for mistake in mistakes { expect site.deliver([reel("B"), mistake]).status() == 400 }
     expect site.deliver([]).status() == 400

@@ -1,7 +1,7 @@
 import keys
 import server/scenarios { Reply }
 import ./press { Cutoff, PageWidth, PagesAcross, Press }
-import ./scene { Site, add_site, columns, reel, usual_press, with_server }
+import ./scene { SentReel, Site, add_site, columns, reel, usual_press, with_server }
 
 with scenarios
 with Keys, KeyChecks = scene.test_keys()
@@ -119,7 +119,7 @@ test "each chosen delivery's credit is rounded down by itself, and a removed one
 }
 
 // Receives a reel, and runs it to its core for an edition of one web.
-fn run_reel(site: Site, order_id: Int, sent: Text, good: Int, pages: Int = 8) {
+fn run_reel(site: Site, order_id: Int, sent: SentReel, good: Int, pages: Int = 8) {
   reel_id = site.deliver([sent], order_id).int_at("reels.0.id")
   web_id = site.schedule("for reel {reel_id}", pages, copies: 1_000).int_at("webs.0.id")
   expect site.dismount(site.mount(reel_id, web_id).int_at("id"), 100, good).status() == 200

@@ -265,7 +265,7 @@ fn Plant.act(edit self, action: Action) {
 }
 
 fn Plant.deliver(edit self, order: Order, arrivals: [Arrival]) {
-  var reels = List<Reel>(), sent = List<Text>()
+  var reels = List<Reel>(), sent = List<scene.SentReel>()
   for arrival in arrivals {
     width_mm = if arrival.is_narrow { 800 } else { 1_600 }
     length_mm = if arrival.is_short { 5_000_333 } else { 19_999_777 }

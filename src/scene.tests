@@ -1,6 +1,6 @@
 // What the scenes share. They run the real server beside an empty database, on a simulated network
 // and clock.
-import json
+import json { Json }
 import keys { FakeKeys }
 import sql
 import server/db { Schema }
@@ -83,24 +83,52 @@ pub fn add_site(name: Str = "North", press: Press = usual_press) -> Site {
   }
 }
 
-// At its full width and 45 gsm, this reel has 1,440,000 g of paper, and is 20 km long. Then at a
-// diameter of 500 mm it has a fifth of that left, and at 700 mm two fifths.
-pub fn reel(label: Str, width_mm: Int = 1_600, gsm: Int = 45, length_mm: Int = 20_000_000) -> Text {
-  json.object()
-    .put("label", label)
-    .put("width_mm", width_mm)
-    .put("gross_g", width_mm * length_mm * gsm / 1_000_000 + 20_000)
-    .put("wrapper_g", 12_000)
-    .put("core_g", 8_000)
-    .put("full_diameter_mm", 1_100)
-    .put("core_diameter_mm", 100)
-    .put("length_mm", length_mm)
-    .finish()
+pub type SampleGsm = Decimal(2)
+
+// A reel as a storekeeper sends it. Its fields have no limits, so that a test can get them wrong.
+pub data SentReel is Json {
+  label: Text,
+  width_mm: Int,
+  gross_g: Int,
+  wrapper_g: Int,
+  core_g: Int,
+  full_diameter_mm: Int,
+  core_diameter_mm: Int,
+  length_mm: Int?,
+  sample_gsm: SampleGsm?,
 }
 
-pub fn Site.deliver(self, reels: [Text], order_id: Int? = none, day: Str = "2027-03-01") -> Reply {
-  head = "\"order_id\":{order_id else @order_id},\"reference\":\"note\",\"received_on\":\"{day}\""
-  @keeper.post("{@path}/deliveries", "\{{head},\"reels\":[{reels.join(",")}]}")
+// At its full width and 45 gsm, this reel has 1,440,000 g of paper, and is 20 km long. Then at a
+// diameter of 500 mm it has a fifth of that left, and at 700 mm two fifths.
+pub fn reel(
+  label: Str,
+  width_mm: Int = 1_600,
+  gsm: Int = 45,
+  length_mm: Int = 20_000_000,
+) -> SentReel {
+  SentReel {
+    label,
+    width_mm,
+    gross_g: width_mm * length_mm * gsm / 1_000_000 + 20_000,
+    wrapper_g: 12_000,
+    core_g: 8_000,
+    full_diameter_mm: 1_100,
+    core_diameter_mm: 100,
+    length_mm,
+    sample_gsm: none,
+  }
+}
+
+pub fn reel_weighing(label: Str, gross_g: Int) -> SentReel { SentReel { ..reel(label), gross_g } }
+
+pub fn Site.deliver(
+  self,
+  reels: [SentReel],
+  order_id: Int? = none,
+  day: Str = "2027-03-01",
+) -> Reply {
+  body = json.object().put("order_id", order_id else @order_id).put("reference", "note")
+  @keeper.post("{@path}/deliveries", body.put("received_on", day).put("reels", reels).finish())
 }
 
 pub fn Site.remove_delivery(self, id: Int) -> Reply { @keeper.delete("{@path}/deliveries/{id}") }

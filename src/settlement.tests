@@ -109,7 +109,7 @@ test "a mistyped delivery is withdrawn by the letter that claims it rightly" {
     _ = site.deliver_heavy("A")
     _ = site.send_letter("L1")
     expect site.remove_delivery(1).status() == 204
-    _ = site.deliver([reel("A").replace("1460000", "1508000")])
+    _ = site.deliver([scene.reel_weighing("A", 1_508_000)])
     expect standing(site, 1) == "overstated 0.00 57.60 0.00"
     expect columns(site.buyer.get("/claims"), "items", ["removed"]) == ["false", "true"]
 

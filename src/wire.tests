@@ -16,7 +16,7 @@ with Keys, KeyChecks = scene.test_keys()
 fn name_everything(site: Site, text: Str) -> List<Reply> {
   name = json.object().put("name", text)
   reference = json.object().put("reference", text)
-  delivery = "\{\"order_id\":1,\"reference\":{json.quote(text)},\"received_on\":\"2027-03-01\","
+  delivery = (copy reference).put("order_id", 1).put("received_on", "2027-03-01")
   note = "\{\"mill_id\":1,\"reference\":{json.quote(text)},\"dated\":\"2027-03-03\","
   [
     admin().post("/plants", (copy name).put("press", scene.usual_press).finish()),
@@ -27,7 +27,7 @@ fn name_everything(site: Site, text: Str) -> List<Reply> {
       reference.put("mill_id", 1).put("gsm", 45).put("price_per_tonne", 600).finish(),
     ),
     site.deliver([reel(text)]),
-    site.keeper.post("{site.path}/deliveries", "{delivery}\"reels\":[{reel("B")}]}"),
+    site.keeper.post("{site.path}/deliveries", delivery.put("reels", [reel("B")]).finish()),
     site.schedule(text, pages: 8, copies: 1_000),
     site.send_letter(text),
     site.buyer.post("/credits", note + `"lines":[{"delivery_id":1,"amount":1}]}`),
