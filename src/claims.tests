@@ -10,15 +10,12 @@ import ./scene { SentReel, Site, add_site, columns, outcome, reel, reel_weighing
 with scenarios
 with Keys, KeyChecks = scene.test_keys()
 
-// Returns a line for each claim, from the latest delivery back.
-fn summary(claims: Reply) -> List<Text> {
-  List.filled_by(claims.int_at("items.size"), at => {
-    (mill, amount) = (claims.text_at("items.{at}.mill"), claims.json_at("items.{at}.amount"))
-    (over, damaged) =
-      (claims.int_at("items.{at}.overweight_g"), claims.int_at("items.{at}.damaged_g"))
-    "{mill}: {over} g over and {damaged} g damaged come to {amount}"
-  })
-}
+// The tests read these fields of a claim, either to see what it's for or how it was worked out.
+const owed: List<Str> = ["mill", "overweight_g", "damaged_g", "amount"]
+
+const figures: List<Str> = [
+  "paper_g", "ordered_g", "overweight_g", "overweight_percent", "damaged_g", "amount", "status",
+]
 
 test "only deliveries past their tolerance are listed for their weight, and only for purchasing" {
   with_server(() => {
@@ -45,19 +42,13 @@ test "only deliveries past their tolerance are listed for their weight, and only
   })
 }
 
-fn figures(site: Site) -> List<Text> {
-  columns(site.buyer.get("/claims"), "items", [
-    "paper_g", "ordered_g", "overweight_g", "overweight_percent", "damaged_g", "amount", "status",
-  ])
-}
-
 test "a reel of the right weight gives a claim once it's stripped for damage in transit" {
   with_server(() => {
     site = add_site()
     _ = site.deliver([reel("A")])
-    expect figures(site).is_empty()
+    expect site.claims(figures).is_empty()
     _ = site.strip(1, "transit", 1_000)
-    expect figures(site) == ["1440000 1440000 0 0.00 252000 151.20 unsent"]
+    expect site.claims(figures) == ["1440000 1440000 0 0.00 252000 151.20 unsent"]
 
     claims = site.buyer.get("/claims")
     matching = "plant_id=1&mill_id=1&from=2027-03-01&to=2027-03-01&status=unsent"
@@ -76,7 +67,7 @@ test "damage is claimed as it was billed up to the tolerance, and as it was orde
       _ = site.strip(at + 1, "transit", 1_000)
     }
 
-    expect figures(site).reversed() == [
+    expect site.claims(figures).reversed() == [
       "1400000 1440000 0 0.00 245000 147.00 unsent",
       "1468800 1440000 0 0.00 257040 154.22 unsent",
       "1468801 1440000 28801 2.00 252000 168.48 unsent",
@@ -89,7 +80,7 @@ test "a heavy reel in a delivery that's within its tolerance is claimed only for
     site = add_site()
     _ = site.deliver([reel("A", gsm: 48), reel_weighing("B", 1_380_000)])
     _ = site.strip(1, "transit", 1_090)
-    expect figures(site) == ["2896000 2880000 0 0.00 28032 16.81 unsent"]
+    expect site.claims(figures) == ["2896000 2880000 0 0.00 28032 16.81 unsent"]
   })
 }
 
@@ -99,7 +90,7 @@ test "a heavy reel and a true one are claimed alike for the same length of damag
     site = add_site()
     _ = site.deliver([reel("heavy", gsm: 48), reel("true")])
     _ = site.strip(reel_id, "transit", 1_000)
-    expect figures(site) == ["2976000 2880000 96000 3.33 252000 208.80 unsent"]
+    expect site.claims(figures) == ["2976000 2880000 96000 3.33 252000 208.80 unsent"]
   })
 }
 
@@ -108,7 +99,7 @@ test "a heavy reel that's ruined among true ones is claimed for just what its pa
     site = add_site()
     _ = site.deliver([reel_weighing("A", 1_748_000)] + ["B", "C", "D", "E"].map(each => reel(each)))
     _ = site.strip(1, "transit", 100)
-    expect figures(site) == ["7488000 7200000 288000 4.00 1440000 1036.80 unsent"]
+    expect site.claims(figures) == ["7488000 7200000 288000 4.00 1440000 1036.80 unsent"]
   })
 }
 
@@ -118,11 +109,11 @@ test "a light reel in a heavy delivery is claimed for more than was stripped fro
     _ = site.deliver([reel_weighing("heavy", 1_652_000), reel_weighing("light", 1_420_000)])
     _ = site.strip(2, "transit", 1_000)
     expect site.show_reel(2).int_at("account_g.transit_damage") == 245_000
-    expect figures(site) == ["3032000 2880000 152000 5.28 252000 242.40 unsent"]
+    expect site.claims(figures) == ["3032000 2880000 152000 5.28 252000 242.40 unsent"]
 
     _ = site.strip(1, "transit", 100)
     expect site.withdraw_transit_damage(2).status() == 204
-    expect figures(site) == ["3032000 2880000 152000 5.28 1440000 955.20 unsent"]
+    expect site.claims(figures) == ["3032000 2880000 152000 5.28 1440000 955.20 unsent"]
   })
 }
 
@@ -170,7 +161,7 @@ test "other damage gives no claim, and nor does a tear that stripped nothing" {
     _ = site.strip(1, "storage", 1_000)
     _ = site.strip(2, "pressroom", 1_000)
     expect site.strip(3, "transit", 1_100).status() == 200
-    expect figures(site).is_empty()
+    expect site.claims(figures).is_empty()
     expect site.send_letter("L1", only: [1]).status() == 404
     expect site.drop_claim(1).status() == 404
   })
@@ -228,8 +219,7 @@ test "paper that's found on a reel after all leaves its claim, whatever then bec
     }
 
     expect found.status() == 200 and site.strip(1, "pressroom", 500).status() == 200
-    expect summary(site.buyer.get("/claims"))
-      == ["North mill: 96000 g over and 26280 g damaged come to 73.36"]
+    expect site.claims(owed) == ["North mill 96000 26280 73.36"]
 
     shown = site.show_reel(1)
     expect shown.int_at("account_g.transit_damage") == 28_032
@@ -251,13 +241,13 @@ test "paper that went through the press leaves its claim, and no recount puts it
     expect site.buyer.get("/claims").json_at("items.0.amount") == "223.12"
 
     _ = site.dismount(site.mount(1, web_id: 1).int_at("id"), 100, 32_000, `{"web_break":7270}`)
-    owed = "North mill: 96000 g over and 26280 g damaged come to 73.36"
-    expect summary(site.buyer.get("/claims")) == [owed]
+    after_run = "North mill 96000 26280 73.36"
+    expect site.claims(owed) == [after_run]
     expect grams_in(site.show_reel(1), ["good_copies", "web_break"]) == [1_228_800, 279_168]
     expect grams_in(site.show_reel(1), ["transit_damage", "unexplained"]) == [28_032, 0]
 
     _ = site.recount(1, 32_000, `{"web_break":270}`)
-    expect summary(site.buyer.get("/claims")) == [owed]
+    expect site.claims(owed) == [after_run]
     expect grams_in(site.show_reel(1), ["transit_damage", "unexplained"]) == [28_032, 268_800]
 
     _ = site.recount(1, 34_000, `{"web_break":7270}`)
@@ -294,13 +284,13 @@ test "entering a delivery again can't turn the pressroom's damage into a claim" 
   with_server(() => {
     site = add_site()
     _ = site.deliver([reel("A", gsm: 48), reel("B", gsm: 48)])
-    claims = site.buyer.get("/claims")
+    before = site.claims(owed)
     _ = site.strip(2, "pressroom", 700)
 
     removal = site.remove_delivery(1)
     _ = site.deliver([reel("A", gsm: 48), reel("B", gsm: 48)])
     _ = site.strip(site.crew.get("{site.path}/reels?label=B").int_at("items.0.id"), "transit", 700)
-    expect summary(site.buyer.get("/claims")) == summary(claims)
+    expect site.claims(owed) == before
     expect removal.status() == 409
   })
 }
@@ -314,11 +304,8 @@ test "each delivery is claimed for its own transit damage, at its own price" {
     _ = site.strip(1, "transit", 1_090)
     _ = site.strip(2, "transit", 700)
 
-    expect summary(site.buyer.get("/claims")) == [
-      "North mill: 96000 g over and 0 g damaged come to 57.60",
-      "Lake: 96000 g over and 864000 g damaged come to 480.00",
-      "North mill: 96000 g over and 26280 g damaged come to 73.36",
-    ]
+    expect site.claims(owed)
+      == ["North mill 96000 0 57.60", "Lake 96000 864000 480.00", "North mill 96000 26280 73.36"]
   })
 }
 
@@ -334,17 +321,14 @@ test "a delivery is weighed by its own order's grammage and tolerance" {
       expect site.deliver([reel("{order_id} within", gsm: gsm)], order_id).status() == 201
     }
 
-    expect summary(site.buyer.get("/claims")).is_empty()
+    expect site.claims(owed).is_empty()
 
     for (order_id, gsm) in [(thick, 52), (lenient, 49), (strict, 53)] {
       _ = site.deliver([reel("{order_id} over", gsm: gsm)], order_id)
     }
 
-    expect summary(site.buyer.get("/claims")) == [
-      "Strict: 32000 g over and 0 g damaged come to 19.20",
-      "Lenient: 288000 g over and 0 g damaged come to 172.80",
-      "Thick: 64000 g over and 0 g damaged come to 38.40",
-    ]
+    expect site.claims(owed)
+      == ["Strict 32000 0 19.20", "Lenient 288000 0 172.80", "Thick 64000 0 38.40"]
   })
 }
 
@@ -354,10 +338,7 @@ test "a corrected price applies to a past delivery's claim" {
     _ = site.deliver([reel("A", gsm: 48)])
     _ = site.deliver([reel("B", gsm: 48)], scene.add_order(site.buyer, "Lake"))
     _ = site.buyer.put("/orders/{site.order_id}/price", `{"price_per_tonne":500}`)
-    expect summary(site.buyer.get("/claims")) == [
-      "Lake: 96000 g over and 0 g damaged come to 57.60",
-      "North mill: 96000 g over and 0 g damaged come to 48.00",
-    ]
+    expect site.claims(owed) == ["Lake 96000 0 57.60", "North mill 96000 0 48.00"]
   })
 }
 
@@ -376,7 +357,7 @@ test "a drop can be repeated and undone, for a claim and nothing else" {
     _ = site.drop_claim(1)
     expect site.remove_delivery(1).status() == 204
     _ = site.deliver_heavy("A")
-    expect columns(site.buyer.get("/claims"), "items", ["delivery_id", "status"]) == ["3 unsent"]
+    expect site.claims(["delivery_id", "status"]) == ["3 unsent"]
     for id in [1, 2, 4] {
       expect site.drop_claim(id).status() == 404 and site.undo_drop(id).status() == 404
     }
@@ -420,7 +401,7 @@ test "claims with one status come in full pages, among those of others" {
     expect columns(first, "items", ["delivery_id"]) == ["7", "5"]
     expect columns(last, "items", ["delivery_id"]) == ["3", "2"] and not last.contains(`"next"`)
 
-    expect columns(site.buyer.get("/claims?status=overstated"), "items", ["delivery_id"]) == ["6"]
+    expect site.claims(["delivery_id"], "?status=overstated") == ["6"]
     for query in ["status=settled", "status=sent&plant_id=2"] {
       expect site.buyer.get("/claims?{query}").int_at("items.size") == 0
     }

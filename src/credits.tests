@@ -14,10 +14,6 @@ fn site_with_letter() -> Site {
   site
 }
 
-fn credited(site: Site) -> List<Text> {
-  columns(site.buyer.get("/claims"), "items", ["delivery_id", "credited"])
-}
-
 test "a delivery's credits stay between zero and the most that was ever claimed" {
   with_server(() => {
     site = site_with_letter()
@@ -31,10 +27,10 @@ test "a delivery's credits stay between zero and the most that was ever claimed"
     expect site.credit("N1", [(1, "67")]).status() == 201
     expect outcome(site.credit("N2", [(1, "0.21")])) == "409 too_much"
     expect site.credit("N2", [(1, "0.2")]).status() == 201
-    expect credited(site) == ["2 0.00", "1 67.20"]
+    expect site.claims(["delivery_id", "credited"]) == ["2 0.00", "1 67.20"]
     expect outcome(site.credit("N3", [(1, "-67.21")])) == "409 too_much"
     expect site.credit("N3", [(1, "-67.20")]).status() == 201
-    expect credited(site) == ["2 0.00", "1 0.00"]
+    expect site.claims(["delivery_id", "credited"]) == ["2 0.00", "1 0.00"]
   })
 }
 
@@ -62,7 +58,7 @@ test "a credit note that's refused records nothing" {
     expect site.credit("N1", [(1, "30"), (2, "1"), (1, "30")]).status() == 400
     expect site.credit("N1", List.filled_by(1_001, at => (at + 1, "1"))).status() == 400
     expect site.buyer.get("/credits").int_at("items.size") == 0
-    expect credited(site) == ["4 0.00", "2 0.00", "1 0.00"]
+    expect site.claims(["delivery_id", "credited"]) == ["4 0.00", "2 0.00", "1 0.00"]
   })
 }
 
@@ -90,7 +86,7 @@ test "of two credit notes at the same moment, only one pays the claim" {
     site = site_with_letter()
     replies = tasks.map_index(2, at => site.credit("N{at}", [(1, "57.60")]))
     expect replies.map(reply => outcome(reply)).sorted() == ["201", "409 too_much"]
-    expect credited(site) == ["2 0.00", "1 57.60"]
+    expect site.claims(["delivery_id", "credited"]) == ["2 0.00", "1 57.60"]
   })
 }
 
@@ -100,7 +96,7 @@ test "a credit note that's sent again after a lost reply counts once" {
     retrying = Site { ..site, buyer: site.buyer.with_header("idempotency-key", "k") }
     _ = simulate(only: [:lost_reply], () => retrying.credit("N1", [(1, "10")]))
     expect retrying.credit("N1", [(1, "10")]).status() == 201
-    expect credited(site) == ["2 0.00", "1 10.00"]
+    expect site.claims(["delivery_id", "credited"]) == ["2 0.00", "1 10.00"]
   })
 }
 

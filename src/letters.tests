@@ -3,14 +3,12 @@ import tasks
 import server/db
 import server/scenarios { Reply }
 import server/test_db
-import ./scene { Site, add_site, changes, columns, outcome, reel, with_server }
+import ./scene { Lowering, Site, add_site, changes, columns, outcome, reel, with_server }
 
 with scenarios
 with Keys, KeyChecks = scene.test_keys()
 
-fn claimed(site: Site) -> List<Text> {
-  columns(site.buyer.get("/claims"), "items", ["delivery_id", "amount", "claimed"])
-}
+const claimed: List<Str> = ["delivery_id", "amount", "claimed"]
 
 test "a line keeps its claim's figures as they stood" {
   with_server(() => {
@@ -31,7 +29,7 @@ test "a line keeps its claim's figures as they stood" {
     _ = site.set_price(500)
     expect changes(site.send_letter("L2")) == ["1 -25.36"]
     expect site.buyer.get("/letters/1").body == sent.body
-    expect claimed(site) == ["1 48.00 48.00"]
+    expect site.claims(claimed) == ["1 48.00 48.00"]
   })
 }
 
@@ -44,7 +42,7 @@ test "a letter raises only the claims that it names, and corrects all that have 
 
     _ = site.set_price(500)
     expect changes(site.send_letter("L2", only: [3, 3])) == ["1 -9.60", "3 48.00"]
-    expect claimed(site) == ["3 48.00 48.00", "2 48.00 0.00", "1 48.00 48.00"]
+    expect site.claims(claimed) == ["3 48.00 48.00", "2 48.00 0.00", "1 48.00 48.00"]
   })
 }
 
@@ -73,7 +71,7 @@ test "a letter that's refused records nothing" {
 
     expect site.send_letter("L1", only: List.filled(1_001, 1)).status() == 400
     expect site.buyer.get("/letters").int_at("items.size") == 0
-    expect claimed(site) == ["3 57.60 0.00", "1 57.60 0.00"]
+    expect site.claims(claimed) == ["3 57.60 0.00", "1 57.60 0.00"]
     expect site.send_letter("L1", only: List.filled(1_000, 1)).status() == 201
   })
 }
@@ -101,7 +99,7 @@ test "of two letters at the same moment, only one claims the paper" {
     _ = site.deliver_heavy("A")
     replies = tasks.map_index(2, at => site.send_letter("L{at}"))
     expect replies.map(reply => outcome(reply)).sorted() == ["201", "409 nothing_to_send"]
-    expect claimed(site) == ["1 57.60 57.60"]
+    expect site.claims(claimed) == ["1 57.60 57.60"]
   })
 }
 
@@ -112,7 +110,7 @@ test "a letter that's sent again after a lost reply counts once" {
     retrying = Site { ..site, buyer: site.buyer.with_header("idempotency-key", "k") }
     _ = simulate(only: [:lost_reply], () => retrying.send_letter("L1"))
     expect changes(retrying.send_letter("L1")) == ["1 57.60"]
-    expect claimed(site) == ["1 57.60 57.60"]
+    expect site.claims(claimed) == ["1 57.60 57.60"]
   })
 }
 
@@ -131,7 +129,7 @@ test "a removed delivery keeps the figures of its last line, and is withdrawn on
       .replace(`"amount":73.36,"removed":false`, `"amount":0.00,"removed":true`)
       .replace(`"sent"`, `"overstated"`)
     matching = "plant_id=1&mill_id=1&from=2027-02-10&to=2027-02-10"
-    expect claimed(site) == ["1 0.00 73.36"]
+    expect site.claims(claimed) == ["1 0.00 73.36"]
     expect site.buyer.get("/claims?{matching}").body == after
     for query in ["plant_id=2", "mill_id=2", "from=2027-02-11", "to=2027-02-09"] {
       expect site.buyer.get("/claims?{query}").int_at("items.size") == 0
@@ -141,7 +139,7 @@ test "a removed delivery keeps the figures of its last line, and is withdrawn on
     expect columns(site.send_letter("L3", only: [1]), "lines", fields)
       == ["600.00 26280 0.00 true -73.36"]
     expect outcome(site.send_letter("L4")) == "409 nothing_to_send"
-    expect claimed(site) == ["1 0.00 0.00"]
+    expect site.claims(claimed) == ["1 0.00 0.00"]
   })
 }
 
@@ -176,22 +174,10 @@ fn claimed_after_racing(site: Site, change: concurrent fn() -> Reply) -> List<Te
       else => expect change().status() < 300
     }
 
-    claimed(site)
+    site.claims(claimed)
   })
 
   seen[2]
-}
-
-type Lowering = price | withdrawal | measurement | recount | removal
-
-fn lower(site: Site, how: Lowering) -> Reply {
-  match how {
-    :price => site.set_price(500)
-    :withdrawal => site.withdraw_transit_damage(1)
-    :measurement => site.measure(1, 1_100)
-    :recount => site.recount(1, good: 40_000)
-    :removal => site.remove_delivery(1)
-  }
 }
 
 test "no letter asks for what was taken out of a claim while it was being written" {
@@ -200,15 +186,11 @@ test "no letter asks for what was taken out of a claim while it was being writte
     site = add_site()
     _ = site.deliver([reel("A", gsm: gsm)])
     _ = site.strip(1, "transit", 1_090)
-    if how is :recount {
-      _ = site.schedule("Coast", pages: 8, copies: 1_000)
-      _ = site.dismount(site.mount(1, web_id: 1).int_at("id"), 100, good: 1_000)
-    }
-
-    seen = claimed_after_racing(site, () => lower(site, how))
+    site.prepare_to_lower_claim(how)
+    seen = claimed_after_racing(site, () => site.lower_claim(how))
 
     // Once the claim was seen to have fallen, the letter that was under way added nothing to it.
-    expect seen == claimed(site)
+    expect seen == site.claims(claimed)
     expect site.send_letter("L2", only: []).json_at("total").starts_with("-")
   })
 }
@@ -218,7 +200,7 @@ test "no letter raises a claim that was dropped while it was being written" {
     site = add_site()
     _ = site.deliver_heavy("A")
     seen = claimed_after_racing(site, () => site.drop_claim(1))
-    expect seen == claimed(site)
+    expect seen == site.claims(claimed)
   })
 }
 
@@ -227,7 +209,7 @@ test "other work at a plant doesn't wait for a letter" {
     site = add_site()
     _ = site.deliver_heavy("A")
     expect claimed_after_racing(site, () => site.strip(1, "transit", 1_090)) == ["1 73.36 0.00"]
-    expect claimed(site) == ["1 73.36 57.60"]
+    expect site.claims(claimed) == ["1 73.36 57.60"]
   })
 }
 

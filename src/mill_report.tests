@@ -1,5 +1,5 @@
 import keys
-import server/scenarios { Reply }
+import server/scenarios
 import ./press { Cutoff, PageWidth, PagesAcross, Press }
 import ./scene { SentReel, Site, add_site, columns, reel, usual_press, with_server }
 
@@ -125,10 +125,6 @@ fn run_reel(site: Site, order_id: Int, sent: SentReel, good: Int, pages: Int = 8
   expect site.dismount(site.mount(reel_id, web_id).int_at("id"), 100, good).status() == 200
 }
 
-fn ranking(report: Reply) -> List<Text> {
-  List.filled_by(report.int_at("mills.size"), at => report.text_at("mills.{at}.mill"))
-}
-
 test "lighter paper ranks first, though it was printed at a plant with longer pages" {
   with_server(() => {
     (north, south) = (add_site(), add_site("South", Press { ..usual_press, cutoff_mm: 578 }))
@@ -137,7 +133,7 @@ test "lighter paper ranks first, though it was printed at a plant with longer pa
     run_reel(south, scene.add_order(north.buyer, "Light"), reel("true"), good: 34_602)
 
     report = north.buyer.get("/yields")
-    expect ranking(report) == ["Light", "Heavy", "New"]
+    expect columns(report, "mills", ["mill"]) == ["Light", "Heavy", "New"]
     expect [0, 1].map(at => report.int_at("mills.{at}.good_m2_per_tonne")) == [21_918, 20_566]
     expect [0, 1].map(at => report.int_at("mills.{at}.pages_per_tonne")) == [189_600, 205_656]
     expect not report.json_at("mills.2").contains("per_tonne")
@@ -154,7 +150,8 @@ test "mills that tie go by pages to the tonne and then as entered, and an untrie
     run_reel(north, scene.add_order(north.buyer, "Later"), reel("D"), good: 40_000)
 
     report = north.buyer.get("/yields")
-    expect ranking(report) == ["Earlier", "Later", "Long pages", "Wasted", "Untried"]
+    expect columns(report, "mills", ["mill"])
+      == ["Earlier", "Later", "Long pages", "Wasted", "Untried"]
     expect [0, 1, 2, 3].map(at => report.int_at("mills.{at}.good_m2_per_tonne"))
       == [21_918, 21_918, 21_918, 0]
   })
@@ -199,8 +196,8 @@ test "the mill with more printed paper to the tonne ranks higher, on any presses
     }
 
     report = buyer.get("/yields")
-    exact =
-      ranking(report).map(name => printed_to_the_tonne(jobs.filter(job => "{job.mill}" == name)))
+    ranked = columns(report, "mills", ["mill"])
+    exact = ranked.map(name => printed_to_the_tonne(jobs.filter(job => "{job.mill}" == name)))
     expect exact.size == Set.of(jobs.map(job => job.mill)).size
 
     // The figure is in whole square meters, so mills can tie if they're less than one apart.

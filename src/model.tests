@@ -737,7 +737,7 @@ fn Office.compare_claims(self) {
     "{each.id} {each.damaged_g} {each.is_removed} {sums.join(" ")} {@status(each)}"
   })
 
-  expect scene.columns(@plant.site.buyer.get("/claims"), "items", fields) == expected
+  expect @plant.site.claims(fields) == expected
 }
 
 fn Office.compare_net_costs(self) {

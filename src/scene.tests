@@ -211,6 +211,36 @@ pub fn Site.set_price(self, price_per_tonne: Int, order_id: Int? = none) -> Repl
   @buyer.put("/orders/{order_id else @order_id}/price", body)
 }
 
+// The ways to lower the first delivery's claim, once its first reel has transit damage.
+pub table Lowering | ends_damage: Bool {
+  withdrawal       | true
+  measurement      | true
+  dismount         | true
+  recount          | true
+  removal          | true
+  price            | false
+}
+
+// Does what has to come first, and leaves the claim as it is. Lowering it then takes one request.
+pub fn Site.prepare_to_lower_claim(self, how: Lowering) {
+  if how is not :dismount | :recount { return }
+  _ = @schedule("Coast", pages: 8, copies: 1_000)
+  _ = @mount(1, web_id: 1)
+  if how is :recount { _ = @dismount(1, 100, good: 1_000) }
+}
+
+// 40,000 copies take the reel's whole length, so none of it can have been lost in transit.
+pub fn Site.lower_claim(self, how: Lowering) -> Reply {
+  match how {
+    :withdrawal => @withdraw_transit_damage(1)
+    :measurement => @measure(1, 1_100)
+    :dismount => @dismount(1, 100, good: 40_000)
+    :recount => @recount(1, good: 40_000)
+    :removal => @remove_delivery(1)
+    :price => @set_price(500)
+  }
+}
+
 pub fn Site.send_letter(self, reference: Str, only: List<Int>? = none, mill_id: Int = 1) -> Reply {
   var body = json.object().put("mill_id", mill_id).put("reference", reference)
   if only is some(ids) { body = body.put("delivery_ids", ids) }
@@ -232,6 +262,11 @@ pub fn columns(reply: Reply, list: Str, fields: [Str]) -> List<Text> {
   List.filled_by(reply.int_at("{list}.size"), at => {
     fields.map(field => reply.json_at("{list}.{at}.{field}").replace("\"", "")).join(" ")
   })
+}
+
+// Returns these fields of each claim, from the latest delivery back.
+pub fn Site.claims(self, fields: [Str], query: Str = "") -> List<Text> {
+  columns(@buyer.get("/claims{query}"), "items", fields)
 }
 
 pub fn changes(letter: Reply) -> List<Text> { columns(letter, "lines", ["delivery_id", "change"]) }

@@ -1,15 +1,14 @@
 // Follows claims through their letters, credits and drops.
 import keys
 import server/scenarios { Reply }
-import ./scene { Site, add_site, changes, columns, outcome, reel, with_server }
+import ./scene { Lowering, Site, add_site, changes, columns, outcome, reel, with_server }
 
 with scenarios
 with Keys, KeyChecks = scene.test_keys()
 
 // Returns a claim's status, and then its amount and what's been claimed and credited.
 fn standing(site: Site, id: Int) -> Text {
-  fields = ["delivery_id", "status", "amount", "claimed", "credited"]
-  shown = columns(site.buyer.get("/claims"), "items", fields)
+  shown = site.claims(["delivery_id", "status", "amount", "claimed", "credited"])
   shown.filter_map(line => line.strip_prefix("{id} ")).join("; ")
 }
 
@@ -67,7 +66,7 @@ fn pay(site: Site) {
   expect standing(site, b) == "sent 115.20 115.20 100.00"
   expect site.credit("N2", [(a, "-15.76")]).status() == 201
   expect standing(site, a) == "settled 57.60 57.60 57.60"
-  expect columns(site.buyer.get("/claims?status=sent"), "items", ["delivery_id"]) == ["{d}", "{b}"]
+  expect site.claims(["delivery_id"], "?status=sent") == ["{d}", "{b}"]
 }
 
 fn drop_and_correct_price(north: Site, south: Site) {
@@ -111,7 +110,7 @@ test "a mistyped delivery is withdrawn by the letter that claims it rightly" {
     expect site.remove_delivery(1).status() == 204
     _ = site.deliver([scene.reel_weighing("A", 1_508_000)])
     expect standing(site, 1) == "overstated 0.00 57.60 0.00"
-    expect columns(site.buyer.get("/claims"), "items", ["removed"]) == ["false", "true"]
+    expect site.claims(["removed"]) == ["false", "true"]
 
     next = site.send_letter("L2")
     expect changes(next) == ["1 -57.60", "2 28.80"] and next.json_at("total") == "-28.80"
@@ -146,39 +145,23 @@ test "a claim for damage alone is sent, raised, dropped and paid like any other"
   })
 }
 
-type Ending = withdrawn | measured | printed | removed
-
-// Takes all of the first reel's transit damage out of its claim.
-fn end_damage(site: Site, how: Ending) {
-  reply = match how {
-    :withdrawn => site.withdraw_transit_damage(1)
-    :measured => site.measure(1, 1_100)
-    :printed => {
-      _ = site.schedule("Coast", pages: 8, copies: 40_000)
-      site.dismount(site.mount(1, web_id: 1).int_at("id"), 100, good: 40_000)
-    }
-    :removed => site.remove_delivery(1)
-  }
-
-  expect reply.status() < 300
-}
-
 test "a claim whose damage is all taken back is withdrawn and refunded, if a letter named it" {
-  how = each(Ending.all)
+  how = each(Lowering.all.filter(way => way.ends_damage))
   with_server(() => {
     site = add_site()
     _ = site.deliver([reel("A")])
     _ = site.strip(1, "transit", 1_000)
     _ = site.send_letter("L1")
     _ = site.credit("N1", [(a, "100")])
-    end_damage(site, how)
+    site.prepare_to_lower_claim(how)
+    expect site.lower_claim(how).status() < 300
     expect standing(site, a) == "overstated 0.00 151.20 100.00"
     expect columns(site.buyer.get("/yields"), "mills", ["net_cost"])
       == columns(site.buyer.get("/yields"), "mills", ["cost"])
 
     fields = ["overweight_g", "damaged_g", "amount", "removed", "change"]
     expect columns(site.send_letter("L2", only: []), "lines", fields)
-      == [if how is :removed { "0 252000 0.00 true -151.20" } else { "0 0 0.00 false -151.20" }]
+      == [if how is :removal { "0 252000 0.00 true -151.20" } else { "0 0 0.00 false -151.20" }]
     expect standing(site, a) == "overpaid 0.00 0.00 100.00"
     expect site.credit("N2", [(a, "-100")]).status() == 201
     expect standing(site, a) == "settled 0.00 0.00 0.00"
@@ -187,13 +170,14 @@ test "a claim whose damage is all taken back is withdrawn and refunded, if a let
 }
 
 test "a claim whose damage is all taken back leaves the list, if no letter named it" {
-  how = each(Ending.all)
+  how = each(Lowering.all.filter(way => way.ends_damage))
   with_server(() => {
     site = add_site()
     _ = site.deliver([reel("A")])
     _ = site.strip(1, "transit", 1_000)
     _ = site.drop_claim(a)
-    end_damage(site, how)
+    site.prepare_to_lower_claim(how)
+    expect site.lower_claim(how).status() < 300
     expect site.buyer.get("/claims").int_at("items.size") == 0
     expect site.send_letter("L1", only: [a]).status() == 404 and site.undo_drop(a).status() == 404
   })
@@ -205,7 +189,7 @@ test "a dropped claim that left the list is still dropped when more damage bring
     _ = site.deliver([reel("A1"), reel("A2")])
     _ = site.strip(1, "transit", 1_000)
     _ = site.drop_claim(a)
-    end_damage(site, :withdrawn)
+    expect site.withdraw_transit_damage(1).status() == 204
     _ = site.strip(2, "transit", 1_090)
     expect standing(site, a) == "dropped 15.76 0.00 0.00"
   })
