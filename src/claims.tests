@@ -1,7 +1,7 @@
 import keys
 import tasks
 import server/db { Schema }
-import server/scenarios { Reply }
+import server/scenarios
 import server/test_db
 import ./database
 import ./main
@@ -227,11 +227,6 @@ test "paper that's found on a reel after all leaves its claim, whatever then bec
   })
 }
 
-// Returns the grams of these kinds in a reel's account.
-fn grams_in(shown: Reply, kinds: [Str]) -> List<Int> {
-  kinds.map(kind => shown.int_at("account_g.{kind}"))
-}
-
 test "paper that went through the press leaves its claim, and no recount puts it back" {
   with_server(() => {
     site = add_site()
@@ -243,16 +238,16 @@ test "paper that went through the press leaves its claim, and no recount puts it
     _ = site.dismount(site.mount(1, web_id: 1).int_at("id"), 100, 32_000, `{"web_break":7270}`)
     after_run = "North mill 96000 26280 73.36"
     expect site.claims(owed) == [after_run]
-    expect grams_in(site.show_reel(1), ["good_copies", "web_break"]) == [1_228_800, 279_168]
-    expect grams_in(site.show_reel(1), ["transit_damage", "unexplained"]) == [28_032, 0]
+    expect site.grams_in(1, ["good_copies", "web_break"]) == [1_228_800, 279_168]
+    expect site.grams_in(1, ["transit_damage", "unexplained"]) == [28_032, 0]
 
     _ = site.recount(1, 32_000, `{"web_break":270}`)
     expect site.claims(owed) == [after_run]
-    expect grams_in(site.show_reel(1), ["transit_damage", "unexplained"]) == [28_032, 268_800]
+    expect site.grams_in(1, ["transit_damage", "unexplained"]) == [28_032, 268_800]
 
     _ = site.recount(1, 34_000, `{"web_break":7270}`)
     expect site.buyer.get("/claims").json_at("items.0.amount") == "57.60"
-    expect grams_in(site.show_reel(1), ["transit_damage", "unexplained"]) == [0, -48_768]
+    expect site.grams_in(1, ["transit_damage", "unexplained"]) == [0, -48_768]
   })
 }
 
@@ -263,8 +258,8 @@ test "one reel's copies don't count against another's transit damage" {
     _ = site.schedule("Coast", pages: 8, copies: 41_000)
     _ = site.strip(1, "transit", 1_090)
     _ = site.dismount(site.mount(2, web_id: 1).int_at("id"), 100, good: 41_000)
-    expect grams_in(site.show_reel(1), ["transit_damage", "unexplained"]) == [28_032, 0]
-    expect grams_in(site.show_reel(2), ["transit_damage", "unexplained"]) == [0, -38_400]
+    expect site.grams_in(1, ["transit_damage", "unexplained"]) == [28_032, 0]
+    expect site.grams_in(2, ["transit_damage", "unexplained"]) == [0, -38_400]
     expect site.buyer.get("/claims").json_at("items.0.amount") == "130.96"
   })
 }
@@ -276,7 +271,22 @@ test "a measurement counts against transit damage, though other waste has left t
     _ = site.strip(1, "transit", 700)
     _ = site.strip(1, "storage", 100)
     _ = site.measure(1, 500)
-    expect grams_in(site.show_reel(1), ["transit_damage", "unexplained"]) == [576_000, 0]
+    expect site.grams_in(1, ["transit_damage", "unexplained"]) == [576_000, 0]
+  })
+}
+
+test "scrapping a reel keeps its claim, and measuring it again takes the damage back" {
+  with_server(() => {
+    site = add_site()
+    _ = site.deliver([reel("A")])
+    _ = site.strip(1, "transit", 1_000)
+    expect site.crew.post("{site.path}/reels/1/scrap", "").status() == 200
+    expect site.claims(["amount"]) == ["151.20"]
+
+    _ = site.measure(1, 1_000)
+    expect site.grams_in(1, ["transit_damage", "stub", "unexplained", "remaining"])
+      == [0, 1_188_000, -936_000, 1_188_000]
+    expect site.claims(["amount"]).is_empty()
   })
 }
 

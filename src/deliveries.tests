@@ -1,7 +1,7 @@
 import keys
 import tasks
 import server/scenarios
-import ./scene { SentReel, Site, add_site, reel, with_server }
+import ./scene { SentReel, Site, add_site, columns, outcome, reel, with_server }
 
 with scenarios
 with Keys, KeyChecks = scene.test_keys()
@@ -47,6 +47,20 @@ test "a delivery with one impossible or repeated reel saves nothing" {
     expect site.deliver([reel("B"), reel("A")]).status() == 409
     expect site.crew.get("{site.path}/reels").int_at("items.size") == 1
     expect site.crew.get("{site.path}/deliveries").int_at("items.size") == 1
+  })
+}
+
+test "a label is compared exactly across plants, and a reel that's dated ahead is in stock" {
+  with_server(() => {
+    (north, south) = (add_site(), add_site("South"))
+    expect north.deliver([reel("F-1")], day: "2030-01-01").status() == 201
+    expect south.deliver([reel("f-1")], north.order_id).status() == 201
+    expect outcome(south.deliver([reel("F-1")], north.order_id)) == "409 label_taken"
+    expect south.deliver([reel("\u{200b}")], north.order_id).status() == 400
+
+    _ = north.schedule("Coast", pages: 8, copies: 1_000)
+    expect columns(north.plan(), "editions.0.webs.0.reels", ["label", "length_mm"])
+      == ["F-1 500000"]
   })
 }
 

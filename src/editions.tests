@@ -1,6 +1,7 @@
+import json
 import keys
 import server/scenarios
-import ./scene { Site, add_site, reel, with_server }
+import ./scene { Site, add_site, outcome, reel, with_server }
 
 with scenarios
 with Keys, KeyChecks = scene.test_keys()
@@ -15,6 +16,16 @@ test "an edition's pages decide its webs, and its copies their length" {
     expect added.int_at("webs.2.width_mm") == 800 and added.int_at("webs.2.pages") == 4
     expect added.int_at("webs.2.needed_mm") == 5_150_000
     expect site.show_edition(1).body == added.body
+  })
+}
+
+test "spare copies that aren't given are rounded up" {
+  (copies, spare, needed_mm) = each((10_001, 301, 5_151_000), (1, 1, 1_000))
+  with_server(() => {
+    site = add_site()
+    body = json.object().put("night", "2027-03-01").put("name", "Coast").put("pages", 8)
+    added = site.crew.post("{site.path}/editions", body.put("copies", copies).finish())
+    expect added.int_at("spare_copies") == spare and added.int_at("webs.0.needed_mm") == needed_mm
   })
 }
 
@@ -39,6 +50,22 @@ test "a name is used once a night, until its edition is closed" {
     expect site.schedule("Coast", 16, 100).status() == 201
     listed = site.keeper.get("{site.path}/editions?night=2027-03-01&status=scheduled")
     expect listed.int_at("items.size") == 1 and listed.int_at("items.0.pages") == 16
+  })
+}
+
+test "a night has room for 200 editions that aren't closed" {
+  set_time_limit(2m)
+  with_server(() => {
+    site = add_site()
+    for at in 0..200 {
+      expect site.schedule("district {at}", 8, 100).status() == 201
+    }
+
+    expect outcome(site.schedule("Coast", 8, 100)) == "409 night_full"
+    expect outcome(site.schedule("district 0", 8, 100)) == "409 name_taken"
+    expect site.schedule("Coast", 8, 100, night: "2027-03-02").status() == 201
+    _ = site.close(1)
+    expect site.schedule("Coast", 8, 100).status() == 201
   })
 }
 

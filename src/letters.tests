@@ -93,6 +93,23 @@ test "each mill has its own references, and letters are listed newest first" {
   })
 }
 
+test "lines and letters go by when they were entered, and not by their dates" {
+  with_server(() => {
+    site = add_site()
+    _ = site.deliver([reel("A", gsm: 48)], day: "2027-03-02")
+    _ = site.deliver([reel("B", gsm: 48)], day: "2027-03-01")
+    expect columns(site.send_letter("L1", dated: "2027-03-09"), "lines", ["received_on"])
+      == ["2027-03-02", "2027-03-01"]
+
+    _ = site.set_price(500)
+    expect site.send_letter("L2", dated: "2027-03-05").json_at("total") == "-19.20"
+    expect columns(site.buyer.get("/letters"), "items", ["reference"]) == ["L2", "L1"]
+
+    // An unknown delivery is refused before a reference that's taken.
+    expect site.send_letter("L1", only: [3]).status() == 404
+  })
+}
+
 test "of two letters at the same moment, only one claims the paper" {
   with_server(() => {
     site = add_site()

@@ -57,6 +57,25 @@ test "a reel is charged only for the paper that has left it, at its own order's 
   })
 }
 
+test "yields and claims choose the same deliveries, by plant and by day" {
+  with_server(() => {
+    (north, south) = (add_site(), add_site("South"))
+    _ = north.deliver([reel("A")], day: "2027-03-01")
+    _ = south.deliver([reel("B", gsm: 48)], north.order_id, day: "2027-03-02")
+    _ = north.deliver([reel("C", gsm: 48)], day: "2027-03-03")
+
+    answers: List<(Text, List<Text>, List<Text>)> = [
+      ("?plant_id={north.id}", ["3016000"], ["3"]),
+      ("?from=2027-03-02&to=2027-03-02", ["1556000"], ["2"]),
+      ("?plant_id={south.id}&from=2027-03-03", [], []),
+    ]
+    for (query, delivered_g, delivery_ids) in answers {
+      expect columns(north.buyer.get("/yields{query}"), "mills", ["delivered_g"]) == delivered_g
+      expect north.claims(["delivery_id"], query) == delivery_ids
+    }
+  })
+}
+
 fn costs(site: Site, query: Str = "") -> List<Text> {
   columns(site.buyer.get("/yields{query}"), "mills", ["mill_id", "cost", "net_cost"])
 }

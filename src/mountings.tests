@@ -5,7 +5,7 @@ import server/scenarios
 import server/test_db
 import ./database
 import ./main
-import ./scene { Site, add_site, outcome, reel, with_server }
+import ./scene { Site, add_site, columns, outcome, reel, with_server }
 
 with scenarios
 with Keys, KeyChecks = scene.test_keys()
@@ -37,6 +37,27 @@ test "a run goes into its reel's account, and the edition is printed when every 
       and edition.int_at("webs.1.needed_mm") == 3_500_000
     _ = site.dismount(site.mount(3, web_id: 2).int_at("id"), 530, good: 7_000)
     expect site.show_edition(1).text_at("status") == "printed"
+  })
+}
+
+test "reels and mountings are listed by each of their filters" {
+  with_server(() => {
+    site = add_site()
+    _ = site.deliver([reel("A"), reel("B", width_mm: 800)])
+    _ = site.deliver([reel("C")])
+    _ = site.schedule("Coast", pages: 12, copies: 50_000)
+    _ = site.dismount(site.mount(1, web_id: 1).int_at("id"), 100, good: 40_000)
+    _ = site.mount(3, web_id: 1)
+    _ = site.mount(2, web_id: 2)
+
+    for (query, label) in [("in_stock=false", "A"), ("width_mm=800", "B"), ("delivery_id=2", "C")] {
+      expect columns(site.crew.get("{site.path}/reels?{query}"), "items", ["label"]) == [label]
+    }
+
+    for (query, reel_ids) in [("on_press=false", "1"), ("reel_id=2", "2"), ("web_id=1", "3 1")] {
+      listed = site.crew.get("{site.path}/mountings?{query}")
+      expect columns(listed, "items", ["reel_id"]).join(" ") == reel_ids
+    }
   })
 }
 
@@ -109,6 +130,18 @@ test "a recount moves grams between kinds, and reopens an edition that it leaves
     edition = site.show_edition(1)
     expect edition.text_at("status") == "assigned"
     expect edition.int_at("webs.0.reels.0.length_mm") == 500_000
+  })
+}
+
+test "a recount that leaves out the spoiled copies sets them to zero" {
+  with_server(() => {
+    site = add_site()
+    _ = site.deliver([reel("A")])
+    _ = site.schedule("Coast", pages: 8, copies: 31_000)
+    _ = site.dismount(site.mount(1, web_id: 1).int_at("id"), 500, 31_000, `{"startup":900}`)
+    expect site.crew.put("{site.path}/mountings/1/counts", `{"good_copies":31000}`).status() == 200
+    expect site.grams_in(1, ["good_copies", "startup", "unexplained", "remaining"])
+      == [1_116_000, 0, 36_000, 288_000]
   })
 }
 
@@ -189,6 +222,9 @@ test "a reel that comes off at its full size may have given a tenth of its lengt
     _ = site.mount(1, web_id: 1)
     expect outcome(site.dismount(2, 1_100, good: 1)) == "400 too_many_copies"
     expect outcome(site.dismount(2, 1_101, good: 1)) == "400 impossible_diameter"
+
+    // Copies that pass the limit by themselves are refused before the diameter is looked at.
+    expect outcome(site.dismount(2, 1_101, good: 40_001)) == "400 too_many_copies"
   })
 }
 

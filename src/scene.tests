@@ -135,6 +135,12 @@ pub fn Site.remove_delivery(self, id: Int) -> Reply { @keeper.delete("{@path}/de
 
 pub fn Site.show_reel(self, id: Int) -> Reply { @crew.get("{@path}/reels/{id}") }
 
+// Returns the grams of these kinds in a reel's account.
+pub fn Site.grams_in(self, reel_id: Int, kinds: [Str]) -> List<Int> {
+  shown = @show_reel(reel_id)
+  kinds.map(kind => shown.int_at("account_g.{kind}"))
+}
+
 pub fn Site.strip(self, reel_id: Int, cause: Str, diameter_mm: Int) -> Reply {
   body = json.object().put("cause", cause).put("diameter_mm", diameter_mm).finish()
   @crew.post("{@path}/reels/{reel_id}/damage", body)
@@ -241,10 +247,16 @@ pub fn Site.lower_claim(self, how: Lowering) -> Reply {
   }
 }
 
-pub fn Site.send_letter(self, reference: Str, only: List<Int>? = none, mill_id: Int = 1) -> Reply {
+pub fn Site.send_letter(
+  self,
+  reference: Str,
+  only: List<Int>? = none,
+  mill_id: Int = 1,
+  dated: Str = "2027-03-02",
+) -> Reply {
   var body = json.object().put("mill_id", mill_id).put("reference", reference)
   if only is some(ids) { body = body.put("delivery_ids", ids) }
-  @buyer.post("/letters", body.put("dated", "2027-03-02").finish())
+  @buyer.post("/letters", body.put("dated", dated).finish())
 }
 
 pub fn Site.drop_claim(self, id: Int) -> Reply { @buyer.put("/claims/{id}/dropped", "") }
