@@ -2,6 +2,7 @@
 import server/db
 import server/db_rules
 import server/idempotency_sql
+import ./dropped_rules
 
 pub type Migrations {}
 
@@ -192,11 +193,7 @@ pub Migrations is db.Schema {
             when 'assigned' then needed_mm else 0 end
         """,
     ),
-    db_rules.always(
-      "assigned_paper_exists",
-      "reel",
-      "remaining_mm >= (select coalesce(sum(length_mm), 0) from assignment where reel_id = reel.id)",
-    ),
+    dropped_rules.assigned_paper_exists,
 
     // A reel's stored figures follow from its receipt and its diameter.
     db.step(
@@ -260,22 +257,9 @@ pub Migrations is db.Schema {
         """,
     ),
 
-    // Transit can be blamed only for all that's missing from a reel which has never been mounted,
-    // and has no other history than being measured as full. No more than that can be taken back.
-    db_rules.on_insert(
-      "transit_damage_comes_first",
-      "entry",
-      """
-        new.kind <> 'transit_damage' or new.grams <= 0 or (
-          new.grams = (select gross_g - wrapper_g - core_g - remaining_g from reel where id = new.reel_id)
-          and not exists (select 1 from mounting where reel_id = new.reel_id)
-          and not exists (
-            select 1 from entry other
-            where other.reel_id = new.reel_id and other.id <> new.id
-              and other.kind not in ('wrapper', 'core')
-              and (other.kind <> 'unexplained' or other.grams <> 0)))
-        """,
-    ),
+    dropped_rules.transit_damage_comes_first,
+
+    // No more can be taken back than was put down to transit.
     db_rules.on_insert(
       "transit_damage_is_not_negative",
       "entry",
@@ -335,19 +319,7 @@ pub Migrations is db.Schema {
     ),
     db_rules.drop("assigned_paper_exists"),
 
-    // Other webs can count only on what a mounted reel will have left once its own has finished.
-    db_rules.always(
-      "mounted_reel_serves_its_web_first",
-      "mounting",
-      """
-        dismounted_at is not null
-        or not exists (
-          select 1 from assignment where reel_id = mounting.reel_id and web_id <> mounting.web_id)
-        or (select needed_mm from web where id = mounting.web_id) = (
-          select coalesce(sum(length_mm), 0) from assignment
-          where reel_id = mounting.reel_id and web_id = mounting.web_id)
-        """,
-    ),
+    dropped_rules.mounted_reel_serves_its_web_first,
 
     // Paper that's put down to transit is never also on the reel, where the plant could use or
     // waste it. Older rows are first corrected by the largest that their reel has been since its
@@ -597,8 +569,8 @@ pub Migrations is db.Schema {
     ),
     db_rules.drop("mounted_reel_serves_its_web_first"),
 
-    // A transit report that stripped nothing leaves its reel unopened, as measuring it as full
-    // does.
+    // Transit can be blamed only for all that's missing from a reel which has never been mounted,
+    // and has no other history than being measured as full or having a tear noted in transit.
     db_rules.on_insert(
       "transit_damage_is_the_first_loss",
       "entry",
