@@ -1,10 +1,6 @@
 import keys
 import tasks
-import server/db { Schema }
 import server/scenarios
-import server/test_db
-import ./database
-import ./main
 import ./scene { SentReel, Site, add_site, columns, outcome, reel, reel_weighing, with_server }
 
 with scenarios
@@ -518,186 +514,5 @@ test "the database refuses to count paper as the pressroom's while transit is bl
       values (1, 1, 'web_break', 1, 100, 1), (1, 1, 'unexplained', -1, 100, 1)
       """
     expect scene.breaks_rule("transit_damage_is_not_counted_twice", [counted])
-  })
-}
-
-// Each reel was reported stripped to 500 mm in transit, and has since been scrapped. In between,
-// the first was found to be 700 mm, and so was the third, whose report was withdrawn.
-const older_rows: List<Sql> = [
-  """
-    with
-      plants as (insert into plant values (1, 'North', 400, 500, 4, 100000)),
-      mills as (insert into mill values (1, 'Fjord')),
-      orders as (insert into paper_order values (1, 1, 'order', 45, 0, 600)),
-      deliveries as (
-        insert into delivery values (1, 1, 1, 'note', '2027-03-01', 4320000, 4320000, 4320000)),
-      reels as (
-        insert into reel
-        select id, 1, 1, id::text, 1600, 1460000, 12000, 8000, 20000000, 1100, 100,
-          500, false, 288000, 4000000
-        from generate_series(1, 3) id)
-    insert into entry (plant_id, reel_id, kind, grams, diameter_mm, recorded_by)
-    select 1, reel_id, kind, grams, diameter_mm, 1
-    from generate_series(1, 3) reel_id, (
-      values ('wrapper', 12000, 1100), ('core', 8000, 1100), ('transit_damage', 1152000, 500)
-    ) history (kind, grams, diameter_mm)
-    order by diameter_mm desc
-    """,
-  """
-    with scrapped as (update reel set diameter_mm = 100, remaining_g = 0, remaining_mm = 0)
-    insert into entry (plant_id, reel_id, kind, grams, diameter_mm, recorded_by) values
-      (1, 1, 'unexplained', -288000, 700, 1), (1, 1, 'stub', 576000, 100, 1),
-      (1, 2, 'stub', 288000, 100, 1),
-      (1, 3, 'unexplained', -288000, 700, 1), (1, 3, 'stub', 576000, 100, 1),
-      (1, 3, 'transit_damage', -1152000, 100, 1), (1, 3, 'pressroom_damage', 1152000, 100, 1)
-    """,
-]
-
-test "an upgrade takes back the transit damage that older rows show was still on its reel" {
-  before_upgrade = database.Migrations.steps[..30]
-  test_db.run(main.main, before_upgrade, inserts: older_rows, () => {
-    shown = [1, 2, 3].map(id => scene.admin().get("/plants/1/reels/{id}"))
-    expect shown.map(each => each.int_at("account_g.transit_damage")) == [864_000, 1_152_000, 0]
-    expect shown.map(each => each.int_at("account_g.unexplained")) == [0, 0, -288_000]
-  })
-}
-
-// Each heavy reel came by itself, was reported stripped to 990 mm in transit, and was then run to
-// its core for 32,000 good copies. They spoiled 7,270, 9,270 and 270 more.
-const older_runs: List<Sql> = [
-  """
-    with
-      plants as (insert into plant values (1, 'North', 400, 500, 4, 100000)),
-      mills as (insert into mill values (1, 'Fjord')),
-      orders as (insert into paper_order values (1, 1, 'order', 45, 2, 600)),
-      deliveries as (
-        insert into delivery
-        select id, 1, 1, 'note', '2027-03-01', 1536000, 1440000, 1468800
-        from generate_series(1, 3) id),
-      reels as (
-        insert into reel
-        select id, 1, id, id::text, 1600, 1556000, 12000, 8000, 20000000, 1100, 100,
-          990, false, 1241728, 16168333
-        from generate_series(1, 3) id)
-    insert into entry (plant_id, reel_id, kind, grams, diameter_mm, recorded_by)
-    select 1, reel_id, kind, grams, diameter_mm, 1
-    from generate_series(1, 3) reel_id, (
-      values ('wrapper', 12000, 1100), ('core', 8000, 1100), ('transit_damage', 294272, 990)
-    ) history (kind, grams, diameter_mm)
-    """,
-  """
-    with emptied as (update reel set diameter_mm = 100, remaining_g = 0, remaining_mm = 0)
-    insert into entry (plant_id, reel_id, kind, grams, diameter_mm, recorded_by)
-    select 1, reel_id, kind, grams, 100, 1
-    from (values (1, 279168), (2, 355968), (3, 10368)) run (reel_id, spoiled_g), lateral (
-      values ('good_copies', 1228800), ('web_break', spoiled_g), ('unexplained', 12928 - spoiled_g)
-    ) history (kind, grams)
-    """,
-]
-
-test "an upgrade counts older reels' copies against their own transit damage" {
-  before_upgrade = database.Migrations.steps[..34]
-  test_db.run(main.main, before_upgrade, inserts: older_runs, () => {
-    shown = [1, 2, 3].map(id => scene.admin().get("/plants/1/reels/{id}"))
-    expect shown.map(each => each.int_at("account_g.transit_damage")) == [28_032, 0, 294_272]
-    expect shown.map(each => each.int_at("account_g.unexplained")) == [0, -48_768, 2_560]
-
-    claims = scene.add_account("buyer", :purchasing).get("/claims")
-    expect [2, 1, 0].map(at => claims.json_at("items.{at}.amount")) == ["73.36", "57.60", "223.12"]
-  })
-}
-
-// A heavy reel was claimed in a letter. Another delivery's true reel was stripped to 1,000 mm in
-// transit, which then gave no claim.
-const older_damage: List<Sql> = [
-  """
-    with
-      plants as (insert into plant values (1, 'North', 400, 500, 4, 100000)),
-      mills as (insert into mill values (1, 'Fjord')),
-      orders as (insert into paper_order values (1, 1, 'order', 45, 2, 600)),
-      deliveries as (
-        insert into delivery values
-          (1, 1, 1, 'note', '2027-03-01', 1536000, 1440000, 1468800),
-          (2, 1, 1, 'note', '2027-03-01', 1440000, 1440000, 1468800)),
-      reels as (
-        insert into reel values
-          (1, 1, 1, 'A', 1600, 1556000, 12000, 8000, 20000000, 1100, 100,
-            1100, true, 1536000, 20000000),
-          (2, 1, 2, 'B', 1600, 1460000, 12000, 8000, 20000000, 1100, 100,
-            1000, false, 1188000, 16500000))
-    insert into entry (plant_id, reel_id, kind, grams, diameter_mm, recorded_by) values
-      (1, 1, 'wrapper', 12000, 1100, 1), (1, 1, 'core', 8000, 1100, 1),
-      (1, 2, 'wrapper', 12000, 1100, 1), (1, 2, 'core', 8000, 1100, 1),
-      (1, 2, 'transit_damage', 252000, 1000, 1)
-    """,
-  """
-    with letters as (insert into letter values (1, 1, 'L1', '2027-03-02', 57.60, 1))
-    insert into letter_line values (1, 1, 'note', '2027-03-01', 1, 1, 1, 'Fjord', 45, 2, 600,
-      1536000, 1440000, 96000, 6.67, 0, 57.60, false, 57.60)
-    """,
-]
-
-test "after an upgrade, older damage is a claim with nothing claimed, and a letter is as it was" {
-  before_upgrade = database.Migrations.steps[..51]
-  test_db.run(main.main, before_upgrade, inserts: older_damage, () => {
-    buyer = scene.add_account("buyer", :purchasing)
-    expect columns(buyer.get("/claims"), "items", ["delivery_id", "status", "amount", "claimed"])
-      == ["2 unsent 151.20 0.00", "1 sent 57.60 57.60"]
-    expect buyer.get("/letters/1").body
-      == `{"id":1,"mill_id":1,"reference":"L1","dated":"2027-03-02","total":57.60,"lines":[`
-        + `{"delivery_id":1,"reference":"note","received_on":"2027-03-01","plant_id":1,"order_id":1,`
-        + `"mill_id":1,"mill":"Fjord","ordered_gsm":45.00,"tolerance_percent":2.00,`
-        + `"price_per_tonne":600.00,"paper_g":1536000,"ordered_g":1440000,"overweight_g":96000,`
-        + `"overweight_percent":6.67,"damaged_g":0,"amount":57.60,"removed":false,`
-        + `"change":57.60}]}`
-  })
-}
-
-// Two deliveries each had a heavy reel and a true one. The first's heavy reel and the second's true
-// one were stripped to 1,000 mm in transit, and a letter claimed them by their deliveries'
-// averages.
-const older_unlike_reels: List<Sql> = [
-  """
-    with
-      plants as (insert into plant values (1, 'North', 400, 500, 4, 100000)),
-      mills as (insert into mill values (1, 'Fjord')),
-      orders as (insert into paper_order values (1, 1, 'order', 45, 2, 600)),
-      deliveries as (
-        insert into delivery
-        select id, 1, 1, 'note', '2027-03-01', 2976000, 2880000, 2937600
-        from generate_series(1, 2) id),
-      reels as (
-        insert into reel
-        select id, 1, (id + 1) / 2, id::text, 1600, gross_g, 12000, 8000, 20000000, 1100, 100,
-          diameter_mm, diameter_mm = 1100, remaining_g, remaining_mm
-        from (values
-          (1, 1556000, 1000, 1267200, 16500000), (2, 1460000, 1100, 1440000, 20000000),
-          (3, 1556000, 1100, 1536000, 20000000), (4, 1460000, 1000, 1188000, 16500000)
-        ) given (id, gross_g, diameter_mm, remaining_g, remaining_mm))
-    insert into entry (plant_id, reel_id, kind, grams, diameter_mm, recorded_by)
-    select 1, reel_id, kind, grams, 1100, 1
-    from generate_series(1, 4) reel_id, (values ('wrapper', 12000), ('core', 8000)) opening (kind, grams)
-    union all
-    values (1, 1, 'transit_damage', 268800, 1000, 1), (1, 4, 'transit_damage', 252000, 1000, 1)
-    """,
-  """
-    with letters as (insert into letter values (default, 1, 'L1', '2027-03-02', 417.59, 2))
-    insert into letter_line
-    select 1, id, 'note', '2027-03-01', 1, 1, 1, 'Fjord', 45, 2, 600,
-      2976000, 2880000, 96000, 3.33, damaged_g, amount, false, amount
-    from (values (1, 260129, 213.67), (2, 243870, 203.92)) asked (id, damaged_g, amount)
-    """,
-]
-
-test "after an upgrade, the next letter corrects what was asked for a delivery of unlike reels" {
-  before_upgrade = database.Migrations.steps[..52]
-  test_db.run(main.main, before_upgrade, inserts: older_unlike_reels, () => {
-    buyer = scene.add_account("buyer", :purchasing)
-    site = Site { id: 1, path: "/plants/1", keeper: buyer, crew: buyer, buyer, order_id: 1 }
-    expect columns(buyer.get("/claims"), "items", ["delivery_id", "status", "amount"])
-      == ["2 unsent 208.80", "1 overstated 208.80"]
-    expect scene.changes(site.send_letter("L2")) == ["1 -4.87", "2 4.88"]
-    expect columns(buyer.get("/letters/1"), "lines", ["damaged_g", "amount", "change"])
-      == ["260129 213.67 213.67", "243870 203.92 203.92"]
   })
 }

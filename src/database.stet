@@ -282,15 +282,7 @@ pub Migrations is db.Schema {
     rules_in_force.credit_note_has_its_lines,
     rules_in_force.nothing_is_claimed_twice,
     rules_in_force.credit_was_claimed,
-
-    // This finds the deliveries that have transit damage, without reading every reel's account.
-    db.step(
-      "index_transit_damage",
-      """
-        create index concurrently if not exists entry_of_transit_damage on entry (reel_id)
-          where kind = 'transit_damage'
-        """,
-    ),
+    index_transit_damage,
     rules_in_force.mounted_reel_keeps_what_its_web_needs,
     db_rules.drop("mounted_reel_serves_its_web_first"),
     rules_in_force.transit_damage_is_the_first_loss,
@@ -300,3 +292,12 @@ pub Migrations is db.Schema {
     rules_in_force.copies_and_paper_left_fit_the_reel,
   ]
 }
+
+// This finds the deliveries that have transit damage, without reading every reel's account.
+pub const index_transit_damage = db.step(
+  "index_transit_damage",
+  """
+    create index concurrently if not exists entry_of_transit_damage on entry (reel_id)
+      where kind = 'transit_damage'
+    """,
+)

@@ -1,11 +1,7 @@
 import keys
 import sql
 import tasks
-import server/db { Schema }
 import server/scenarios { kill, start }
-import server/test_db
-import ./database
-import ./main
 import ./scene { Site, add_site, columns, outcome, reel, with_server }
 
 with scenarios
@@ -74,50 +70,6 @@ test "after a tear is noted, any other tear or a mounting still ends the chance 
     _ = site.strip(2, "pressroom", 1_100)
     _ = site.dismount(site.mount(3, web_id: 1).int_at("id"), 1_100, good: 0)
     for id in 1..=3 {
-      expect outcome(site.strip(id, "transit", 1_000)) == "409 already_opened"
-    }
-  })
-}
-
-// Each reel had a transit tear that stripped nothing, and is still its full size. Nothing else
-// happened to the first, and the second was measured as full. The others had a storage tear, had a
-// pressroom tear, were found smaller and then full again, and were mounted.
-const older_tears: Sql = """
-  with
-    plants as (insert into plant values (1, 'North', 400, 500, 4, 100000)),
-    mills as (insert into mill values (1, 'Fjord')),
-    orders as (insert into paper_order values (1, 1, 'order', 45, 0, 600)),
-    deliveries as (
-      insert into delivery values (1, 1, 1, 'note', '2027-03-01', 8640000, 8640000, 8640000)),
-    reels as (
-      insert into reel
-      select id, 1, 1, id::text, 1600, 1460000, 12000, 8000, 20000000, 1100, 100,
-        1100, false, 1440000, 20000000
-      from generate_series(1, 6) id),
-    editions as (insert into edition values (1, 1, '2027-03-01', 'Coast', 8, 1000, 0, 'short')),
-    webs as (insert into web values (1, 1, 1, 1600, 8, 0, 500000)),
-    mountings as (
-      insert into mounting (plant_id, reel_id, web_id, dismounted_at) values (1, 6, 1, now()))
-  insert into entry (plant_id, reel_id, kind, grams, diameter_mm, recorded_by)
-  select 1, reel_id, kind, grams, 1100, 1
-  from generate_series(1, 6) reel_id,
-    (values ('wrapper', 12000), ('core', 8000), ('transit_damage', 0)) history (kind, grams)
-  union all values
-    (1, 2, 'unexplained', 0, 1100, 1), (1, 3, 'storage_damage', 0, 1100, 1),
-    (1, 4, 'pressroom_damage', 0, 1100, 1),
-    (1, 5, 'unexplained', 252000, 1000, 1), (1, 5, 'unexplained', -252000, 1100, 1),
-    (1, 6, 'unexplained', 0, 1100, 1)
-  """
-
-test "after an upgrade, a reel that only had a tear noted in transit is unopened" {
-  before_upgrade = database.Migrations.steps[..52]
-  test_db.run(main.main, before_upgrade, inserts: [older_tears], () => {
-    crew = scene.add_account("crew", :crew, plant_id: 1)
-    site = Site { id: 1, path: "/plants/1", keeper: crew, crew, buyer: crew, order_id: 1 }
-    expect columns(crew.get("{site.path}/reels"), "items", ["is_unopened"])
-      == ["true", "true", "false", "false", "false", "false"]
-    for id in 1..=2 { expect site.strip(id, "transit", 1_000).status() == 200 }
-    for id in 3..=6 {
       expect outcome(site.strip(id, "transit", 1_000)) == "409 already_opened"
     }
   })

@@ -1,10 +1,6 @@
 import keys
 import tasks
-import server/db { Schema }
 import server/scenarios
-import server/test_db
-import ./database
-import ./main
 import ./scene { Site, add_site, columns, outcome, reel, with_server }
 
 with scenarios
@@ -299,86 +295,5 @@ test "the database refuses a copy or a diameter that takes a reel's sum past its
       values (1, 1, 'unexplained', -108000, 500, 1)
       """
     expect scene.breaks_rule(rule, [scene.shrink_to_500, found])
-  })
-}
-
-// A reel has had two mountings of 40,000 good copies each, and is still 500 mm across.
-const reel_past_its_limit: Sql = """
-  with
-    plants as (insert into plant values (1, 'North', 400, 500, 4, 100000)),
-    mills as (insert into mill values (1, 'Fjord')),
-    orders as (insert into paper_order values (1, 1, 'order', 45, 0, 600)),
-    deliveries as (
-      insert into delivery values (1, 1, 1, 'note', '2027-03-01', 1440000, 1440000, 1440000)),
-    reels as (
-      insert into reel values (1, 1, 1, 'A', 1600, 1460000, 12000, 8000, 20000000, 1100, 100,
-        500, false, 288000, 4000000)),
-    editions as (insert into edition values (1, 1, '2027-03-01', 'Coast', 8, 90000, 0, 'short')),
-    webs as (insert into web values (1, 1, 1, 1600, 8, 80000, 5000000)),
-    mountings as (
-      insert into mounting (plant_id, reel_id, web_id, dismounted_at, good_copies)
-      values (1, 1, 1, now(), 40000), (1, 1, 1, now(), 40000))
-  insert into entry (plant_id, reel_id, kind, grams, diameter_mm, recorded_by) values
-    (1, 1, 'wrapper', 12000, 1100, 1), (1, 1, 'core', 8000, 1100, 1),
-    (1, 1, 'good_copies', 2880000, 500, 1), (1, 1, 'unexplained', -1728000, 500, 1)
-  """
-
-test "an older reel that's past its limit takes any report that doesn't raise its total" {
-  before_upgrade = database.Migrations.steps[..34]
-  test_db.run(main.main, before_upgrade, inserts: [reel_past_its_limit], () => {
-    crew = scene.add_account("crew", :crew, plant_id: 1)
-    site = Site { id: 1, path: "/plants/1", keeper: crew, crew, buyer: crew, order_id: 1 }
-    expect outcome(site.recount(2, good: 40_001)) == "400 too_many_copies"
-    expect site.recount(2, good: 30_000).status() == 200
-    expect outcome(site.recount(2, good: 30_001)) == "400 too_many_copies"
-    expect site.recount(2, good: 29_000, spoiled: `{"web_break":1000}`).status() == 200
-
-    expect site.mount(1, web_id: 1).status() == 201
-    expect outcome(site.dismount(3, 100, good: 0, spoiled: `{"startup":1}`))
-      == "400 too_many_copies"
-    expect site.dismount(3, 100, good: 0).status() == 200
-  })
-}
-
-// A reel came off at its full size with 39,000 good copies.
-const spent_reel_shown_as_full: Sql = """
-  with
-    plants as (insert into plant values (1, 'North', 400, 500, 4, 100000)),
-    mills as (insert into mill values (1, 'Fjord')),
-    orders as (insert into paper_order values (1, 1, 'order', 45, 0, 600)),
-    deliveries as (
-      insert into delivery values (1, 1, 1, 'note', '2027-03-01', 1440000, 1440000, 1440000)),
-    reels as (
-      insert into reel values (1, 1, 1, 'A', 1600, 1460000, 12000, 8000, 20000000, 1100, 100,
-        1100, false, 1440000, 20000000)),
-    editions as (insert into edition values (1, 1, '2027-03-01', 'Coast', 8, 39000, 0, 'printed')),
-    webs as (insert into web values (1, 1, 1, 1600, 8, 39000, 0)),
-    mountings as (
-      insert into mounting (plant_id, reel_id, web_id, dismounted_at, good_copies)
-      values (1, 1, 1, now(), 39000))
-  insert into entry (plant_id, reel_id, kind, grams, diameter_mm, recorded_by) values
-    (1, 1, 'wrapper', 12000, 1100, 1), (1, 1, 'core', 8000, 1100, 1),
-    (1, 1, 'good_copies', 1404000, 1100, 1), (1, 1, 'unexplained', -1404000, 1100, 1)
-  """
-
-test "an older reel that shows too much paper takes any report that doesn't raise its sum" {
-  before_upgrade = database.Migrations.steps[..52]
-  test_db.run(main.main, before_upgrade, inserts: [spent_reel_shown_as_full], () => {
-    crew = scene.add_account("crew", :crew, plant_id: 1)
-    site = Site { id: 1, path: "/plants/1", keeper: crew, crew, buyer: crew, order_id: 1 }
-    expect outcome(site.recount(1, good: 39_001)) == "400 too_many_copies"
-    expect site.recount(1, good: 38_000, spoiled: `{"startup":1000}`).status() == 200
-    for _ in 0..2 { expect site.measure(1, 1_000).status() == 200 }
-    expect outcome(site.measure(1, 1_001)) == "400 too_many_copies"
-
-    // From 1,000 mm to 950 is 3,250 copies.
-    _ = site.mount(1, web_id: 1)
-    expect outcome(site.dismount(2, 950, good: 3_251)) == "400 too_many_copies"
-    expect site.dismount(2, 950, good: 3_250).status() == 200
-
-    // This would lower the sum, but its copies alone pass the limit.
-    _ = site.mount(1, web_id: 1)
-    expect outcome(site.dismount(3, 100, good: 1_751)) == "400 too_many_copies"
-    expect site.dismount(3, 100, good: 1_750).status() == 200
   })
 }

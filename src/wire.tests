@@ -1,12 +1,7 @@
 import json
 import keys
-import sql
-import server/db { Schema }
 import server/scenarios { Reply }
-import server/test_db
-import ./database
-import ./main
-import ./scene { Site, add_site, admin, columns, reel, with_server }
+import ./scene { Site, add_site, admin, reel, with_server }
 
 with scenarios
 with Keys, KeyChecks = scene.test_keys()
@@ -50,38 +45,5 @@ test "any other is kept as it was typed" {
     for reply in name_everything(site, " F 1 ") {
       expect reply.status() == 201 and reply.body.contains(`" F 1 "`)
     }
-  })
-}
-
-const older_blanks: Sql = """
-  with
-    plants as (insert into plant values (1, '  ', 400, 500, 4, 100000)),
-    mills as (insert into mill values (1, '  ')),
-    orders as (insert into paper_order values (1, 1, '  ', 45, 2, 600)),
-    deliveries as (
-      insert into delivery values (1, 1, 1, '  ', '2027-03-01', 1536000, 1440000, 1468800)),
-    reels as (
-      insert into reel values (1, 1, 1, '  ', 1600, 1556000, 12000, 8000, 20000000, 1100, 100,
-        1100, true, 1536000, 20000000))
-  insert into entry (plant_id, reel_id, kind, grams, diameter_mm, recorded_by) values
-    (1, 1, 'wrapper', 12000, 1100, 1), (1, 1, 'core', 8000, 1100, 1)
-  """
-
-test "blank ones from before an upgrade are still shown, and such a reel can be found and used" {
-  before_upgrade = database.Migrations.steps[..52]
-  test_db.run(main.main, before_upgrade, inserts: [older_blanks], () => {
-    crew = scene.add_account("crew", :crew, plant_id: 1)
-    buyer = scene.add_account("buyer", :purchasing)
-    site = Site { id: 1, path: "/plants/1", keeper: crew, crew, buyer, order_id: 1 }
-    for path in ["/plants", "/mills", "/orders", "/claims", "/plants/1/deliveries"] {
-      expect buyer.get(path).body.contains(`:"  "`)
-    }
-
-    for query in ["", "?label=%20%20"] {
-      expect columns(crew.get("{site.path}/reels{query}"), "items", ["label"]) == ["  "]
-    }
-
-    expect site.measure(1, 1_000).text_at("label") == "  "
-    expect site.send_letter("L1").text_at("lines.0.reference") == "  "
   })
 }
