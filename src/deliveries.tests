@@ -83,3 +83,24 @@ test "when two plants receive the same reel at once, only one has it" {
     expect statuses.sorted() == [201, 409]
   })
 }
+
+test "the database refuses a weighing that the receipts and the order don't give" {
+  with_server(() => {
+    site = add_site()
+    _ = site.deliver([reel("A"), reel("B", length_mm: 19_999_999)])
+    _ = scene.add_order(site.buyer, "Lake", gsm: 40)
+    mistakes: List<Sql> = [
+      "update delivery set paper_g = paper_g + 1",
+      "update delivery set ordered_g = ordered_g - 1",
+      "update delivery set allowed_g = allowed_g - 1",
+      "update delivery set order_id = 2",
+      "update paper_order set gsm = 45.01",
+      "update paper_order set tolerance_percent = 2.01",
+      "delete from reel where label = 'B'",
+      "delete from reel",
+    ]
+    for mistake in mistakes {
+      expect scene.breaks_rule("weighing_fits_receipts", [mistake])
+    }
+  })
+}

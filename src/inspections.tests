@@ -138,3 +138,83 @@ test "the database refuses to forget the pressroom's damage, even with its reel"
     ])
   })
 }
+
+// Takes the first reel from its full size to 500 mm, and puts the loss down to transit.
+const blame_transit: List<Sql> = [
+  scene.shrink_to_500,
+  """
+    insert into entry (plant_id, reel_id, kind, grams, diameter_mm, recorded_by)
+    values (1, 1, 'transit_damage', 1152000, 500, 1)
+    """,
+]
+
+type History = mounted | on_the_press | torn_in_the_pressroom | found_smaller | blamed_already
+
+test "the database refuses to blame transit once anything has happened to a reel" {
+  history = each(History.all)
+  with_server(() => {
+    site = add_site()
+    _ = site.deliver([reel("A")])
+    _ = site.schedule("Coast", pages: 8, copies: 1_000)
+    _ = match history {
+      :mounted => site.dismount(site.mount(1, web_id: 1).int_at("id"), 1_100, good: 0)
+      :on_the_press => site.mount(1, web_id: 1)
+      :torn_in_the_pressroom => site.strip(1, "pressroom", 1_100)
+      :found_smaller => site.measure(1, 1_000)
+      :blamed_already => site.strip(1, "transit", 1_090)
+    }
+
+    _ = site.measure(1, 1_100)
+    expect scene.breaks_rule("transit_damage_is_the_first_loss", blame_transit)
+  })
+}
+
+test "the database refuses to move other waste to transit, or to take back too much" {
+  with_server(() => {
+    site = add_site()
+    _ = site.deliver([reel("A"), reel("B")])
+    _ = site.strip(1, "pressroom", 1_000)
+    _ = site.measure(2, 1_100)
+    expect site.strip(2, "transit", 1_090).status() == 200
+
+    moved: Sql = """
+      insert into entry (plant_id, reel_id, kind, grams, diameter_mm, recorded_by)
+      values (1, 1, 'pressroom_damage', -252000, 1000, 1), (1, 1, 'transit_damage', 252000, 1000, 1)
+      """
+    expect scene.breaks_rule("transit_damage_is_the_first_loss", [moved])
+
+    taken_back: Sql = """
+      insert into entry (plant_id, reel_id, kind, grams, diameter_mm, recorded_by)
+      values (1, 2, 'transit_damage', -26281, 1090, 1), (1, 2, 'pressroom_damage', 26281, 1090, 1)
+      """
+    expect scene.breaks_rule("transit_damage_is_not_negative", [taken_back])
+  })
+}
+
+test "the database refuses to put paper back on a reel while transit is blamed for it" {
+  with_server(() => {
+    site = add_site()
+    _ = site.deliver([reel("A")])
+    _ = site.strip(1, "transit", 100)
+
+    found: Sql = """
+      insert into entry (plant_id, reel_id, kind, grams, diameter_mm, recorded_by)
+      values (1, 1, 'unexplained', -288000, 500, 1)
+      """
+    expect scene.breaks_rule("transit_damage_is_off_the_reel", [scene.shrink_to_500, found])
+  })
+}
+
+test "the database refuses to count paper as the pressroom's while transit is blamed for it" {
+  with_server(() => {
+    site = add_site()
+    _ = site.deliver([reel("A")])
+    _ = site.strip(1, "transit", 100)
+
+    counted: Sql = """
+      insert into entry (plant_id, reel_id, kind, grams, diameter_mm, recorded_by)
+      values (1, 1, 'web_break', 1, 100, 1), (1, 1, 'unexplained', -1, 100, 1)
+      """
+    expect scene.breaks_rule("transit_damage_is_not_counted_twice", [counted])
+  })
+}
