@@ -55,6 +55,10 @@ pub fn Receipt.opening_entries(self) -> List<Entry> {
   [Entry { kind: :wrapper, grams: @wrapper_g }, Entry { kind: :core, grams: @core_g }]
 }
 
+fn Receipt.require_diameter(self, diameter: Diameter) {
+  if not (@core_diameter_mm <= diameter <= @full_diameter_mm) { fail Refusal.impossible_diameter }
+}
+
 // Seen from its end, a reel's paper is a ring, and its weight and length go by that ring's area.
 fn Receipt.part_left(self, whole: Int, diameter: Diameter) -> Int {
   require 0 <= whole <= 5_000_000_000, @core_diameter_mm <= diameter <= @full_diameter_mm
@@ -125,7 +129,7 @@ pub fn Spoiled.total(self) -> Size {
 // The copies that were printed while a reel was mounted.
 pub data Run { cutoff_mm: Cutoff, good_copies: Copies, spoiled: Spoiled }
 
-fn Run.copies(self) -> Size { @good_copies + @spoiled.total() }
+pub fn Run.copies(self) -> Size { @good_copies + @spoiled.total() }
 
 spec fn copies_of(run: Run, kind: Kind) -> Int {
   match kind {
@@ -149,18 +153,9 @@ spec fn all_copies(run: Run) -> Int {
   run.good_copies + startup + reel_change + web_break + print_fault + paper_fault
 }
 
-spec fn could_print(receipt: Receipt, run: Run, others: Int) -> Bool {
-  (others + all_copies(run)) * run.cutoff_mm * 10 <= receipt.length_mm * 11
-}
-
-// A label's length may be a little short, but a tenth more than it says is a typing mistake. A reel
-// that's already recorded as past that mustn't get stuck, so only a rise is refused. `replaced` is
-// the copies that this run's mounting had before.
-fn Receipt.require_length(self, run: Run, replaced: Size, others: Size) {
-  claim succeeds == (all_copies(run) <= replaced or could_print(self, run, others))
-
-  limit = @length_mm * 11 / (run.cutoff_mm * 10)
-  if run.copies() > replaced and others + run.copies() > limit { fail Refusal.too_many_copies }
+// These copies come to no more than the reel's length and a tenth.
+spec fn could_print(receipt: Receipt, copies: Int, cutoff: Int) -> Bool {
+  copies * cutoff * 10 <= receipt.length_mm * 11
 }
 
 // The length that a reel's copies took, and the length that's left on it at a diameter.
@@ -178,17 +173,30 @@ spec fn has_room(reel: Reel, diameter: Int, cutoff: Int, had: Int, has: Int) -> 
     or after * 10 <= reel.receipt.length_mm * 11
 }
 
-// The same tenth limits a reel's copies together with the paper left on it, or a spent reel could
-// be planned with. A report leaves it at `diameter`, and adds `added` to the copies that it `had`.
-fn Reel.require_room(self, diameter: Diameter, cutoff: Cutoff, had: Int, added: Int) {
-  claim succeeds
-    == (@receipt.core_diameter_mm <= diameter <= @receipt.full_diameter_mm
-      and has_room(self, diameter, cutoff, had, had + added))
+// Returns the most copies that the reel can have given, if this length is still on it. A label's
+// length may be a little short, but a tenth more than it says is a typing mistake.
+fn Receipt.most_copies(self, cutoff: Cutoff, left_mm: Int) -> Int {
+  (@length_mm * 11 - left_mm * 10) / (cutoff * 10)
+}
 
-  left_mm = @opened_to(diameter).remaining_mm()
-  is_raised = added * cutoff + left_mm > @remaining_mm()
-  limit = (@receipt.length_mm * 11 - left_mm * 10) / (cutoff * 10)
-  if is_raised and had + added > limit { fail Refusal.too_many_copies }
+// Checks a report that leaves the reel at `diameter`, and takes the copies of all of its mountings
+// from `had` to `has`. An older reel may be past a limit already, and mustn't get stuck, so each
+// limit only refuses a rise.
+fn Reel.require_within_limits(self, diameter: Diameter, cutoff: Cutoff, had: Int, has: Int) {
+  claim succeeds
+    == ((has <= had or could_print(@receipt, has, cutoff))
+      and @receipt.core_diameter_mm <= diameter <= @receipt.full_diameter_mm
+      and has_room(self, diameter, cutoff, had, has))
+
+  // The first limit is on the copies alone. The second doesn't cover it for a reel that's already
+  // past that one, since a smaller diameter could then make up for the new copies.
+  if has > had and has > @receipt.most_copies(cutoff, left_mm: 0) { fail Refusal.too_many_copies }
+
+  // The second is on the copies and the paper left together, or a spent reel could be planned with.
+  @receipt.require_diameter(diameter)
+  left_mm = @receipt.part_left(@receipt.length_mm, diameter)
+  is_raised = (has - had) * cutoff + left_mm > @remaining_mm()
+  if is_raised and has > @receipt.most_copies(cutoff, left_mm) { fail Refusal.too_many_copies }
 }
 
 // Copies are weighed by their own reel's paper, so a heavy reel doesn't look like a loss.
@@ -247,7 +255,7 @@ pub fn Reel.record(edit self, event: Event) -> List<Entry> {
       core <= given <= full and has_room(old self, given, cutoff, copies, copies)
     :scrapped | :mounted => true
     :dismounted(run, given, others) => core <= given <= full
-      and (all_copies(run) == 0 or could_print(@receipt, run, others))
+      and (all_copies(run) == 0 or could_print(@receipt, others + all_copies(run), run.cutoff_mm))
       and has_room(old self, given, run.cutoff_mm, others, others + all_copies(run))
   }
 
@@ -303,7 +311,7 @@ pub fn Reel.record(edit self, event: Event) -> List<Entry> {
       [Entry { kind: cause.kind, grams: if is_only_noted { 0 } else { @open_to(diameter) } }]
     }
     :measured(diameter, cutoff_mm, copies) => {
-      @require_room(diameter, cutoff_mm, had: copies, added: 0)
+      @require_within_limits(diameter, cutoff_mm, had: copies, has: copies)
       grams = if diameter == @diameter_mm { 0 } else { @open_to(diameter) }
       [Entry { kind: :unexplained, grams }]
     }
@@ -313,8 +321,7 @@ pub fn Reel.record(edit self, event: Event) -> List<Entry> {
       []
     }
     :dismounted(run, diameter, others) => {
-      @receipt.require_length(run, replaced: 0, others)
-      @require_room(diameter, run.cutoff_mm, had: others, added: run.copies())
+      @require_within_limits(diameter, run.cutoff_mm, had: others, has: others + run.copies())
       counted = @receipt.weigh_run(run)
       unexplained_g = @open_to(diameter) - counted.sum(entry => entry.grams)
       counted + [Entry { kind: :unexplained, grams: unexplained_g }]
@@ -322,21 +329,14 @@ pub fn Reel.record(edit self, event: Event) -> List<Entry> {
   }
 }
 
-fn Reel.opened_to(self, diameter: Diameter) -> Reel {
-  if not (@receipt.core_diameter_mm <= diameter <= @receipt.full_diameter_mm) {
-    fail Refusal.impossible_diameter
-  }
-
-  Reel { receipt: @receipt, diameter_mm: diameter, is_unopened: false }
-}
-
 // Returns the grams that left the reel, which are negative if it's larger than was thought.
 fn Reel.open_to(edit self, diameter: Diameter) -> Int {
   claim if succeeds and diameter <= old @diameter_mm { result >= 0 }
 
   proof smaller_holds_less(@receipt, diameter, @diameter_mm)
+  @receipt.require_diameter(diameter)
   before = @remaining_g()
-  self = @opened_to(diameter)
+  self = Reel { receipt: @receipt, diameter_mm: diameter, is_unopened: false }
   before - @remaining_g()
 }
 
@@ -370,15 +370,14 @@ pub fn Reel.correct(self, correction: Correction) -> List<Entry> {
   claim if correction is :recounted(before, after, others) {
     (had, has) = (others + all_copies(before), others + all_copies(after))
     succeeds
-      == ((has <= had or could_print(@receipt, after, others))
+      == ((has <= had or could_print(@receipt, has, after.cutoff_mm))
         and has_room(self, @diameter_mm, after.cutoff_mm, had, has))
   }
 
   match correction {
     :recounted(before, after, others) => {
-      @receipt.require_length(after, replaced: before.copies(), others)
-      added = after.copies() - before.copies()
-      @require_room(@diameter_mm, after.cutoff_mm, had: others + before.copies(), added)
+      (had, has) = (others + before.copies(), others + after.copies())
+      @require_within_limits(@diameter_mm, after.cutoff_mm, had, has)
       moved = undo(@receipt.weigh_run(before)) + @receipt.weigh_run(after)
       unexplained_g = -moved.sum(entry => entry.grams)
       moved + [Entry { kind: :unexplained, grams: unexplained_g }]

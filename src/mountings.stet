@@ -11,7 +11,7 @@ import ./editions
 import ./ledger { Diameter, Run, Spoiled }
 import ./planning
 import ./plants
-import ./press { Copies }
+import ./press { Copies, Press }
 import ./reels
 import ./wire { Paging }
 
@@ -32,7 +32,9 @@ data Mounting is Json, Row {
   spoiled: Spoiled,
 }
 
-fn Mounting.copies(self) -> Size { @good_copies + @spoiled.total() }
+fn Mounting.run(self, press: Press) -> Run {
+  Run { cutoff_mm: press.cutoff_mm, good_copies: @good_copies, spoiled: @spoiled }
+}
 
 data Filter is http.Query { reel_id: Int?, web_id: Int?, on_press: Bool? }
 
@@ -113,9 +115,8 @@ fn recount(crew: Crew, edit tx: Tx, id: Int, counts: Counts) -> Mounting {
     fail error.conflict("that reel is on the press", code: "mounted")
   }
 
-  cutoff_mm = turn.press.cutoff_mm
-  before = Run { cutoff_mm, good_copies: mounting.good_copies, spoiled: mounting.spoiled }
-  after = Run { cutoff_mm, good_copies: counts.good_copies, spoiled: counts.spoiled }
+  before = mounting.run(turn.press)
+  after = Run { ..before, good_copies: counts.good_copies, spoiled: counts.spoiled }
   others = other_copies(edit tx, turn, mounting)
   reels.correct(edit tx, turn, mounting.reel_id, :recounted(before, after, others))
   save_counts(edit tx, turn, id, after)
@@ -129,11 +130,11 @@ fn find(edit tx: Tx, turn: Turn, id: Int) -> Mounting {
 // Returns the good and spoiled copies of all of a reel's mountings.
 pub fn copies_from(edit tx: Tx, turn: Turn, reel_id: Int) -> Size {
   tx.all<Mounting>("select * from {access.mountings_for(turn)} where reel_id = {reel_id}")
-    .sum(mounting => mounting.copies())
+    .sum(mounting => mounting.run(turn.press).copies())
 }
 
 fn other_copies(edit tx: Tx, turn: Turn, mounting: Mounting) -> Size {
-  copies_from(edit tx, turn, mounting.reel_id) - mounting.copies()
+  copies_from(edit tx, turn, mounting.reel_id) - mounting.run(turn.press).copies()
 }
 
 fn save_counts(edit tx: Tx, turn: Turn, id: Int, run: Run) -> Mounting {
