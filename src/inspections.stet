@@ -39,7 +39,7 @@ fn scrap(worker: Worker, edit tx: Tx, id: Int) -> ReelView {
 
 fn withdraw_transit_damage(worker: Worker, edit tx: Tx, id: Int) {
   turn = worker.wait_for_turn(edit tx)
-  grams = reels.transit_damage_g(edit tx, turn.plant_id, id)
+  grams = ledger.total_g(reels.entries_of(edit tx, turn.plant_id, id), :transit_damage)
   if grams == 0 { fail error.not_found("that reel has no transit damage") }
   reels.correct(edit tx, turn, id, :not_transit(grams))
 }

@@ -29,6 +29,12 @@ pub spec fn grams_of(entries: [Entry], kind: Kind) -> Int {
   entries.sum(entry => if entry.kind == kind { entry.grams } else { 0 })
 }
 
+pub fn total_g(entries: [Entry], kind: Kind) -> Int {
+  claim result == grams_of(entries, kind)
+
+  entries.filter(entry => entry.kind == kind).sum(entry => entry.grams)
+}
+
 pub type ReelWeight = Int where 0 <= it <= 10_000_000
 pub type ReelLength = Int where 1 <= it <= 5_000_000_000
 pub type Diameter = Int where 1 <= it <= 3_000
@@ -413,8 +419,8 @@ pub fn take_back_transit(account: [Entry]) -> List<Entry> {
     or (grams_of(account + result, :transit_damage) >= 0
       and grams_of(account + result, :unexplained) <= 0)
 
-  blamed_g = account.filter(entry => entry.kind is :transit_damage).sum(entry => entry.grams)
-  found_g = -account.filter(entry => entry.kind is :unexplained).sum(entry => entry.grams)
+  blamed_g = total_g(account, :transit_damage)
+  found_g = -total_g(account, :unexplained)
   grams = min(blamed_g, found_g)
   if grams <= 0 { return [] }
   [Entry { kind: :transit_damage, grams: -grams }, Entry { kind: :unexplained, grams }]

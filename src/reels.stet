@@ -99,14 +99,6 @@ pub fn record(edit tx: Tx, turn: Turn, id: Int, event: Event) -> StoredReel {
   stored
 }
 
-pub fn transit_damage_g(edit tx: Tx, plant_id: Int, id: Int) -> Int {
-  tx.all<Int>("""
-    select grams from {access.entries()}
-    where plant_id = {plant_id} and reel_id = {id} and kind = 'transit_damage'
-    """)
-    .sum()
-}
-
 pub fn correct(edit tx: Tx, turn: Turn, id: Int, correction: Correction) {
   stored = find(edit tx, turn.plant_id, id)
   entries = stored.reel.correct(correction) catch refusal { fail explain(refusal) }
@@ -115,7 +107,8 @@ pub fn correct(edit tx: Tx, turn: Turn, id: Int, correction: Correction) {
 
 // New entries can show that transit damage was overstated, and the mill mustn't pay for that.
 fn add_to_account(edit tx: Tx, turn: Turn, stored: StoredReel, entries: [Entry]) {
-  taken_back = ledger.take_back_transit(entries_of(edit tx, stored.id.value) + entries)
+  earlier = entries_of(edit tx, turn.plant_id, stored.id.value)
+  taken_back = ledger.take_back_transit(earlier + entries)
   rows = entry_rows(turn, stored, entries + taken_back)
   if rows.any(each => each.entry.kind is :transit_damage and each.entry.grams < 0) {
     access.hold_letters(edit tx, order_of(edit tx, stored))
@@ -129,8 +122,11 @@ fn order_of(edit tx: Tx, stored: StoredReel) -> Int {
     else panic("a reel has its delivery")
 }
 
-fn entries_of(edit tx: Tx, id: Int) -> List<Entry> {
-  tx.all<Entry>("select kind, grams from {access.entries()} where reel_id = {id}")
+// The list is empty if the plant has no such reel.
+pub fn entries_of(edit tx: Tx, plant_id: Int, id: Int) -> List<Entry> {
+  tx.all<Entry>(
+    "select kind, grams from {access.entries()} where plant_id = {plant_id} and reel_id = {id}"
+  )
 }
 
 // Removes a delivery's reels with their accounts, unless one has been mounted, or damaged in the
@@ -242,10 +238,7 @@ fn list_reels(
 // Returns the grams of each kind by its name, even if it has none, and then those that remain.
 pub fn account(entries: [Entry], remaining_g: Int) -> Map<Text, Int> {
   var totals = Map<Text, Int>()
-  for kind in Kind.all {
-    totals[kind.name] = entries.filter(entry => entry.kind == kind).sum(entry => entry.grams)
-  }
-
+  for kind in Kind.all { totals[kind.name] = ledger.total_g(entries, kind) }
   totals["remaining"] = remaining_g
   totals
 }
@@ -255,7 +248,7 @@ data ReelWithAccount is Json { reel: format.Flat<ReelView>, account_g: Map<Text,
 
 fn show_reel(_: SignedIn<Text>, edit tx: Tx, plant: Int, id: Int) -> ReelWithAccount {
   view = find(edit tx, plant, id).view(plants.find(edit tx, plant).press)
-  account_g = account(entries_of(edit tx, id), view.remaining_g)
+  account_g = account(entries_of(edit tx, plant, id), view.remaining_g)
   ReelWithAccount { reel: format.Flat(view), account_g }
 }
 

@@ -105,8 +105,7 @@ pub fn Damage.new(receipt: Receipt, account: [Entry]) -> Damage {
   // Two histories with the same transit damage give the same claim, whatever else was wasted.
   claim result.grams == ledger.grams_of(account, :transit_damage)
 
-  grams = account.filter(entry => entry.kind is :transit_damage).sum(entry => entry.grams)
-  Damage { receipt, grams }
+  Damage { receipt, grams: ledger.total_g(account, :transit_damage) }
 }
 
 // What this many grams of a reel's own paper should have weighed, to the gram below.
