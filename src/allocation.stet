@@ -22,7 +22,7 @@ pub data Web {
 
 // `reel` is a position in the stock.
 pub data Share { web_id: Int, reel: Size, length_mm: Length }
-pub data Shortage { web_id: Int, missing_mm: Length }
+pub data Shortage is Row { web_id: Int, missing_mm: Length }
 
 spec fn drawn_from(shares: [Share], reel: Int) -> Int {
   shares.sum(share => if share.reel == reel { share.length_mm } else { 0 })

@@ -6,24 +6,19 @@ import json { Json }
 import sql { Row }
 import time { Date }
 import server/db { Page, Tx }
-import server/http { Created, SignedIn }
-import server/row
+import server/http { SignedIn }
 import server/row_ids { Id }
 import server/verbs { Verbs }
-import ./access { Crew, Editions, Reels, Turn, Worker }
+import ./access { Editions, Reels, Turn }
+import ./allocation { Shortage }
 import ./paper { Length }
-import ./planning
 import ./plants
-import ./press { Copies, EditionPages }
-import ./wire { Day, Name, Paging }
+import ./press { Copies }
+import ./wire { Day, Paging }
 
 pub fn add_routes(edit router: http.Router<Text>) {
   router.query("GET /plants/:plant/editions", list_editions)
   router.query("GET /plants/:plant/editions/:id", show_edition)
-  router.change("POST /plants/:plant/editions", add_edition)
-  router.change("POST /plants/:plant/editions/:id/close", close_edition)
-  router.query("GET /plants/:plant/nights/:night/plan", show_plan)
-  router.change("POST /plants/:plant/nights/:night/plan", plan_night)
 }
 
 pub type Status =
@@ -92,7 +87,7 @@ pub fn webs_of(edit tx: Tx, ids: [Int]) -> List<Web> {
 
 // ## Showing
 
-data AssignedReel is Json, Row {
+pub data AssignedReel is Json, Row {
   id: Id<Reels>,
   web_id: Int,
   label: Text,
@@ -100,11 +95,10 @@ data AssignedReel is Json, Row {
   length_mm: Int,  // The part of it that's for this web.
 }
 
-data Shortage is Row { web_id: Int, missing_mm: Int }
-data WebView is Json { web: format.Flat<Web>, missing_mm: Int, reels: List<AssignedReel> }
-data EditionView is Json { edition: format.Flat<Edition>, webs: List<WebView> }
+pub data WebView is Json { web: format.Flat<Web>, missing_mm: Int, reels: List<AssignedReel> }
+pub data EditionView is Json { edition: format.Flat<Edition>, webs: List<WebView> }
 
-fn views(edit tx: Tx, editions: [Edition]) -> List<EditionView> {
+pub fn views(edit tx: Tx, editions: [Edition]) -> List<EditionView> {
   webs = webs_of(edit tx, editions.map(edition => edition.id.value))
   web_ids = webs.map(web => web.id)
   assigned = tx.all<AssignedReel>("""
@@ -126,28 +120,13 @@ fn views(edit tx: Tx, editions: [Edition]) -> List<EditionView> {
   })
 }
 
-fn view(edit tx: Tx, plant_id: Int, id: Int) -> EditionView {
+pub fn view(edit tx: Tx, plant_id: Int, id: Int) -> EditionView {
   edition = find(edit tx, plant_id, id)
   views(edit tx, [edition])[0]
 }
 
 fn show_edition(_: SignedIn<Text>, edit tx: Tx, plant: Int, id: Int) -> EditionView {
   view(edit tx, plant, id)
-}
-
-data NightView is Json { night: Date, editions: List<EditionView> }
-
-fn view_night(edit tx: Tx, plant_id: Int, night: Day) -> NightView {
-  editions = tx.all<Edition>("""
-    select * from {access.editions()}
-    where plant_id = {plant_id} and night = {night} and status <> 'closed' order by id
-    """)
-  NightView { night, editions: views(edit tx, editions) }
-}
-
-fn show_plan(_: SignedIn<Text>, edit tx: Tx, plant: Int, night: Day) -> NightView {
-  _ = plants.find(edit tx, plant)
-  view_night(edit tx, plant, night)
 }
 
 data Filter is http.Query { night: Day?, status: Status? }
@@ -164,78 +143,4 @@ fn list_editions(
   if filter.night is some(night) { rows = rows.where("night = {night}") }
   if filter.status is some(status) { rows = rows.where("status = {status}") }
   tx.page<Edition>(rows, "id desc", paging.page())
-}
-
-// ## Changing
-
-const default_spare_percent = 3
-const max_editions_a_night = 200
-
-type PrintOrder = Copies where it >= 1
-
-data NewEdition is Json {
-  night: Day,
-  name: Name,
-  pages: EditionPages,
-  copies: PrintOrder,
-  spare_copies: Copies?,
-}
-
-data NewWeb is Row { plant_id: Int, edition_id: Int, width_mm: Int, pages: Int, needed_mm: Int }
-
-fn add_edition(crew: Crew, edit tx: Tx, new: NewEdition) -> Created<EditionView> {
-  turn = crew.worker.wait_for_turn(edit tx)
-  others = tx.all<Text>("""
-    select name from {access.editions()}
-    where plant_id = {turn.plant_id} and night = {new.night} and status <> 'closed'
-    """)
-  if others.has(new.name) {
-    fail error.conflict("that night has an edition with that name", code: "name_taken")
-  }
-
-  if others.size >= max_editions_a_night {
-    fail error.conflict("a night can have {max_editions_a_night} editions", code: "night_full")
-  }
-
-  spare = new.spare_copies else (new.copies * default_spare_percent).ceil_div(100)
-  id = row.required(tx.execute_one<Int>("""
-    insert into {access.editions_for(turn)} (plant_id, night, name, pages, copies, spare_copies, status)
-    values ({turn.plant_id}, {new.night}, {new.name}, {new.pages}, {new.copies}, {spare}, 'scheduled')
-    returning id
-    """))
-  webs = turn.press.web_widths(new.pages).map(width_mm => NewWeb {
-    plant_id: turn.plant_id,
-    edition_id: id,
-    width_mm,
-    pages: turn.press.pages_on_web(width_mm) else panic("the press runs its own webs"),
-    needed_mm: turn.press.length_to_run(new.copies, spare, good: 0, spoiled: 0),
-  })
-
-  _ = tx.insert_all(access.webs_for(turn), webs)
-  Created(view(edit tx, turn.plant_id, id))
-}
-
-// This is for an edition that's canceled, or stopped before all of its copies were printed.
-fn close_edition(crew: Crew, edit tx: Tx, id: Int) -> EditionView {
-  turn = crew.worker.wait_for_turn(edit tx)
-  _ = find(edit tx, turn.plant_id, id)
-  web_ids = webs_of(edit tx, [id]).map(web => web.id)
-  mounted = tx.all<Int>("select id from {access.current_mountings()} where web_id = any({web_ids})")
-  if not mounted.is_empty() {
-    fail error.conflict("dismount its reels first", code: "mounted")
-  }
-
-  set_status(edit tx, turn, id, :closed)
-  planning.refresh(edit tx, turn)
-  view(edit tx, turn.plant_id, id)
-}
-
-fn plan_night(worker: Worker, edit tx: Tx, night: Day) -> NightView {
-  turn = worker.wait_for_turn(edit tx)
-  tx.execute("""
-    update {access.editions_for(turn)} set status = 'short'
-    where night = {night} and status = 'scheduled'
-    """)
-  planning.refresh(edit tx, turn)
-  view_night(edit tx, turn.plant_id, night)
 }

@@ -21,8 +21,10 @@ import ./letters
 import ./mill_report
 import ./mountings
 import ./orders
+import ./planning
 import ./plants
 import ./reels
+import ./scheduling
 import ./terms
 
 // Whatever the route, grams are saved as transit damage only in a request that reported that cause.
@@ -74,11 +76,13 @@ fn add_routes(edit router: http.Router<Text>) {
     mill_report.add_routes(edit group)
   })
 
-  // These plan the plant's editions again, and a very large plan mustn't keep a record out.
+  // These show a plant's plan or make it again, and a very large one mustn't keep a record out.
   router.with(http.Options { cpu: planning_limit }, group => {
     deliveries.add_routes(edit group)
     inspections.add_routes(edit group)
     editions.add_routes(edit group)
+    scheduling.add_routes(edit group)
+    planning.add_routes(edit group)
     mountings.add_routes(edit group)
   })
 

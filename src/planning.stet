@@ -1,13 +1,53 @@
-// Keeps a plant's stored assignments in step with its reels and its editions.
+// Plans a plant's nights, and keeps its stored assignments in step with its reels and its editions.
+import json { Json }
 import sql { Row }
+import time { Date }
 import server/db { Tx }
-import ./access { Turn }
-import ./allocation { Holder, Plan }
-import ./editions { Status, Web }
+import server/http { SignedIn }
+import server/verbs { Verbs }
+import ./access { Turn, Worker }
+import ./allocation { Holder, Plan, Shortage }
+import ./editions { Edition, EditionView, Status, Web }
 import ./paper { Length }
+import ./plants
+import ./wire { Day }
+
+pub fn add_routes(edit router: http.Router<Text>) {
+  router.query("GET /plants/:plant/nights/:night/plan", show_plan)
+  router.change("POST /plants/:plant/nights/:night/plan", plan_night)
+}
+
+// ## A night's plan
+
+data NightView is Json { night: Date, editions: List<EditionView> }
+
+fn view_night(edit tx: Tx, plant_id: Int, night: Day) -> NightView {
+  open = tx.all<Edition>("""
+    select * from {access.editions()}
+    where plant_id = {plant_id} and night = {night} and status <> 'closed' order by id
+    """)
+  NightView { night, editions: editions.views(edit tx, open) }
+}
+
+fn show_plan(_: SignedIn<Text>, edit tx: Tx, plant: Int, night: Day) -> NightView {
+  _ = plants.find(edit tx, plant)
+  view_night(edit tx, plant, night)
+}
+
+fn plan_night(worker: Worker, edit tx: Tx, night: Day) -> NightView {
+  turn = worker.wait_for_turn(edit tx)
+  tx.execute("""
+    update {access.editions_for(turn)} set status = 'short'
+    where night = {night} and status = 'scheduled'
+    """)
+  refresh(edit tx, turn)
+  view_night(edit tx, turn.plant_id, night)
+}
+
+// ## Planning again
 
 data Assignment is Row { plant_id: Int, web_id: Int, reel_id: Int, length_mm: Int }
-data Shortage is Row { plant_id: Int, web_id: Int, missing_mm: Int }
+data NewShortage is Row { plant_id: Int, shortage: Shortage }
 data Mounted is Row { reel_id: Int, holder: Holder }
 data Waiting is Row { id: Int, status: Status }
 data InStock is Row { id: Int, width_mm: Int, remaining_mm: Length }
@@ -33,14 +73,12 @@ pub fn refresh(edit tx: Tx, turn: Turn) {
 
   var plan = Plan.new(load_stock(edit tx, turn, webs, mounted))
   demands = demands_by_edition(webs, plan.stock, mounted, before)
-  var shortages = List<Shortage>()
+  var shortages = List<NewShortage>()
   for edition in waiting {
     lacking = plan.add_edition(demands.get(edition.id) else panic("an edition has a web"))
     status: Status = if lacking.is_empty() { :assigned } else { :short }
     if status != edition.status { editions.set_status(edit tx, turn, edition.id, status) }
-    for each in lacking {
-      shortages.push(Shortage { plant_id, web_id: each.web_id, missing_mm: each.missing_mm })
-    }
+    for shortage in lacking { shortages.push(NewShortage { plant_id, shortage }) }
   }
 
   after = plan.shares.map(share => Assignment {
