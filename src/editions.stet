@@ -60,23 +60,6 @@ pub fn find_web(edit tx: Tx, plant_id: Int, id: Int) -> Web {
     else fail error.not_found("this plant has no such web")
 }
 
-// Stores all that a web has run so far. Its edition is printed once no web has more to run.
-pub fn set_progress(edit tx: Tx, turn: Turn, web_id: Int, good: Size, spoiled: Size) {
-  edition = find(edit tx, turn.plant_id, find_web(edit tx, turn.plant_id, web_id).edition_id)
-  needed_mm = turn.press.length_to_run(edition.copies, edition.spare_copies, good, spoiled)
-  tx.must_change("""
-    update {access.webs_for(turn)} set good_copies = {good}, needed_mm = {needed_mm}
-    where id = {web_id}
-    """)
-  if edition.status is :closed { return }
-
-  if webs_of(edit tx, [edition.id.value]).all(web => web.needed_mm == 0) {
-    set_status(edit tx, turn, edition.id.value, :printed)
-  } else if edition.status is :printed {
-    set_status(edit tx, turn, edition.id.value, :short)  // A recount has left copies to print.
-  }
-}
-
 pub fn set_status(edit tx: Tx, turn: Turn, id: Int, status: Status) {
   tx.must_change("update {access.editions_for(turn)} set status = {status} where id = {id}")
 }

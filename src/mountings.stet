@@ -80,8 +80,7 @@ fn mount(crew: Crew, edit tx: Tx, new: NewMounting) -> Created<Mounting> {
   _ = reels.record(edit tx, turn, new.reel_id, :mounted)
 
   // An edition that goes on the press unplanned needs its reels now.
-  if status is :scheduled { editions.set_status(edit tx, turn, web.edition_id, :short) }
-  planning.refresh(edit tx, turn)
+  planning.refresh(edit tx, turn, joining: if status is :scheduled { [web.edition_id] } else { [] })
   Created(mounting)
 }
 
@@ -149,7 +148,6 @@ fn save_counts(edit tx: Tx, turn: Turn, id: Int, run: Run) -> Mounting {
   on_web = tx.all<Mounting>("select * from {access.mountings()} where web_id = {saved.web_id}")
   good = on_web.sum(mounting => Int(mounting.good_copies))
   spoiled = on_web.sum(mounting => mounting.spoiled.total())
-  editions.set_progress(edit tx, turn, saved.web_id, good, spoiled)
-  planning.refresh(edit tx, turn)
+  planning.set_progress(edit tx, turn, saved.web_id, good, spoiled)
   saved
 }

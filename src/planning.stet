@@ -36,15 +36,33 @@ fn show_plan(_: SignedIn<Text>, edit tx: Tx, plant: Int, night: Day) -> NightVie
 
 fn plan_night(worker: Worker, edit tx: Tx, night: Day) -> NightView {
   turn = worker.wait_for_turn(edit tx)
-  tx.execute("""
-    update {access.editions_for(turn)} set status = 'short'
-    where night = {night} and status = 'scheduled'
+  scheduled = tx.all<Int>("""
+    select id from {access.editions()}
+    where plant_id = {turn.plant_id} and night = {night} and status = 'scheduled'
     """)
-  refresh(edit tx, turn)
+  refresh(edit tx, turn, joining: scheduled)
   view_night(edit tx, turn.plant_id, night)
 }
 
 // ## Planning again
+
+// Stores all that a web has run so far, and refreshes the plan. An edition is printed once no web
+// has more to run, and joins the plan again if a recount leaves it copies to print.
+pub fn set_progress(edit tx: Tx, turn: Turn, web_id: Int, good: Size, spoiled: Size) {
+  id = editions.find_web(edit tx, turn.plant_id, web_id).edition_id
+  edition = editions.find(edit tx, turn.plant_id, id)
+  needed_mm = turn.press.length_to_run(edition.copies, edition.spare_copies, good, spoiled)
+  tx.must_change("""
+    update {access.webs_for(turn)} set good_copies = {good}, needed_mm = {needed_mm}
+    where id = {web_id}
+    """)
+  if edition.status is :closed { return refresh(edit tx, turn) }
+
+  is_finished = editions.webs_of(edit tx, [id]).all(web => web.needed_mm == 0)
+  if is_finished { editions.set_status(edit tx, turn, id, :printed) }
+  is_reopened = edition.status is :printed and not is_finished
+  refresh(edit tx, turn, joining: if is_reopened { [id] } else { [] })
+}
 
 data Assignment is Row { plant_id: Int, web_id: Int, reel_id: Int, length_mm: Int }
 data NewShortage is Row { plant_id: Int, shortage: Shortage }
@@ -55,9 +73,12 @@ data InStock is Row { id: Int, width_mm: Int, remaining_mm: Length }
 // Assigns reels afresh to every edition that has been planned and still has copies to print. Call
 // it at the end of any change to a plant's reels or editions. The database refuses a commit that
 // leaves an assignment wrong.
-pub fn refresh(edit tx: Tx, turn: Turn) {
+//
+// `joining` has the ids of any editions that are to be planned from now on. Only this function
+// makes an edition `assigned` or `short`.
+pub fn refresh(edit tx: Tx, turn: Turn, joining: List<Int> = []) {
   plant_id = turn.plant_id
-  waiting = load_waiting(edit tx, plant_id)
+  waiting = load_waiting(edit tx, plant_id, joining)
   webs = editions.webs_of(edit tx, waiting.map(edition => edition.id))
 
   // A reel that's left on a printed edition's web has nothing more to run, so it's stock again.
@@ -95,10 +116,10 @@ pub fn refresh(edit tx: Tx, turn: Turn) {
 
 // Editions that have a reel mounted choose first. Next come those with any copies counted, so that
 // one keeps its reels during a reel change. Each group goes by night, and then as entered.
-fn load_waiting(edit tx: Tx, plant_id: Int) -> List<Waiting> {
+fn load_waiting(edit tx: Tx, plant_id: Int, joining: [Int]) -> List<Waiting> {
   tx.all<Waiting>("""
     select id, status from {access.editions()}
-    where plant_id = {plant_id} and status in ('assigned', 'short')
+    where plant_id = {plant_id} and (status in ('assigned', 'short') or id = any({joining}))
     order by
       (select min(case
           when dismounted_at is null then 1
