@@ -61,16 +61,6 @@ fn listed(buyer: Buyer) -> sql.Rows<Listed> {
     """
 }
 
-// Both of a scope's days are included.
-fn in_scope(buyer: Buyer, scope: Scope) -> sql.Rows<Listed> {
-  var rows = listed(buyer)
-  if scope.plant_id is some(id) { rows = rows.where("plant_id = {id}") }
-  if scope.mill_id is some(id) { rows = rows.where("mill_id = {id}") }
-  if scope.from is some(day) { rows = rows.where("received_on >= {day}") }
-  if scope.to is some(day) { rows = rows.where("received_on <= {day}") }
-  rows
-}
-
 // Returns the deliveries that a mill has claims for, in order.
 pub fn of_mill(edit tx: Tx, buyer: Buyer, mill_id: Int) -> List<Int> {
   tx.all<Int>(
@@ -260,7 +250,7 @@ fn list_claims(
   filter: Filter,
   paging: Paging,
 ) -> Page<ClaimView> {
-  var rows = in_scope(buyer, scope)
+  var rows = scope.narrow(listed(buyer))
   if filter.status is some(status) {
     ids = next_with_status(edit tx, buyer, rows, status, paging.page())
     rows = rows.where("delivery_id = any({ids})")

@@ -17,7 +17,7 @@ import ./planning
 import ./plants
 import ./reels { ReelView }
 import ./terms
-import ./wire { Day, Name, Paging, Scope }
+import ./wire { Day, Name, Paging }
 
 pub fn add_routes(edit router: http.Router<Text>) {
   router.query("GET /plants/:plant/deliveries", list_deliveries)
@@ -32,21 +32,6 @@ data Delivery is Json, Row { id: Id<Deliveries>, order_id: Int, reference: Text,
 fn list_deliveries(_: SignedIn<Text>, edit tx: Tx, plant: Int, paging: Paging) -> Page<Delivery> {
   _ = plants.find(edit tx, plant)
   tx.page<Delivery>(access.deliveries().where("plant_id = {plant}"), "id desc", paging.page())
-}
-
-// Both of a scope's days are included.
-pub fn in_scope(scope: Scope) -> sql.Rows<Deliveries> {
-  var rows = access.deliveries()
-  if scope.plant_id is some(id) { rows = rows.where("plant_id = {id}") }
-  if scope.from is some(day) { rows = rows.where("received_on >= {day}") }
-  if scope.to is some(day) { rows = rows.where("received_on <= {day}") }
-  if scope.mill_id is some(id) {
-    rows = rows.where(
-      "order_id in (select paper_order.id from {access.orders()} where paper_order.mill_id = {id})"
-    )
-  }
-
-  rows
 }
 
 // A reel's length is read from its label, or else worked out from a weighed sample of its paper.

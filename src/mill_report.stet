@@ -3,12 +3,12 @@ import error
 import format
 import json { Json }
 import sql { Row }
+import time { Date }
 import server/db { Tx }
 import server/http
 import server/verbs { Verbs }
 import ./access { Buyer }
 import ./claims
-import ./deliveries
 import ./ledger { Entry }
 import ./reels
 import ./terms { Money, Price }
@@ -17,10 +17,12 @@ import ./yields { Output, Usage, Yield }
 
 pub fn add_routes(edit router: http.Router<Text>) { router.query("GET /yields", compare_mills) }
 
-data ScopedReel is Row {
+data DeliveredReel is Row {
   id: Int,
   delivery_id: Int,
+  plant_id: Int,
   mill_id: Int,
+  received_on: Date,
   price_per_tonne: Price,
   gross_g: Int,
   remaining_g: Int,
@@ -28,12 +30,13 @@ data ScopedReel is Row {
 }
 
 // A reel's wrapper and core are charged as its paper is used, so that stock in hand costs nothing.
-fn reels_in(scope: Scope) -> sql.Rows<ScopedReel> {
+fn delivered_reels() -> sql.Rows<DeliveredReel> {
   """
-    select reel.id, delivery_id, mill_id, price_per_tonne, gross_g, remaining_g,
+    select reel.id, delivery_id, delivery.plant_id, mill_id, received_on, price_per_tonne,
+      gross_g, remaining_g,
       gross_g * (gross_g - wrapper_g - core_g - remaining_g) / (gross_g - wrapper_g - core_g)
         as used_g
-    from {deliveries.in_scope(scope)}
+    from {access.deliveries()}
     join {access.orders()} on paper_order.id = delivery.order_id
     join {access.reels()} on reel.delivery_id = delivery.id
     """
@@ -65,7 +68,7 @@ data Comparison is Json { mills: List<MillView> }
 // The mill with the most printed paper to the tonne comes first, and those that are untried come
 // last. It goes by area, since plants' pages differ in size.
 fn compare_mills(buyer: Buyer, edit tx: Tx, scope: Scope) -> Comparison {
-  scoped = reels_in(scope)
+  scoped = scope.narrow(delivered_reels())
   bought = tx.all<Bought>("""
     select mill_id, mill.name as mill, price_per_tonne,
       sum(gross_g)::bigint as gross_g, sum(remaining_g)::bigint as remaining_g,
@@ -115,7 +118,7 @@ data CreditedDelivery is Row { delivery_id: Int, mill_id: Int, billed_g: Size, u
 fn credits_on_used(
   edit tx: Tx,
   buyer: Buyer,
-  scoped: sql.Rows<ScopedReel>,
+  scoped: sql.Rows<DeliveredReel>,
 ) -> Map<Int, List<Money>> {
   credited = tx.all<CreditedDelivery>("""
     select delivery_id, mill_id, sum(gross_g)::bigint as billed_g, sum(used_g)::bigint as used_g

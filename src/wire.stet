@@ -1,4 +1,5 @@
 // What the requests of several routes have in common.
+import sql
 import time
 import server/http
 import server/owned
@@ -17,6 +18,16 @@ pub type Day = time.Date where 1_000 <= it.year <= 9_999
 
 // Chooses the deliveries that a report covers, by where and when they were received.
 pub data Scope is http.Query { plant_id: Int?, mill_id: Int?, from: Day?, to: Day? }
+
+// The rows need a `plant_id`, a `mill_id` and a `received_on`. Both of the scope's days are
+// included.
+pub fn Scope.narrow<T: sql.Named>(self, take rows: sql.Rows<T>) -> sql.Rows<T> {
+  if @plant_id is some(id) { rows = rows.where("plant_id = {id}") }
+  if @mill_id is some(id) { rows = rows.where("mill_id = {id}") }
+  if @from is some(day) { rows = rows.where("received_on >= {day}") }
+  if @to is some(day) { rows = rows.where("received_on <= {day}") }
+  rows
+}
 
 // Chooses whose letters or credit notes are listed.
 pub data OfMill is http.Query { mill_id: Int? }
