@@ -11,7 +11,7 @@ import ./access { Buyer, LetterLines }
 import ./ledger { Entry, Receipt }
 import ./paper { Grammage }
 import ./settlement { Balance, Standing, Status }
-import ./terms { Damage, Money, Percent, Price, Tolerance, Weighing }
+import ./terms { Money, Owed, Percent, Price, Tolerance, TransitLoss, Weighing }
 import ./wire { Paging, Scope }
 
 pub fn add_routes(edit router: http.Router<Text>) {
@@ -22,7 +22,7 @@ pub fn add_routes(edit router: http.Router<Text>) {
 
 // ## Finding
 
-data Listed is Row {
+data DeliveryWithClaim is Row {
   delivery_id: Int,
   plant_id: Int,
   order_id: Int,
@@ -30,8 +30,8 @@ data Listed is Row {
   received_on: Date,
 }
 
-// Returns the last line of each delivery that has been removed since a letter named it.
-fn last_lines_of_removed(buyer: Buyer) -> sql.Rows<LetterLines> {
+// Returns the last letter line of each delivery that has been removed since a letter named it.
+fn removed_deliveries_last_lines(buyer: Buyer) -> sql.Rows<LetterLines> {
   access.letter_lines(buyer).where("""
     not exists (select 1 from {access.deliveries()} where delivery.id = letter_line.delivery_id)
     and not exists (
@@ -43,7 +43,7 @@ fn last_lines_of_removed(buyer: Buyer) -> sql.Rows<LetterLines> {
 // These are the heavy deliveries, the others that have transit damage, and the removed ones. One
 // that a letter has named stays when its damage is taken back, so that the next letter withdraws
 // what was asked. With `or` in place of the first `union`, Postgres reads every delivery's reels.
-fn listed(buyer: Buyer) -> sql.Rows<Listed> {
+fn deliveries_with_claims(buyer: Buyer) -> sql.Rows<DeliveryWithClaim> {
   """
     select delivery.id as delivery_id, plant_id, order_id, mill_id, received_on
     from {access.deliveries()} join {access.orders()} on paper_order.id = delivery.order_id
@@ -57,20 +57,22 @@ fn listed(buyer: Buyer) -> sql.Rows<Listed> {
       union all
       select letter_line.delivery_id from {access.letter_lines(buyer)})
     union all
-    select delivery_id, plant_id, order_id, mill_id, received_on from {last_lines_of_removed(buyer)}
+    select delivery_id, plant_id, order_id, mill_id, received_on
+    from {removed_deliveries_last_lines(buyer)}
     """
 }
 
 // Returns the deliveries that a mill has claims for, in order.
 pub fn of_mill(edit tx: Tx, buyer: Buyer, mill_id: Int) -> List<Int> {
-  tx.all<Int>(
-    "select delivery_id from {listed(buyer)} listed where mill_id = {mill_id} order by delivery_id"
-  )
+  tx.all<Int>("""
+    select delivery_id from {deliveries_with_claims(buyer)} delivery
+    where mill_id = {mill_id} order by delivery_id
+    """)
 }
 
 pub fn require_of_mill(edit tx: Tx, buyer: Buyer, mill_id: Int, ids: [Int]) {
   found = Set.of(tx.all<Int>("""
-    select delivery_id from {listed(buyer)} listed
+    select delivery_id from {deliveries_with_claims(buyer)} delivery
     where mill_id = {mill_id} and delivery_id = any({ids})
     """))
   if ids.first_where(id => not found.has(id)) is some(id) {
@@ -114,8 +116,8 @@ pub const batch_size = 1_000
 data Asked is Row { delivery_id: Int, claimed: Balance, most_claimed: Balance }
 data Paid is Row { delivery_id: Int, credited: Balance }
 
-// Returns the claims of these listed deliveries, in order of delivery. It takes several statements,
-// so call it in a snapshot, or with the mill's lock.
+// Returns the claims of these deliveries, which have to have them, in order of delivery. It takes
+// several statements, so call it in a snapshot, or with the mill's lock.
 pub fn read(edit tx: Tx, buyer: Buyer, ids: [Int]) -> List<Claim> {
   // A line's amount is what had been claimed once its letter was sent.
   totals = tx.all<Asked>("""
@@ -136,10 +138,10 @@ pub fn read(edit tx: Tx, buyer: Buyer, ids: [Int]) -> List<Claim> {
   )
 
   removed = tx.all<Figures>(
-    "select * from {last_lines_of_removed(buyer)} where delivery_id = any({ids})"
+    "select * from {removed_deliveries_last_lines(buyer)} where delivery_id = any({ids})"
   ).map(last => Figures { ..last, amount: 0, removed: true })
 
-  var claims = (assess(edit tx, ids) + removed).map(figures => {
+  var claims = (present_figures(edit tx, ids) + removed).map(figures => {
     delivery_id = figures.heading.value.delivery_id
     standing = Standing {
       amount: figures.amount,
@@ -163,7 +165,8 @@ pub fn standings(edit tx: Tx, buyer: Buyer, ids: [Int]) -> Map<Int, Standing> {
 
 data WeighedDelivery is Row { heading: Heading, weighing: Weighing }
 
-fn assess(edit tx: Tx, ids: [Int]) -> List<Figures> {
+// Works out what these deliveries justify now, leaving out any that have been removed.
+fn present_figures(edit tx: Tx, ids: [Int]) -> List<Figures> {
   weighed = tx.all<WeighedDelivery>("""
     select delivery.id as delivery_id, delivery.reference, received_on, plant_id, order_id, mill_id,
       mill.name as mill, gsm as ordered_gsm, tolerance_percent, price_per_tonne,
@@ -174,15 +177,15 @@ fn assess(edit tx: Tx, ids: [Int]) -> List<Figures> {
     where delivery.id = any({ids})
     """)
 
-  damage = damage_by_delivery(edit tx, ids)
-  weighed.map(delivery => delivery.figures(damage.get(delivery.heading.delivery_id) else []))
+  losses = losses_by_delivery(edit tx, ids)
+  weighed.map(delivery => delivery.figures(losses.get(delivery.heading.delivery_id) else []))
 }
 
 data ReelTotal is Row { id: Int, delivery_id: Int, receipt: Receipt, entry: Entry }
 
 // Reads the accounts of just the reels that transit has been blamed for. Every kind is read, so
-// that only `terms.Damage` decides which count.
-fn damage_by_delivery(edit tx: Tx, ids: [Int]) -> Map<Int, List<Damage>> {
+// that only `terms.TransitLoss` decides which count.
+fn losses_by_delivery(edit tx: Tx, ids: [Int]) -> Map<Int, List<TransitLoss>> {
   totals = tx.all<ReelTotal>("""
     select reel.id, delivery_id, width_mm, gross_g, wrapper_g, core_g, length_mm, full_diameter_mm,
       core_diameter_mm, total.kind, total.grams
@@ -193,23 +196,19 @@ fn damage_by_delivery(edit tx: Tx, ids: [Int]) -> Map<Int, List<Damage>> {
       and reel.id in (select reel_id from {access.entries()} where kind = 'transit_damage')
     """)
 
-  var damage = Map<Int, List<Damage>>()
+  var losses = Map<Int, List<TransitLoss>>()
   for _, account in totals.group_by(total => total.id) {
     reel = account[0]
     entries = account.map(total => total.entry)
-    damage.get_or_insert(reel.delivery_id, []).push(Damage(reel.receipt, entries))
+    losses.get_or_insert(reel.delivery_id, []).push(TransitLoss(reel.receipt, entries))
   }
 
-  damage
+  losses
 }
 
-// This is what a delivery that isn't heavy is left with, once its damage has been taken back.
-const nothing_owed = terms.Claim { overweight_g: 0, damaged_g: 0, amount: 0 }
-
-fn WeighedDelivery.figures(self, damage: [Damage]) -> Figures {
-  owed = terms.assess(@weighing, @heading.ordered_gsm, damage, @heading.price_per_tonne)
-    else nothing_owed
-  terms.Claim { overweight_g, damaged_g, amount } = owed
+fn WeighedDelivery.figures(self, losses: [TransitLoss]) -> Figures {
+  Owed { overweight_g, damaged_g, amount } =
+    terms.assess(@weighing, @heading.ordered_gsm, losses, @heading.price_per_tonne)
   Figures {
     heading: format.Flat(@heading),
     paper_g: @weighing.paper_g,
@@ -250,13 +249,13 @@ fn list_claims(
   filter: Filter,
   paging: Paging,
 ) -> Page<ClaimView> {
-  var rows = scope.narrow(listed(buyer))
+  var rows = scope.narrow(deliveries_with_claims(buyer))
   if filter.status is some(status) {
     ids = next_with_status(edit tx, buyer, rows, status, paging.page())
     rows = rows.where("delivery_id = any({ids})")
   }
 
-  page = tx.page<Listed>(rows, "delivery_id desc", paging.page())
+  page = tx.page<DeliveryWithClaim>(rows, "delivery_id desc", paging.page())
   claims = read(edit tx, buyer, page.items.map(each => each.delivery_id))
   Page { items: claims.reversed().map(each => each.view()), next: page.next }
 }
@@ -266,14 +265,14 @@ fn list_claims(
 fn next_with_status(
   edit tx: Tx,
   buyer: Buyer,
-  rows: sql.Rows<Listed>,
+  rows: sql.Rows<DeliveryWithClaim>,
   status: Status,
   wanted: PageRequest,
 ) -> List<Int> {
-  start = tx.page<Listed>(rows, "delivery_id desc", wanted)
+  start = tx.page<DeliveryWithClaim>(rows, "delivery_id desc", wanted)
   first = start.items.first() else return []
   onward = tx.all<Int>("""
-    select delivery_id from {rows} listed
+    select delivery_id from {rows} delivery
     where delivery_id <= {first.delivery_id} order by delivery_id desc
     """)
 
@@ -292,9 +291,10 @@ fn next_with_status(
 // ## Giving up
 
 // This is one statement, since the delivery may be removed at any moment.
-fn find(edit tx: Tx, buyer: Buyer, delivery_id: Int) -> Listed {
-  tx.one<Listed>("select * from {listed(buyer)} listed where delivery_id = {delivery_id}")
-    else fail error.not_found("there's no such claim")
+fn find(edit tx: Tx, buyer: Buyer, delivery_id: Int) -> DeliveryWithClaim {
+  tx.one<DeliveryWithClaim>(
+    "select * from {deliveries_with_claims(buyer)} delivery where delivery_id = {delivery_id}"
+  ) else fail error.not_found("there's no such claim")
 }
 
 fn drop_claim(buyer: Buyer, edit tx: Tx, delivery: Int) {

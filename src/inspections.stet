@@ -18,10 +18,10 @@ pub fn add_routes(edit router: http.Router<Text>) {
 }
 
 // The diameter is the reel's once the spoiled layers are off, and the same as before if none were.
-pub data Damage is Json { cause: Cause, diameter_mm: Diameter }
+pub data DamageReport is Json { cause: Cause, diameter_mm: Diameter }
 data Measurement is Json { diameter_mm: Diameter }
 
-fn record_damage(worker: Worker, edit tx: Tx, id: Int, found: Damage) -> ReelView {
+fn record_damage(worker: Worker, edit tx: Tx, id: Int, found: DamageReport) -> ReelView {
   turn = worker.wait_for_turn(edit tx)
   record(edit tx, turn, id, :stripped(found.cause, found.diameter_mm))
 }

@@ -30,7 +30,7 @@ import ./terms
 // Whatever the route, grams are saved as transit damage only in a request that reported that cause.
 claim before reels.add_entries(_, _, rows) inside http.run_route {
   if rows.any(row => row.entry.kind is :transit_damage and row.entry.grams > 0) {
-    any http.has_read<inspections.Damage>(_, _, found) returned _ { found.cause is :transit }
+    any http.has_read<inspections.DamageReport>(_, _, found) returned _ { found.cause is :transit }
   }
 }
 

@@ -97,15 +97,15 @@ pub proof fn sample_within_tolerance_is_not_heavy(
 
 // The grams that were stripped from one reel for damage in transit. It's all that a claim is told
 // of the reel's account.
-pub type Damage { receipt: Receipt, grams: Int } where 0 <= grams <= receipt.paper_g()
+pub type TransitLoss { receipt: Receipt, grams: Int } where 0 <= grams <= receipt.paper_g()
 
-pub fn Damage.new(receipt: Receipt, account: [Entry]) -> Damage {
+pub fn TransitLoss.new(receipt: Receipt, account: [Entry]) -> TransitLoss {
   claim result.receipt == receipt
 
   // Two histories with the same transit damage give the same claim, whatever else was wasted.
   claim result.grams == ledger.grams_of(account, :transit_damage)
 
-  Damage { receipt, grams: ledger.total_g(account, :transit_damage) }
+  TransitLoss { receipt, grams: ledger.total_g(account, :transit_damage) }
 }
 
 // What this many grams of a reel's own paper should have weighed, to the gram below.
@@ -114,52 +114,49 @@ spec fn should_weigh(reel: Receipt, grams: Int, gsm: Grammage) -> Int {
     / (reel.gross_g - reel.wrapper_g - reel.core_g)
 }
 
-fn Damage.as_ordered_g(self, gsm: Grammage) -> Int {
+fn TransitLoss.as_ordered_g(self, gsm: Grammage) -> Int {
   claim result == should_weigh(@receipt, @grams, gsm)
 
   @grams * weight_at(@receipt, gsm, over: 0) / @receipt.paper_g()
 }
 
-pub data Claim { overweight_g: Weight, damaged_g: Weight, amount: Money }
+pub data Owed { overweight_g: Weight, damaged_g: Weight, amount: Money }
 
-// Returns the claim that a delivery justifies, given the damage to its reels. Any reel that has
-// none may be left out.
-pub fn assess(weighing: Weighing, gsm: Grammage, reels: [Damage], price: Price) -> Claim? {
+// Returns what the mill owes for a delivery, given its reels' losses. Any reel that has none may be
+// left out.
+pub fn assess(weighing: Weighing, gsm: Grammage, reels: [TransitLoss], price: Price) -> Owed {
   require reels.sum(reel => Int(reel.receipt.paper_g())) <= weighing.paper_g
   require reels.sum(reel => weight_at(reel.receipt, gsm, over: 0)) <= weighing.ordered_g
 
   spec is_over = weighing.paper_g > weighing.allowed_g
   spec blamed_g = reels.sum(reel => reel.grams)
-  claim (result is not none) == (is_over or blamed_g > 0)
+
+  // The mill owes for some paper just when the delivery is heavy or has transit damage.
+  claim (result.overweight_g + result.damaged_g > 0) == (is_over or blamed_g > 0)
 
   // In a heavy delivery, each reel's damage is claimed at what it should have weighed.
-  claim if is_over and result is some(made) {
-    made.overweight_g == weighing.paper_g - weighing.ordered_g
-      and made.damaged_g == reels.sum(reel => should_weigh(reel.receipt, reel.grams, gsm))
+  claim if is_over {
+    result.overweight_g == weighing.paper_g - weighing.ordered_g
+      and result.damaged_g == reels.sum(reel => should_weigh(reel.receipt, reel.grams, gsm))
   }
 
   // The tolerance excuses any other's weight, but not its damage.
-  claim if not is_over and result is some(made) {
-    made.overweight_g == 0 and made.damaged_g == blamed_g
-  }
+  claim if not is_over { result.overweight_g == 0 and result.damaged_g == blamed_g }
 
   // No paper is claimed twice: the mill stays paid for what these reels' sound paper should weigh.
   spec sound_g =
     reels.sum(reel => should_weigh(reel.receipt, reel.receipt.paper_g() - reel.grams, gsm))
-  claim if is_over and result is some(made) {
-    made.overweight_g + made.damaged_g + sound_g <= weighing.paper_g
+  claim if is_over {
+    result.overweight_g + result.damaged_g + sound_g <= weighing.paper_g
   }
 
   // The newspaper loses less than a cent of what it's owed.
-  claim if result is some(made) {
-    (made.overweight_g + made.damaged_g) * price.units < (made.amount.units + 1) * 1_000_000
-  }
+  claim (result.overweight_g + result.damaged_g) * price.units
+    < (result.amount.units + 1) * 1_000_000
 
   // The mill never pays for more than those grams, or more than it was paid.
-  claim if result is some(made) {
-    made.amount.units * 1_000_000 <= (made.overweight_g + made.damaged_g) * price.units
-      and made.amount.units * 1_000_000 <= weighing.paper_g * price.units
-  }
+  claim result.amount.units * 1_000_000 <= (result.overweight_g + result.damaged_g) * price.units
+    and result.amount.units * 1_000_000 <= weighing.paper_g * price.units
 
   prove every reel in reels {
     should_weigh(reel.receipt, reel.grams, gsm)
@@ -167,17 +164,14 @@ pub fn assess(weighing: Weighing, gsm: Grammage, reels: [Damage], price: Price) 
       <= weight_at(reel.receipt, gsm, over: 0)
   }
 
-  stripped_g = reels.sum(reel => reel.grams)
-  if not weighing.is_heavy() and stripped_g == 0 { return none }
-
   (overweight_g, damaged_g) = if weighing.is_heavy() {
     // The overweight already allows for how heavy or light the stripped paper was, so that counts
     // as it should have weighed.
     (weighing.paper_g - weighing.ordered_g, reels.sum(reel => reel.as_ordered_g(gsm)))
   } else {
-    (0, stripped_g)
+    (0, reels.sum(reel => reel.grams))
   }
 
   amount = value_of(overweight_g + damaged_g, price) else panic("weight and price have limits")
-  Claim { overweight_g, damaged_g, amount }
+  Owed { overweight_g, damaged_g, amount }
 }

@@ -18,32 +18,34 @@ expect not weigh([], 45, 0).is_heavy()
 // Light reels make up for heavy ones in the same delivery.
 expect not weigh([reel_of(1_500_000), reel_of(1_400_000)], 45, 2).is_heavy()
 
-// Returns the claim on a delivery of one reel, at 600 a tonne.
-fn claim_on(paper_g: Int, account: [Entry]) -> Claim? {
+// Returns what's owed for a delivery of one reel, at 600 a tonne.
+fn owed_for(paper_g: Int, account: [Entry]) -> Owed {
   reel = reel_of(paper_g)
-  assess(weigh([reel], 45, 2), 45, [Damage(reel, account)], 600)
+  assess(weigh([reel], 45, 2), 45, [TransitLoss(reel, account)], 600)
 }
 
 test "a heavy delivery's claim is its whole excess and its transit damage" {
-  expect claim_on(1_500_000, []) == Claim { overweight_g: 60_000, damaged_g: 0, amount: 36 }
+  expect owed_for(1_500_000, []) == Owed { overweight_g: 60_000, damaged_g: 0, amount: 36 }
 
   entries = [
     Entry { kind: :transit_damage, grams: 25_000 },
     Entry { kind: :pressroom_damage, grams: 90_000 },
     Entry { kind: :unexplained, grams: -4_000 },
   ]
-  expect claim_on(1_500_000, entries)
-    == Claim { overweight_g: 60_000, damaged_g: 24_000, amount: 50.40 }
+  expect owed_for(1_500_000, entries)
+    == Owed { overweight_g: 60_000, damaged_g: 24_000, amount: 50.40 }
 }
 
 test "a reel that was ruined in transit is claimed once" {
-  expect claim_on(1_500_000, [Entry { kind: :transit_damage, grams: 1_500_000 }])?.amount == 900
+  expect owed_for(1_500_000, [Entry { kind: :transit_damage, grams: 1_500_000 }]).amount == 900
 }
 
 test "each reel's damage is rounded down by itself" {
   reel = reel_of(1_500_000)
-  nicked = Damage(reel, [Entry { kind: :transit_damage, grams: 2 }])  // It should weigh 1.92 g.
-  expect assess(weigh([reel, reel], 45, 2), 45, [nicked, nicked], 600)?.damaged_g == 2
+
+  // It should weigh 1.92 g.
+  nicked = TransitLoss(reel, [Entry { kind: :transit_damage, grams: 2 }])
+  expect assess(weigh([reel, reel], 45, 2), 45, [nicked, nicked], 600).damaged_g == 2
 }
 
 test "any other delivery's claim is just its transit damage, as that was billed" {
@@ -51,13 +53,15 @@ test "any other delivery's claim is just its transit damage, as that was billed"
   torn = Entry { kind: :transit_damage, grams: 25_000 }
   withdrawn = Entry { kind: :transit_damage, grams: -25_000 }
   wasted = Entry { kind: :pressroom_damage, grams: 25_000 }
-  expect claim_on(paper_g, [torn, wasted])
-    == Claim { overweight_g: 0, damaged_g: 25_000, amount: 15 }
-  expect claim_on(paper_g, []) is none
-  expect claim_on(paper_g, [torn, withdrawn, wasted]) is none
+  expect owed_for(paper_g, [torn, wasted])
+    == Owed { overweight_g: 0, damaged_g: 25_000, amount: 15 }
+
+  nothing = Owed { overweight_g: 0, damaged_g: 0, amount: 0 }
+  expect owed_for(paper_g, []) == nothing
+  expect owed_for(paper_g, [torn, withdrawn, wasted]) == nothing
 }
 
 test "a gram of transit damage is a claim, though it comes to less than a cent" {
-  expect claim_on(1_440_000, [Entry { kind: :transit_damage, grams: 1 }])
-    == Claim { overweight_g: 0, damaged_g: 1, amount: 0 }
+  expect owed_for(1_440_000, [Entry { kind: :transit_damage, grams: 1 }])
+    == Owed { overweight_g: 0, damaged_g: 1, amount: 0 }
 }
