@@ -60,8 +60,8 @@ pub fn find_web(edit tx: Tx, plant_id: Int, id: Int) -> Web {
     else fail error.not_found("this plant has no such web")
 }
 
-pub fn set_status(edit tx: Tx, turn: Turn, id: Int, status: Status) {
-  tx.must_change("update {access.editions_for(turn)} set status = {status} where id = {id}")
+pub fn set_status(edit tx: Tx, turn: Turn, ids: [Int], status: Status) {
+  tx.must_change("update {access.editions_for(turn)} set status = {status} where id = any({ids})")
 }
 
 pub fn webs_of(edit tx: Tx, ids: [Int]) -> List<Web> {

@@ -59,7 +59,7 @@ pub fn set_progress(edit tx: Tx, turn: Turn, web_id: Int, good: Size, spoiled: S
   if edition.status is :closed { return refresh(edit tx, turn) }
 
   is_finished = editions.webs_of(edit tx, [id]).all(web => web.needed_mm == 0)
-  if is_finished { editions.set_status(edit tx, turn, id, :printed) }
+  if is_finished { editions.set_status(edit tx, turn, [id], :printed) }
   is_reopened = edition.status is :printed and not is_finished
   refresh(edit tx, turn, joining: if is_reopened { [id] } else { [] })
 }
@@ -94,11 +94,11 @@ pub fn refresh(edit tx: Tx, turn: Turn, joining: List<Int> = []) {
 
   var plan = Plan.new(load_stock(edit tx, turn, webs, mounted))
   demands = demands_by_edition(webs, plan.stock, mounted, before)
-  var shortages = List<NewShortage>()
+  var shortages = List<NewShortage>(), new_statuses = Map<Status, List<Int>>()
   for edition in waiting {
     lacking = plan.add_edition(demands.get(edition.id) else panic("an edition has a web"))
     status: Status = if lacking.is_empty() { :assigned } else { :short }
-    if status != edition.status { editions.set_status(edit tx, turn, edition.id, status) }
+    if status != edition.status { new_statuses.get_or_insert(status, []).push(edition.id) }
     for shortage in lacking { shortages.push(NewShortage { plant_id, shortage }) }
   }
 
@@ -109,6 +109,7 @@ pub fn refresh(edit tx: Tx, turn: Turn, joining: List<Int> = []) {
     length_mm: share.length_mm,
   })
 
+  for status, ids in new_statuses { editions.set_status(edit tx, turn, ids, status) }
   save_assignments(edit tx, turn, before, after)
   tx.execute("delete from {access.shortages_for(turn)} where plant_id = {plant_id}")
   _ = tx.insert_all(access.shortages_for(turn), shortages)

@@ -74,7 +74,7 @@ fn close_edition(crew: Crew, edit tx: Tx, id: Int) -> EditionView {
     fail error.conflict("dismount its reels first", code: "mounted")
   }
 
-  editions.set_status(edit tx, turn, id, :closed)
+  editions.set_status(edit tx, turn, [id], :closed)
   planning.refresh(edit tx, turn)
   editions.view(edit tx, turn.plant_id, id)
 }
