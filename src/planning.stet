@@ -118,9 +118,13 @@ pub fn refresh(edit tx: Tx, turn: Turn, joining: List<Int> = []) {
 // Editions that have a reel mounted choose first. Next come those with any copies counted, so that
 // one keeps its reels during a reel change. Each group goes by night, and then as entered.
 fn load_waiting(edit tx: Tx, plant_id: Int, joining: [Int]) -> List<Waiting> {
+  // Most changes have none joining, and their statement is quicker without the `or`.
+  var is_waiting: sql.Fragment<Waiting> = "status in ('assigned', 'short')"
+  if not joining.is_empty() { is_waiting = "({is_waiting} or id = any({joining}))" }
+
   tx.all<Waiting>("""
     select id, status from {access.editions()}
-    where plant_id = {plant_id} and (status in ('assigned', 'short') or id = any({joining}))
+    where plant_id = {plant_id} and {is_waiting}
     order by
       (select min(case
           when dismounted_at is null then 1
