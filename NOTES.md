@@ -78,8 +78,6 @@
   length of one takes all of it, and a small one on two webs is then short.
 - A web keeps its mounted reel and the reels that it had. It then takes partial reels from the
   smallest, and full ones from the oldest. If that leaves its edition short, the closest fit is tried.
-  Neither tries every combination, so with few reels of a width an edition can be called short when
-  some other sharing would have served it.
 - The press's stub, and less than one copy's length, are never assigned.
 - A crew may mount any reel of the right width that has paper, assigned or not.
 

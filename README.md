@@ -1,21 +1,40 @@
 # Newsprint by Weight and Length
 
-An HTTP service that follows paper reels from the mill's delivery to the printed copy. It converts
-among weight, length and pages, assigns full and partial reels to each night's editions, and shows
-purchasing what each mill's paper yields and which deliveries justify a claim. It then follows
-each claim through letters and credit notes until it's paid. Its data is in Postgres 14 or later.
+A newspaper pays for its paper by the tonne, but uses it by the meter, so paper that's heavier than was
+ordered gives fewer pages for the money. This HTTP service follows each reel from the mill's delivery to
+the printed copy, and accounts for every gram of it. Four kinds of people use it:
+
+- **Storekeepers** record the reels that arrive at their plant.
+- **Press crews** enter each night's editions, and are told which full and partial reels to run. They
+  report what each reel printed, and what was torn or spoiled.
+- **Purchasing** sees what each mill's paper costs per good copy, and which deliveries were heavy or came
+  damaged. It claims for those by letter, and records the credit notes that the mills send back.
+- **An admin** adds the plants and the accounts.
+
+Weights are whole grams, lengths are whole millimeters, and *gsm* is grams to the square meter. A *web* is
+one ribbon of paper through the press, and an edition runs on as many as its pages need. The *cutoff* is
+the length of web in one copy, and the *stub* is the paper next to a reel's core that the press can't run.
 
 ## Running it
 
-    stet build
-    export ADMIN_TOKEN=$(openssl rand -hex 16)
-    kit/bin/with-database tmp/main &
+You need Stet, Postgres 14 or later, and curl. From the project's folder, this starts the server at
+http://127.0.0.1:8080 on a development database, and waits until it's ready. `kill %1` stops it.
 
-That serves http://127.0.0.1:8080 on a development database. In production, run the program itself
-with `DATABASE_URL` and `ADMIN_TOKEN`, and `HOST`, `PORT` and `HOSTS` as needed. It creates its own
-tables, and several copies can share them.
+```sh
+stet build
+export ADMIN_TOKEN=$(openssl rand -hex 16)
+kit/bin/with-database tmp/main > server.log 2>&1 &
+curl -s --retry 30 --retry-delay 1 --retry-connrefused 127.0.0.1:8080/healthz; echo
+```
 
-On an empty database, this takes one reel through a night:
+In production, run the program itself with `DATABASE_URL` and `ADMIN_TOKEN`, and with `HOST`, `PORT` and
+`HOSTS` as needed. It creates its own tables, and several copies can share them.
+
+## One night, from delivery to claim
+
+Run these in the same shell, while the database is still empty. First, set up a plant and its people, and
+receive a 20 km reel from each of two mills. Both were ordered at 45 gsm. Fjord's is cheaper by the tonne,
+but it's heavier, and its outer layers were torn in transit.
 
 ```sh
 call() { curl -sS -X "$2" "127.0.0.1:8080$3" -H "Authorization: Bearer $1" ${4:+--json} ${4:+"$4"}; echo; }
@@ -29,35 +48,66 @@ call "$ADMIN_TOKEN" POST /accounts '{"name": "Night shift", "role": "crew", "pla
 buyer=$(token 2) keeper=$(token 3) crew=$(token 4)
 
 call "$buyer" POST /mills '{"name": "Fjord"}'
-call "$buyer" POST /orders '{"mill_id": 1, "reference": "PO-1", "gsm": 45, "price_per_tonne": 600}'
-call "$keeper" POST /plants/1/deliveries '{"order_id": 1, "reference": "DN-7",
-  "received_on": "2027-03-01", "reels": [{"label": "F-001", "width_mm": 1600, "gross_g": 1556000,
-  "wrapper_g": 12000, "core_g": 8000, "full_diameter_mm": 1100, "core_diameter_mm": 100,
-  "length_mm": 20000000}]}'
+call "$buyer" POST /mills '{"name": "Lake"}'
+call "$buyer" POST /orders '{"mill_id": 1, "reference": "PO-1", "gsm": 45, "price_per_tonne": 580}'
+call "$buyer" POST /orders '{"mill_id": 2, "reference": "PO-2", "gsm": 45, "price_per_tonne": 600}'
 
+size='"width_mm": 1600, "length_mm": 20000000, "wrapper_g": 12000, "core_g": 8000,
+  "full_diameter_mm": 1100, "core_diameter_mm": 100'
+call "$keeper" POST /plants/1/deliveries '{"order_id": 1, "reference": "DN-7", "received_on": "2027-03-01",
+  "reels": [{"label": "F-001", "gross_g": 1556000, '"$size"'}]}'
+call "$keeper" POST /plants/1/deliveries '{"order_id": 2, "reference": "DN-8", "received_on": "2027-03-01",
+  "reels": [{"label": "L-001", "gross_g": 1460000, '"$size"'}]}'
 call "$crew" POST /plants/1/reels/1/damage '{"cause": "transit", "diameter_mm": 1090}'
-call "$crew" POST /plants/1/editions '{"night": "2027-03-01", "name": "Coast", "pages": 8, "copies": 30000}'
+```
+
+**The plan.** Enter tonight's edition, and ask for its reels.
+
+```sh
+call "$crew" POST /plants/1/editions '{"night": "2027-03-01", "name": "Coast", "pages": 16, "copies": 30000}'
 call "$crew" POST /plants/1/nights/2027-03-01/plan
+```
+
+The edition's `status` is now `assigned`. Its 16 pages take two webs, and each has a `needed_mm` of
+15450000, which allows for 900 spare copies. Under `reels`, the first web has F-001 and the second has
+L-001. Without enough paper, the status would be `short`, and `missing_mm` would say how much a web lacks.
+
+**The yields.** Mount the reels, report what they printed, and compare the mills.
+
+```sh
 call "$crew" POST /plants/1/mountings '{"reel_id": 1, "web_id": 1}'
-call "$crew" POST /plants/1/mountings/1/dismount '{"diameter_mm": 510, "good_copies": 30000,
-  "spoiled": {"startup": 700, "web_break": 150}}'
-
-call "$crew" GET /plants/1/reels/1   # Its account_g adds up to 1556000.
+call "$crew" POST /plants/1/mountings '{"reel_id": 2, "web_id": 2}'
+counts='"good_copies": 30000, "spoiled": {"startup": 700, "web_break": 150}'
+call "$crew" POST /plants/1/mountings/1/dismount '{"diameter_mm": 510, '"$counts"'}'
+call "$crew" POST /plants/1/mountings/2/dismount '{"diameter_mm": 530, '"$counts"'}'
 call "$buyer" GET /yields
-call "$buyer" GET /claims            # The paper was 48 gsm, so the mill owes 73.36.
+```
 
+Lake comes first, with a `good_m2_per_tonne` of 21231 against Fjord's 19485. Its `cost_per_good_copy` is
+0.0452 and Fjord's is 0.0476, so the cheaper tonne made the dearer copy. Each mill's `account_g` shows where
+its paper went, and adds up to its `delivered_g`.
+
+**The claim.** See what the mills owe.
+
+```sh
+call "$buyer" GET /claims
+```
+
+Only Fjord's delivery is listed. Its paper was 48 gsm, so its `overweight_g` is 96000, and the torn layers
+add a `damaged_g` of 26280. At 580 a tonne, that's an `amount` of 70.92. The copies that the crew spoiled
+aren't in it. Its `status` goes from `unsent` to `sent` with a letter, and to `settled` once the mill pays:
+
+```sh
 call "$buyer" POST /letters '{"mill_id": 1, "reference": "CL-1", "dated": "2027-03-02"}'
 call "$buyer" POST /credits '{"mill_id": 1, "reference": "CN-9", "dated": "2027-03-20",
-  "lines": [{"delivery_id": 1, "amount": 73.36}]}'
-call "$buyer" GET '/claims?status=settled'
+  "lines": [{"delivery_id": 1, "amount": 70.92}]}'
+call "$buyer" GET /claims
 ```
 
 ## Routes
 
-Weights are whole grams, and lengths whole millimeters. A *web* is one ribbon of paper through the
-press, and an edition runs on as many as its pages need. The *cutoff* is the length of web in one
-copy. Lists come 100 at a time: pass a reply's `next` as `after`. A write that repeats an
-`idempotency-key` header is done once.
+Lists come 100 at a time, so pass a reply's `next` as `after` to get more. A write that repeats an
+`idempotency-key` header is done once. [NOTES.md](NOTES.md) has the rules that the routes follow.
 
 | Who | Route | What it does |
 |-|-|-|
@@ -73,10 +123,6 @@ copy. Lists come 100 at a time: pass a reply's `next` as `after`. A write that r
 | purchasing | `POST /letters` | Raises a mill's claims, or just up to 1,000 `delivery_ids`, and corrects all that have fallen |
 | purchasing | `POST /credits` | Records a credit note of up to 1,000 `lines`. A negative one is a refund |
 | purchasing | `GET /letters`, `/credits` | Newest first, and by `mill_id`. Add `/:id` for one with its lines |
-
-A heavy delivery's claim is its excess, and each reel's transit damage at what that paper should have
-weighed. One that's within its tolerance, or light, is claimed for its transit damage alone. If all of
-that is taken back, it leaves the list, unless a letter has named it.
 
 `/yields` and `/claims` choose deliveries by `plant_id`, `mill_id`, `from` and `to`, and `/claims`
 also by `status`. That's the first of these that fits:
@@ -115,127 +161,50 @@ The rest begin with `/plants/:plant`. Any role may read them, and only that plan
 | crew | `POST /mountings/:id/dismount` | Copies are spoiled by `startup`, `reel_change`, `web_break`, `print_fault` or `paper_fault` |
 | crew | `PUT /mountings/:id/counts` | Corrects `good_copies` and `spoiled` |
 
-Paper that turns up on a reel or in its copies is taken out of that reel's transit damage for good.
-So correcting a count that was too high, or a diameter that was too large, doesn't restore the claim.
-
-A dismount, a recount or a measurement gets 400 `too_many_copies` if it would raise a reel's copies and
-the length left on it, together, past its whole length and a tenth.
-
-[NOTES.md](NOTES.md) has the rules that these follow.
-
 ## Limits
 
-- A smaller slip in a diameter still passes. It's caught only if it takes the reel past that tenth.
+- A small slip in a diameter still passes. It's caught only if it takes a reel's copies and the paper
+  left on it past its length and a tenth.
 - A recount replaces both counts, so one that leaves out `spoiled` sets those to zero. It has to be made
   on each of an edition's webs.
 - Once a delivery can't be removed, a claim from a mistyped receipt can only be dropped.
 - Undoing a scrapping by measuring can take back true transit damage.
 - A mill's ranking includes waste that we caused, such as damage in storage or the pressroom.
 
-## What's proved, checked and tested
+## What's proved, and what's only tested
 
-**Proved,** of the functions that do the arithmetic and make the decisions. Finding and adding up the
-records that they're given is only tested: a reel's mountings, the stock and what's mounted, the
-deliveries that have claims, their damaged reels, and a claim's earlier letters and credits.
+**Proved.** These hold for every input to the functions that do the arithmetic and make the decisions:
 
-*Reels*
-- A new reel's wrapper, core and paper come to its gross weight. Each later report accounts for exactly
-  the grams that left the reel, and a correction only moves grams from one kind to another.
-- Each gram goes to the kind that was reported, and what a run's copies don't cover is unexplained. The
-  paper left goes by the area of the ring that's seen from the reel's end.
-- A reel's account refuses a report only for a diameter that the reel can't have, for blaming transit
-  too late, or for too many copies. That's just when it raises the reel's copies past its length and a
-  tenth, or raises those copies and the paper left, together, past that.
-- Grams are added to transit damage only by a report that says so, on a reel that was never mounted and
-  is still its full size. A transit report that strips nothing leaves that chance open, and so does
-  measuring the reel as full. Every other report ends it.
-- A negative unexplained difference takes back just that much of the reel's transit damage, or all of it
-  if that's less.
+- No gram of a reel appears or disappears, and each goes to the kind that was reported. A report is refused
+  if it would raise a reel's copies, alone or with the paper left, past its length and a tenth.
 - Weight and length convert to within a gram and a millimeter.
+- An edition gets enough length for every web, from reels of the right width, or else it gets nothing. No
+  paper is promised twice, and a mounted reel keeps what its own web needs.
+- A delivery within its tolerance isn't heavy. A claim is for a heavy delivery's excess and for transit
+  damage, and counts no other waste. It's never for more than the delivery's paper cost.
+- Transit is blamed only for the first paper to leave a reel that has never been mounted. If the reel or its
+  copies later show more paper than its account allows, that much is taken out of the damage.
+- A letter leaves no claim asking for more than its `amount`, and a claim's status follows the table above.
+  A claim's credits stay between zero and the most that was ever claimed.
 
-*Editions*
-- An edition's webs hold exactly its pages, and each asks for enough length for its unprinted copies.
-- An edition is given enough length for every web, from reels of that web's width, or else nothing.
-  It may get nothing even though some other way of sharing the reels would have been enough.
-- No reel feeds two webs of one edition, and none is promised more than its length above the stub.
-- Other webs are promised only the part of a mounted reel that its own won't need, and the other webs of
-  its own edition none of it.
+Two more things are proved of every route. Grams are saved as transit damage only in a request that reported
+that cause. And a claim or a cost is worked out, an order is shown with its price, or a letter, a credit note
+or a drop is read, only after the caller has passed the test for purchasing.
 
-*Claims*
-- A delivery within its tolerance isn't heavy, and one that's over it by more than a gram a reel is.
-  Rounding a length that comes from a sample never takes a reel past its tolerance.
-- A delivery gives a claim just when it's heavy or has transit damage. Unless it's heavy, that's for no
-  overweight, and for exactly the damage in its reels' accounts.
-- A heavy delivery's overweight is never overstated, and is right to within a gram a reel.
-- In a heavy delivery, each reel's damage is claimed at what that reel's stripped paper should have
-  weighed, to the gram below. The mill stays paid for what the rest of those reels should weigh.
-- A claim's amount is its overweight and damage at the order's price, rounded down to the cent. It's never
-  more than the price of all of the delivery's paper.
-- No waste but transit damage is counted in a claim. Other waste can still lower one, as when spoiled
-  copies make the unexplained difference negative, and so take transit damage back.
+**Checked by the database.** Whichever program writes, Postgres refuses a commit that loses a gram, assigns
+paper that's too short or of the wrong width, or changes a letter or a credit note.
+[src/rules_in_force.stet](src/rules_in_force.stet) has all of these rules, by subject.
 
-*Letters and credits*
-- A claim gets a line in a letter just when it has fallen, or has risen and is chosen and not dropped.
-  The line brings `claimed` to exactly `amount`, so no letter leaves `claimed` above `amount`.
-- A claim's status is the first that fits in the table above.
-- A credit is accepted just when it keeps `credited` between zero and the most that was ever claimed.
-- A delivery's credit lowers the cost by the share of its paper that's been used, rounded down to the
-  cent. That's never more than was credited, or than the claim comes to.
+**Only tested.** Finding the records that the proved functions are given, saving their answers and writing
+the replies are only tested. That includes which deliveries are listed as claims. The tests compare the server
+with a plain model on generated work. These are also only tested:
 
-**Proved of every route** (src/main.stet):
-- Grams are saved as transit damage only in a request that reported damage in transit.
-- A claim's amount or a mill's cost is worked out, or an order is shown with its price, only after the
-  caller has passed the test for purchasing. That the test picks the right role, and that a price
-  gets out in no other way, are only tested.
-- The tables of letters, credit notes and drops are reached only after that same test.
+- Which reels an edition gets, which edition chooses first, and that it gets reels when enough are free. It
+  can be called short although some other way of sharing the reels would have served it.
+- Page counts, and the mills' costs and ranking.
+- Who may do what, including that the test for purchasing picks the right role, and that no price, letter or
+  credit gets out in any other way.
+- What happens when requests race or are repeated, and when an older database is upgraded.
+- That the largest requests are answered, at a plant with 30,000 reels and 200 editions a night.
 
-**Checked by the database at every commit** (src/database.stet), whichever program writes:
-- Each reel's grams add up, in named kinds, and its remaining weight and length are what its receipt
-  and its diameter give. A receipt or an entry is never edited, and an entry goes only with its reel.
-  What the pressroom printed or wasted never goes.
-- A delivery's weighing is what its receipts and its order give.
-- New transit damage is the first thing that happens to a reel, apart from being measured as full or
-  having a tear noted in transit, so paper lost on the press or in an earlier report can't be moved
-  there. The database can't know where an untouched reel was really torn, or what was reported of one
-  whose delivery was removed and entered again. It doesn't look again at entries from before this check.
-- A reel's transit damage is never more than the paper that's off it, going by its diameter. No reel
-  has both transit damage and a negative unexplained difference.
-- No write raises a reel's copies past its length and a tenth. A reel from before this check may
-  still be past it.
-- A reel's copies and the paper left on it together come to no more than that. The reels that were
-  already past it are listed in `overcounted_reel`, and the database leaves them out of this check.
-- An edition's webs hold its pages, and each needs what its copies and counts say. It's `printed`
-  just when none needs more, unless it's closed, and then it stays closed.
-- Assigned reels have the right width and enough length. No more is assigned than the whole copies
-  above a reel's stub. A reel is on one web at a time, and others get only what that web won't need.
-- A letter or a credit note is never edited, added to or deleted, and its total is that of its lines.
-  `claimed` and `credited` aren't stored, but added up from those lines whenever they're read.
-- A delivery's lines in all letters add up to the amount in the newest. The database doesn't check that
-  this is what the delivery justifies.
-- A delivery's credits stay between zero and the most that letters to that mill have asked for it.
-
-**Only tested:**
-- Reading the rows that the proved functions work on, and the replies. src/model.tests compares the
-  server with a plain model on generated work: what's refused, accounts, claims, plans, and each
-  mill's weight, pages and area. It does the same for letters, credits, drops and net cost.
-- Which deliveries are listed as claims, and that one whose damage is all taken back is withdrawn by the
-  next letter.
-- Which reels an edition gets, and which edition chooses first. That it gets reels whenever enough are
-  free, counting the rest of others' mounted reels, as long as no two of its webs have the same width.
-- That a blank label, name or reference is refused, and what an upgrade does to older reels and claims.
-- Page counts, and the mills' costs and ranking. The ranking is tried on generated presses.
-- Who may do what, and that no reply to a storekeeper depends on a price. For crews and admins, the
-  tests only look for the price in an order, and for the refusals.
-- That replies to a plant or an admin are the same with and without a letter, a credit and a drop, on
-  one run of reports, corrections and removals.
-- Requests that race or are repeated, including a letter that races a change which lowers its claim.
-
-At a plant with 30,000 reels and 200 planned editions of 100 webs each, most changes took one or two
-seconds, and one that moved nearly every assignment took about five. Short editions cost more. With
-all 200 short and reels of many lengths, every change took up to eight seconds, and twice that with
-400. A change fails if its planning takes 20.
-
-With 30,000 claims on 210,000 reels from one mill, a letter took one second, or three if it had a line
-for each. A removal of one of that mill's deliveries waited for it. `/yields` took under two seconds with
-nearly all of them credited, and a page of `/claims` up to 0.1 s, or about a second for a rare `status`.
-With all 30,000 claimed for damage alone, a page took 0.2 s, and a letter with every line four seconds.
+`stet prove` checks the proofs, and `stet test --scripts` runs the tests.

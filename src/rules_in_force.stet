@@ -76,7 +76,8 @@ pub const pressroom_entry_is_kept = db_rules.on_delete(
 // ## Transit damage
 
 // Transit can be blamed only for all that's missing from a reel which has never been mounted,
-// and has no other history than being measured as full or having a tear noted in transit.
+// and has no other history than being measured as full or having a tear noted in transit. The
+// database can't know where such a reel was really torn, and this doesn't look at older entries.
 pub const transit_damage_is_the_first_loss = db_rules.on_insert(
   "transit_damage_is_the_first_loss",
   "entry",
@@ -389,8 +390,9 @@ pub const credit_note_has_its_lines = db_rules.always(
     """,
 )
 
-// A delivery's lines add up to the amount in the newest. No rule on letters or credit notes reads a
-// plant's tables, so none can refuse a plant's change.
+// A delivery's lines add up to the amount in the newest, though only the program knows whether the
+// delivery justifies that. No rule on letters or credit notes reads a plant's tables, so none can
+// refuse a plant's change.
 pub const nothing_is_claimed_twice = db_rules.on_insert(
   "nothing_is_claimed_twice",
   "letter_line",
