@@ -21,8 +21,8 @@
    half to even. Each good copy on a web counts as that web's width times its plant's cutoff.
 8. Nothing is accepted that raises a reel's copies past its length and a tenth, or that raises its copies
    and its remaining paper, together, past that. The copies are the good and spoiled ones of all of its
-   mountings. Such a dismount, recount or measurement gets 400 `too_many_copies`. An older reel that's
-   already past a limit takes any report that doesn't raise the figure that's past it.
+   mountings. Such a dismount, recount or measurement gets 400 `too_many_copies`. Only a rise is
+   refused, so an older reel that's already past either limit can still be put right.
 9. No paper is claimed twice. After each letter, the mill's letters together ask no more for any
    delivery than it then justifies, even when requests race or are repeated.
 10. A letter or a credit note never changes, and a claim's `claimed` and `credited` are exactly the sums
